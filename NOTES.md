@@ -1,0 +1,14 @@
+# Notes
+
+## Open questions
+- SPEC.md speaks of one function that evaluates a tag. A derived value gives a value and an effect gives commands, so the package takes one function for each, and each has its own type of tag. An effect then can't return a value by mistake. Is that acceptable?
+- SPEC.md only says that effects belong to scopes. Here signals and derived values do too, since otherwise their memory could never be freed.
+
+## Rules that must always hold
+1. A value that I read is the one that I'd get by working everything out again from the signals.
+2. An effect never sees some of a batch's writes without the others, and runs at most once for a batch.
+3. An effect never misses a change to something that it read.
+4. Nothing is recomputed unless a read or a live effect needs it, and something that it read has changed.
+5. Once I dispose of a scope, nothing that it owned runs again, and other scopes keep what they own.
+6. Every cleanup is handed back to me exactly once.
+7. A cycle is reported to me. It never hangs or crashes my program, and everything works again once I break it.
