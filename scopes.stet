@@ -3,6 +3,8 @@
 // Numbers are never reused, so the handle of a disposed scope can't lead to a later one.
 pub type Scope { number: Size }
 
+Scope is Equal
+
 pub data Disposed {}
 
 Disposed is Shown {
