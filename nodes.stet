@@ -1,36 +1,132 @@
-// The nodes of the dependency graph.
+// The dependency graph, and the push half of the algorithm: a write marks all that depends on it as
+// stale, and computes nothing. reader.stet has the pull half.
 import idmap { Id, IdMap }
 import ./handles { Source }
+import ./outcomes { Outcome, Versioned, is_same }
 
-pub type ReadError = disposed(Source)
+pub type Role<Formula: Owned> = signal | derived(Frozen<Formula>)
 
-ReadError is Shown {
-  fn text(self) -> Text {
-    match self {
-      :disposed(_) => "a value was read after its scope had been disposed"
+// A stale node may be out of date. Comparing what it read with what's there now tells whether it
+// is.
+pub type Colour = fresh | stale
+
+pub data Read<Value: Owned> { source: Source, seen: Outcome<Value> }
+
+type Node<Value: Owned, Formula: Owned> {
+  role: Role<Formula>,
+  colour: Colour,
+  outcome: Outcome<Value>? = none,
+
+  // What the last run read, in order.
+  reads: List<Read<Value>> = [],
+
+  // Has every fresh node that read this one. A write empties it, so that later writes don't pay for
+  // the nodes that nobody has looked at since.
+  observers: Set<Source> = Set(),
+  run_count: Size = 0,
+}
+
+pub type Nodes<Value: Owned + Copy + Equal, Formula: Owned> {
+  all: IdMap<Node<Value, Formula>>,
+  last_version: Size,
+}
+
+pub fn Nodes.new() -> Nodes<Value, Formula> { Nodes { all: IdMap.new(), last_version: 0 } }
+
+pub fn Nodes.has(self, node: Source) -> Bool { @all.has(Id.from_number(node.number)) }
+
+pub fn Nodes.is_stale(self, node: Source) -> Bool { @has(node) and @at(node).colour == :stale }
+
+pub fn Nodes.role(self, node: Source) -> Role<Formula> { @at(node).role }
+
+pub fn Nodes.reads(self, node: Source) -> [Read<Value>] { @at(node).reads }
+
+pub fn Nodes.run_count(self, node: Source) -> Size { @at(node).run_count }
+
+// Returns what a read finds, once the node is no longer stale.
+pub fn Nodes.observe(self, source: Source) -> Outcome<Value> {
+  if not @has(source) { return :failed(:disposed(source)) }
+  @at(source).outcome else panic("a node is brought up to date before it's read")
+}
+
+pub fn Nodes.add_signal(edit self, take value: Value) -> Source {
+  outcome = @versioned(value)
+  @add(Node { role: :signal, colour: :fresh, outcome })
+}
+
+pub fn Nodes.add_derived(edit self, take formula: Formula) -> Source {
+  @add(Node { role: :derived(Frozen.of(formula)), colour: :stale })
+}
+
+pub fn Nodes.write(edit self, signal: Source, take value: Value) {
+  if @store(signal, @versioned(value)) { @mark_dependants(signal) }
+}
+
+pub fn Nodes.remove(edit self, node: Source) {
+  @mark_dependants(node)
+  @record_reads(node, [])
+  _ = @all.remove(Id.from_number(node.number))
+}
+
+pub fn Nodes.versioned(edit self, take value: Value) -> Outcome<Value> {
+  @last_version += 1
+  :value(Versioned { version: @last_version, shared: Frozen.of(value) })
+}
+
+// Keeps what a run of a node's computation read, and what came of it.
+pub fn Nodes.record_run(
+  edit self,
+  node: Source,
+  take reads: List<Read<Value>>,
+  take outcome: Outcome<Value>,
+) {
+  @record_reads(node, reads)
+  _ = @store(node, outcome)
+  @at(node).run_count += 1
+}
+
+// Marks a node as up to date, and has each of its sources tell it of their next change.
+pub fn Nodes.settle(edit self, node: Source) {
+  @at(node).colour = :fresh
+  for at in 0..@reads(node).size {
+    source = @reads(node)[at].source
+    if @has(source) { @at(source).observers.add(node) }
+  }
+}
+
+// Returns whether the outcome is a change. If it isn't, the old one is kept, along with its
+// version.
+fn Nodes.store(edit self, node: Source, take outcome: Outcome<Value>) -> Bool {
+  if @at(node).outcome is some(before) and is_same(before, outcome) { return false }
+  @at(node).outcome = outcome
+  true
+}
+
+fn Nodes.record_reads(edit self, node: Source, take reads: List<Read<Value>>) {
+  earlier = replace(edit @at(node).reads, reads)
+  for at, dropped in earlier {
+    is_still_read = @reads(node).get(at)?.source == dropped.source
+    if not is_still_read and @has(dropped.source) {
+      @at(dropped.source).observers.swap_remove(node)
     }
   }
 }
 
-type Node<Value: Owned + Copy + Equal> { value: Value }
-
-pub type Nodes<Value: Owned + Copy + Equal> { all: IdMap<Node<Value>> }
-
-pub fn Nodes.new() -> Nodes<Value> { Nodes { all: IdMap.new() } }
-
-pub fn Nodes.has(self, source: Source) -> Bool { @all.has(Id.from_number(source.number)) }
-
-pub fn Nodes.add_signal(edit self, take value: Value) -> Source {
-  Source { number: @all.add(Node { value }).number() }
+fn Nodes.mark_dependants(edit self, changed: Source) {
+  var marked: List<Source> = [changed]
+  while marked.pop() is some(source) {
+    for observer in replace(edit @at(source).observers, Set()) {
+      if @at(observer).colour != :fresh { continue }
+      @at(observer).colour = :stale
+      marked.push(observer)
+    }
+  }
 }
 
-pub fn Nodes.value_of(self, source: Source) -> Value fails ReadError {
-  if not @has(source) { fail :disposed(source) }
-  @at(source).value
+fn Nodes.add(edit self, take node: Node<Value, Formula>) -> Source {
+  Source { number: @all.add(node).number() }
 }
 
-pub fn Nodes.write(edit self, signal: Source, take value: Value) { @at(signal).value = value }
-
-pub fn Nodes.remove(edit self, source: Source) { _ = @all.remove(Id.from_number(source.number)) }
-
-fn Nodes.at(self, source: Source) -> edit Node<Value> { @all.at(Id.from_number(source.number)) }
+fn Nodes.at(self, node: Source) -> edit Node<Value, Formula> {
+  @all.at(Id.from_number(node.number))
+}

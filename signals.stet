@@ -1,9 +1,11 @@
-// Fine-grained reactive state. Signals hold values, and belong to scopes that can be disposed.
+// Fine-grained reactive state. Signals hold values, and derived values are computed from them on
+// demand. Both belong to scopes that can be disposed.
 
 pub module
 
 import ./handles
-import ./nodes { Nodes }
+import ./outcomes
+import ./reader
 import ./scopes { Scopes }
 
 pub type Scope = scopes.Scope
@@ -11,11 +13,20 @@ pub type Signal = handles.Signal
 pub type Source = handles.Source
 pub trait Readable = handles.Readable
 pub type Disposed = scopes.Disposed
-pub type ReadError = nodes.ReadError
+pub type ReadError = outcomes.ReadError
+pub type Reader<Value: Owned + Copy + Equal, Formula: Owned> = reader.Reader<Value, Formula>
 
-pub unique type Graph<Value: Owned + Copy + Equal> { nodes: Nodes<Value>, scopes: Scopes<Source> }
+// A Formula is a tag that names the computation of a derived value.
+pub unique type Graph<Value: Owned + Copy + Equal, Formula: Owned> {
+  reader: Reader<Value, Formula>,
+  scopes: Scopes<Source>,
+}
 
-pub fn Graph.new() -> Graph<Value> { Graph { nodes: Nodes.new(), scopes: Scopes.new() } }
+pub fn Graph.new(
+  take evaluate: fn(Formula, edit Reader<Value, Formula>) -> Value fails ReadError,
+) -> Graph<Value, Formula> {
+  Graph { reader: Reader.new(evaluate), scopes: Scopes.new() }
+}
 
 // Opens a scope that lasts until it's disposed.
 pub fn Graph.scope(edit self) -> Scope { @scopes.open(none) }
@@ -30,27 +41,41 @@ pub fn Graph.is_open(self, scope: Scope) -> Bool { @scopes.is_open(scope) }
 
 pub fn Graph.signal(edit self, scope: Scope, take value: Value) -> Signal fails Disposed {
   if not @scopes.is_open(scope) { fail Disposed {} }
-  source = @nodes.add_signal(value)
+  source = @reader.nodes.add_signal(value)
   @scopes.adopt(scope, source)
   Signal.of_node(source)
 }
 
-pub fn Graph.get(self, handle: any Readable) -> Value fails ReadError {
-  @nodes.value_of(handle.as_source())
+// Adds a derived value, which isn't computed until something reads it.
+pub fn Graph.derived(edit self, scope: Scope, take formula: Formula) -> Source fails Disposed {
+  if not @scopes.is_open(scope) { fail Disposed {} }
+  source = @reader.nodes.add_derived(formula)
+  @scopes.adopt(scope, source)
+  source
+}
+
+// Returns the value as of all the writes so far, and recomputes only what that takes.
+pub fn Graph.get(edit self, handle: any Readable) -> Value fails ReadError {
+  @reader.get_untracked(handle.as_source())
+}
+
+// Returns how many times a derived value has been computed, or none once it's been disposed.
+pub fn Graph.run_count(self, source: Source) -> Size? {
+  if @reader.nodes.has(source) { @reader.nodes.run_count(source) } else { none }
 }
 
 pub fn Graph.set(edit self, signal: Signal, take value: Value) fails Disposed {
-  if not @nodes.has(signal.source) { fail Disposed {} }
-  @nodes.write(signal.source, value)
+  if not @reader.nodes.has(signal.source) { fail Disposed {} }
+  @reader.nodes.write(signal.source, value)
 }
 
 // Makes all of the writes in order, or none of them if any signal has been disposed.
 pub fn Graph.set_all(edit self, writes: [(Signal, Value)]) fails Disposed {
-  if writes.any(((signal, _)) => not @nodes.has(signal.source)) { fail Disposed {} }
-  for (signal, value) in writes { @nodes.write(signal.source, value) }
+  if writes.any(((signal, _)) => not @reader.nodes.has(signal.source)) { fail Disposed {} }
+  for (signal, value) in writes { @reader.nodes.write(signal.source, value) }
 }
 
 // Removes a scope, the scopes inside it and all that they own. A second call does nothing.
 pub fn Graph.dispose(edit self, scope: Scope) {
-  for member in @scopes.close(scope) { @nodes.remove(member) }
+  for member in @scopes.close(scope) { @reader.nodes.remove(member) }
 }

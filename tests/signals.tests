@@ -1,17 +1,18 @@
-import signals { Disposed, Graph }
+import signals { Disposed }
+import ./arithmetic { new_graph }
 
 test "a signal holds the last value that was written" {
-  var graph = Graph<Text>.new()
-  name = graph.signal(graph.scope(), "Ann")
-  expect graph.get(name) == "Ann"
-  graph.set(name, "Bo")
-  expect graph.get(name.source) == "Bo"
-  graph.set_all([(name, "Cy"), (name, "Di")])
-  expect graph.get(name) == "Di"
+  var graph = new_graph()
+  count = graph.signal(graph.scope(), 1)
+  expect graph.get(count) == 1
+  graph.set(count, 2)
+  expect graph.get(count.source) == 2
+  graph.set_all([(count, 3), (count, 4)])
+  expect graph.get(count) == 4
 }
 
 test "a disposed signal isn't mistaken for the one that takes its place" {
-  var graph = Graph<Int>.new()
+  var graph = new_graph()
   scope = graph.scope()
   gone = graph.signal(graph.child_scope(scope), 1)
   graph.dispose(scope)
@@ -24,7 +25,7 @@ test "a disposed signal isn't mistaken for the one that takes its place" {
 }
 
 test "nothing can be added to a disposed scope" {
-  var graph = Graph<Int>.new()
+  var graph = new_graph()
   scope = graph.scope()
   graph.dispose(scope)
   expect not graph.is_open(scope)

@@ -1,0 +1,30 @@
+// What came of reading a value, and how to tell whether that has changed.
+import ./handles { Source }
+
+pub type ReadError = disposed(Source)
+
+ReadError is Shown {
+  fn text(self) -> Text {
+    match self {
+      :disposed(_) => "a value was read after its scope had been disposed"
+    }
+  }
+}
+
+// A value is shared with everything that read it. No two values of a graph have the same version.
+pub data Versioned<Value: Owned> { version: Size, shared: Frozen<Value> }
+
+pub type Outcome<Value: Owned> = value(Versioned<Value>) | failed(ReadError)
+
+// The versions save comparing large values, and keep a NaN from seeming to change on every look.
+pub fn is_same<Value: Owned + Equal>(a: Outcome<Value>, b: Outcome<Value>) -> Bool {
+  if a is :value(x) and b is :value(y) { return x.version == y.version or x.shared == y.shared }
+  a == b
+}
+
+pub fn value_of<Value: Owned + Copy>(outcome: Outcome<Value>) -> Value fails ReadError {
+  match outcome {
+    :value(found) => found.shared.into_owned()
+    :failed(error) => fail error
+  }
+}
