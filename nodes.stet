@@ -4,11 +4,11 @@ import idmap { Id, IdMap }
 import ./handles { Source }
 import ./outcomes { Outcome, Versioned, is_same }
 
-pub type Role<Formula: Owned> = signal | derived(Frozen<Formula>)
+type Role<Formula: Owned> = signal | derived(Frozen<Formula>)
 
 // A stale node may be out of date. Comparing what it read with what's there now tells whether it
-// is.
-pub type Colour = fresh | stale
+// is. A busy node is being brought up to date.
+type Colour = fresh | stale | busy
 
 pub data Read<Value: Owned> { source: Source, seen: Outcome<Value> }
 
@@ -37,16 +37,32 @@ pub fn Nodes.has(self, node: Source) -> Bool { @all.has(Id.from_number(node.numb
 
 pub fn Nodes.is_stale(self, node: Source) -> Bool { @has(node) and @at(node).colour == :stale }
 
-pub fn Nodes.role(self, node: Source) -> Role<Formula> { @at(node).role }
+pub fn Nodes.formula(self, node: Source) -> Frozen<Formula> {
+  :derived(formula) = @at(node).role else panic("only a derived value has a formula")
+  formula
+}
 
 pub fn Nodes.reads(self, node: Source) -> [Read<Value>] { @at(node).reads }
 
 pub fn Nodes.run_count(self, node: Source) -> Size { @at(node).run_count }
 
-// Returns what a read finds, once the node is no longer stale.
+// Returns what a read finds, once the node is no longer stale. A busy node is waiting for whatever
+// reads it, so that read closes a cycle.
 pub fn Nodes.observe(self, source: Source) -> Outcome<Value> {
   if not @has(source) { return :failed(:disposed(source)) }
+  if @at(source).colour == :busy { return :circular }
   @at(source).outcome else panic("a node is brought up to date before it's read")
+}
+
+// Returns the cycle that a fresh node is in or depends on, or nothing if there isn't one.
+pub fn Nodes.cycle_from(self, start: Source) -> List<Source> {
+  if @observe(start) is not :circular { return [] }
+  var path = Set<Source>(), node = start
+  loop {
+    if path.position(node) is some(first) { return path.keys()[first..] }
+    path.add(node)
+    node = @reads(node).last()?.source else panic("a run ends at the read that found a cycle")
+  }
 }
 
 pub fn Nodes.add_signal(edit self, take value: Value) -> Source {
@@ -84,6 +100,8 @@ pub fn Nodes.record_run(
   _ = @store(node, outcome)
   @at(node).run_count += 1
 }
+
+pub fn Nodes.mark_busy(edit self, node: Source) { @at(node).colour = :busy }
 
 // Marks a node as up to date, and has each of its sources tell it of their next change.
 pub fn Nodes.settle(edit self, node: Source) {

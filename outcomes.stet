@@ -1,12 +1,15 @@
 // What came of reading a value, and how to tell whether that has changed.
 import ./handles { Source }
 
-pub type ReadError = disposed(Source)
+pub type ReadError =
+  | disposed(Source)  // The value that's gone, which may have been read by way of others.
+  | cycle(Source)     // The value that was asked for, which is in a cycle or depends on one.
 
 ReadError is Shown {
   fn text(self) -> Text {
     match self {
       :disposed(_) => "a value was read after its scope had been disposed"
+      :cycle(_) => "a derived value depends on itself"
     }
   }
 }
@@ -14,7 +17,7 @@ ReadError is Shown {
 // A value is shared with everything that read it. No two values of a graph have the same version.
 pub data Versioned<Value: Owned> { version: Size, shared: Frozen<Value> }
 
-pub type Outcome<Value: Owned> = value(Versioned<Value>) | failed(ReadError)
+pub type Outcome<Value: Owned> = value(Versioned<Value>) | failed(ReadError) | circular
 
 // The versions save comparing large values, and keep a NaN from seeming to change on every look.
 pub fn is_same<Value: Owned + Equal>(a: Outcome<Value>, b: Outcome<Value>) -> Bool {
@@ -22,9 +25,11 @@ pub fn is_same<Value: Owned + Equal>(a: Outcome<Value>, b: Outcome<Value>) -> Bo
   a == b
 }
 
-pub fn value_of<Value: Owned + Copy>(outcome: Outcome<Value>) -> Value fails ReadError {
+pub fn value_of<Value: Owned + Copy>(source: Source, outcome: Outcome<Value>) -> Value
+    fails ReadError {
   match outcome {
     :value(found) => found.shared.into_owned()
     :failed(error) => fail error
+    :circular => fail :cycle(source)
   }
 }

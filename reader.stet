@@ -23,7 +23,13 @@ type Program<Value: Owned + Copy + Equal, Formula: Owned> {
 type Frame { node: Source, checked: Size = 0 }
 
 // The innermost computation that's under way.
-type Run<Value: Owned> { reads: List<Read<Value>> = [] }
+type Run<Value: Owned> {
+  reads: List<Read<Value>> = [],
+
+  // Once a run has met a cycle, its result is ignored and it can read nothing more. If it could
+  // recover, the values in a cycle would depend on which of them was asked for first.
+  cycle: Source? = none,
+}
 
 type Verdict = unchanged | changed | needs(Source)
 
@@ -35,29 +41,36 @@ internal fn Reader.new(
 
 // Returns a current value, and makes the running computation depend on it.
 pub fn Reader.get(edit self, handle: any Readable) -> Value fails ReadError {
+  if @run.cycle is some(earlier) { fail :cycle(earlier) }
   source = handle.as_source()
   @refresh(source)
   seen = @nodes.observe(source)
   @run.reads.push(Read { source, seen })
-  value_of(seen)
+  if seen is :circular { @run.cycle = source }
+  value_of(source, seen)
 }
 
 // Reads from outside of any computation.
 internal fn Reader.get_untracked(edit self, source: Source) -> Value fails ReadError {
   @refresh(source)
-  value_of(@nodes.observe(source))
+  value_of(source, @nodes.observe(source))
+}
+
+internal fn Reader.find_cycle(edit self, source: Source) -> List<Source> {
+  @refresh(source)
+  @nodes.cycle_from(source)
 }
 
 fn Reader.refresh(edit self, source: Source) {
   if not @nodes.is_stale(source) { return }
   base = @stack.size
-  @stack.push(Frame { node: source })
+  @begin(source)
   while @stack.size > base {
     edit frame = @stack[@stack.size - 1]
     node = frame.node
     match check(@nodes, edit frame) {
       :needs(stale) => {
-        @stack.push(Frame { node: stale })
+        @begin(stale)
         continue
       }
       :changed => @recompute(node)
@@ -67,6 +80,11 @@ fn Reader.refresh(edit self, source: Source) {
     @nodes.settle(node)
     _ = @stack.pop()
   }
+}
+
+fn Reader.begin(edit self, node: Source) {
+  @nodes.mark_busy(node)
+  @stack.push(Frame { node })
 }
 
 // Goes on comparing what a node read last time with what's there now. It stops at the first change,
@@ -86,7 +104,7 @@ fn check<Value: Owned + Copy + Equal, Formula: Owned>(
 }
 
 fn Reader.recompute(edit self, node: Source) {
-  :derived(formula) = @nodes.role(node) else panic("a signal is never stale")
+  formula = @nodes.formula(node)
   program = @program
   outer = replace(edit @run, Run {})
   outcome: Outcome<Value> = @nodes.versioned(program.evaluate(formula, edit self)) catch error {
@@ -94,5 +112,5 @@ fn Reader.recompute(edit self, node: Source) {
   }
 
   run = replace(edit @run, outer)
-  @nodes.record_run(node, run.reads, outcome)
+  @nodes.record_run(node, run.reads, if run.cycle is none { outcome } else { :circular })
 }

@@ -59,6 +59,10 @@ pub fn Graph.get(edit self, handle: any Readable) -> Value fails ReadError {
   @reader.get_untracked(handle.as_source())
 }
 
+// Explains a read that failed with `:cycle`. Each of the values reads the next, and the last reads
+// the first. The list is empty if the source doesn't depend on a cycle.
+pub fn Graph.find_cycle(edit self, source: Source) -> List<Source> { @reader.find_cycle(source) }
+
 // Returns how many times a derived value has been computed, or none once it's been disposed.
 pub fn Graph.run_count(self, source: Source) -> Size? {
   if @reader.nodes.has(source) { @reader.nodes.run_count(source) } else { none }
