@@ -1,13 +1,26 @@
 // The pull half of the algorithm: brings a stale node up to date when something reads it.
+//
+// Checking what a node read takes no recursion, but a formula that reads a stale value has to wait
+// for it on the native stack. To keep a long chain from overflowing that, a read that's nested too
+// deeply postpones the formulas that are waiting, back to the nearest anchor. Their nodes stay on
+// the Reader's own stack, and run again once what they need is ready. Formulas can have no side
+// effects, so that only costs time.
 import ./handles { Readable, Source }
 import ./nodes { Nodes, Read }
 import ./outcomes { Outcome, ReadError, is_same, value_of }
+
+// How many computations may be under way at once, each inside a read by the one before.
+pub type Nesting = Int where it >= 2
+
+// Stops a formula that will be run again later. Let it pass: catching it changes nothing.
+pub type Postponed { source: Source }
 
 // The user's computations read through this, and it records what they read. It holds the nodes,
 // since any read may have to evaluate others.
 pub unique type Reader<Value: Owned + Copy + Equal, Formula: Owned> {
   internal nodes: Nodes<Value, Formula>,
   program: Frozen<Program<Value, Formula>>,
+  max_nesting: Nesting,
 
   // The nodes that are being brought up to date. Each is needed by the one before it.
   stack: List<Frame> = [],
@@ -16,15 +29,20 @@ pub unique type Reader<Value: Owned + Copy + Equal, Formula: Owned> {
 
 // This is frozen so that a call doesn't copy the function's stored arguments.
 type Program<Value: Owned + Copy + Equal, Formula: Owned> {
-  evaluate: fn(Formula, edit Reader<Value, Formula>) -> Value fails ReadError,
+  evaluate: fn(Formula, edit Reader<Value, Formula>) -> Value fails ReadError | Postponed,
 }
 
 // `checked` counts the node's earlier reads that have been found to be unchanged.
-type Frame { node: Source, checked: Size = 0 }
+type Frame { node: Source, checked: Size = 0, was_postponed: Bool = false }
 
 // The innermost computation that's under way.
 type Run<Value: Owned> {
   reads: List<Read<Value>> = [],
+  nesting: Size = 0,
+
+  // An anchor is never postponed. Code that's outside of any formula counts as one.
+  is_anchor: Bool = true,
+  is_postponed: Bool = false,
 
   // Once a run has met a cycle, its result is ignored and it can read nothing more. If it could
   // recover, the values in a cycle would depend on which of them was asked for first.
@@ -34,16 +52,18 @@ type Run<Value: Owned> {
 type Verdict = unchanged | changed | needs(Source)
 
 internal fn Reader.new(
-  take evaluate: fn(Formula, edit Reader<Value, Formula>) -> Value fails ReadError,
+  take evaluate: fn(Formula, edit Reader<Value, Formula>) -> Value fails ReadError | Postponed,
+  max_nesting: Nesting,
 ) -> Reader<Value, Formula> {
-  Reader { nodes: Nodes.new(), program: Frozen.of(Program { evaluate }) }
+  Reader { nodes: Nodes.new(), program: Frozen.of(Program { evaluate }), max_nesting }
 }
 
 // Returns a current value, and makes the running computation depend on it.
-pub fn Reader.get(edit self, handle: any Readable) -> Value fails ReadError {
-  if @run.cycle is some(earlier) { fail :cycle(earlier) }
+pub fn Reader.get(edit self, handle: any Readable) -> Value fails ReadError | Postponed {
+  if @run.cycle is some(earlier) { fail ReadError.cycle(earlier) }
   source = handle.as_source()
-  @refresh(source)
+  if not @run.is_postponed { @refresh(source) }
+  if @run.is_postponed { fail Postponed { source } }
   seen = @nodes.observe(source)
   @run.reads.push(Read { source, seen })
   if seen is :circular { @run.cycle = source }
@@ -61,25 +81,30 @@ internal fn Reader.find_cycle(edit self, source: Source) -> List<Source> {
   @nodes.cycle_from(source)
 }
 
+// Brings a node up to date, or else postpones the running computation.
 fn Reader.refresh(edit self, source: Source) {
   if not @nodes.is_stale(source) { return }
   base = @stack.size
   @begin(source)
-  while @stack.size > base {
-    edit frame = @stack[@stack.size - 1]
-    node = frame.node
-    match check(@nodes, edit frame) {
-      :needs(stale) => {
-        @begin(stale)
-        continue
-      }
-      :changed => @recompute(node)
-      :unchanged => {}
-    }
+  @run.is_postponed = @run.nesting >= @max_nesting
+  while @stack.size > base and not @run.is_postponed { @step() }
+}
 
-    @nodes.settle(node)
-    _ = @stack.pop()
+// Finishes the node on top of the stack, or adds a node that it needs.
+fn Reader.step(edit self) {
+  top = @stack.size - 1
+  match check(@nodes, edit @stack[top]) {
+    :needs(stale) => return @begin(stale)
+    :changed => if not @recompute(@stack[top]) {
+      @stack[top].was_postponed = true
+      @run.is_postponed = not @run.is_anchor
+      return
+    }
+    :unchanged => {}
   }
+
+  @nodes.settle(@stack[top].node)
+  @stack.truncate(top)
 }
 
 fn Reader.begin(edit self, node: Source) {
@@ -103,14 +128,26 @@ fn check<Value: Owned + Copy + Equal, Formula: Owned>(
   :unchanged
 }
 
-fn Reader.recompute(edit self, node: Source) {
-  formula = @nodes.formula(node)
+// Runs a node's formula. Returns false, and keeps nothing of the run, if it was postponed.
+fn Reader.recompute(edit self, frame: Frame) -> Bool {
+  formula = @nodes.formula(frame.node)
   program = @program
-  outer = replace(edit @run, Run {})
-  outcome: Outcome<Value> = @nodes.versioned(program.evaluate(formula, edit self)) catch error {
-    :failed(error)
+  nesting = @run.nesting + 1
+
+  // Without anchors, a sum of many deep values would start again for each of them. Half of the
+  // nesting is kept free of them, to leave room for those values.
+  is_anchor = frame.was_postponed and nesting <= @max_nesting / 2
+  outer = replace(edit @run, Run { nesting, is_anchor })
+  outcome: Outcome<Value>? = @nodes.versioned(program.evaluate(formula, edit self)) catch problem {
+    match problem {
+      ReadError(error) => some(:failed(error))
+      Postponed(_) => none
+    }
   }
 
   run = replace(edit @run, outer)
-  @nodes.record_run(node, run.reads, if run.cycle is none { outcome } else { :circular })
+  if run.is_postponed { return false }
+  finished = outcome else panic("a formula failed with a Postponed that wasn't its reader's")
+  @nodes.record_run(frame.node, run.reads, if run.cycle is none { finished } else { :circular })
+  true
 }

@@ -13,6 +13,8 @@ pub type Signal = handles.Signal
 pub type Source = handles.Source
 pub trait Readable = handles.Readable
 pub type Disposed = scopes.Disposed
+pub type Nesting = reader.Nesting
+pub type Postponed = reader.Postponed
 pub type ReadError = outcomes.ReadError
 pub type Reader<Value: Owned + Copy + Equal, Formula: Owned> = reader.Reader<Value, Formula>
 
@@ -22,10 +24,13 @@ pub unique type Graph<Value: Owned + Copy + Equal, Formula: Owned> {
   scopes: Scopes<Source>,
 }
 
+// `max_nesting` only limits the use of the native stack, and not how deep a graph can be. A formula
+// that would be nested further is postponed, and run again later.
 pub fn Graph.new(
-  take evaluate: fn(Formula, edit Reader<Value, Formula>) -> Value fails ReadError,
+  take evaluate: fn(Formula, edit Reader<Value, Formula>) -> Value fails ReadError | Postponed,
+  max_nesting: Nesting = 100,
 ) -> Graph<Value, Formula> {
-  Graph { reader: Reader.new(evaluate), scopes: Scopes.new() }
+  Graph { reader: Reader.new(evaluate, max_nesting), scopes: Scopes.new() }
 }
 
 // Opens a scope that lasts until it's disposed.
