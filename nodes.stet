@@ -4,7 +4,7 @@ import idmap { Id, IdMap }
 import ./handles { Source }
 import ./outcomes { Outcome, Versioned, is_same }
 
-type Role<Formula: Owned> = signal | derived(Frozen<Formula>)
+type Role<Formula: Owned> = signal | derived(Frozen<Formula>) | effect
 
 // A stale node may be out of date. Comparing what it read with what's there now tells whether it
 // is. A busy node is being brought up to date.
@@ -29,9 +29,12 @@ type Node<Value: Owned, Formula: Owned> {
 pub type Nodes<Value: Owned + Copy + Equal, Formula: Owned> {
   all: IdMap<Node<Value, Formula>>,
   last_version: Size,
+  due: Set<Source>,  // The effects that are stale.
 }
 
-pub fn Nodes.new() -> Nodes<Value, Formula> { Nodes { all: IdMap.new(), last_version: 0 } }
+pub fn Nodes.new() -> Nodes<Value, Formula> {
+  Nodes { all: IdMap.new(), last_version: 0, due: Set() }
+}
 
 pub fn Nodes.has(self, node: Source) -> Bool { @all.has(Id.from_number(node.number)) }
 
@@ -74,6 +77,12 @@ pub fn Nodes.add_derived(edit self, take formula: Formula) -> Source {
   @add(Node { role: :derived(Frozen.of(formula)), colour: :stale })
 }
 
+pub fn Nodes.add_effect(edit self) -> Source {
+  node = @add(Node { role: :effect, colour: :stale })
+  @due.add(node)
+  node
+}
+
 pub fn Nodes.write(edit self, signal: Source, take value: Value) {
   if @store(signal, @versioned(value)) { @mark_dependants(signal) }
 }
@@ -81,6 +90,7 @@ pub fn Nodes.write(edit self, signal: Source, take value: Value) {
 pub fn Nodes.remove(edit self, node: Source) {
   @mark_dependants(node)
   @record_reads(node, [])
+  @due.swap_remove(node)
   _ = @all.remove(Id.from_number(node.number))
 }
 
@@ -89,17 +99,13 @@ pub fn Nodes.versioned(edit self, take value: Value) -> Outcome<Value> {
   :value(Versioned { version: @last_version, shared: Frozen.of(value) })
 }
 
-// Keeps what a run of a node's computation read, and what came of it.
-pub fn Nodes.record_run(
-  edit self,
-  node: Source,
-  take reads: List<Read<Value>>,
-  take outcome: Outcome<Value>,
-) {
+pub fn Nodes.record_run(edit self, node: Source, take reads: List<Read<Value>>) {
   @record_reads(node, reads)
-  _ = @store(node, outcome)
   @at(node).run_count += 1
 }
+
+// Returns the effects that have been added or marked since the last call, each of them once.
+pub fn Nodes.take_due(edit self) -> List<Source> { replace(edit @due, Set()).into_list() }
 
 pub fn Nodes.mark_busy(edit self, node: Source) { @at(node).colour = :busy }
 
@@ -114,7 +120,7 @@ pub fn Nodes.settle(edit self, node: Source) {
 
 // Returns whether the outcome is a change. If it isn't, the old one is kept, along with its
 // version.
-fn Nodes.store(edit self, node: Source, take outcome: Outcome<Value>) -> Bool {
+pub fn Nodes.store(edit self, node: Source, take outcome: Outcome<Value>) -> Bool {
   if @at(node).outcome is some(before) and is_same(before, outcome) { return false }
   @at(node).outcome = outcome
   true
@@ -136,7 +142,7 @@ fn Nodes.mark_dependants(edit self, changed: Source) {
     for observer in replace(edit @at(source).observers, Set()) {
       if @at(observer).colour != :fresh { continue }
       @at(observer).colour = :stale
-      marked.push(observer)
+      if @at(observer).role is :effect { @due.add(observer) } else { marked.push(observer) }
     }
   }
 }

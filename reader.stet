@@ -5,12 +5,13 @@
 // deeply postpones the formulas that are waiting, back to the nearest anchor. Their nodes stay on
 // the Reader's own stack, and run again once what they need is ready. Formulas can have no side
 // effects, so that only costs time.
+import ./effects { Ending, Reaction }
 import ./handles { Readable, Source }
 import ./nodes { Nodes, Read }
 import ./outcomes { Outcome, ReadError, is_same, value_of }
 
-// How many computations may be under way at once, each inside a read by the one before.
-pub type Nesting = Int where it >= 2
+// How many formulas may be under way at once, each inside a read by the one before.
+pub type Nesting = Int where it >= 1
 
 // Stops a formula that will be run again later. Let it pass: catching it changes nothing.
 pub type Postponed { source: Source }
@@ -38,13 +39,13 @@ type Frame { node: Source, checked: Size = 0, was_postponed: Bool = false }
 // The innermost computation that's under way.
 type Run<Value: Owned> {
   reads: List<Read<Value>> = [],
-  nesting: Size = 0,
+  nesting: Size = 0,  // The number of formulas that are under way, which is 0 in an effect.
 
   // An anchor is never postponed. Code that's outside of any formula counts as one.
   is_anchor: Bool = true,
   is_postponed: Bool = false,
 
-  // Once a run has met a cycle, its result is ignored and it can read nothing more. If it could
+  // Once a formula has met a cycle, its result is ignored and it can read nothing more. If it could
   // recover, the values in a cycle would depend on which of them was asked for first.
   cycle: Source? = none,
 }
@@ -66,7 +67,7 @@ pub fn Reader.get(edit self, handle: any Readable) -> Value fails ReadError | Po
   if @run.is_postponed { fail Postponed { source } }
   seen = @nodes.observe(source)
   @run.reads.push(Read { source, seen })
-  if seen is :circular { @run.cycle = source }
+  if seen is :circular and @run.nesting > 0 { @run.cycle = source }
   value_of(source, seen)
 }
 
@@ -79,6 +80,30 @@ internal fn Reader.get_untracked(edit self, source: Source) -> Value fails ReadE
 internal fn Reader.find_cycle(edit self, source: Source) -> List<Source> {
   @refresh(source)
   @nodes.cycle_from(source)
+}
+
+// Runs a stale effect if it's new or something that it read has changed, and returns how that
+// ended.
+internal fn Reader.run_effect<Value, Formula, Command: Owned>(
+  edit self,
+  node: Source,
+  react: fn(edit Reader<Value, Formula>) -> Reaction<Command> fails ReadError | Postponed,
+) -> Ending<Command>? {
+  var frame = Frame { node }, ending: Ending<Command>? = none
+  while check(@nodes, edit frame) is :needs(stale) { @refresh(stale) }
+  if check(@nodes, edit frame) is :changed {
+    ending = Ending.reacted(react(edit self)) catch problem {
+      match problem {
+        ReadError(error) => :failed(error)
+        Postponed(_) => panic("an effect is never postponed")
+      }
+    }
+
+    @nodes.record_run(node, replace(edit @run.reads, []))
+  }
+
+  @nodes.settle(node)
+  ending
 }
 
 // Brings a node up to date, or else postpones the running computation.
@@ -148,6 +173,7 @@ fn Reader.recompute(edit self, frame: Frame) -> Bool {
   run = replace(edit @run, outer)
   if run.is_postponed { return false }
   finished = outcome else panic("a formula failed with a Postponed that wasn't its reader's")
-  @nodes.record_run(frame.node, run.reads, if run.cycle is none { finished } else { :circular })
+  @nodes.record_run(frame.node, run.reads)
+  _ = @nodes.store(frame.node, if run.cycle is none { finished } else { :circular })
   true
 }

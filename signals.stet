@@ -1,8 +1,10 @@
-// Fine-grained reactive state. Signals hold values, and derived values are computed from them on
-// demand. Both belong to scopes that can be disposed.
+// Fine-grained reactive state. Signals hold values, derived values are computed from them on
+// demand, and effects react to both by returning commands. All three belong to scopes that can be
+// disposed.
 
 pub module
 
+import ./effects { Effects, Finished }
 import ./handles
 import ./outcomes
 import ./reader
@@ -17,10 +19,15 @@ pub type Nesting = reader.Nesting
 pub type Postponed = reader.Postponed
 pub type ReadError = outcomes.ReadError
 pub type Reader<Value: Owned + Copy + Equal, Formula: Owned> = reader.Reader<Value, Formula>
+pub type Reaction<Command: Owned> = effects.Reaction<Command>
+pub type Action<Effect: Owned, Command: Owned> = effects.Action<Effect, Command>
 
-// A Formula is a tag that names the computation of a derived value.
-pub unique type Graph<Value: Owned + Copy + Equal, Formula: Owned> {
+// A Formula is a tag that names the computation of a derived value, and an Effect is one that names
+// an effect's. A graph can't be copied, since both copies would hand back the same cleanups.
+pub unique type Graph<Value: Owned + Copy + Equal, Formula: Owned, Effect: Owned + Copy, Command: Owned + Copy> {
   reader: Reader<Value, Formula>,
+  react: fn(Effect, edit Reader<Value, Formula>) -> Reaction<Command> fails ReadError | Postponed,
+  effects: Effects<Effect, Command>,
   scopes: Scopes<Source>,
 }
 
@@ -28,9 +35,18 @@ pub unique type Graph<Value: Owned + Copy + Equal, Formula: Owned> {
 // that would be nested further is postponed, and run again later.
 pub fn Graph.new(
   take evaluate: fn(Formula, edit Reader<Value, Formula>) -> Value fails ReadError | Postponed,
+  take react: fn(
+    Effect,
+    edit Reader<Value, Formula>,
+  ) -> Reaction<Command> fails ReadError | Postponed,
   max_nesting: Nesting = 100,
-) -> Graph<Value, Formula> {
-  Graph { reader: Reader.new(evaluate, max_nesting), scopes: Scopes.new() }
+) -> Graph<Value, Formula, Effect, Command> {
+  Graph {
+    reader: Reader.new(evaluate, max_nesting),
+    react,
+    effects: Effects.new(),
+    scopes: Scopes.new(),
+  }
 }
 
 // Opens a scope that lasts until it's disposed.
@@ -59,6 +75,14 @@ pub fn Graph.derived(edit self, scope: Scope, take formula: Formula) -> Source f
   source
 }
 
+// Adds an effect, which first runs at the next flush. To stop it, dispose of its scope.
+pub fn Graph.effect(edit self, scope: Scope, take effect: Effect) fails Disposed {
+  if not @scopes.is_open(scope) { fail Disposed {} }
+  node = @reader.nodes.add_effect()
+  @effects.add(node, effect)
+  @scopes.adopt(scope, node)
+}
+
 // Returns the value as of all the writes so far, and recomputes only what that takes.
 pub fn Graph.get(edit self, handle: any Readable) -> Value fails ReadError {
   @reader.get_untracked(handle.as_source())
@@ -84,7 +108,23 @@ pub fn Graph.set_all(edit self, writes: [(Signal, Value)]) fails Disposed {
   for (signal, value) in writes { @reader.nodes.write(signal.source, value) }
 }
 
-// Removes a scope, the scopes inside it and all that they own. A second call does nothing.
-pub fn Graph.dispose(edit self, scope: Scope) {
-  for member in @scopes.close(scope) { @reader.nodes.remove(member) }
+// Ends a batch, which is all the writes since the last flush. Runs each effect that's new or whose
+// inputs have changed, and returns what the caller should do, in order: the old cleanups of those
+// effects, newest effect first, and then their commands, oldest effect first.
+pub fn Graph.flush(edit self) -> List<Action<Effect, Command>> {
+  var runs = List<Finished<Command>>()
+  for node in @effects.oldest_first(@reader.nodes.take_due()) {
+    ending = @reader.run_effect(node, (edit reads) => @react(@effects.tag(node), edit reads))
+    runs.push(Finished { node, ending: ending else continue })
+  }
+
+  @effects.finish(runs)
+}
+
+// Removes a scope, the scopes inside it and all that they own. Returns their effects' outstanding
+// cleanups, newest effect first. A second call does nothing.
+pub fn Graph.dispose(edit self, scope: Scope) -> List<Command> {
+  members = @scopes.close(scope)
+  for member in members { @reader.nodes.remove(member) }
+  @effects.stop(members)
 }

@@ -1,5 +1,5 @@
 // A small user of the package, for the other tests to share.
-import signals { Graph, Reader, Source }
+import signals { Graph, Reaction, Reader, Source }
 
 pub type Formula =
   | sum(List<Source>)
@@ -7,9 +7,11 @@ pub type Formula =
   | choose(Source, Source, Source)
   | or_zero(Source)
 
-pub type Numbers = Graph<Int, Formula>
+pub data Show { name: Text, sources: List<Source> }
 
-pub fn new_graph() -> Numbers { Numbers.new(evaluate) }
+pub type Numbers = Graph<Int, Formula, Show, Text>
+
+pub fn new_graph() -> Numbers { Numbers.new(evaluate, react) }
 
 fn evaluate(formula: Formula, edit reader: Reader<Int, Formula>) -> Int {
   match formula {
@@ -18,4 +20,9 @@ fn evaluate(formula: Formula, edit reader: Reader<Int, Formula>) -> Int {
     :choose(flag, yes, no) => reader.get(if reader.get(flag) != 0 { yes } else { no })
     :or_zero(number) => reader.get(number) catch _ { 0 }
   }
+}
+
+fn react(show: Show, edit reader: Reader<Int, Formula>) -> Reaction<Text> {
+  shown = "{show.name} {show.sources.map(source => reader.get(source))}"
+  Reaction { commands: ["show {shown}"], cleanups: ["hide {shown}"] }
 }

@@ -1,8 +1,9 @@
-import signals { Graph, Reader, Signal, Source }
+import signals { Graph, Reaction, Reader, Signal, Source }
 
 // A handle has to exist before a formula can name it, so a cycle takes a value that holds one.
 type Cell = number(Int) | link(Source)
 type Formula = follow(Signal) | follow_or(Signal, Source)
+type Sheet = Graph<Cell, Formula, List<Source>, Cell>
 
 fn evaluate(formula: Formula, edit reader: Reader<Cell, Formula>) -> Cell {
   match formula {
@@ -20,20 +21,25 @@ fn follow(input: Signal, edit reader: Reader<Cell, Formula>) -> Cell {
   }
 }
 
+// Shows each source, with -1 for one that's in a cycle.
+fn react(sources: List<Source>, edit reader: Reader<Cell, Formula>) -> Reaction<Cell> {
+  Reaction { commands: sources.map(source => reader.get(source) catch :cycle(_) { :number(-1) }) }
+}
+
 test "a value that reads itself is a cycle" {
-  var graph = Graph<Cell, Formula>.new(evaluate)
+  var graph = Sheet.new(evaluate, react)
   scope = graph.scope()
   input = graph.signal(scope, :number(1))
   a = graph.derived(scope, :follow(input))
   graph.set(input, :link(a))
   expect graph.get(a) fails :cycle(asked) and asked == a
   expect graph.find_cycle(a) == [a]
-  graph.dispose(scope)
+  _ = graph.dispose(scope)
   expect graph.find_cycle(a).is_empty()
 }
 
 test "a cycle is reported, isn't recomputed, and ends when it's broken" {
-  var graph = Graph<Cell, Formula>.new(evaluate)
+  var graph = Sheet.new(evaluate, react)
   scope = graph.scope()
   a_input = graph.signal(scope, :number(1))
   a = graph.derived(scope, :follow(a_input))
@@ -51,7 +57,7 @@ test "a cycle is reported, isn't recomputed, and ends when it's broken" {
 }
 
 test "a formula can't hide a cycle, whichever value is read first" {
-  var graph = Graph<Cell, Formula>.new(evaluate)
+  var graph = Sheet.new(evaluate, react)
   scope = graph.scope()
   fallback = graph.derived(scope, :follow(graph.signal(scope, :number(0))))
   a_input = graph.signal(scope, :number(1))
@@ -60,4 +66,16 @@ test "a formula can't hide a cycle, whichever value is read first" {
   graph.set(a_input, :link(b))
   for source in each([a, b], [b, a]) { expect graph.get(source) fails :cycle(_) }
   expect graph.run_count(fallback) == 0
+}
+
+test "an effect can catch a cycle, and hears when it's broken" {
+  var graph = Sheet.new(evaluate, react)
+  scope = graph.scope()
+  input = graph.signal(scope, :number(1))
+  a = graph.derived(scope, :follow(input))
+  graph.set(input, :link(a))
+  graph.effect(scope, [a, graph.signal(scope, :number(7)).source])
+  expect graph.flush() == [:command(:number(-1)), :command(:number(7))]
+  graph.set(input, :number(2))
+  expect graph.flush() == [:command(:number(2)), :command(:number(7))]
 }

@@ -1,4 +1,4 @@
-import signals { Graph, Reader, Source }
+import signals { Graph, Reaction, Reader, Source }
 import ./arithmetic { new_graph }
 
 test "a derived value is computed only when it's read" {
@@ -75,7 +75,7 @@ test "reading a disposed value fails, and a formula can catch that" {
   strict = graph.derived(scope, :sum([a.source]))
   lenient = graph.derived(scope, :or_zero(strict))
   expect graph.get(lenient) == 5
-  graph.dispose(row)
+  _ = graph.dispose(row)
   expect graph.get(strict) fails :disposed(gone) and gone == a.source
   expect graph.get(lenient) == 0
 }
@@ -84,8 +84,10 @@ fn add_floats(terms: List<Source>, edit reader: Reader<F64, List<Source>>) -> F6
   terms.sum(term => reader.get(term))
 }
 
+fn no_reaction(_effect: (), edit _reader: Reader<F64, List<Source>>) -> Reaction<()> { Reaction {} }
+
 test "a NaN that nobody has written to isn't a change" {
-  var graph = Graph<F64, List<Source>>.new(add_floats)
+  var graph = Graph<F64, List<Source>, (), ()>.new(add_floats, no_reaction)
   scope = graph.scope()
   nan = graph.signal(scope, 0.0 / 0.0)
   a = graph.signal(scope, 1.0)

@@ -15,7 +15,7 @@ test "a disposed signal isn't mistaken for the one that takes its place" {
   var graph = new_graph()
   scope = graph.scope()
   gone = graph.signal(graph.child_scope(scope), 1)
-  graph.dispose(scope)
+  _ = graph.dispose(scope)
   kept = graph.signal(graph.scope(), 2)
 
   expect graph.get(gone) fails :disposed(_)
@@ -27,7 +27,7 @@ test "a disposed signal isn't mistaken for the one that takes its place" {
 test "nothing can be added to a disposed scope" {
   var graph = new_graph()
   scope = graph.scope()
-  graph.dispose(scope)
+  _ = graph.dispose(scope)
   expect not graph.is_open(scope)
   expect graph.signal(scope, 1) fails Disposed {}
   expect graph.child_scope(scope) fails Disposed {}
