@@ -1,0 +1,256 @@
+// Runs random programs on a graph and on a model that's written from SPEC.md. The model caches no
+// values and marks nothing: it works everything out from the signals each time.
+import signals { Action, Graph, Reaction, ReadError, Reader, Scope, Signal, Source }
+import sim
+
+// The user's program, which both of them run. Links let it make and break cycles.
+
+type Cell = number(Int) | link(Source)
+
+type Formula = add(Source, Source) | choose(Source, Source, Source) | either(Source, Source)
+
+data Watch { name: Int, formula: Formula }
+
+fn compute<E>(formula: Formula, get: fn(Source) -> Cell fails E) -> Int fails E {
+  match formula {
+    :add(a, b) => (follow(a, get) + follow(b, get)) % 3
+    :choose(flag, yes, no) => follow(if follow(flag, get) == 0 { no } else { yes }, get)
+    :either(first, second) => follow(first, get) catch _ { follow(second, get) }
+  }
+}
+
+fn follow<E>(source: Source, get: fn(Source) -> Cell fails E) -> Int fails E {
+  match get(source) {
+    :number(n) => n
+    :link(target) => if get(target) is :number(n) { n } else { 0 }
+  }
+}
+
+fn reaction(watch: Watch, n: Int) -> Reaction<Text> {
+  Reaction {
+    commands: List.filled_by(2 - n, i => "start {watch.name}.{i} with {n}"),
+    cleanups: List.filled_by(n, i => "end {watch.name}.{i} with {n}"),
+  }
+}
+
+fn evaluate(formula: Formula, edit reader: Reader<Cell, Formula>) -> Cell {
+  :number(compute(formula, source => reader.get(source)))
+}
+
+fn react(watch: Watch, edit reader: Reader<Cell, Formula>) -> Reaction<Text> {
+  reaction(watch, compute(watch.formula, source => reader.get(source)))
+}
+
+// The model.
+
+type Answer = value(Cell) | failed(ReadError)
+type Trace = List<(Source, Answer)>
+type Definition = signal(Cell) | derived(Formula)
+
+// `within` is the scope that owns it and all of that one's ancestors.
+data Node { within: List<Scope>, definition: Definition, last: Trace? = none, run_count: Int = 0 }
+data Watcher { within: List<Scope>, watch: Watch, last: Trace? = none, owed: List<Text> = [] }
+data Model { nodes: Map<Source, Node> = Map(), watchers: List<Watcher> = [] }
+
+fn Model.answer(self, source: Source, path: [Source]) -> Answer {
+  node = @nodes.get(source) else return :failed(:disposed(source))
+  match node.definition {
+    :signal(cell) => :value(cell)
+    :derived(formula) => {
+      if path.has(source) { return :failed(:cycle(source)) }
+      (answer, trace) = @run(formula, path + [source])
+      if has_cycle(trace) { :failed(:cycle(source)) } else { answer }
+    }
+  }
+}
+
+// The path has the derived values that are under way, and is empty for an effect.
+fn Model.run(self, formula: Formula, path: [Source]) -> (Answer, Trace) {
+  var trace: Trace = []
+  answer = Answer.value(:number(compute(formula, source => {
+    if has_cycle(trace) and not path.is_empty() { fail ReadError.cycle(source) }
+    found = @answer(source, path)
+    trace.push((source, found))
+    match found {
+      :value(cell) => cell
+      :failed(error) => fail error
+    }
+  }))) catch error {
+    :failed(error)
+  }
+
+  (answer, trace)
+}
+
+fn has_cycle(trace: Trace) -> Bool { trace.any(((_, answer)) => answer is :failed(:cycle(_))) }
+
+// Counts a run of each value that this one needs, unless it would read just what it did last time.
+fn Model.need(edit self, source: Source, edit visited: Set<Source>) {
+  if not visited.add(source) { return }
+  some(:derived(formula)) = copy @nodes.get(source)?.definition else return
+  (_, trace) = @run(formula, [source])
+  if @nodes[source].last != trace { @nodes[source].run_count += 1 }
+  @nodes[source].last = trace
+  for (input, _) in trace { @need(input, edit visited) }
+}
+
+fn Model.get(edit self, source: Source) -> Answer {
+  var visited = Set<Source>()
+  @need(source, edit visited)
+  @answer(source, [])
+}
+
+fn Model.flush(edit self) -> List<Action<Watch, Text>> {
+  var actions = List<Action<Watch, Text>>()
+  for at in 0..@watchers.size {
+    (answer, trace) = @run(@watchers[at].watch.formula, [])
+    for (input, _) in trace { _ = @get(input) }
+
+    edit watcher = @watchers[at]
+    if watcher.last == trace { continue }
+    watcher.last = trace
+    for index, cleanup in watcher.owed { actions.insert(index, :cleanup(cleanup)) }
+    watcher.owed = []
+    match answer {
+      :value(:number(n)) => {
+        for command in reaction(watcher.watch, n).commands { actions.push(:command(command)) }
+        watcher.owed = reaction(watcher.watch, n).cleanups
+      }
+      :value(:link(_)) => panic("a formula gives a number")
+      :failed(error) => actions.push(:failed(watcher.watch, error))
+    }
+  }
+
+  actions
+}
+
+fn Model.dispose(edit self, scope: Scope) -> List<Text> {
+  owed = @watchers.filter(w => w.within.has(scope)).reversed().flat_map(w => w.owed)
+  @watchers.retain(watcher => not watcher.within.has(scope))
+  @nodes.retain((_, node) => not node.within.has(scope))
+  owed
+}
+
+// The two side by side.
+
+type Trial {
+  graph: Graph<Cell, Formula, Watch, Text>,
+  model: Model = Model {},
+  scopes: List<List<Scope>> = [],  // Each open scope, after its ancestors.
+  signals: List<Signal> = [],
+  sources: List<Source> = [],  // Some of these have been disposed.
+  effect_count: Int = 0,
+}
+
+fn Trial.add_scope(edit self) {
+  parent: List<Scope> = if @scopes.is_empty() or Sim.below(3) == 0 {
+    []
+  } else {
+    sim.one_of(@scopes)
+  }
+
+  scope = if parent.last() is some(outer) { @graph.child_scope(outer) } else { @graph.scope() }
+  @scopes.push(parent + [scope])
+}
+
+fn Trial.add_signal(edit self) {
+  within = sim.one_of(@scopes)
+  signal = @graph.signal(innermost(within), :number(0))
+  @model.nodes[signal.source] = Node { within, definition: :signal(:number(0)) }
+  @signals.push(signal)
+  @sources.push(signal.source)
+}
+
+fn Trial.add_derived(edit self) {
+  within = sim.one_of(@scopes)
+  formula = @some_formula()
+  source = @graph.derived(innermost(within), formula)
+  @model.nodes[source] = Node { within, definition: :derived(formula) }
+  @sources.push(source)
+}
+
+fn Trial.add_effect(edit self) {
+  within = sim.one_of(@scopes)
+  watch = Watch { name: @effect_count, formula: @some_formula() }
+  @effect_count += 1
+  @graph.effect(innermost(within), watch)
+  @model.watchers.push(Watcher { within, watch })
+}
+
+fn Trial.write(edit self) {
+  signal = sim.one_of(@signals.last_items(4))
+  cell: Cell = if Sim.below(4) == 0 { :link(@some_source()) } else { :number(Sim.below(3)) }
+  if edit @model.nodes.get(signal.source) is some(node) {
+    node.definition = :signal(cell)
+    @graph.set(signal, cell)
+  } else {
+    expect @graph.set(signal, cell) fails signals.Disposed {}
+    @add_signal()
+  }
+}
+
+fn Trial.read(edit self) {
+  source = @some_source()
+  answer = Answer.value(@graph.get(source)) catch error { :failed(error) }
+  expect answer == @model.get(source)
+
+  cycle = @graph.find_cycle(source)
+  expect cycle.is_empty() == (answer is not :failed(:cycle(_)))
+  for at, member in cycle {
+    expect @model.nodes[member].last?.last()?.0 == cycle[(at + 1) % cycle.size]
+  }
+}
+
+fn Trial.dispose(edit self) {
+  scope = innermost(sim.one_of(@scopes.last_items(2)))
+  expect @graph.dispose(scope) == @model.dispose(scope)
+  for within in @scopes {
+    expect @graph.is_open(innermost(within)) != within.has(scope)
+  }
+
+  @scopes.retain(within => not within.has(scope))
+  @add_scope()
+}
+
+// Recent sources are the likeliest to be alive, and make for deep graphs.
+fn Trial.some_source(self) -> Source { sim.one_of(@sources.last_items(sim.one_of([2, 8, 30]))) }
+
+fn Trial.some_formula(self) -> Formula {
+  match Sim.below(3) {
+    0 => :add(@some_source(), @some_source())
+    1 => :choose(@some_source(), @some_source(), @some_source())
+    else => :either(@some_source(), @some_source())
+  }
+}
+
+fn innermost(within: [Scope]) -> Scope { within[within.size - 1] }
+
+// A low limit on nesting has formulas postponed all the time.
+type LowNesting = Int where 1 <= it <= 6
+
+test "values, runs, commands and cleanups are all the model's" (max_nesting: LowNesting) {
+  var trial = Trial { graph: Graph.new(evaluate, react, max_nesting) }
+  for _ in 0..4 { trial.add_scope() }
+  for _ in 0..3 { trial.add_signal() }
+  for _ in 0..6 { trial.add_derived() }
+  for _ in 0..80 {
+    match Sim.below(40) {
+      0..=15 => trial.write()
+      16..=23 => trial.read()
+      24..=31 => expect trial.graph.flush() == trial.model.flush()
+      32..=33 => trial.add_effect()
+      34..=36 => trial.add_derived()
+      37 => trial.add_signal()
+      38 => trial.add_scope()
+      else => trial.dispose()
+    }
+
+    for source in trial.sources {
+      expect trial.graph.run_count(source) == trial.model.nodes.get(source)?.run_count
+    }
+  }
+
+  for within in trial.scopes {
+    expect trial.graph.dispose(innermost(within)) == trial.model.dispose(innermost(within))
+  }
+}
