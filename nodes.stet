@@ -24,6 +24,9 @@ type Node<Value: Owned, Formula: Owned> {
   // the nodes that nobody has looked at since.
   observers: Set<Source> = Set(),
   run_count: Size = 0,
+
+  // Where this node was last put in some run's list of reads.
+  read_position: Size = 0,
 }
 
 pub type Nodes<Value: Owned + Copy + Equal, Formula: Owned> {
@@ -97,6 +100,17 @@ pub fn Nodes.remove(edit self, node: Source) {
 pub fn Nodes.versioned(edit self, take value: Value) -> Outcome<Value> {
   @last_version += 1
   :value(Versioned { version: @last_version, shared: Frozen.of(value) })
+}
+
+// Adds a read to a run's list, unless it's a repeat. A repeat gets through if a nested run has read
+// the same source in between, which does no harm.
+pub fn Nodes.note_read(edit self, edit reads: List<Read<Value>>, source: Source) {
+  if @has(source) {
+    if reads.get(@at(source).read_position)?.source == source { return }
+    @at(source).read_position = reads.size
+  }
+
+  reads.push(Read { source, seen: @observe(source) })
 }
 
 pub fn Nodes.record_run(edit self, node: Source, take reads: List<Read<Value>>) {

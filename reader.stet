@@ -65,8 +65,8 @@ pub fn Reader.get(edit self, handle: any Readable) -> Value fails ReadError | Po
   source = handle.as_source()
   if not @run.is_postponed { @refresh(source) }
   if @run.is_postponed { fail Postponed { source } }
+  @nodes.note_read(edit @run.reads, source)
   seen = @nodes.observe(source)
-  @run.reads.push(Read { source, seen })
   if seen is :circular and @run.nesting > 0 { @run.cycle = source }
   value_of(source, seen)
 }
