@@ -11,7 +11,9 @@ import ./nodes { Nodes, Read }
 import ./outcomes { Outcome, ReadError, is_same, value_of }
 
 // How many formulas may be under way at once, each inside a read by the one before.
-pub type Nesting = Int where it >= 1
+pub type Nesting = Int where 1 <= it <= deepest_nesting
+
+const deepest_nesting = 200
 
 // Stops a formula that will be run again later. Let it pass: catching it changes nothing.
 pub type Postponed { source: Source }
@@ -120,10 +122,13 @@ fn Reader.step(edit self) {
   top = @stack.size - 1
   match check(@nodes, edit @stack[top]) {
     :needs(stale) => return @begin(stale)
-    :changed => if not @recompute(@stack[top]) {
-      @stack[top].was_postponed = true
-      @run.is_postponed = not @run.is_anchor
-      return
+    :changed => {
+      is_done = @recompute(@stack[top]) catch TooDeep {} { panic("deep formulas are postponed") }
+      if not is_done {
+        @stack[top].was_postponed = true
+        @run.is_postponed = not @run.is_anchor
+        return
+      }
     }
     :unchanged => {}
   }
@@ -155,6 +160,10 @@ fn check<Value: Owned + Copy + Equal, Formula: Owned>(
 
 // Runs a node's formula. Returns false, and keeps nothing of the run, if it was postponed.
 fn Reader.recompute(edit self, frame: Frame) -> Bool {
+  // Postponing keeps within this. It shows the compiler that a user's formulas don't recurse
+  // forever.
+  max_depth deepest_nesting
+
   formula = @nodes.formula(frame.node)
   program = @program
   nesting = @run.nesting + 1

@@ -1,5 +1,5 @@
 // A small user of the package, for the other tests to share.
-import signals { Graph, Reaction, Reader, Source }
+import signals { Graph, Nesting, Reaction, Reader, Source }
 
 pub type Formula =
   | sum(List<Source>)
@@ -11,7 +11,9 @@ pub data Show { name: Text, sources: List<Source> }
 
 pub type Numbers = Graph<Int, Formula, Show, Text>
 
-pub fn new_graph() -> Numbers { Numbers.new(evaluate, react) }
+pub fn new_graph(max_nesting: Nesting = 100) -> Numbers {
+  Numbers.new(evaluate, react, max_nesting)
+}
 
 fn evaluate(formula: Formula, edit reader: Reader<Int, Formula>) -> Int {
   match formula {

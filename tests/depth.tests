@@ -24,11 +24,11 @@ test "a chain can be far deeper than the native stack" {
   expect graph.run_count(last) == 3
 }
 
-test "a formula that catches every failure still gets the right value" {
-  var graph = new_graph()
+test "a formula that catches every failure still gets the right value, at any limit" {
+  var graph = new_graph(each(1, 100, 200))
   scope = graph.scope()
   var last = graph.signal(scope, 7).source
-  for _ in 0..1000 { last = graph.derived(scope, :or_zero(last)) }
+  for _ in 0..2500 { last = graph.derived(scope, :or_zero(last)) }
   expect graph.get(last) == 7
 }
 
