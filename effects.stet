@@ -28,6 +28,11 @@ pub type Effects<Effect: Owned + Copy, Command: Owned + Copy> {
 pub fn Effects.new() -> Effects<Effect, Command> { Effects { live: Map(), added: 0 } }
 
 pub fn Effects.add(edit self, node: Source, take tag: Effect) {
+  claim @is_live(node) and @owed(node).size == 0
+  claim every other: Source {
+    other == node or identical(@live.get(other), (old @live).get(other))
+  }
+
   @live[node] = Entry { birth: @added, tag, cleanups: [] }
   @added += 1
 }
@@ -36,37 +41,92 @@ pub fn Effects.tag(self, node: Source) -> read Effect { @entry(node).tag }
 
 // Returns those of the nodes that are live effects.
 pub fn Effects.oldest_first(self, nodes: [Source]) -> List<Source> {
+  claim every node: Source { result.has(node) == (nodes.has(node) and @is_live(node)) }
+  claim is_permutation(result, nodes.filter(node => @is_live(node)))
+  claim every i in 1..result.size { @entry(result[i - 1]).birth <= @entry(result[i]).birth }
+
   nodes.filter(node => @live.has(node)).sorted_by(node => @entry(node).birth)
 }
 
 // Swaps each effect's old cleanups for its new ones. All of the old ones come before any command,
 // so that one effect can take over what another has just let go of.
-pub fn Effects.finish(
-  edit self,
-  take runs: List<Finished<Command>>,
-) -> List<Action<Effect, Command>> {
-  var actions = List<Action<Effect, Command>>()
-  for run in reverse runs {
-    for cleanup in replace(edit @entry(run.node).cleanups, []) { actions.push(:cleanup(cleanup)) }
+pub fn Effects.finish(edit self, runs: [Finished<Command>]) -> List<Action<Effect, Command>> {
+  claim every cleanup: Command {
+    times_handed_back(result, cleanup) + @times_owed(cleanup)
+      == (old self).times_owed(cleanup) + runs.sum(run => times_promised(run, cleanup))
   }
 
-  for run in take runs {
-    match take run.ending {
+  var expired = List<List<Command>>(), requested = List<Action<Effect, Command>>()
+  for at, run in runs {
+    invariant every cleanup: Command {
+      expired.sum(each => copies(each, cleanup)) + @times_owed(cleanup)
+        == (old self).times_owed(cleanup)
+          + runs[..at].sum(earlier => times_promised(earlier, cleanup))
+    }
+
+    invariant every action in requested { action is not :cleanup(_) }
+
+    expired.push(replace(edit @entry(run.node).cleanups, []))
+    match run.ending {
       :reacted(reaction) => {
-        for command in take reaction.commands { actions.push(:command(command)) }
+        for command in reaction.commands { requested.push(:command(command)) }
         @entry(run.node).cleanups = reaction.cleanups
       }
-      :failed(error) => actions.push(:failed(@tag(run.node), error))
+      :failed(error) => requested.push(:failed(@tag(run.node), error))
     }
   }
 
+  var actions = List<Action<Effect, Command>>()
+  for at, cleanups in reverse expired {
+    invariant every cleanup: Command {
+      times_handed_back(actions, cleanup) == expired[at..].sum(each => copies(each, cleanup))
+    }
+
+    for index, next in cleanups {
+      invariant every cleanup: Command {
+        times_handed_back(actions, cleanup)
+          == expired[at + 1..].sum(each => copies(each, cleanup))
+            + copies(cleanups[..index], cleanup)
+      }
+
+      actions.push(:cleanup(next))
+    }
+  }
+
+  actions.append(requested)
   actions
 }
 
 // Removes the effects among the nodes, and returns their cleanups, the newest effect's first.
 pub fn Effects.stop(edit self, nodes: [Source]) -> List<Command> {
+  // Each cleanup is either returned or still owed, and never both.
+  claim every cleanup: Command {
+    copies(result, cleanup) + @times_owed(cleanup) == (old self).times_owed(cleanup)
+  }
+
+  claim every node: Source {
+    if nodes.has(node) {
+      not @is_live(node)
+    } else {
+      identical(@live.get(node), (old @live).get(node))
+    }
+  }
+
   var cleanups = List<Command>()
-  for node in reverse @oldest_first(nodes) {
+  stopping = @oldest_first(nodes)
+  for at, node in reverse stopping {
+    invariant every cleanup: Command {
+      copies(cleanups, cleanup) + @times_owed(cleanup) == (old self).times_owed(cleanup)
+    }
+
+    invariant every other: Source {
+      if stopping[at..].has(other) {
+        not @is_live(other)
+      } else {
+        identical(@live.get(other), (old @live).get(other))
+      }
+    }
+
     if @live.swap_remove(node) is some(entry) { cleanups.append(entry.cleanups) }
   }
 
@@ -75,4 +135,29 @@ pub fn Effects.stop(edit self, nodes: [Source]) -> List<Command> {
 
 fn Effects.entry(self, node: Source) -> edit Entry<Effect, Command> {
   @live.get(node) else panic("the effect is live")
+}
+
+pub spec fn Effects.is_live(self, node: Source) -> Bool { @live.has(node) }
+
+pub spec fn Effects.owed(self, node: Source) -> [Command] {
+  if @live.get(node) is some(entry) { entry.cleanups } else { [] }
+}
+
+pub spec fn Effects.times_owed(self, cleanup: Command) -> Int {
+  @live.values().sum(entry => copies(entry.cleanups, cleanup))
+}
+
+pub spec fn copies<Command: Exact>(commands: [Command], command: Command) -> Int {
+  commands.count(each => identical(each, command))
+}
+
+pub spec fn times_handed_back<Effect: Owned, Command: Owned>(
+  actions: [Action<Effect, Command>],
+  cleanup: Command,
+) -> Int {
+  actions.count(action => action is :cleanup(each) and identical(each, cleanup))
+}
+
+spec fn times_promised<Command: Owned>(run: Finished<Command>, cleanup: Command) -> Int {
+  if run.ending is :reacted(reaction) { copies(reaction.cleanups, cleanup) } else { 0 }
 }
