@@ -14,6 +14,17 @@ Disposed is Shown {
 type Owner<Member: Owned + Copy> { parent: Scope?, children: Set<Scope>, members: List<Member> }
 
 pub type Scopes<Member: Owned + Copy> { owners: Map<Scope, Owner<Member>>, opened: Size }
+  claim every scope, _ in @owners { scope.number < @opened }
+
+  // Parents and children agree, and a parent is the older of the two.
+  claim every scope, owner in @owners {
+    if owner.parent is some(parent) {
+      parent.number < scope.number and @owners.has(parent) and @owners[parent].children.has(scope)
+    }
+  }
+  claim every scope, owner in @owners {
+    every child in owner.children { @owners.has(child) and @owners[child].parent == scope }
+  }
 
 pub fn Scopes.new() -> Scopes<Member> { Scopes { owners: Map(), opened: 0 } }
 
@@ -21,37 +32,137 @@ pub fn Scopes.is_open(self, scope: Scope) -> Bool { @owners.has(scope) }
 
 pub fn Scopes.open(edit self, parent: Scope?) -> Scope {
   require if parent is some(outer) { @is_open(outer) }
+  claim not (old self).is_open(result) and @is_open(result) and @owners[result].parent == parent
 
   scope = Scope { number: @opened }
   @opened += 1
   @owners[scope] = Owner { parent, children: Set(), members: [] }
-  if parent is some(outer) { @owner(outer).children.add(scope) }
+  if parent is some(outer) { @owners[outer].children.add(scope) }
   scope
 }
 
 pub fn Scopes.adopt(edit self, scope: Scope, take member: Member) {
   require @is_open(scope)
+  claim @owns(scope, old member)
 
-  @owner(scope).members.push(member)
+  @owners[scope].members.push(member)
 }
 
 // Closes a scope and all that are inside it, and returns their members.
 pub fn Scopes.close(edit self, scope: Scope) -> List<Member> {
-  if not @is_open(scope) { return [] }
-  if @owner(scope).parent is some(parent) { @owner(parent).children.swap_remove(scope) }
+  claim every other: Scope {
+    @is_open(other) == ((old self).is_open(other) and not (old self).is_within(other, scope))
+  }
+
+  claim every other, owner in @owners { identical(owner.members, (old @owners)[other].members) }
+  claim every other, owner in old @owners {
+    if not @is_open(other) {
+      every member in owner.members { holds(result, member) }
+    }
+  }
+
+  claim every member in result {
+    any other, owner in old @owners { not @is_open(other) and holds(owner.members, member) }
+  }
+
+  spec before = self
+  if not @is_open(scope) {
+    prove every other: Scope { not before.is_within(other, scope) }
+    return []
+  }
+
+  if @owners[scope].parent is some(parent) { @owners[parent].children.swap_remove(scope) }
 
   var members = List<Member>(), closing: List<Scope> = [scope]
   while closing.pop() is some(next) {
     decreases @owners.size
+    invariant every other, owner in @owners {
+      before.owners.has(other)
+        and owner.parent == before.owners[other].parent
+        and identical(owner.members, before.owners[other].members)
+    }
+
+    invariant every other, owner in @owners {
+      every child: Scope {
+        owner.children.has(child) == (child != scope and before.owners[other].children.has(child))
+      }
+    }
+
+    invariant closing.has(scope) or not @owners.has(scope)
+    invariant every other in closing { before.is_within(other, scope) }
+    invariant every other in closing {
+      other == scope or (before.owners[other].parent is some(parent) and not @owners.has(parent))
+    }
+
+    invariant every other, owner in before.owners {
+      if not @owners.has(other) {
+        before.is_within(other, scope)
+          and (other == scope or (owner.parent is some(parent) and not @owners.has(parent)))
+      }
+    }
+
+    invariant every other, owner in @owners {
+      if owner.parent is some(parent) { @owners.has(parent) or closing.has(other) }
+    }
+
+    invariant every other, owner in before.owners {
+      if not @owners.has(other) {
+        every member in owner.members { holds(members, member) }
+      }
+    }
+
+    invariant every member in members {
+      any other, owner in before.owners { not @owners.has(other) and holds(owner.members, member) }
+    }
 
     owner = @owners.swap_remove(next) else panic("a scope's children are open")
     members.extend(owner.members)
-    for child in owner.children { closing.push(child) }
+    closing.append(owner.children.into_list())
+  }
+
+  prove every other: Scope {
+    if before.is_within(other, scope) { not @owners.has(other) }
+  } by {
+    closed_throughout(before, @owners, other, scope)
   }
 
   members
 }
 
-fn Scopes.owner(self, scope: Scope) -> edit Owner<Member> {
-  @owners.get(scope) else panic("the scope is open")
+// Whether a scope is open, and is `outer` or was opened somewhere inside it.
+pub spec fn Scopes.is_within(self, scope: Scope, outer: Scope) -> Bool {
+  decreases scope.number
+  claim if result { @owners.has(outer) and outer.number <= scope.number }
+
+  owner = @owners.get(scope) else return false
+  scope == outer
+    or (owner.parent is some(parent) and parent.number < scope.number and @is_within(parent, outer))
+}
+
+pub spec fn Scopes.owns(self, scope: Scope, member: Member) -> Bool {
+  @owners.get(scope) is some(owner) and holds(owner.members, member)
+}
+
+pub spec fn holds<Member: Exact>(members: [Member], member: Member) -> Bool {
+  any each in members { identical(each, member) }
+}
+
+// If `outer` is gone and no scope that's left has lost its parent, all that was within it is gone.
+proof fn closed_throughout<Member: Owned + Copy>(
+  before: Scopes<Member>,
+  left: Map<Scope, Owner<Member>>,
+  scope: Scope,
+  outer: Scope,
+) {
+  require not left.has(outer)
+  require every other, _ in left {
+    before.owners.get(other)?.parent is not some(parent) or left.has(parent)
+  }
+
+  decreases scope.number
+  claim if before.is_within(scope, outer) { not left.has(scope) }
+
+  if before.owners.get(scope)?.parent is some(parent) and parent.number < scope.number {
+    closed_throughout(before, left, parent, outer)
+  }
 }

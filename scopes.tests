@@ -19,7 +19,7 @@ test "a closed scope leaves nothing behind in its parent" {
   var scopes = Scopes<Int>.new()
   page = scopes.open(none)
   for _ in 0..100 { _ = scopes.close(scopes.open(page)) }
-  expect scopes.owners.size == 1 and scopes.owner(page).children.is_empty()
+  expect scopes.owners.size == 1 and scopes.owners[page].children.is_empty()
 }
 
 test "scopes can be nested to any depth" {
