@@ -87,14 +87,48 @@ pub fn Nodes.add_effect(edit self) -> Source {
 }
 
 pub fn Nodes.write(edit self, signal: Source, take value: Value) {
+  claim if (old self).is_sound() { @is_sound() }
+
   if @store(signal, @versioned(value)) { @mark_dependants(signal) }
 }
 
 pub fn Nodes.remove(edit self, node: Source) {
+  require @has(node)
+  claim every other: Source { @has(other) == (other != node and (old self).has(other)) }
+  claim if (old self).is_sound() { @is_sound() }
+
   @mark_dependants(node)
+  prove if (old self).is_sound() { @is_sound() }
+  prove if (old self).is_sound() {
+    every other: Source {
+      if @is_fresh(other) {
+        every earlier in @at(other).reads { earlier.source != node }
+      }
+    }
+  }
+
+  spec marked = self
   @record_reads(node, [])
-  @due.swap_remove(node)
-  _ = @all.remove(Id.from_number(node.number))
+  @drop(node)
+  prove every other: Source {
+    other == node
+      or (@has(other) == marked.has(other)
+        and @is_fresh(other) == marked.is_fresh(other)
+        and @is_effect(other) == marked.is_effect(other)
+        and @due.has(other) == marked.due.has(other))
+  }
+
+  prove every other: Source {
+    if @has(other) {
+      other != node
+        and identical(@at(other).reads, marked.at(other).reads)
+        and identical(@at(other).outcome, marked.at(other).outcome)
+    }
+  }
+
+  prove every source: Source, other: Source {
+    source == node or other == node or @notifies(source, other) == marked.notifies(source, other)
+  }
 }
 
 pub fn Nodes.versioned(edit self, take value: Value) -> Outcome<Value> {
@@ -141,8 +175,12 @@ pub fn Nodes.store(edit self, node: Source, take outcome: Outcome<Value>) -> Boo
 }
 
 fn Nodes.record_reads(edit self, node: Source, take reads: List<Read<Value>>) {
+  claim @is_same_apart_from(old self, node)
+
   earlier = replace(edit @at(node).reads, reads)
   for at, dropped in earlier {
+    invariant @is_same_apart_from(old self, node)
+
     is_still_read = @reads(node).get(at)?.source == dropped.source
     if not is_still_read and @has(dropped.source) {
       @at(dropped.source).observers.swap_remove(node)
@@ -151,9 +189,48 @@ fn Nodes.record_reads(edit self, node: Source, take reads: List<Read<Value>>) {
 }
 
 fn Nodes.mark_dependants(edit self, changed: Source) {
+  claim @is_marked_from(old self)
+  claim every node: Source {
+    if @is_fresh(node) { not (old self).notifies(changed, node) }
+  }
+
+  claim every source: Source, node: Source {
+    if (old self).notifies(source, node) and @is_fresh(node) {
+      @still_notifies(old self, source, node)
+    }
+  }
+
+  spec before = self
   var marked: List<Source> = [changed]
   while marked.pop() is some(source) {
-    for observer in replace(edit @at(source).observers, Set()) {
+    invariant @is_marked_from(before)
+    invariant every node: Source {
+      if @is_fresh(node) and before.notifies(changed, node) { marked.has(changed) }
+    }
+
+    invariant every input: Source, node: Source {
+      if before.notifies(input, node) and @is_fresh(node) {
+        @notifies(input, node) and (marked.has(input) or @still_notifies(before, input, node))
+      }
+    }
+
+    observers = replace(edit @at(source).observers, Set()).into_list()
+    for at, observer in observers {
+      invariant @is_marked_from(before)
+      invariant every node: Source {
+        if @is_fresh(node) and before.notifies(changed, node) {
+          marked.has(changed) or observers[at..].has(node)
+        }
+      }
+
+      invariant every input: Source, node: Source {
+        if before.notifies(input, node) and @is_fresh(node) {
+          observers[at..].has(node)
+            or (@notifies(input, node)
+              and (marked.has(input) or @still_notifies(before, input, node)))
+        }
+      }
+
       if @at(observer).colour != :fresh { continue }
       @at(observer).colour = :stale
       if @at(observer).role is :effect { @due.add(observer) } else { marked.push(observer) }
@@ -165,6 +242,97 @@ fn Nodes.add(edit self, take node: Node<Value, Formula>) -> Source {
   Source { number: @all.add(node).number() }
 }
 
+fn Nodes.drop(edit self, node: Source) {
+  claim every other: Source { @has(other) == (other != node and (old self).has(other)) }
+  claim every other: Source {
+    if @has(other) { identical(@at(other), (old self).at(other)) }
+  }
+
+  claim every other: Source { @due.has(other) == (other != node and (old @due).has(other)) }
+
+  prove every other: Source {
+    other == node
+      or Id<Node<Value, Formula>>.from_number(other.number) != Id.from_number(node.number)
+  }
+
+  @due.swap_remove(node)
+  _ = @all.remove(Id.from_number(node.number))
+}
+
 fn Nodes.at(self, node: Source) -> edit Node<Value, Formula> {
   @all.at(Id.from_number(node.number))
+}
+
+// The claims above are written in these terms.
+
+// Nothing that's marked as up to date is out of date, and every effect that may be is due to run.
+pub spec fn Nodes.is_sound(self) -> Bool {
+  (every node: Source {
+    if @is_fresh(node) {
+      every earlier in @at(node).reads { @is_current(node, earlier) }
+    }
+  })
+    and every node: Source {
+      if @is_effect(node) { @is_fresh(node) or @due.has(node) }
+    }
+}
+
+// A read would find what it found before, and the node will be told if that changes.
+spec fn Nodes.is_current(self, node: Source, earlier: Read<Value>) -> Bool {
+  if not @has(earlier.source) {
+    return earlier.seen is :failed(:disposed(gone)) and gone == earlier.source
+  }
+
+  @is_fresh(earlier.source)
+    and not @is_effect(earlier.source)
+    and @notifies(earlier.source, node)
+    and @at(earlier.source).outcome is some(now)
+    and is_same(earlier.seen, now)
+}
+
+spec fn Nodes.is_fresh(self, node: Source) -> Bool { @has(node) and @at(node).colour == :fresh }
+
+spec fn Nodes.is_effect(self, node: Source) -> Bool { @has(node) and @at(node).role is :effect }
+
+spec fn Nodes.notifies(self, source: Source, node: Source) -> Bool {
+  @has(source) and @at(source).observers.has(node)
+}
+
+spec fn Nodes.still_notifies(
+  self,
+  before: Nodes<Value, Formula>,
+  source: Source,
+  node: Source,
+) -> Bool {
+  @notifies(source, node) and (@is_effect(source) or @is_fresh(source) == before.is_fresh(source))
+}
+
+// Marking only makes nodes stale, and each effect that it makes stale is due.
+spec fn Nodes.is_marked_from(self, before: Nodes<Value, Formula>) -> Bool {
+  every node: Source {
+    @has(node) == before.has(node)
+      and @is_effect(node) == before.is_effect(node)
+      and (not @is_fresh(node) or before.is_fresh(node))
+      and (@due.has(node)
+        or not (before.due.has(node)
+          or (@is_effect(node) and before.is_fresh(node) and not @is_fresh(node))))
+      and (not @has(node)
+        or (identical(@at(node).reads, before.at(node).reads)
+          and identical(@at(node).outcome, before.at(node).outcome)))
+  }
+}
+
+// Only what `changed` reads and observes may differ.
+spec fn Nodes.is_same_apart_from(self, before: Nodes<Value, Formula>, changed: Source) -> Bool {
+  identical(@due, before.due)
+    and (every node: Source {
+      @has(node) == before.has(node)
+        and @is_effect(node) == before.is_effect(node)
+        and @is_fresh(node) == before.is_fresh(node)
+        and (not @has(node) or identical(@at(node).outcome, before.at(node).outcome))
+        and (not @has(node) or node == changed or identical(@at(node).reads, before.at(node).reads))
+    })
+    and every source: Source, node: Source {
+      node == changed or @notifies(source, node) == before.notifies(source, node)
+    }
 }

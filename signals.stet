@@ -98,14 +98,26 @@ pub fn Graph.run_count(self, source: Source) -> Size? {
 }
 
 pub fn Graph.set(edit self, signal: Signal, take value: Value) fails Disposed {
+  claim fails == not (old @reader.nodes).has(signal.source)
+  claim if fails { identical(self, old self) }
+  claim if (old @reader.nodes).is_sound() { @reader.nodes.is_sound() }
+
   if not @reader.nodes.has(signal.source) { fail Disposed {} }
   @reader.nodes.write(signal.source, value)
 }
 
 // Makes all of the writes in order, or none of them if any signal has been disposed.
 pub fn Graph.set_all(edit self, writes: [(Signal, Value)]) fails Disposed {
+  claim fails == writes.any(((signal, _)) => not (old @reader.nodes).has(signal.source))
+  claim if fails { identical(self, old self) }
+  claim if (old @reader.nodes).is_sound() { @reader.nodes.is_sound() }
+
   if writes.any(((signal, _)) => not @reader.nodes.has(signal.source)) { fail Disposed {} }
-  for (signal, value) in writes { @reader.nodes.write(signal.source, value) }
+  for (signal, value) in writes {
+    invariant if (old @reader.nodes).is_sound() { @reader.nodes.is_sound() }
+
+    @reader.nodes.write(signal.source, value)
+  }
 }
 
 // Ends a batch, which is all the writes since the last flush. Runs each effect that's new or whose
@@ -124,7 +136,14 @@ pub fn Graph.flush(edit self) -> List<Action<Effect, Command>> {
 // Removes a scope, the scopes inside it and all that they own. Returns their effects' outstanding
 // cleanups, newest effect first. A second call does nothing.
 pub fn Graph.dispose(edit self, scope: Scope) -> List<Command> {
+  claim if (old @reader.nodes).is_sound() { @reader.nodes.is_sound() }
+
   members = @scopes.close(scope)
-  for member in members { @reader.nodes.remove(member) }
+  for member in members {
+    invariant if (old @reader.nodes).is_sound() { @reader.nodes.is_sound() }
+
+    @reader.nodes.remove(member)
+  }
+
   @effects.stop(members)
 }
