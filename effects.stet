@@ -43,6 +43,7 @@ pub fn Effects.tag(self, node: Source) -> read Effect { @entry(node).tag }
 pub fn Effects.oldest_first(self, nodes: [Source]) -> List<Source> {
   claim every node: Source { result.has(node) == (nodes.has(node) and @is_live(node)) }
   claim is_permutation(result, nodes.filter(node => @is_live(node)))
+  claim if nodes.all_distinct(node => node) { result.all_distinct(node => node) }
   claim every i in 1..result.size { @entry(result[i - 1]).birth <= @entry(result[i]).birth }
 
   nodes.filter(node => @live.has(node)).sorted_by(node => @entry(node).birth)

@@ -153,7 +153,14 @@ pub fn Nodes.record_run(edit self, node: Source, take reads: List<Read<Value>>) 
 }
 
 // Returns the effects that have been added or marked since the last call, each of them once.
-pub fn Nodes.take_due(edit self) -> List<Source> { replace(edit @due, Set()).into_list() }
+pub fn Nodes.take_due(edit self) -> List<Source> {
+  claim result.all_distinct(node => node)
+  claim every node: Source { result.has(node) == (old self).is_due(node) }
+
+  due = @due.keys()
+  @due = Set()
+  due
+}
 
 pub fn Nodes.mark_busy(edit self, node: Source) { @at(node).colour = :busy }
 
@@ -289,6 +296,8 @@ spec fn Nodes.is_current(self, node: Source, earlier: Read<Value>) -> Bool {
     and @at(earlier.source).outcome is some(now)
     and is_same(earlier.seen, now)
 }
+
+pub spec fn Nodes.is_due(self, node: Source) -> Bool { @due.has(node) }
 
 spec fn Nodes.is_fresh(self, node: Source) -> Bool { @has(node) and @at(node).colour == :fresh }
 

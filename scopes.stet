@@ -143,6 +143,10 @@ pub spec fn Scopes.owns(self, scope: Scope, member: Member) -> Bool {
   @owners.get(scope) is some(owner) and holds(owner.members, member)
 }
 
+pub spec fn Scopes.owns_within(self, outer: Scope, member: Member) -> Bool {
+  any scope, owner in @owners { @is_within(scope, outer) and holds(owner.members, member) }
+}
+
 pub spec fn holds<Member: Exact>(members: [Member], member: Member) -> Bool {
   any each in members { identical(each, member) }
 }

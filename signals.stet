@@ -4,7 +4,7 @@
 
 pub module
 
-import ./effects { Effects, Finished }
+import ./effects { Effects, Finished, copies }
 import ./handles
 import ./outcomes
 import ./reader
@@ -124,8 +124,22 @@ pub fn Graph.set_all(edit self, writes: [(Signal, Value)]) fails Disposed {
 // inputs have changed, and returns what the caller should do, in order: the old cleanups of those
 // effects, newest effect first, and then their commands, oldest effect first.
 pub fn Graph.flush(edit self) -> List<Action<Effect, Command>> {
+  claim before Reader.run_effect(_, node, _) {
+    (old @effects).is_live(node) and Reader.run_effect(node: node) never called
+  }
+
+  claim every effect: Source {
+    if (old @reader.nodes).is_due(effect) and (old @effects).is_live(effect) {
+      Reader.run_effect(node: effect) called
+    }
+  }
+
   var runs = List<Finished<Command>>()
-  for node in @effects.oldest_first(@reader.nodes.take_due()) {
+  due = @effects.oldest_first(@reader.nodes.take_due())
+  for at, node in due {
+    invariant every later in due[at..] { Reader.run_effect(node: later) never called }
+    invariant every earlier in due[..at] { Reader.run_effect(node: earlier) called }
+
     ending = @reader.run_effect(node, (edit reads) => @react(@effects.tag(node), edit reads))
     runs.push(Finished { node, ending: ending else continue })
   }
@@ -136,10 +150,34 @@ pub fn Graph.flush(edit self) -> List<Action<Effect, Command>> {
 // Removes a scope, the scopes inside it and all that they own. Returns their effects' outstanding
 // cleanups, newest effect first. A second call does nothing.
 pub fn Graph.dispose(edit self, scope: Scope) -> List<Command> {
+  claim every other: Scope {
+    @is_open(other) == ((old self).is_open(other) and not (old @scopes).is_within(other, scope))
+  }
+
+  // A node is gone if one of those scopes owned it, and is otherwise kept.
+  claim every node: Source {
+    if (old @scopes).owns_within(scope, node) {
+      not @reader.nodes.has(node) and not @effects.is_live(node)
+    } else {
+      @reader.nodes.has(node) == (old @reader.nodes).has(node)
+        and @effects.is_live(node) == (old @effects).is_live(node)
+        and identical(@effects.owed(node), (old @effects).owed(node))
+    }
+  }
+
+  claim every cleanup: Command {
+    copies(result, cleanup) + @effects.times_owed(cleanup) == (old @effects).times_owed(cleanup)
+  }
+
   claim if (old @reader.nodes).is_sound() { @reader.nodes.is_sound() }
 
   members = @scopes.close(scope)
-  for member in members {
+  prove every node: Source { members.has(node) == (old @scopes).owns_within(scope, node) }
+  for at, member in members {
+    invariant every node: Source {
+      @reader.nodes.has(node) == ((old @reader.nodes).has(node) and not members[..at].has(node))
+    }
+
     invariant if (old @reader.nodes).is_sound() { @reader.nodes.is_sound() }
 
     @reader.nodes.remove(member)
