@@ -116,10 +116,6 @@ pub fn Effects.stop(edit self, nodes: [Source]) -> List<Command> {
   var cleanups = List<Command>()
   stopping = @oldest_first(nodes)
   for at, node in reverse stopping {
-    invariant every cleanup: Command {
-      copies(cleanups, cleanup) + @times_owed(cleanup) == (old self).times_owed(cleanup)
-    }
-
     invariant every other: Source {
       if stopping[at..].has(other) {
         not @is_live(other)

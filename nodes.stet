@@ -99,6 +99,8 @@ pub fn Nodes.remove(edit self, node: Source) {
 
   @mark_dependants(node)
   prove if (old self).is_sound() { @is_sound() }
+
+  // Whatever read this node is now stale, so nothing that's fresh can tell that it's gone.
   prove if (old self).is_sound() {
     every other: Source {
       if @is_fresh(other) {
@@ -186,8 +188,6 @@ fn Nodes.record_reads(edit self, node: Source, take reads: List<Read<Value>>) {
 
   earlier = replace(edit @at(node).reads, reads)
   for at, dropped in earlier {
-    invariant @is_same_apart_from(old self, node)
-
     is_still_read = @reads(node).get(at)?.source == dropped.source
     if not is_still_read and @has(dropped.source) {
       @at(dropped.source).observers.swap_remove(node)
@@ -256,11 +256,6 @@ fn Nodes.drop(edit self, node: Source) {
   }
 
   claim every other: Source { @due.has(other) == (other != node and (old @due).has(other)) }
-
-  prove every other: Source {
-    other == node
-      or Id<Node<Value, Formula>>.from_number(other.number) != Id.from_number(node.number)
-  }
 
   @due.swap_remove(node)
   _ = @all.remove(Id.from_number(node.number))

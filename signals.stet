@@ -113,11 +113,7 @@ pub fn Graph.set_all(edit self, writes: [(Signal, Value)]) fails Disposed {
   claim if (old @reader.nodes).is_sound() { @reader.nodes.is_sound() }
 
   if writes.any(((signal, _)) => not @reader.nodes.has(signal.source)) { fail Disposed {} }
-  for (signal, value) in writes {
-    invariant if (old @reader.nodes).is_sound() { @reader.nodes.is_sound() }
-
-    @reader.nodes.write(signal.source, value)
-  }
+  for (signal, value) in writes { @reader.nodes.write(signal.source, value) }
 }
 
 // Ends a batch, which is all the writes since the last flush. Runs each effect that's new or whose
@@ -177,8 +173,6 @@ pub fn Graph.dispose(edit self, scope: Scope) -> List<Command> {
     invariant every node: Source {
       @reader.nodes.has(node) == ((old @reader.nodes).has(node) and not members[..at].has(node))
     }
-
-    invariant if (old @reader.nodes).is_sound() { @reader.nodes.is_sound() }
 
     @reader.nodes.remove(member)
   }
