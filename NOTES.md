@@ -12,3 +12,12 @@
 5. Once I dispose of a scope, nothing that it owned runs again, and other scopes keep what they own.
 6. Every cleanup is handed back to me exactly once.
 7. A cycle is reported to me. It never hangs or crashes my program, and everything works again once I break it.
+
+## Other rules
+- An effect that's disposed before its first flush never runs, and has no cleanups.
+- Disposing of a scope a second time does nothing, and returns no cleanups.
+- Disposing of a value counts as a change to whatever read it, even in another scope.
+- An effect that fails gives no commands, but its earlier cleanups are still handed back.
+- A NaN isn't equal to itself, so writing one always counts as a change. Leaving one alone doesn't.
+- A run that's postponed doesn't count in `run_count`. Effects are never postponed.
+- `max_nesting` is from 1 to 200.
