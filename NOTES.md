@@ -3,6 +3,7 @@
 ## Open questions
 - SPEC.md speaks of one function that evaluates a tag. A derived value gives a value and an effect gives commands, so the package takes one function for each, and each has its own type of tag. An effect then can't return a value by mistake. Is that acceptable?
 - SPEC.md only says that effects belong to scopes. Here signals and derived values do too, since otherwise their memory could never be freed.
+- A `max_nesting` of 1 counts as 2, since with no room for a second formula, a total of n stale values has to start again n times. Should 1 be refused instead? That would break callers who pass it.
 
 ## Rules that must always hold
 1. A value that I read is the one that I'd get by working everything out again from the signals.
@@ -12,6 +13,7 @@
 5. Once I dispose of a scope, nothing that it owned runs again, and other scopes keep what they own.
 6. Every cleanup is handed back to me exactly once.
 7. A cycle is reported to me. It never hangs or crashes my program, and everything works again once I break it.
+8. However deep or wide my graph is, a read calls each formula no more often than README.md says.
 
 ## Other rules
 - An effect that's disposed before its first flush never runs, and has no cleanups.
@@ -20,4 +22,4 @@
 - An effect that fails gives no commands, but its earlier cleanups are still handed back.
 - A NaN isn't equal to itself, so writing one always counts as a change. Leaving one alone doesn't.
 - A run that's postponed doesn't count in `run_count`. Effects are never postponed.
-- `max_nesting` is from 1 to 200.
+- `max_nesting` is from 1 to 200, and 1 counts as 2.

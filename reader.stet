@@ -2,9 +2,14 @@
 //
 // Checking what a node read takes no recursion, but a formula that reads a stale value has to wait
 // for it on the native stack. To keep a long chain from overflowing that, a read that's nested too
-// deeply postpones the formulas that are waiting, back to the nearest anchor. Their nodes stay on
-// the Reader's own stack, and run again once what they need is ready. Formulas can have no side
-// effects, so that only costs time.
+// deeply postpones the formula that makes it. Its node stays on the Reader's own stack, and runs
+// again once what it needs is ready. Formulas can have no side effects, so that only costs time.
+//
+// The formulas that are waiting for it are postponed too, back to the nearest one that has already
+// been postponed more often than it has. So a formula that keeps losing its work is spared, or else
+// moves outward, where it has more room. The counts never rise from an outer formula to an inner
+// one, and each read that's too deep advances them by one step at most, like an odometer. It thus
+// takes (max_nesting + k choose k) such reads, each of a different value, to get a count past k.
 import ./effects { Ending, Reaction }
 import ./handles { Readable, Source }
 import ./nodes { Nodes, Read }
@@ -36,16 +41,16 @@ type Program<Value: Owned + Copy + Equal, Formula: Owned> {
 }
 
 // `checked` counts the node's earlier reads that have been found to be unchanged.
-type Frame { node: Source, checked: Size = 0, was_postponed: Bool = false }
+type Frame { node: Source, checked: Size = 0, times_postponed: Size = 0 }
 
 // The innermost computation that's under way.
 type Run<Value: Owned> {
   reads: List<Read<Value>> = [],
-  nesting: Size = 0,  // The number of formulas that are under way, which is 0 in an effect.
+  nesting: Size = 0,          // The number of formulas that are under way, which is 0 in an effect.
+  times_postponed: Size = 0,  // Before this run.
 
-  // An anchor is never postponed. Code that's outside of any formula counts as one.
-  is_anchor: Bool = true,
-  is_postponed: Bool = false,
+  // Once this run has been postponed, the `times_postponed` of the formula that read too deeply.
+  postponed_by: Size? = none,
 
   // Once a formula has met a cycle, its result is ignored and it can read nothing more. If it could
   // recover, the values in a cycle would depend on which of them was asked for first.
@@ -58,15 +63,20 @@ internal fn Reader.new(
   take evaluate: fn(Formula, edit Reader<Value, Formula>) -> Value fails ReadError | Postponed,
   max_nesting: Nesting,
 ) -> Reader<Value, Formula> {
-  Reader { nodes: Nodes.new(), program: Frozen.of(Program { evaluate }), max_nesting }
+  // With no room for a second formula, one that reads n stale values would start again n times.
+  Reader {
+    nodes: Nodes.new(),
+    program: Frozen.of(Program { evaluate }),
+    max_nesting: max(max_nesting, 2),
+  }
 }
 
 // Returns a current value, and makes the running computation depend on it.
 pub fn Reader.get(edit self, handle: any Readable) -> Value fails ReadError | Postponed {
   if @run.cycle is some(earlier) { fail ReadError.cycle(earlier) }
   source = handle.as_source()
-  if not @run.is_postponed { @refresh(source) }
-  if @run.is_postponed { fail Postponed { source } }
+  if not @is_postponed() { @refresh(source) }
+  if @is_postponed() { fail Postponed { source } }
   @nodes.note_read(edit @run.reads, source)
   seen = @nodes.observe(source)
   if seen is :circular and @run.nesting > 0 { @run.cycle = source }
@@ -113,9 +123,11 @@ fn Reader.refresh(edit self, source: Source) {
   if not @nodes.is_stale(source) { return }
   base = @stack.size
   @begin(source)
-  @run.is_postponed = @run.nesting >= @max_nesting
-  while @stack.size > base and not @run.is_postponed { @step() }
+  if @run.nesting >= @max_nesting { @run.postponed_by = @run.times_postponed }
+  while @stack.size > base and not @is_postponed() { @step() }
 }
+
+fn Reader.is_postponed(self) -> Bool { @run.postponed_by is not none }
 
 // Finishes the node on top of the stack, or adds a node that it needs.
 fn Reader.step(edit self) {
@@ -125,8 +137,7 @@ fn Reader.step(edit self) {
     :changed => {
       is_done = @recompute(@stack[top]) catch TooDeep {} { panic("deep formulas are postponed") }
       if not is_done {
-        @stack[top].was_postponed = true
-        @run.is_postponed = not @run.is_anchor
+        @stack[top].times_postponed += 1
         return
       }
     }
@@ -166,12 +177,8 @@ fn Reader.recompute(edit self, frame: Frame) -> Bool {
 
   formula = @nodes.formula(frame.node)
   program = @program
-  nesting = @run.nesting + 1
-
-  // Without anchors, a sum of many deep values would start again for each of them. Half of the
-  // nesting is kept free of them, to leave room for those values.
-  is_anchor = frame.was_postponed and nesting <= @max_nesting / 2
-  outer = replace(edit @run, Run { nesting, is_anchor })
+  inner = Run<Value> { nesting: @run.nesting + 1, times_postponed: frame.times_postponed }
+  outer = replace(edit @run, inner)
   outcome: Outcome<Value>? = @nodes.versioned(program.evaluate(formula, edit self)) catch problem {
     match problem {
       ReadError(error) => some(:failed(error))
@@ -180,7 +187,11 @@ fn Reader.recompute(edit self, frame: Frame) -> Bool {
   }
 
   run = replace(edit @run, outer)
-  if run.is_postponed { return false }
+  if run.postponed_by is some(count) {
+    if @run.nesting > 0 and @run.times_postponed <= count { @run.postponed_by = count }
+    return false
+  }
+
   finished = outcome else panic("a formula failed with a Postponed that wasn't its reader's")
   @nodes.record_run(frame.node, run.reads)
   _ = @nodes.store(frame.node, if run.cycle is none { finished } else { :circular })

@@ -32,7 +32,7 @@ pub unique type Graph<Value: Owned + Copy + Equal, Formula: Owned, Effect: Owned
 }
 
 // `max_nesting` only limits the use of the native stack, and not how deep a graph can be. A formula
-// that would be nested further is postponed, and run again later.
+// that would be nested further is postponed, and run again later. A limit of 1 counts as 2.
 pub fn Graph.new(
   take evaluate: fn(Formula, edit Reader<Value, Formula>) -> Value fails ReadError | Postponed,
   take react: fn(

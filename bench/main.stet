@@ -80,8 +80,33 @@ fn time_sum_of_chains() {
   timed("a deep sum of chains: first read", () => graph.get(total))
 }
 
+// Each level above the sum reads a deep chain first, and so has already been postponed.
+fn time_sum_under_levels() {
+  var graph = Sums.new(add_up, report)
+  scope = graph.scope()
+  one = graph.signal(scope, 1).source
+  terms = List.filled_by(size / 60, _ => chain(edit graph, scope, one, one, 60))
+  var top = graph.derived(scope, terms)
+  for _ in 0..60 {
+    top = graph.derived(scope, [chain(edit graph, scope, one, one, 120), top])
+  }
+
+  timed("a sum under postponed levels: first read", () => graph.get(top))
+}
+
+fn time_lowest_nesting() {
+  var graph = Sums.new(add_up, report, max_nesting: 1)
+  scope = graph.scope()
+  one = graph.signal(scope, 1).source
+  terms = List.filled_by(size / 2, _ => chain(edit graph, scope, one, one, 2))
+  total = graph.derived(scope, terms)
+  timed("a wide sum at the lowest nesting: first read", () => graph.get(total))
+}
+
 fn main() {
   time_chain()
   time_effects()
   time_sum_of_chains()
+  time_sum_under_levels()
+  time_lowest_nesting()
 }
