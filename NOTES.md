@@ -4,6 +4,7 @@
 - SPEC.md speaks of one function that evaluates a tag. A derived value gives a value and an effect gives commands, so the package takes one function for each, and each has its own type of tag. An effect then can't return a value by mistake. Is that acceptable?
 - SPEC.md only says that effects belong to scopes. Here signals and derived values do too, since otherwise their memory could never be freed.
 - A `max_nesting` of 1 counts as 2, since with no room for a second formula, a total of n stale values has to start again n times. Should 1 be refused instead? That would break callers who pass it.
+- A handle from another graph is taken for the one here that has the same number. To tell them apart, `Graph.new` would need the Random port or a name from its caller. Is that worth it?
 
 ## Rules that must always hold
 1. A value that I read is the one that I'd get by working everything out again from the signals.
@@ -14,6 +15,7 @@
 6. Every cleanup is handed back to me exactly once.
 7. A cycle is reported to me. It never hangs or crashes my program, and everything works again once I break it.
 8. However deep or wide my graph is, a read calls each formula no more often than README.md says.
+9. A handle from another graph can't crash my program, or make a graph break these rules.
 
 ## Other rules
 - An effect that's disposed before its first flush never runs, and has no cleanups.

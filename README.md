@@ -80,7 +80,7 @@ demo/main.stet is a longer example, which prices only the quotes being watched.
 - **Cycles.** Reading a value that's in a cycle, or depends on one, fails with `:cycle` until a write breaks it. An effect can catch that, but a formula that catches it still fails. If an effect doesn't catch a failure, the flush reports it as `:failed`, and the effect stays live.
 - **Depth.** A chain can be any length. When 100 formulas are waiting on each other, a read fails with `Postponed`, and they're run again later. So catch `:disposed(_)`, and not `_`. A formula that catches everything still gets the right value, but its fallback also runs when nothing is wrong. On a small stack, give `new` a lower `max_nesting`.
 - **Calls.** `run_count` leaves out the runs that were postponed. Counting those too, a read that updates up to 4 million values calls no formula more than 5 times, whatever the graph's shape. A lower `max_nesting` allows more: for a million values, 14 calls at 10, and 1,414 at 1 or 2. In general it's k + 1, for the least k where (`max_nesting` + k choose k) exceeds the number of values.
-- **Handles** can be stored in tags and values. Use one only with the graph that it came from, which isn't checked.
+- **Handles** can be stored in tags and values. Use one only with the graph that it came from. Any other graph takes it for whichever of its own handles has the same number, so you may read, write or dispose of the wrong thing with no error. If it has no such handle, or the call makes no sense for it, as with a write to a derived value, the call fails as if it had been disposed. The graph's rules hold either way.
 - **Large values.** `get` returns a copy, so put a large value in a `Frozen`.
 
 With a million nodes, bench/main.stet takes 0.15 to 0.5 µs for each derived value or effect that it updates, and about 400 bytes for each node.

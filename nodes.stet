@@ -33,15 +33,25 @@ pub type Nodes<Value: Owned + Copy + Equal, Formula: Owned> {
   all: IdMap<Node<Value, Formula>>,
   last_version: Size,
   due: Set<Source>,  // The effects that are stale.
+
+  // The observers of handles that lead nowhere. A disposed value never comes back, but a later node
+  // may get the number of a handle from another graph.
+  awaited: Map<Source, Set<Source>>,
 }
 
 pub fn Nodes.new() -> Nodes<Value, Formula> {
-  Nodes { all: IdMap.new(), last_version: 0, due: Set() }
+  Nodes { all: IdMap.new(), last_version: 0, due: Set(), awaited: Map() }
 }
 
 pub fn Nodes.has(self, node: Source) -> Bool { @all.has(Id.from_number(node.number)) }
 
-pub fn Nodes.is_stale(self, node: Source) -> Bool { @has(node) and @at(node).colour == :stale }
+// A handle from another graph may lead to any kind of node, so its own kind proves nothing.
+pub fn Nodes.is_signal(self, node: Source) -> Bool { @has(node) and @at(node).role is :signal }
+
+pub fn Nodes.is_value(self, node: Source) -> Bool { @has(node) and @at(node).role is not :effect }
+
+// Whether a read has to bring this value up to date first.
+pub fn Nodes.is_stale(self, node: Source) -> Bool { @is_value(node) and @at(node).colour == :stale }
 
 pub fn Nodes.formula(self, node: Source) -> Frozen<Formula> {
   :derived(formula) = @at(node).role else panic("only a derived value has a formula")
@@ -55,7 +65,7 @@ pub fn Nodes.run_count(self, node: Source) -> Size { @at(node).run_count }
 // Returns what a read finds, once the node is no longer stale. A busy node is waiting for whatever
 // reads it, so that read closes a cycle.
 pub fn Nodes.observe(self, source: Source) -> Outcome<Value> {
-  if not @has(source) { return :failed(:disposed(source)) }
+  if not @is_value(source) { return :failed(:disposed(source)) }
   if @at(source).colour == :busy { return :circular }
   @at(source).outcome else panic("a node is brought up to date before it's read")
 }
@@ -171,7 +181,11 @@ pub fn Nodes.settle(edit self, node: Source) {
   @at(node).colour = :fresh
   for at in 0..@reads(node).size {
     source = @reads(node)[at].source
-    if @has(source) { @at(source).observers.add(node) }
+    if @has(source) {
+      @at(source).observers.add(node)
+    } else {
+      @awaited.get_or_insert(source, Set()).add(node)
+    }
   }
 }
 
@@ -189,9 +203,16 @@ fn Nodes.record_reads(edit self, node: Source, take reads: List<Read<Value>>) {
   earlier = replace(edit @at(node).reads, reads)
   for at, dropped in earlier {
     is_still_read = @reads(node).get(at)?.source == dropped.source
-    if not is_still_read and @has(dropped.source) {
-      @at(dropped.source).observers.swap_remove(node)
-    }
+    if not is_still_read { @stop_observing(dropped.source, node) }
+  }
+}
+
+fn Nodes.stop_observing(edit self, source: Source, node: Source) {
+  if @has(source) {
+    @at(source).observers.swap_remove(node)
+  } else if edit @awaited.get(source) is some(observers) {
+    observers.swap_remove(node)
+    if observers.is_empty() { _ = @awaited.swap_remove(source) }
   }
 }
 
@@ -246,7 +267,13 @@ fn Nodes.mark_dependants(edit self, changed: Source) {
 }
 
 fn Nodes.add(edit self, take node: Node<Value, Formula>) -> Source {
-  Source { number: @all.add(node).number() }
+  added = Source { number: @all.add(node).number() }
+  if @awaited.swap_remove(added) is some(observers) {
+    @at(added).observers = observers
+    @mark_dependants(added)
+  }
+
+  added
 }
 
 fn Nodes.drop(edit self, node: Source) {

@@ -94,25 +94,25 @@ pub fn Graph.find_cycle(edit self, source: Source) -> List<Source> { @reader.fin
 
 // Returns how many times a derived value has been computed, or none once it's been disposed.
 pub fn Graph.run_count(self, source: Source) -> Size? {
-  if @reader.nodes.has(source) { @reader.nodes.run_count(source) } else { none }
+  if @reader.nodes.is_value(source) { @reader.nodes.run_count(source) } else { none }
 }
 
 pub fn Graph.set(edit self, signal: Signal, take value: Value) fails Disposed {
-  claim fails == not (old @reader.nodes).has(signal.source)
+  claim fails == not (old @reader.nodes).is_signal(signal.source)
   claim if fails { identical(self, old self) }
   claim if (old @reader.nodes).is_sound() { @reader.nodes.is_sound() }
 
-  if not @reader.nodes.has(signal.source) { fail Disposed {} }
+  if not @reader.nodes.is_signal(signal.source) { fail Disposed {} }
   @reader.nodes.write(signal.source, value)
 }
 
 // Makes all of the writes in order, or none of them if any signal has been disposed.
 pub fn Graph.set_all(edit self, writes: [(Signal, Value)]) fails Disposed {
-  claim fails == writes.any(((signal, _)) => not (old @reader.nodes).has(signal.source))
+  claim fails == writes.any(((signal, _)) => not (old @reader.nodes).is_signal(signal.source))
   claim if fails { identical(self, old self) }
   claim if (old @reader.nodes).is_sound() { @reader.nodes.is_sound() }
 
-  if writes.any(((signal, _)) => not @reader.nodes.has(signal.source)) { fail Disposed {} }
+  if writes.any(((signal, _)) => not @reader.nodes.is_signal(signal.source)) { fail Disposed {} }
   for (signal, value) in writes { @reader.nodes.write(signal.source, value) }
 }
 

@@ -138,7 +138,8 @@ type Trial {
   model: Model = Model {},
   scopes: List<List<Scope>> = [],  // Each open scope, after its ancestors.
   signals: List<Signal> = [],
-  sources: List<Source> = [],  // Some of these have been disposed.
+  sources: List<Source> = [],    // Some of these have been disposed.
+  strangers: List<Signal> = [],  // Handles from another graph.
   effect_count: Int = 0,
 }
 
@@ -178,9 +179,9 @@ fn Trial.add_effect(edit self) {
 }
 
 fn Trial.write(edit self) {
-  signal = sim.one_of(@signals.last_items(4))
+  signal = @some_stranger() else sim.one_of(@signals.last_items(4))
   cell: Cell = if Sim.below(4) == 0 { :link(@some_source()) } else { :number(Sim.below(3)) }
-  if edit @model.nodes.get(signal.source) is some(node) {
+  if edit @model.nodes.get(signal.source) is some(node) and node.definition is :signal(_) {
     node.definition = :signal(cell)
     @graph.set(signal, cell)
   } else {
@@ -213,7 +214,13 @@ fn Trial.dispose(edit self) {
 }
 
 // Recent sources are the likeliest to be alive, and make for deep graphs.
-fn Trial.some_source(self) -> Source { sim.one_of(@sources.last_items(sim.one_of([2, 8, 30]))) }
+fn Trial.some_source(self) -> Source {
+  @some_stranger()?.source else sim.one_of(@sources.last_items(sim.one_of([2, 8, 30])))
+}
+
+fn Trial.some_stranger(self) -> Signal? {
+  if @strangers.is_empty() or Sim.below(5) != 0 { none } else { sim.one_of(@strangers) }
+}
 
 fn Trial.some_formula(self) -> Formula {
   match Sim.below(3) {
@@ -225,11 +232,7 @@ fn Trial.some_formula(self) -> Formula {
 
 fn innermost(within: [Scope]) -> Scope { within[within.size - 1] }
 
-// A low limit on nesting has formulas postponed all the time.
-type LowNesting = Int where 1 <= it <= 6
-
-test "values, runs, commands and cleanups are all the model's" (max_nesting: LowNesting) {
-  var trial = Trial { graph: Graph.new(evaluate, react, max_nesting) }
+fn play(edit trial: Trial) {
   for _ in 0..4 { trial.add_scope() }
   for _ in 0..3 { trial.add_signal() }
   for _ in 0..6 { trial.add_derived() }
@@ -253,4 +256,21 @@ test "values, runs, commands and cleanups are all the model's" (max_nesting: Low
   for within in trial.scopes {
     expect trial.graph.dispose(innermost(within)) == trial.model.dispose(innermost(within))
   }
+}
+
+// A low limit on nesting has formulas postponed all the time.
+type LowNesting = Int where 1 <= it <= 6
+
+test "values, runs, commands and cleanups are all the model's" (max_nesting: LowNesting) {
+  var trial = Trial { graph: Graph.new(evaluate, react, max_nesting) }
+  play(edit trial)
+}
+
+// Such a handle may mean a signal, a derived value, an effect, or nothing until later.
+test "they still are when another graph's handles are mixed in" (max_nesting: LowNesting) {
+  var other = Graph<Cell, Formula, Watch, Text>.new(evaluate, react)
+  scope = other.scope()
+  strangers = List.filled_by(20, _ => other.signal(scope, :number(0)))
+  var trial = Trial { graph: Graph.new(evaluate, react, max_nesting), strangers }
+  play(edit trial)
 }
