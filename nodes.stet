@@ -308,13 +308,12 @@ pub spec fn Nodes.is_sound(self) -> Bool {
 
 // A read would find what it found before, and the node will be told if that changes.
 spec fn Nodes.is_current(self, node: Source, earlier: Read<Value>) -> Bool {
-  if not @has(earlier.source) {
+  if not @notifies(earlier.source, node) { return false }
+  if not @is_value(earlier.source) {
     return earlier.seen is :failed(:disposed(gone)) and gone == earlier.source
   }
 
   @is_fresh(earlier.source)
-    and not @is_effect(earlier.source)
-    and @notifies(earlier.source, node)
     and @at(earlier.source).outcome is some(now)
     and is_same(earlier.seen, now)
 }
@@ -326,7 +325,8 @@ spec fn Nodes.is_fresh(self, node: Source) -> Bool { @has(node) and @at(node).co
 spec fn Nodes.is_effect(self, node: Source) -> Bool { @has(node) and @at(node).role is :effect }
 
 spec fn Nodes.notifies(self, source: Source, node: Source) -> Bool {
-  @has(source) and @at(source).observers.has(node)
+  if @has(source) { return @at(source).observers.has(node) }
+  @awaited.get(source) is some(observers) and observers.has(node)
 }
 
 spec fn Nodes.still_notifies(
