@@ -28,10 +28,7 @@ pub type Effects<Effect: Owned + Copy, Command: Owned + Copy> {
 pub fn Effects.new() -> Effects<Effect, Command> { Effects { live: Map(), added: 0 } }
 
 pub fn Effects.add(edit self, node: Source, take tag: Effect) {
-  claim @is_live(node) and @owed(node).size == 0
-  claim every other: Source {
-    other == node or identical(@live.get(other), (old @live).get(other))
-  }
+  claim @has_added(old self, node, tag)
 
   @live[node] = Entry { birth: @added, tag, cleanups: [] }
   @added += 1
@@ -135,6 +132,21 @@ fn Effects.entry(self, node: Source) -> edit Entry<Effect, Command> {
 }
 
 pub spec fn Effects.is_live(self, node: Source) -> Bool { @live.has(node) }
+
+// The node is a live effect that owes nothing yet, and the others are as they were.
+pub spec fn Effects.has_added(
+  self,
+  before: Effects<Effect, Command>,
+  node: Source,
+  tag: Effect,
+) -> Bool {
+  @live.get(node) is some(entry)
+    and identical(entry.tag, tag)
+    and entry.cleanups.size == 0
+    and every other: Source {
+      other == node or identical(@live.get(other), before.live.get(other))
+    }
+}
 
 pub spec fn Effects.owed(self, node: Source) -> [Command] {
   if @live.get(node) is some(entry) { entry.cleanups } else { [] }

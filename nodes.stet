@@ -267,6 +267,8 @@ fn Nodes.mark_dependants(edit self, changed: Source) {
 }
 
 fn Nodes.add(edit self, take node: Node<Value, Formula>) -> Source {
+  claim @has_added(old self, result)
+
   added = Source { number: @all.add(node).number() }
   if @awaited.swap_remove(added) is some(observers) {
     @at(added).observers = observers
@@ -316,6 +318,11 @@ spec fn Nodes.is_current(self, node: Source, earlier: Read<Value>) -> Bool {
   @is_fresh(earlier.source)
     and @at(earlier.source).outcome is some(now)
     and is_same(earlier.seen, now)
+}
+
+pub spec fn Nodes.has_added(self, before: Nodes<Value, Formula>, node: Source) -> Bool {
+  not before.has(node)
+    and every other: Source { @has(other) == (other == node or before.has(other)) }
 }
 
 pub spec fn Nodes.is_due(self, node: Source) -> Bool { @due.has(node) }

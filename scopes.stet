@@ -32,7 +32,7 @@ pub fn Scopes.is_open(self, scope: Scope) -> Bool { @owners.has(scope) }
 
 pub fn Scopes.open(edit self, parent: Scope?) -> Scope {
   require if parent is some(outer) { @is_open(outer) }
-  claim not (old self).is_open(result) and @is_open(result) and @owners[result].parent == parent
+  claim @has_opened(old self, result, parent)
 
   scope = Scope { number: @opened }
   @opened += 1
@@ -43,7 +43,7 @@ pub fn Scopes.open(edit self, parent: Scope?) -> Scope {
 
 pub fn Scopes.adopt(edit self, scope: Scope, take member: Member) {
   require @is_open(scope)
-  claim @owns(scope, old member)
+  claim @has_adopted(old self, scope, member)
 
   @owners[scope].members.push(member)
 }
@@ -54,7 +54,10 @@ pub fn Scopes.close(edit self, scope: Scope) -> List<Member> {
     @is_open(other) == ((old self).is_open(other) and not (old self).is_within(other, scope))
   }
 
-  claim every other, owner in @owners { identical(owner.members, (old @owners)[other].members) }
+  claim every other: Scope {
+    if @is_open(other) { @keeps(old self, other) }
+  }
+
   claim every other, owner in old @owners {
     if not @is_open(other) {
       every member in owner.members { holds(result, member) }
@@ -139,8 +142,37 @@ pub spec fn Scopes.is_within(self, scope: Scope, outer: Scope) -> Bool {
     or (owner.parent is some(parent) and parent.number < scope.number and @is_within(parent, outer))
 }
 
+// The scope is new and owns nothing, and the others are as they were.
+pub spec fn Scopes.has_opened(self, before: Scopes<Member>, scope: Scope, parent: Scope?) -> Bool {
+  not before.is_open(scope)
+    and @is_open(scope)
+    and @owners[scope].parent == parent
+    and @owners[scope].members.size == 0
+    and every other: Scope { other == scope or @keeps(before, other) }
+}
+
+// The scope owns one more member, and the others are as they were.
+pub spec fn Scopes.has_adopted(self, before: Scopes<Member>, scope: Scope, member: Member) -> Bool {
+  before.is_open(scope)
+    and @is_open(scope)
+    and @owners[scope].parent == before.owners[scope].parent
+    and identical(@owners[scope].members, before.owners[scope].members + [member])
+    and every other: Scope { other == scope or @keeps(before, other) }
+}
+
+pub spec fn Scopes.keeps(self, before: Scopes<Member>, scope: Scope) -> Bool {
+  owner = @owners.get(scope) else return not before.is_open(scope)
+  before.is_open(scope)
+    and owner.parent == before.owners[scope].parent
+    and identical(owner.members, before.owners[scope].members)
+}
+
 pub spec fn Scopes.owns(self, scope: Scope, member: Member) -> Bool {
   @owners.get(scope) is some(owner) and holds(owner.members, member)
+}
+
+pub spec fn Scopes.has_owner(self, member: Member) -> Bool {
+  any scope: Scope { @owns(scope, member) }
 }
 
 pub spec fn Scopes.owns_within(self, outer: Scope, member: Member) -> Bool {

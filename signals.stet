@@ -30,6 +30,10 @@ pub unique type Graph<Value: Owned + Copy + Equal, Formula: Owned, Effect: Owned
   effects: Effects<Effect, Command>,
   scopes: Scopes<Source>,
 }
+  // No effect can outlive the scopes, so disposing of them all hands back every cleanup.
+  claim every effect: Source {
+    if @effects.is_live(effect) { @scopes.has_owner(effect) }
+  }
 
 // `max_nesting` only limits the use of the native stack, and not how deep a graph can be. A formula
 // that would be nested further is postponed, and run again later. A limit of 1 counts as 2.
@@ -50,10 +54,20 @@ pub fn Graph.new(
 }
 
 // Opens a scope that lasts until it's disposed.
-pub fn Graph.scope(edit self) -> Scope { @scopes.open(none) }
+pub fn Graph.scope(edit self) -> Scope {
+  claim @scopes.has_opened(old @scopes, result, none)
+  claim identical(@reader, old @reader) and identical(@effects, old @effects)
+
+  @scopes.open(none)
+}
 
 // Opens a scope that's also disposed when its parent is.
 pub fn Graph.child_scope(edit self, parent: Scope) -> Scope fails Disposed {
+  claim fails == not (old self).is_open(parent)
+  claim if fails { identical(self, old self) }
+  claim if succeeds { @scopes.has_opened(old @scopes, result, parent) }
+  claim identical(@reader, old @reader) and identical(@effects, old @effects)
+
   if not @scopes.is_open(parent) { fail Disposed {} }
   @scopes.open(parent)
 }
@@ -61,6 +75,11 @@ pub fn Graph.child_scope(edit self, parent: Scope) -> Scope fails Disposed {
 pub fn Graph.is_open(self, scope: Scope) -> Bool { @scopes.is_open(scope) }
 
 pub fn Graph.signal(edit self, scope: Scope, take value: Value) -> Signal fails Disposed {
+  claim fails == not (old self).is_open(scope)
+  claim if fails { identical(self, old self) }
+  claim if succeeds { @has_added(old self, scope, result.source) }
+  claim identical(@effects, old @effects)
+
   if not @scopes.is_open(scope) { fail Disposed {} }
   source = @reader.nodes.add_signal(value)
   @scopes.adopt(scope, source)
@@ -69,6 +88,11 @@ pub fn Graph.signal(edit self, scope: Scope, take value: Value) -> Signal fails 
 
 // Adds a derived value, which isn't computed until something reads it.
 pub fn Graph.derived(edit self, scope: Scope, take formula: Formula) -> Source fails Disposed {
+  claim fails == not (old self).is_open(scope)
+  claim if fails { identical(self, old self) }
+  claim if succeeds { @has_added(old self, scope, result) }
+  claim identical(@effects, old @effects)
+
   if not @scopes.is_open(scope) { fail Disposed {} }
   source = @reader.nodes.add_derived(formula)
   @scopes.adopt(scope, source)
@@ -77,6 +101,16 @@ pub fn Graph.derived(edit self, scope: Scope, take formula: Formula) -> Source f
 
 // Adds an effect, which first runs at the next flush. To stop it, dispose of its scope.
 pub fn Graph.effect(edit self, scope: Scope, take effect: Effect) fails Disposed {
+  claim fails == not (old self).is_open(scope)
+  claim if fails { identical(self, old self) }
+  claim if succeeds {
+    any node: Source {
+      @has_added(old self, scope, node)
+        and @effects.has_added(old @effects, node, effect)
+        and @reader.nodes.is_due(node)
+    }
+  }
+
   if not @scopes.is_open(scope) { fail Disposed {} }
   node = @reader.nodes.add_effect()
   @effects.add(node, effect)
@@ -150,6 +184,10 @@ pub fn Graph.dispose(edit self, scope: Scope) -> List<Command> {
     @is_open(other) == ((old self).is_open(other) and not (old @scopes).is_within(other, scope))
   }
 
+  claim every other: Scope {
+    if @is_open(other) { @scopes.keeps(old @scopes, other) }
+  }
+
   // A node is gone if one of those scopes owned it, and is otherwise kept.
   claim every node: Source {
     if (old @scopes).owns_within(scope, node) {
@@ -178,4 +216,15 @@ pub fn Graph.dispose(edit self, scope: Scope) -> List<Command> {
   }
 
   @effects.stop(members)
+}
+
+// The node is new, and is the only one that is. It belongs to the scope.
+spec fn Graph.has_added(
+  self,
+  before: Graph<Value, Formula, Effect, Command>,
+  scope: Scope,
+  node: Source,
+) -> Bool {
+  @reader.nodes.has_added(before.reader.nodes, node)
+    and @scopes.has_adopted(before.scopes, scope, node)
 }
