@@ -51,7 +51,17 @@ pub fn Effects.oldest_first(self, nodes: [Source]) -> List<Source> {
 pub fn Effects.finish(edit self, runs: [Finished<Command>]) -> List<Action<Effect, Command>> {
   claim every cleanup: Command {
     times_handed_back(result, cleanup) + @times_owed(cleanup)
-      == (old self).times_owed(cleanup) + runs.sum(run => times_promised(run, cleanup))
+      == (old self).times_owed(cleanup) + runs.sum(run => times_promised(run.ending, cleanup))
+  }
+
+  claim every node: Source {
+    @is_live(node) == (old self).is_live(node)
+      and (runs.any(run => run.node == node) or identical(@owed(node), (old self).owed(node)))
+  }
+
+  // It's the old cleanups that are handed back, and the new ones that are kept.
+  claim if runs.all_distinct(run => run.node) {
+    every run in runs { identical(@owed(run.node), promised(run.ending)) }
   }
 
   var expired = List<List<Command>>(), requested = List<Action<Effect, Command>>()
@@ -59,10 +69,19 @@ pub fn Effects.finish(edit self, runs: [Finished<Command>]) -> List<Action<Effec
     invariant every cleanup: Command {
       expired.sum(each => copies(each, cleanup)) + @times_owed(cleanup)
         == (old self).times_owed(cleanup)
-          + runs[..at].sum(earlier => times_promised(earlier, cleanup))
+          + runs[..at].sum(earlier => times_promised(earlier.ending, cleanup))
     }
 
     invariant every action in requested { action is not :cleanup(_) }
+    invariant every node: Source {
+      @is_live(node) == (old self).is_live(node)
+        and (runs[..at].any(earlier => earlier.node == node)
+          or identical(@owed(node), (old self).owed(node)))
+    }
+
+    invariant if runs.all_distinct(each => each.node) {
+      every earlier in runs[..at] { identical(@owed(earlier.node), promised(earlier.ending)) }
+    }
 
     expired.push(replace(edit @entry(run.node).cleanups, []))
     match run.ending {
@@ -167,6 +186,10 @@ pub spec fn times_handed_back<Effect: Owned, Command: Owned>(
   actions.count(action => action is :cleanup(each) and identical(each, cleanup))
 }
 
-spec fn times_promised<Command: Owned>(run: Finished<Command>, cleanup: Command) -> Int {
-  if run.ending is :reacted(reaction) { copies(reaction.cleanups, cleanup) } else { 0 }
+pub spec fn times_promised<Command: Owned>(ending: Ending<Command>?, cleanup: Command) -> Int {
+  if ending is some(ended) { copies(promised(ended), cleanup) } else { 0 }
+}
+
+pub spec fn promised<Command: Owned>(ending: Ending<Command>) -> [Command] {
+  if ending is :reacted(reaction) { reaction.cleanups } else { [] }
 }

@@ -4,7 +4,7 @@
 
 pub module
 
-import ./effects { Effects, Finished, copies }
+import ./effects { Effects, Finished, copies, promised, times_handed_back, times_promised }
 import ./handles
 import ./outcomes
 import ./reader
@@ -164,11 +164,50 @@ pub fn Graph.flush(edit self) -> List<Action<Effect, Command>> {
     }
   }
 
+  // Each cleanup that was owed, or that a run has just given, is either returned or still owed.
+  claim every cleanup: Command {
+    times_handed_back(result, cleanup) + @effects.times_owed(cleanup)
+      == (old @effects).times_owed(cleanup) + Reader<Value, Formula>.run_effect<Command>.calls.sum(
+        call => times_promised(call.result else none, cleanup)
+      )
+  }
+
+  // An effect that ran now owes just what that run gave, and any other owes what it did before.
+  claim every Reader<Value, Formula>.run_effect<Command>(_, node, _) returned ending {
+    identical(
+      @effects.owed(node),
+      if ending is some(ended) { promised(ended) } else { (old @effects).owed(node) },
+    )
+  }
+
+  claim every node: Source {
+    @effects.is_live(node) == (old @effects).is_live(node)
+      and ((old @reader.nodes).is_due(node)
+        or identical(@effects.owed(node), (old @effects).owed(node)))
+  }
+
   var runs = List<Finished<Command>>()
   due = @effects.oldest_first(@reader.nodes.take_due())
   for at, node in due {
     invariant every later in due[at..] { Reader.run_effect(node: later) never called }
     invariant every earlier in due[..at] { Reader.run_effect(node: earlier) called }
+    invariant every run in runs { due[..at].has(run.node) }
+    invariant runs.all_distinct(run => run.node)
+    invariant every Reader<Value, Formula>.run_effect<Command>(_, earlier, _) returned ending {
+      due[..at].has(earlier)
+        and if ending is some(ended) {
+          any run in runs { run.node == earlier and identical(run.ending, ended) }
+        } else {
+          every run in runs { run.node != earlier }
+        }
+    }
+
+    invariant every cleanup: Command {
+      runs.sum(run => times_promised(run.ending, cleanup))
+        == Reader<Value, Formula>.run_effect<Command>.calls.sum(
+          call => times_promised(call.result else none, cleanup)
+        )
+    }
 
     ending = @reader.run_effect(node, (edit reads) => @react(@effects.tag(node), edit reads))
     runs.push(Finished { node, ending: ending else continue })
