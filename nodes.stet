@@ -2,7 +2,7 @@
 // stale, and computes nothing. reader.stet has the pull half.
 import idmap { Id, IdMap }
 import ./handles { Source }
-import ./outcomes { Outcome, Versioned, is_same }
+import ./outcomes { Outcome, Versioned, is_alike, is_equal, is_same }
 
 type Role<Formula: Owned> = signal | derived(Frozen<Formula>) | effect
 
@@ -32,7 +32,8 @@ type Node<Value: Owned, Formula: Owned> {
 pub type Nodes<Value: Owned + Copy + Equal, Formula: Owned> {
   all: IdMap<Node<Value, Formula>>,
   last_version: Size,
-  due: Set<Source>,  // The effects that are stale.
+  versions: ProofOnly<List<Frozen<Value>>>,  // The value of each version, from 1.
+  due: Set<Source>,                          // The effects that are stale.
 
   // The observers of handles that lead nowhere. A disposed value never comes back, but a later node
   // may get the number of a handle from another graph.
@@ -40,7 +41,7 @@ pub type Nodes<Value: Owned + Copy + Equal, Formula: Owned> {
 }
 
 pub fn Nodes.new() -> Nodes<Value, Formula> {
-  Nodes { all: IdMap.new(), last_version: 0, due: Set(), awaited: Map() }
+  Nodes { all: IdMap.new(), last_version: 0, versions: proof_only([]), due: Set(), awaited: Map() }
 }
 
 pub fn Nodes.has(self, node: Source) -> Bool { @all.has(Id.from_number(node.number)) }
@@ -97,7 +98,11 @@ pub fn Nodes.add_effect(edit self) -> Source {
 }
 
 pub fn Nodes.write(edit self, signal: Source, take value: Value) {
-  claim if (old self).is_sound() { @is_sound() }
+  claim if (old self).is_sound() { @is_sound() and @holds(signal, value) }
+  claim every other: Source {
+    @is_signal(other) == (old self).is_signal(other)
+      and (other == signal or @keeps_value(old self, other))
+  }
 
   if @store(signal, @versioned(value)) { @mark_dependants(signal) }
 }
@@ -144,8 +149,10 @@ pub fn Nodes.remove(edit self, node: Source) {
 }
 
 pub fn Nodes.versioned(edit self, take value: Value) -> Outcome<Value> {
+  shared = Frozen.of(value)
   @last_version += 1
-  :value(Versioned { version: @last_version, shared: Frozen.of(value) })
+  @versions = proof_only(@versions + [shared])
+  :value(Versioned { version: @last_version, shared })
 }
 
 // Adds a read to a run's list, unless it's a repeat. A repeat gets through if a nested run has read
@@ -198,7 +205,7 @@ pub fn Nodes.store(edit self, node: Source, take outcome: Outcome<Value>) -> Boo
 }
 
 fn Nodes.record_reads(edit self, node: Source, take reads: List<Read<Value>>) {
-  claim @is_same_apart_from(old self, node)
+  claim @is_same_apart_from(old self, node) and identical(@at(node).reads, reads)
 
   earlier = replace(edit @at(node).reads, reads)
   for at, dropped in earlier {
@@ -298,14 +305,44 @@ fn Nodes.at(self, node: Source) -> edit Node<Value, Formula> {
 
 // Nothing that's marked as up to date is out of date, and every effect that may be is due to run.
 pub spec fn Nodes.is_sound(self) -> Bool {
-  (every node: Source {
+  @has_true_versions() and @has_true_marks() and every node: Source {
+    if @is_effect(node) { @is_fresh(node) or @due.has(node) }
+  }
+}
+
+pub spec fn Nodes.has_true_marks(self) -> Bool {
+  every node: Source {
     if @is_fresh(node) {
       every earlier in @at(node).reads { @is_current(node, earlier) }
     }
-  })
-    and every node: Source {
-      if @is_effect(node) { @is_fresh(node) or @due.has(node) }
+  }
+}
+
+// Each version stands for one value, wherever it's kept.
+pub spec fn Nodes.has_true_versions(self) -> Bool {
+  @versions.size == @last_version and every node: Source {
+    if @has(node) {
+      (@at(node).outcome is not some(outcome) or @has_issued(outcome))
+        and every earlier in @at(node).reads { @has_issued(earlier.seen) }
     }
+  }
+}
+
+pub spec fn Nodes.has_issued(self, outcome: Outcome<Value>) -> Bool {
+  :value(found) = outcome else return true
+  1 <= found.version <= @versions.size and identical(@versions[found.version - 1], found.shared)
+}
+
+pub spec fn Nodes.outcome(self, node: Source) -> Outcome<Value>? {
+  if @has(node) { @at(node).outcome } else { none }
+}
+
+pub spec fn Nodes.holds(self, node: Source, value: Value) -> Bool {
+  @outcome(node) is some(:value(found)) and is_alike<Value>(found.shared.value, value)
+}
+
+pub spec fn Nodes.keeps_value(self, before: Nodes<Value, Formula>, node: Source) -> Bool {
+  identical(@outcome(node), before.outcome(node))
 }
 
 // A read would find what it found before, and the node will be told if that changes.
@@ -317,7 +354,7 @@ spec fn Nodes.is_current(self, node: Source, earlier: Read<Value>) -> Bool {
 
   @is_fresh(earlier.source)
     and @at(earlier.source).outcome is some(now)
-    and is_same(earlier.seen, now)
+    and is_equal(earlier.seen, now)
 }
 
 pub spec fn Nodes.has_added(self, before: Nodes<Value, Formula>, node: Source) -> Bool {
@@ -347,22 +384,27 @@ spec fn Nodes.still_notifies(
 
 // Marking only makes nodes stale, and each effect that it makes stale is due.
 spec fn Nodes.is_marked_from(self, before: Nodes<Value, Formula>) -> Bool {
-  every node: Source {
-    @has(node) == before.has(node)
-      and @is_effect(node) == before.is_effect(node)
-      and (not @is_fresh(node) or before.is_fresh(node))
-      and (@due.has(node)
-        or not (before.due.has(node)
-          or (@is_effect(node) and before.is_fresh(node) and not @is_fresh(node))))
-      and (not @has(node)
-        or (identical(@at(node).reads, before.at(node).reads)
-          and identical(@at(node).outcome, before.at(node).outcome)))
-  }
+  @last_version == before.last_version
+    and identical(@versions, before.versions)
+    and every node: Source {
+      @has(node) == before.has(node)
+        and @is_effect(node) == before.is_effect(node)
+        and @is_signal(node) == before.is_signal(node)
+        and (not @is_fresh(node) or before.is_fresh(node))
+        and (@due.has(node)
+          or not (before.due.has(node)
+            or (@is_effect(node) and before.is_fresh(node) and not @is_fresh(node))))
+        and (not @has(node)
+          or (identical(@at(node).reads, before.at(node).reads)
+            and identical(@at(node).outcome, before.at(node).outcome)))
+    }
 }
 
 // Only what `changed` reads and observes may differ.
 spec fn Nodes.is_same_apart_from(self, before: Nodes<Value, Formula>, changed: Source) -> Bool {
   identical(@due, before.due)
+    and @last_version == before.last_version
+    and identical(@versions, before.versions)
     and (every node: Source {
       @has(node) == before.has(node)
         and @is_effect(node) == before.is_effect(node)

@@ -33,3 +33,12 @@ pub fn value_of<Value: Owned + Copy>(source: Source, outcome: Outcome<Value>) ->
     :circular => fail :cycle(source)
   }
 }
+
+// What `is_same` stands for, without trusting the versions.
+pub spec fn is_equal<Value: Owned + Equal>(a: Outcome<Value>, b: Outcome<Value>) -> Bool {
+  if a is :value(x) and b is :value(y) { return is_alike<Value>(x.shared.value, y.shared.value) }
+  identical(a, b)
+}
+
+// Equal, or else the same NaN.
+pub spec fn is_alike<Value: Owned + Equal>(a: Value, b: Value) -> Bool { a == b or identical(a, b) }

@@ -136,6 +136,12 @@ pub fn Graph.set(edit self, signal: Signal, take value: Value) fails Disposed {
   claim if fails { identical(self, old self) }
   claim if (old @reader.nodes).is_sound() { @reader.nodes.is_sound() }
 
+  // The value is written, and no other is touched.
+  claim if succeeds and (old @reader.nodes).is_sound() { @reader.nodes.holds(signal.source, value) }
+  claim every other: Source {
+    other == signal.source or @reader.nodes.keeps_value(old @reader.nodes, other)
+  }
+
   if not @reader.nodes.is_signal(signal.source) { fail Disposed {} }
   @reader.nodes.write(signal.source, value)
 }
@@ -146,8 +152,26 @@ pub fn Graph.set_all(edit self, writes: [(Signal, Value)]) fails Disposed {
   claim if fails { identical(self, old self) }
   claim if (old @reader.nodes).is_sound() { @reader.nodes.is_sound() }
 
+  // Each signal gets the last value that's listed for it, and no other is touched.
+  claim if succeeds and (old @reader.nodes).is_sound() { @has_written(writes) }
+  claim every other: Source {
+    writes.any(((signal, _)) => signal.source == other)
+      or @reader.nodes.keeps_value(old @reader.nodes, other)
+  }
+
   if writes.any(((signal, _)) => not @reader.nodes.is_signal(signal.source)) { fail Disposed {} }
-  for (signal, value) in writes { @reader.nodes.write(signal.source, value) }
+  for at, (signal, value) in writes {
+    invariant if (old @reader.nodes).is_sound() {
+      @reader.nodes.is_sound() and @has_written(writes[..at])
+    }
+
+    invariant every other: Source {
+      writes[..at].any(((earlier, _)) => earlier.source == other)
+        or @reader.nodes.keeps_value(old @reader.nodes, other)
+    }
+
+    @reader.nodes.write(signal.source, value)
+  }
 }
 
 // Ends a batch, which is all the writes since the last flush. Runs each effect that's new or whose
@@ -266,4 +290,11 @@ spec fn Graph.has_added(
 ) -> Bool {
   @reader.nodes.has_added(before.reader.nodes, node)
     and @scopes.has_adopted(before.scopes, scope, node)
+}
+
+spec fn Graph.has_written(self, writes: [(Signal, Value)]) -> Bool {
+  every i in 0..writes.size {
+    @reader.nodes.holds(writes[i].0.source, writes[i].1)
+      or any later in i + 1..writes.size { writes[later].0 == writes[i].0 }
+  }
 }
