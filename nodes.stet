@@ -41,6 +41,8 @@ pub type Nodes<Value: Owned + Copy + Equal, Formula: Owned> {
 }
 
 pub fn Nodes.new() -> Nodes<Value, Formula> {
+  claim result.is_sound() and every node: Source { not result.has(node) }
+
   Nodes { all: IdMap.new(), last_version: 0, versions: proof_only([]), due: Set(), awaited: Map() }
 }
 
@@ -83,25 +85,35 @@ pub fn Nodes.cycle_from(self, start: Source) -> List<Source> {
 }
 
 pub fn Nodes.add_signal(edit self, take value: Value) -> Source {
+  claim @has_added(old self, result) and @is_signal(result) and @holds(result, value)
+  claim if (old self).is_sound() { @is_sound() }
+
   outcome = @versioned(value)
   @add(Node { role: :signal, colour: :fresh, outcome })
 }
 
 pub fn Nodes.add_derived(edit self, take formula: Formula) -> Source {
+  claim @has_added(old self, result) and @is_value(result) and not @is_signal(result)
+  claim if (old self).is_sound() { @is_sound() }
+
   @add(Node { role: :derived(Frozen.of(formula)), colour: :stale })
 }
 
 pub fn Nodes.add_effect(edit self) -> Source {
+  claim @has_added(old self, result) and @is_effect(result) and @is_due(result)
+  claim if (old self).is_sound() { @is_sound() }
+
   node = @add(Node { role: :effect, colour: :stale })
   @due.add(node)
   node
 }
 
 pub fn Nodes.write(edit self, signal: Source, take value: Value) {
+  proved require @is_signal(signal)
   claim if (old self).is_sound() { @is_sound() and @holds(signal, value) }
+  claim if (old self).is_sound() and (old self).has_true_cycles() { @has_true_cycles() }
   claim every other: Source {
-    @is_signal(other) == (old self).is_signal(other)
-      and (other == signal or @keeps_value(old self, other))
+    @keeps_kind(old self, other) and (other == signal or @keeps_value(old self, other))
   }
 
   if @store(signal, @versioned(value)) { @mark_dependants(signal) }
@@ -109,8 +121,13 @@ pub fn Nodes.write(edit self, signal: Source, take value: Value) {
 
 pub fn Nodes.remove(edit self, node: Source) {
   require @has(node)
-  claim every other: Source { @has(other) == (other != node and (old self).has(other)) }
+  claim not @has(node)
+  claim every other: Source {
+    other == node or (@keeps_kind(old self, other) and @keeps_value(old self, other))
+  }
+
   claim if (old self).is_sound() { @is_sound() }
+  claim if (old self).is_sound() and (old self).has_true_cycles() { @has_true_cycles() }
 
   @mark_dependants(node)
   prove if (old self).is_sound() { @is_sound() }
@@ -131,6 +148,7 @@ pub fn Nodes.remove(edit self, node: Source) {
     other == node
       or (@has(other) == marked.has(other)
         and @is_fresh(other) == marked.is_fresh(other)
+        and @is_busy(other) == marked.is_busy(other)
         and @is_effect(other) == marked.is_effect(other)
         and @due.has(other) == marked.due.has(other))
   }
@@ -274,7 +292,16 @@ fn Nodes.mark_dependants(edit self, changed: Source) {
 }
 
 fn Nodes.add(edit self, take node: Node<Value, Formula>) -> Source {
+  proved require node.reads.size == 0 and node.colour != :busy
   claim @has_added(old self, result)
+  claim identical(@at(result).role, node.role) and identical(@at(result).outcome, node.outcome)
+  claim if (old self).is_sound()
+      and (node.outcome is not some(first) or (old self).has_issued(first)) {
+    @is_consistent() and every other: Source {
+      not @is_busy(other)
+        and (other == result or not @is_effect(other) or @is_fresh(other) or @due.has(other))
+    }
+  }
 
   added = Source { number: @all.add(node).number() }
   if @awaited.swap_remove(added) is some(observers) {
@@ -303,10 +330,41 @@ fn Nodes.at(self, node: Source) -> edit Node<Value, Formula> {
 
 // The claims above are written in these terms.
 
-// Nothing that's marked as up to date is out of date, and every effect that may be is due to run.
+// How things stand between calls. Nothing that's marked as up to date is out of date, and every
+// effect that may be is due to run.
 pub spec fn Nodes.is_sound(self) -> Bool {
-  @has_true_versions() and @has_true_marks() and every node: Source {
-    if @is_effect(node) { @is_fresh(node) or @due.has(node) }
+  @is_consistent() and every node: Source {
+    not @is_busy(node) and (not @is_effect(node) or @is_fresh(node) or @due.has(node))
+  }
+}
+
+// The part of that which also holds partway through a read or a flush.
+pub spec fn Nodes.is_consistent(self) -> Bool {
+  @has_true_versions() and @has_true_marks() and @spreads_cycles()
+}
+
+// Whatever read a cycle is a cycle too, unless it's an effect.
+spec fn Nodes.spreads_cycles(self) -> Bool {
+  every node: Source {
+    if @is_value(node) and not @is_signal(node) {
+      @outcome(node) is some(:circular) or not has_cycle(@at(node).reads)
+    }
+  }
+}
+
+pub spec fn has_cycle<Value: Owned>(reads: [Read<Value>]) -> Bool {
+  any earlier in reads { earlier.seen is :circular }
+}
+
+// Each cycle that a fresh node read is still one. Reads keep this too, but only because a formula
+// that's run again reads the same things, which no proof can see.
+pub spec fn Nodes.has_true_cycles(self) -> Bool {
+  every node: Source {
+    if @is_fresh(node) {
+      every earlier in @at(node).reads {
+        earlier.seen is not :circular or @outcome(earlier.source) is some(:circular)
+      }
+    }
   }
 }
 
@@ -347,26 +405,40 @@ pub spec fn Nodes.keeps_value(self, before: Nodes<Value, Formula>, node: Source)
 
 // A read would find what it found before, and the node will be told if that changes.
 spec fn Nodes.is_current(self, node: Source, earlier: Read<Value>) -> Bool {
-  if not @notifies(earlier.source, node) { return false }
+  @still_finds(earlier) and @notifies(earlier.source, node)
+}
+
+// A read that closed a cycle found its source busy, so all that's known is that it isn't stale.
+pub spec fn Nodes.still_finds(self, earlier: Read<Value>) -> Bool {
   if not @is_value(earlier.source) {
     return earlier.seen is :failed(:disposed(gone)) and gone == earlier.source
   }
 
+  if earlier.seen is :circular { return not @is_stale(earlier.source) }
   @is_fresh(earlier.source)
-    and @at(earlier.source).outcome is some(now)
+    and @outcome(earlier.source) is some(now)
     and is_equal(earlier.seen, now)
 }
 
+pub spec fn Nodes.is_busy(self, node: Source) -> Bool { @has(node) and @at(node).colour == :busy }
+
 pub spec fn Nodes.has_added(self, before: Nodes<Value, Formula>, node: Source) -> Bool {
-  not before.has(node)
-    and every other: Source { @has(other) == (other == node or before.has(other)) }
+  not before.has(node) and @has(node) and every other: Source {
+    other == node or (@keeps_kind(before, other) and @keeps_value(before, other))
+  }
+}
+
+pub spec fn Nodes.keeps_kind(self, before: Nodes<Value, Formula>, node: Source) -> Bool {
+  @has(node) == before.has(node)
+    and @is_effect(node) == before.is_effect(node)
+    and @is_signal(node) == before.is_signal(node)
 }
 
 pub spec fn Nodes.is_due(self, node: Source) -> Bool { @due.has(node) }
 
-spec fn Nodes.is_fresh(self, node: Source) -> Bool { @has(node) and @at(node).colour == :fresh }
+pub spec fn Nodes.is_fresh(self, node: Source) -> Bool { @has(node) and @at(node).colour == :fresh }
 
-spec fn Nodes.is_effect(self, node: Source) -> Bool { @has(node) and @at(node).role is :effect }
+pub spec fn Nodes.is_effect(self, node: Source) -> Bool { @has(node) and @at(node).role is :effect }
 
 spec fn Nodes.notifies(self, source: Source, node: Source) -> Bool {
   if @has(source) { return @at(source).observers.has(node) }
@@ -391,6 +463,7 @@ spec fn Nodes.is_marked_from(self, before: Nodes<Value, Formula>) -> Bool {
         and @is_effect(node) == before.is_effect(node)
         and @is_signal(node) == before.is_signal(node)
         and (not @is_fresh(node) or before.is_fresh(node))
+        and @is_busy(node) == before.is_busy(node)
         and (@due.has(node)
           or not (before.due.has(node)
             or (@is_effect(node) and before.is_fresh(node) and not @is_fresh(node))))
@@ -407,8 +480,9 @@ spec fn Nodes.is_same_apart_from(self, before: Nodes<Value, Formula>, changed: S
     and identical(@versions, before.versions)
     and (every node: Source {
       @has(node) == before.has(node)
-        and @is_effect(node) == before.is_effect(node)
-        and @is_fresh(node) == before.is_fresh(node)
+        and (not @has(node) or identical(@at(node).role, before.at(node).role))
+        and (not @has(node) or @at(node).colour == before.at(node).colour)
+        and (not @has(node) or @at(node).run_count == before.at(node).run_count)
         and (not @has(node) or identical(@at(node).outcome, before.at(node).outcome))
         and (not @has(node) or node == changed or identical(@at(node).reads, before.at(node).reads))
     })

@@ -45,6 +45,8 @@ pub fn Graph.new(
   ) -> Reaction<Command> fails ReadError | Postponed,
   max_nesting: Nesting = 100,
 ) -> Graph<Value, Formula, Effect, Command> {
+  claim result.reader.nodes.is_sound()
+
   Graph {
     reader: Reader.new(evaluate, max_nesting),
     react,
@@ -77,8 +79,12 @@ pub fn Graph.is_open(self, scope: Scope) -> Bool { @scopes.is_open(scope) }
 pub fn Graph.signal(edit self, scope: Scope, take value: Value) -> Signal fails Disposed {
   claim fails == not (old self).is_open(scope)
   claim if fails { identical(self, old self) }
-  claim if succeeds { @has_added(old self, scope, result.source) }
+  claim if succeeds {
+    @has_added(old self, scope, result.source) and @reader.nodes.holds(result.source, value)
+  }
+
   claim identical(@effects, old @effects)
+  claim if (old @reader.nodes).is_sound() { @reader.nodes.is_sound() }
 
   if not @scopes.is_open(scope) { fail Disposed {} }
   source = @reader.nodes.add_signal(value)
@@ -92,6 +98,7 @@ pub fn Graph.derived(edit self, scope: Scope, take formula: Formula) -> Source f
   claim if fails { identical(self, old self) }
   claim if succeeds { @has_added(old self, scope, result) }
   claim identical(@effects, old @effects)
+  claim if (old @reader.nodes).is_sound() { @reader.nodes.is_sound() }
 
   if not @scopes.is_open(scope) { fail Disposed {} }
   source = @reader.nodes.add_derived(formula)
@@ -110,6 +117,8 @@ pub fn Graph.effect(edit self, scope: Scope, take effect: Effect) fails Disposed
         and @reader.nodes.is_due(node)
     }
   }
+
+  claim if (old @reader.nodes).is_sound() { @reader.nodes.is_sound() }
 
   if not @scopes.is_open(scope) { fail Disposed {} }
   node = @reader.nodes.add_effect()
@@ -135,6 +144,7 @@ pub fn Graph.set(edit self, signal: Signal, take value: Value) fails Disposed {
   claim fails == not (old @reader.nodes).is_signal(signal.source)
   claim if fails { identical(self, old self) }
   claim if (old @reader.nodes).is_sound() { @reader.nodes.is_sound() }
+  claim @keeps_true_cycles(old self)
 
   // The value is written, and no other is touched.
   claim if succeeds and (old @reader.nodes).is_sound() { @reader.nodes.holds(signal.source, value) }
@@ -151,6 +161,7 @@ pub fn Graph.set_all(edit self, writes: [(Signal, Value)]) fails Disposed {
   claim fails == writes.any(((signal, _)) => not (old @reader.nodes).is_signal(signal.source))
   claim if fails { identical(self, old self) }
   claim if (old @reader.nodes).is_sound() { @reader.nodes.is_sound() }
+  claim @keeps_true_cycles(old self)
 
   // Each signal gets the last value that's listed for it, and no other is touched.
   claim if succeeds and (old @reader.nodes).is_sound() { @has_written(writes) }
@@ -267,6 +278,7 @@ pub fn Graph.dispose(edit self, scope: Scope) -> List<Command> {
   }
 
   claim if (old @reader.nodes).is_sound() { @reader.nodes.is_sound() }
+  claim @keeps_true_cycles(old self)
 
   members = @scopes.close(scope)
   prove every node: Source { members.has(node) == (old @scopes).owns_within(scope, node) }
@@ -297,4 +309,10 @@ spec fn Graph.has_written(self, writes: [(Signal, Value)]) -> Bool {
     @reader.nodes.holds(writes[i].0.source, writes[i].1)
       or any later in i + 1..writes.size { writes[later].0 == writes[i].0 }
   }
+}
+
+spec fn Graph.keeps_true_cycles(self, before: Graph<Value, Formula, Effect, Command>) -> Bool {
+  not before.reader.nodes.is_sound()
+    or not before.reader.nodes.has_true_cycles()
+    or @reader.nodes.has_true_cycles()
 }
