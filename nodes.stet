@@ -2,7 +2,7 @@
 // stale, and computes nothing. reader.stet has the pull half.
 import idmap { Id, IdMap }
 import ./handles { Source }
-import ./outcomes { Outcome, Versioned, is_alike, is_equal, is_same }
+import ./outcomes { Outcome, ReadError, Versioned, is_alike, is_equal, is_same }
 
 type Role<Formula: Owned> = signal | derived(Frozen<Formula>) | effect
 
@@ -57,6 +57,8 @@ pub fn Nodes.is_value(self, node: Source) -> Bool { @has(node) and @at(node).rol
 pub fn Nodes.is_stale(self, node: Source) -> Bool { @is_value(node) and @at(node).colour == :stale }
 
 pub fn Nodes.formula(self, node: Source) -> Frozen<Formula> {
+  claim @is_value(node) and not @is_signal(node)
+
   :derived(formula) = @at(node).role else panic("only a derived value has a formula")
   formula
 }
@@ -68,6 +70,8 @@ pub fn Nodes.run_count(self, node: Source) -> Size { @at(node).run_count }
 // Returns what a read finds, once the node is no longer stale. A busy node is waiting for whatever
 // reads it, so that read closes a cycle.
 pub fn Nodes.observe(self, source: Source) -> Outcome<Value> {
+  claim @shows(source, result)
+
   if not @is_value(source) { return :failed(:disposed(source)) }
   if @at(source).colour == :busy { return :circular }
   @at(source).outcome else panic("a node is brought up to date before it's read")
@@ -167,6 +171,10 @@ pub fn Nodes.remove(edit self, node: Source) {
 }
 
 pub fn Nodes.versioned(edit self, take value: Value) -> Outcome<Value> {
+  claim result is :value(made) and identical(made.shared.value, value)
+  claim @differs_only_at(old self, none)
+  claim if (old self).is_consistent() { @is_consistent() and @has_issued(result) }
+
   shared = Frozen.of(value)
   @last_version += 1
   @versions = proof_only(@versions + [shared])
@@ -176,6 +184,17 @@ pub fn Nodes.versioned(edit self, take value: Value) -> Outcome<Value> {
 // Adds a read to a run's list, unless it's a repeat. A repeat gets through if a nested run has read
 // the same source in between, which does no harm.
 pub fn Nodes.note_read(edit self, edit reads: List<Read<Value>>, source: Source) {
+  claim @differs_only_at(old self, none)
+  claim if (old self).is_consistent() { @is_consistent() }
+  claim any earlier in reads { earlier.source == source }
+  claim (old reads).size <= reads.size and every at, earlier in reads {
+    if at < (old reads).size {
+      identical(earlier, (old reads)[at])
+    } else {
+      earlier.source == source and @shows(source, earlier.seen)
+    }
+  }
+
   if @has(source) {
     if reads.get(@at(source).read_position)?.source == source { return }
     @at(source).read_position = reads.size
@@ -185,26 +204,80 @@ pub fn Nodes.note_read(edit self, edit reads: List<Read<Value>>, source: Source)
 }
 
 pub fn Nodes.record_run(edit self, node: Source, take reads: List<Read<Value>>) {
+  claim @differs_only_at(old self, node) and identical(@reads(node), reads)
+  claim @keeps_value(old self, node) and @at(node).colour == (old self).at(node).colour
+  claim @run_count(node) == (old self).run_count(node) + 1
+  claim if (old self).is_consistent()
+      and (old self).is_effect(node)
+      and not (old self).is_fresh(node)
+      and (old self).has_found(reads) {
+    @is_consistent()
+  }
+
+  claim every source: Source, other: Source {
+    other == node or @notifies(source, other) == (old self).notifies(source, other)
+  }
+
+  claim @last_version == old @last_version and identical(@versions, old @versions)
+
   @record_reads(node, reads)
   @at(node).run_count += 1
+}
+
+// Keeps what a formula read, and what came of it.
+pub fn Nodes.record_value(
+  edit self,
+  node: Source,
+  take reads: List<Read<Value>>,
+  take outcome: Outcome<Value>,
+) {
+  claim if not (old self).is_signal(node) { @differs_only_at(old self, node) }
+  claim identical(@reads(node), reads) and @is_busy(node) == (old self).is_busy(node)
+  claim @run_count(node) == (old self).run_count(node) + 1
+  claim if (old self).is_consistent()
+      and (old self).is_busy(node)
+      and (old self).has_found(reads)
+      and (old self).has_issued(outcome)
+      and (outcome is :circular or not has_cycle(reads)) {
+    @is_consistent() and @outcome(node) is some(kept) and is_equal(kept, outcome)
+  }
+
+  @record_run(node, reads)
+  _ = @store(node, outcome)
 }
 
 // Returns the effects that have been added or marked since the last call, each of them once.
 pub fn Nodes.take_due(edit self) -> List<Source> {
   claim result.all_distinct(node => node)
   claim every node: Source { result.has(node) == (old self).is_due(node) }
+  claim identical(self, Nodes { ..old self, due: @due }) and @due.is_empty()
 
   due = @due.keys()
   @due = Set()
   due
 }
 
-pub fn Nodes.mark_busy(edit self, node: Source) { @at(node).colour = :busy }
+pub fn Nodes.mark_busy(edit self, node: Source) {
+  claim @differs_only_at(old self, node) and @is_busy(node) and @keeps_run(old self, node)
+  claim if (old self).is_consistent() and (old self).is_stale(node) { @is_consistent() }
+
+  @at(node).colour = :busy
+}
 
 // Marks a node as up to date, and has each of its sources tell it of their next change.
 pub fn Nodes.settle(edit self, node: Source) {
+  claim @differs_only_at(old self, node) and @is_fresh(node) and @keeps_run(old self, node)
+  claim if (old self).is_consistent() and (old self).has_checked_all(node) { @is_consistent() }
+
   @at(node).colour = :fresh
   for at in 0..@reads(node).size {
+    invariant @differs_only_at(old self, node) and @is_fresh(node) and @keeps_run(old self, node)
+    invariant @last_version == old @last_version and identical(@versions, old @versions)
+    invariant every earlier in @reads(node)[..at] { @notifies(earlier.source, node) }
+    invariant every input: Source, other: Source {
+      if (old self).notifies(input, other) { @notifies(input, other) }
+    }
+
     source = @reads(node)[at].source
     if @has(source) {
       @at(source).observers.add(node)
@@ -216,7 +289,7 @@ pub fn Nodes.settle(edit self, node: Source) {
 
 // Returns whether the outcome is a change. If it isn't, the old one is kept, along with its
 // version.
-pub fn Nodes.store(edit self, node: Source, take outcome: Outcome<Value>) -> Bool {
+fn Nodes.store(edit self, node: Source, take outcome: Outcome<Value>) -> Bool {
   if @at(node).outcome is some(before) and is_same(before, outcome) { return false }
   @at(node).outcome = outcome
   true
@@ -395,6 +468,27 @@ pub spec fn Nodes.outcome(self, node: Source) -> Outcome<Value>? {
   if @has(node) { @at(node).outcome } else { none }
 }
 
+spec fn Nodes.shows(self, source: Source, seen: Outcome<Value>) -> Bool {
+  if not @is_value(source) { return seen is :failed(:disposed(gone)) and gone == source }
+  if @is_busy(source) { seen is :circular } else { identical(@outcome(source), some(seen)) }
+}
+
+// The source is up to date, and this is its value.
+pub spec fn Nodes.gives(self, source: Source, value: Value) -> Bool {
+  @is_value(source)
+    and @is_fresh(source)
+    and @outcome(source) is some(:value(found))
+    and identical(found.shared.value, value)
+}
+
+// The source is gone, or is up to date and has no value, or is waiting for this very read.
+pub spec fn Nodes.fails_with(self, source: Source, error: ReadError) -> Bool {
+  if not @is_value(source) { return error == :disposed(source) }
+  if @is_stale(source) { return false }
+  if @is_busy(source) or @outcome(source) is some(:circular) { return error == :cycle(source) }
+  @outcome(source) is some(:failed(kept)) and kept == error
+}
+
 pub spec fn Nodes.holds(self, node: Source, value: Value) -> Bool {
   @outcome(node) is some(:value(found)) and is_alike<Value>(found.shared.value, value)
 }
@@ -418,6 +512,54 @@ pub spec fn Nodes.still_finds(self, earlier: Read<Value>) -> Bool {
   @is_fresh(earlier.source)
     and @outcome(earlier.source) is some(now)
     and is_equal(earlier.seen, now)
+}
+
+// The node's first reads would find what they found before.
+pub spec fn Nodes.has_checked(self, node: Source, count: Int) -> Bool {
+  @has(node) and every at, earlier in @at(node).reads { at >= count or @still_finds(earlier) }
+}
+
+pub spec fn Nodes.has_checked_all(self, node: Source) -> Bool {
+  @has(node) and every earlier in @at(node).reads { @still_finds(earlier) }
+}
+
+// Reading adds and removes nothing, and changes no signal.
+pub spec fn Nodes.has_same_shape(self, before: Nodes<Value, Formula>) -> Bool {
+  identical(@due, before.due)
+    and before.versions.size <= @versions.size
+    and (every i in 0..before.versions.size { identical(@versions[i], before.versions[i]) })
+    and every node: Source {
+      @has(node) == before.has(node)
+        and (not @has(node) or identical(@at(node).role, before.at(node).role))
+        and (not @is_signal(node) or @keeps_value(before, node))
+    }
+}
+
+pub spec fn Nodes.keeps(self, before: Nodes<Value, Formula>, node: Source) -> Bool {
+  @keeps_run(before, node) and (not @has(node) or @at(node).colour == before.at(node).colour)
+}
+
+// The node hasn't run again.
+pub spec fn Nodes.keeps_run(self, before: Nodes<Value, Formula>, node: Source) -> Bool {
+  if not @has(node) { return not before.has(node) }
+  before.has(node)
+    and @at(node).run_count == before.at(node).run_count
+    and identical(@at(node).outcome, before.at(node).outcome)
+    and identical(@at(node).reads, before.at(node).reads)
+}
+
+pub spec fn Nodes.has_found(self, reads: [Read<Value>]) -> Bool {
+  every earlier in reads { @still_finds(earlier) and @has_issued(earlier.seen) }
+}
+
+// Only stale values have been touched, apart from one node.
+pub spec fn Nodes.is_pulled_from(self, before: Nodes<Value, Formula>, top: Source?) -> Bool {
+  @has_same_shape(before)
+    and every node: Source { top == node or before.is_stale(node) or @keeps(before, node) }
+}
+
+pub spec fn Nodes.differs_only_at(self, before: Nodes<Value, Formula>, changed: Source?) -> Bool {
+  @has_same_shape(before) and every node: Source { changed == node or @keeps(before, node) }
 }
 
 pub spec fn Nodes.is_busy(self, node: Source) -> Bool { @has(node) and @at(node).colour == :busy }

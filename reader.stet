@@ -12,7 +12,7 @@
 // takes (max_nesting + k choose k) such reads, each of a different value, to get a count past k.
 import ./effects { Ending, Reaction }
 import ./handles { Readable, Source }
-import ./nodes { Nodes, Read }
+import ./nodes { Nodes, Read, has_cycle }
 import ./outcomes { Outcome, ReadError, is_same, value_of }
 
 // How many formulas may be under way at once, each inside a read by the one before.
@@ -33,6 +33,11 @@ pub unique type Reader<Value: Owned + Copy + Equal, Formula: Owned> {
   // The nodes that are being brought up to date. Each is needed by the one before it.
   stack: List<Frame> = [],
   run: Run<Value> = Run {},
+
+  // The prover supposes that a user's function, given a Reader to edit, could do anything to it.
+  // Really it can only call `get`. So the proofs are about graphs in which no such function has
+  // done more than `get` is proved to, and this says whether that's so.
+  internal is_intact: ProofOnly<Bool> = proof_only(true),
 }
 
 // This is frozen so that a call doesn't copy the function's stored arguments.
@@ -73,6 +78,23 @@ internal fn Reader.new(
 
 // Returns a current value, and makes the running computation depend on it.
 pub fn Reader.get(edit self, handle: any Readable) -> Value fails ReadError | Postponed {
+  claim @carries_on(old self)
+  claim if succeeds and @is_intact and (old self).is_valid() {
+    @nodes.gives(handle.as_source(), result)
+  }
+
+  // Each read is recorded, unless the run's result is to be ignored, and none is forgotten.
+  claim if @is_intact and (old self).is_valid() {
+    @is_postponed()
+      or old @run.cycle is not none
+      or any earlier in @run.reads { earlier.source == handle.as_source() }
+  }
+
+  claim if @is_intact and (old self).is_valid() {
+    (old @run.reads).size <= @run.reads.size
+      and every at, earlier in old @run.reads { identical(@run.reads[at], earlier) }
+  }
+
   if @run.cycle is some(earlier) { fail ReadError.cycle(earlier) }
   source = handle.as_source()
   if not @is_postponed() { @refresh(source) }
@@ -85,11 +107,29 @@ pub fn Reader.get(edit self, handle: any Readable) -> Value fails ReadError | Po
 
 // Reads from outside of any computation.
 internal fn Reader.get_untracked(edit self, source: Source) -> Value fails ReadError {
+  claim if @is_intact { old @is_intact }
+  claim if @is_intact and (old self).is_at_rest() {
+    @is_at_rest() and @nodes.is_pulled_from(old @nodes, none)
+  }
+
+  claim if @is_intact and (old self).is_at_rest() {
+    if succeeds {
+      @nodes.gives(source, result)
+    } else {
+      fails error and @nodes.fails_with(source, error)
+    }
+  }
+
   @refresh(source)
   value_of(source, @nodes.observe(source))
 }
 
 internal fn Reader.find_cycle(edit self, source: Source) -> List<Source> {
+  claim if @is_intact { old @is_intact }
+  claim if @is_intact and (old self).is_at_rest() {
+    @is_at_rest() and @nodes.is_pulled_from(old @nodes, none)
+  }
+
   @refresh(source)
   @nodes.cycle_from(source)
 }
@@ -120,17 +160,48 @@ internal fn Reader.run_effect<Value, Formula, Command: Owned>(
 
 // Brings a node up to date, or else postpones the running computation.
 fn Reader.refresh(edit self, source: Source) {
+  claim if @is_intact { old @is_intact }
+  claim if @is_intact and (old self).is_valid() and not (old self).is_postponed() {
+    @is_valid() and @follows(old self) and @keeps_run(old self) and not @nodes.is_stale(source)
+  }
+
   if not @nodes.is_stale(source) { return }
   base = @stack.size
   @begin(source)
   if @run.nesting >= @max_nesting { @run.postponed_by = @run.times_postponed }
-  while @stack.size > base and not @is_postponed() { @step() }
+  while @stack.size > base and not @is_postponed() {
+    invariant if @is_intact { old @is_intact }
+    invariant if @is_intact and (old self).is_valid() and not (old self).is_postponed() {
+      @is_valid()
+        and @keeps_run(old self)
+        and not @nodes.is_stale(source)
+        and @nodes.is_pulled_from(old @nodes, none)
+        and @starts_with(old @stack)
+        and every frame in @stack[base..] { (old @nodes).is_stale(frame.node) }
+    }
+
+    @step()
+  }
 }
 
 fn Reader.is_postponed(self) -> Bool { @run.postponed_by is not none }
 
 // Finishes the node on top of the stack, or adds a node that it needs.
 fn Reader.step(edit self) {
+  require @stack.size > 0
+  claim if @is_intact { old @is_intact }
+  claim if @is_intact and (old self).is_valid() and not (old self).is_postponed() {
+    @is_valid()
+      and @keeps_run(old self)
+      and @nodes.is_pulled_from(old @nodes, (old @stack)[old @stack.size - 1].node)
+      and not @nodes.is_stale((old @stack)[old @stack.size - 1].node)
+      and @starts_with((old @stack)[..old @stack.size - 1])
+      and every frame in @stack[old @stack.size - 1..] {
+        frame.node == (old @stack)[old @stack.size - 1].node or (old @nodes).is_stale(frame.node)
+      }
+  }
+
+  spec was_ready = @is_valid() and not @is_postponed()
   top = @stack.size - 1
   match check(@nodes, edit @stack[top]) {
     :needs(stale) => return @begin(stale)
@@ -144,11 +215,27 @@ fn Reader.step(edit self) {
     :unchanged => {}
   }
 
+  spec checked = self
+  prove if was_ready and @is_intact {
+    @is_valid() and @stack.size == top + 1 and @nodes.has_checked_all(@stack[top].node)
+  }
+
   @nodes.settle(@stack[top].node)
+  prove if was_ready and @is_intact {
+    every earlier: Read<Value> {
+      if checked.nodes.still_finds(earlier) { @nodes.still_finds(earlier) }
+    }
+  }
+
   @stack.truncate(top)
 }
 
 fn Reader.begin(edit self, node: Source) {
+  claim @is_intact == old @is_intact and identical(@run, old @run)
+  claim @stack == old @stack + [Frame { node }]
+  claim @nodes.differs_only_at(old @nodes, node) and @nodes.keeps_run(old @nodes, node)
+  claim if (old self).is_valid() and (old @nodes).is_stale(node) { @is_valid() }
+
   @nodes.mark_busy(node)
   @stack.push(Frame { node })
 }
@@ -159,8 +246,19 @@ fn check<Value: Owned + Copy + Equal, Formula: Owned>(
   nodes: Nodes<Value, Formula>,
   edit frame: Frame,
 ) -> Verdict {
+  claim frame.node == old frame.node and frame.times_postponed == old frame.times_postponed
+  claim if result is :needs(stale) { nodes.is_stale(stale) }
+  claim if nodes.is_consistent() and nodes.has_checked(frame.node, old frame.checked) {
+    nodes.has_checked(frame.node, frame.checked)
+      and (result is not :unchanged or nodes.has_checked_all(frame.node))
+  }
+
   if nodes.run_count(frame.node) == 0 { return :changed }
   while nodes.reads(frame.node).get(frame.checked) is some(earlier) {
+    invariant if nodes.is_consistent() and nodes.has_checked(frame.node, old frame.checked) {
+      nodes.has_checked(frame.node, frame.checked)
+    }
+
     if nodes.is_stale(earlier.source) { return :needs(earlier.source) }
     if not is_same(earlier.seen, nodes.observe(earlier.source)) { return :changed }
     frame.checked += 1
@@ -174,26 +272,136 @@ fn Reader.recompute(edit self, frame: Frame) -> Bool {
   // Postponing keeps within this. It shows the compiler that a user's formulas don't recurse
   // forever.
   max_depth deepest_nesting
-
-  formula = @nodes.formula(frame.node)
-  program = @program
-  inner = Run<Value> { nesting: @run.nesting + 1, times_postponed: frame.times_postponed }
-  outer = replace(edit @run, inner)
-  outcome: Outcome<Value>? = @nodes.versioned(program.evaluate(formula, edit self)) catch problem {
-    match problem {
-      ReadError(error) => some(:failed(error))
-      Postponed(_) => none
-    }
+  claim if @is_intact { old @is_intact }
+  claim if succeeds
+      and @is_intact
+      and (old self).is_valid()
+      and not (old self).is_postponed()
+      and (old @nodes).is_busy(frame.node) {
+    @is_valid()
+      and @keeps_run(old self)
+      and @nodes.is_pulled_from(old @nodes, frame.node)
+      and @starts_with(old @stack)
+      and (not result or (@stack.size == old @stack.size and @nodes.has_checked_all(frame.node)))
   }
 
+  spec was_ready = @is_valid() and not @is_postponed() and @nodes.is_busy(frame.node)
+  formula = @nodes.formula(frame.node)
+  inner = Run<Value> { nesting: @run.nesting + 1, times_postponed: frame.times_postponed }
+  outer = replace(edit @run, inner)
+  prove if was_ready { @is_valid() }
+  outcome = @evaluate(formula)
   run = replace(edit @run, outer)
+  prove if was_ready and @is_intact {
+    @nodes.is_pulled_from(old @nodes, none) and @starts_with(old @stack)
+  }
+
+  prove if was_ready and @is_intact { @is_valid() }
   if run.postponed_by is some(count) {
     if @run.nesting > 0 and @run.times_postponed <= count { @run.postponed_by = count }
     return false
   }
 
   finished = outcome else panic("a formula failed with a Postponed that wasn't its reader's")
-  @nodes.record_run(frame.node, run.reads)
-  _ = @nodes.store(frame.node, if run.cycle is none { finished } else { :circular })
+  spec ran = @nodes
+  prove if was_ready and @is_intact {
+    ran.is_busy(frame.node)
+      and not ran.is_signal(frame.node)
+      and ran.has_found(run.reads)
+      and ran.has_issued(finished)
+  }
+
+  @nodes.record_value(frame.node, run.reads, if run.cycle is none { finished } else { :circular })
+  prove if was_ready and @is_intact {
+    @nodes.is_consistent()
+      and @nodes.differs_only_at(ran, frame.node)
+      and @nodes.is_busy(frame.node)
+  }
+
+  prove if was_ready and @is_intact {
+    every earlier: Read<Value> {
+      if ran.still_finds(earlier) { @nodes.still_finds(earlier) }
+    }
+  }
+
+  prove if was_ready and @is_intact { @nodes.has_checked_all(frame.node) }
   true
+}
+
+// Calls the user's function. Returns none if that failed with Postponed.
+fn Reader.evaluate(edit self, formula: Formula) -> Outcome<Value>? {
+  claim @carries_on(old self)
+  claim if @is_intact and (old self).is_valid() and result is some(outcome) {
+    @nodes.has_issued(outcome)
+  }
+
+  program = @program
+  spec lent = self
+  value = program.evaluate(formula, edit self) catch problem {
+    @is_intact = proof_only(@is_intact and @carries_on(lent))
+    return match problem {
+      ReadError(error) => some(:failed(error))
+      Postponed(_) => none
+    }
+  }
+
+  @is_intact = proof_only(@is_intact and @carries_on(lent))
+  @nodes.versioned(value)
+}
+
+// The claims above are written in these terms.
+
+// No formula or effect is under way.
+internal spec fn Reader.is_at_rest(self) -> Bool {
+  @is_valid() and @stack.size == 0 and @run.nesting == 0 and @run.reads.size == 0
+}
+
+// All that a call of `get` can do to a Reader, and so all that any number of them can.
+spec fn Reader.carries_on(self, before: Reader<Value, Formula>) -> Bool {
+  if not @is_intact { return true }
+  before.is_intact and (not before.is_valid() or (@is_valid() and @follows(before)))
+}
+
+spec fn Reader.is_valid(self) -> Bool {
+  @nodes.is_consistent()
+    and @nodes.has_found(@run.reads)
+    and (@run.nesting == 0 or @run.cycle is not none or not has_cycle(@run.reads))
+    and (@run.nesting > 0 or not @is_postponed())
+    and (every frame in @stack {
+      @nodes.is_value(frame.node)
+        and @nodes.is_busy(frame.node)
+        and @nodes.has_checked(frame.node, frame.checked)
+    })
+    and @stack.all_distinct(frame => frame.node)
+    and every node: Source {
+      if @nodes.is_busy(node) {
+        any frame in @stack { frame.node == node }
+      }
+    }
+}
+
+// Only stale values have been touched, and only a postponed run leaves any of them busy.
+spec fn Reader.follows(self, before: Reader<Value, Formula>) -> Bool {
+  @nodes.is_pulled_from(before.nodes, none)
+    and @run.nesting == before.run.nesting
+    and @starts_with(before.stack)
+    and (@is_postponed() or (not before.is_postponed() and @stack.size == before.stack.size))
+}
+
+spec fn Reader.starts_with(self, frames: [Frame]) -> Bool {
+  frames.size <= @stack.size and every i in 0..frames.size { @stack[i] == frames[i] }
+}
+
+spec fn Reader.keeps_run(self, before: Reader<Value, Formula>) -> Bool {
+  identical(@run, Run { ..before.run, postponed_by: @run.postponed_by })
+}
+
+// So a function that only calls `get`, however often, never makes `is_intact` false.
+pub proof fn gets_add_up<Value: Owned + Copy + Equal, Formula: Owned>(
+  first: Reader<Value, Formula>,
+  second: Reader<Value, Formula>,
+  third: Reader<Value, Formula>,
+) {
+  claim first.carries_on(first)
+  claim if second.carries_on(first) and third.carries_on(second) { third.carries_on(first) }
 }

@@ -128,12 +128,30 @@ pub fn Graph.effect(edit self, scope: Scope, take effect: Effect) fails Disposed
 
 // Returns the value as of all the writes so far, and recomputes only what that takes.
 pub fn Graph.get(edit self, handle: any Readable) -> Value fails ReadError {
+  claim if @reader.is_intact and (old self).is_sound() {
+    @is_sound() and @reader.nodes.is_pulled_from(old @reader.nodes, none)
+  }
+
+  claim if @reader.is_intact and (old self).is_sound() {
+    if succeeds {
+      @reader.nodes.gives(handle.as_source(), result)
+    } else {
+      fails error and @reader.nodes.fails_with(handle.as_source(), error)
+    }
+  }
+
   @reader.get_untracked(handle.as_source())
 }
 
 // Explains a read that failed with `:cycle`. Each of the values reads the next, and the last reads
 // the first. The list is empty if the source doesn't depend on a cycle.
-pub fn Graph.find_cycle(edit self, source: Source) -> List<Source> { @reader.find_cycle(source) }
+pub fn Graph.find_cycle(edit self, source: Source) -> List<Source> {
+  claim if @reader.is_intact and (old self).is_sound() {
+    @is_sound() and @reader.nodes.is_pulled_from(old @reader.nodes, none)
+  }
+
+  @reader.find_cycle(source)
+}
 
 // Returns how many times a derived value has been computed, or none once it's been disposed.
 pub fn Graph.run_count(self, source: Source) -> Size? {
@@ -316,3 +334,5 @@ spec fn Graph.keeps_true_cycles(self, before: Graph<Value, Formula, Effect, Comm
     or not before.reader.nodes.has_true_cycles()
     or @reader.nodes.has_true_cycles()
 }
+
+spec fn Graph.is_sound(self) -> Bool { @reader.is_at_rest() and @reader.nodes.is_sound() }
