@@ -366,13 +366,13 @@ fn Nodes.mark_dependants(edit self, changed: Source) {
 
 fn Nodes.add(edit self, take node: Node<Value, Formula>) -> Source {
   proved require node.reads.size == 0 and node.colour != :busy
-  claim @has_added(old self, result)
+  claim @has_added(old self, result) and (node.colour == :fresh or not @is_fresh(result))
   claim identical(@at(result).role, node.role) and identical(@at(result).outcome, node.outcome)
   claim if (old self).is_sound()
       and (node.outcome is not some(first) or (old self).has_issued(first)) {
     @is_consistent() and every other: Source {
       not @is_busy(other)
-        and (other == result or not @is_effect(other) or @is_fresh(other) or @due.has(other))
+        and (other == result or not @is_effect(other) or @is_fresh(other) != @due.has(other))
     }
   }
 
@@ -407,7 +407,7 @@ fn Nodes.at(self, node: Source) -> edit Node<Value, Formula> {
 // effect that may be is due to run.
 pub spec fn Nodes.is_sound(self) -> Bool {
   @is_consistent() and every node: Source {
-    not @is_busy(node) and (not @is_effect(node) or @is_fresh(node) or @due.has(node))
+    not @is_busy(node) and (not @is_effect(node) or @is_fresh(node) != @due.has(node))
   }
 }
 
@@ -570,6 +570,10 @@ pub spec fn Nodes.has_added(self, before: Nodes<Value, Formula>, node: Source) -
   }
 }
 
+pub spec fn Nodes.keeps_input(self, before: Nodes<Value, Formula>, node: Source) -> Bool {
+  @keeps_kind(before, node) and (not @is_signal(node) or @keeps_value(before, node))
+}
+
 pub spec fn Nodes.keeps_kind(self, before: Nodes<Value, Formula>, node: Source) -> Bool {
   @has(node) == before.has(node)
     and @is_effect(node) == before.is_effect(node)
@@ -606,6 +610,7 @@ spec fn Nodes.is_marked_from(self, before: Nodes<Value, Formula>) -> Bool {
         and @is_signal(node) == before.is_signal(node)
         and (not @is_fresh(node) or before.is_fresh(node))
         and @is_busy(node) == before.is_busy(node)
+        and (not @due.has(node) or before.due.has(node) or not @is_fresh(node))
         and (@due.has(node)
           or not (before.due.has(node)
             or (@is_effect(node) and before.is_fresh(node) and not @is_fresh(node))))

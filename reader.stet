@@ -141,9 +141,38 @@ internal fn Reader.run_effect<Value, Formula, Command: Owned>(
   node: Source,
   react: fn(edit Reader<Value, Formula>) -> Reaction<Command> fails ReadError | Postponed,
 ) -> Ending<Command>? {
+  spec was_ready =
+    (old self).is_at_rest() and (old @nodes).is_effect(node) and not (old @nodes).is_fresh(node)
+  claim if @is_intact { old @is_intact }
+  claim if @is_intact and was_ready {
+    @is_at_rest() and @nodes.is_fresh(node) and @nodes.is_pulled_from(old @nodes, node)
+  }
+
+  // The effect is only skipped if it has run before, and would read just what it did then.
+  claim if @is_intact and was_ready and result is none {
+    @nodes.keeps_run(old @nodes, node) and @nodes.run_count(node) > 0
+  }
+
   var frame = Frame { node }, ending: Ending<Command>? = none
-  while check(@nodes, edit frame) is :needs(stale) { @refresh(stale) }
-  if check(@nodes, edit frame) is :changed {
+  var verdict = check(@nodes, edit frame)
+  while verdict is :needs(stale) {
+    invariant frame.node == node and (not @is_intact or old @is_intact)
+    invariant if @is_intact and was_ready {
+      @is_at_rest()
+        and @nodes.is_pulled_from(old @nodes, none)
+        and @nodes.has_checked(node, frame.checked)
+    }
+
+    invariant if @is_intact and was_ready and verdict is :unchanged {
+      @nodes.has_checked_all(node) and @nodes.run_count(node) > 0
+    }
+
+    @refresh(stale)
+    verdict = check(@nodes, edit frame)
+  }
+
+  if verdict is :changed {
+    spec lent = self
     ending = Ending.reacted(react(edit self)) catch problem {
       match problem {
         ReadError(error) => :failed(error)
@@ -151,7 +180,14 @@ internal fn Reader.run_effect<Value, Formula, Command: Owned>(
       }
     }
 
+    @is_intact = proof_only(@is_intact and @carries_on(lent))
+    spec ran = @nodes
     @nodes.record_run(node, replace(edit @run.reads, []))
+    prove if @is_intact and was_ready {
+      every earlier: Read<Value> {
+        if ran.still_finds(earlier) { @nodes.still_finds(earlier) }
+      }
+    }
   }
 
   @nodes.settle(node)
@@ -248,6 +284,7 @@ fn check<Value: Owned + Copy + Equal, Formula: Owned>(
 ) -> Verdict {
   claim frame.node == old frame.node and frame.times_postponed == old frame.times_postponed
   claim if result is :needs(stale) { nodes.is_stale(stale) }
+  claim if result is :unchanged { nodes.run_count(frame.node) > 0 }
   claim if nodes.is_consistent() and nodes.has_checked(frame.node, old frame.checked) {
     nodes.has_checked(frame.node, frame.checked)
       and (result is not :unchanged or nodes.has_checked_all(frame.node))

@@ -217,6 +217,14 @@ pub fn Graph.flush(edit self) -> List<Action<Effect, Command>> {
     }
   }
 
+  // Every effect ends up having seen just what's there now, and no signal changes along the way.
+  claim if @reader.is_intact and (old self).is_sound() {
+    @is_sound() and every node: Source {
+      (not @effects.is_live(node) or @reader.nodes.is_fresh(node))
+        and @reader.nodes.keeps_input(old @reader.nodes, node)
+    }
+  }
+
   // Each cleanup that was owed, or that a run has just given, is either returned or still owed.
   claim every cleanup: Command {
     times_handed_back(result, cleanup) + @effects.times_owed(cleanup)
@@ -244,6 +252,15 @@ pub fn Graph.flush(edit self) -> List<Action<Effect, Command>> {
   for at, node in due {
     invariant every later in due[at..] { Reader.run_effect(node: later) never called }
     invariant every earlier in due[..at] { Reader.run_effect(node: earlier) called }
+    invariant if @reader.is_intact and (old self).is_sound() {
+      @reader.is_at_rest() and every other: Source {
+        not @reader.nodes.is_due(other)
+          and @reader.nodes.keeps_input(old @reader.nodes, other)
+          and (not @effects.is_live(other) or @reader.nodes.is_fresh(other) != due[at..].has(other))
+      }
+    }
+
+    invariant if @reader.is_intact { old @reader.is_intact }
     invariant every run in runs { due[..at].has(run.node) }
     invariant runs.all_distinct(run => run.node)
     invariant every Reader<Value, Formula>.run_effect<Command>(_, earlier, _) returned ending {
@@ -335,4 +352,8 @@ spec fn Graph.keeps_true_cycles(self, before: Graph<Value, Formula, Effect, Comm
     or @reader.nodes.has_true_cycles()
 }
 
-spec fn Graph.is_sound(self) -> Bool { @reader.is_at_rest() and @reader.nodes.is_sound() }
+spec fn Graph.is_sound(self) -> Bool {
+  @reader.is_at_rest()
+    and @reader.nodes.is_sound()
+    and every node: Source { @effects.is_live(node) == @reader.nodes.is_effect(node) }
+}
