@@ -175,6 +175,12 @@ pub spec fn Scopes.has_owner(self, member: Member) -> Bool {
   any scope: Scope { @owns(scope, member) }
 }
 
+pub spec fn Scopes.has_one_owner_at_most(self, member: Member) -> Bool {
+  every a: Scope, b: Scope {
+    if @owns(a, member) and @owns(b, member) { a == b }
+  }
+}
+
 pub spec fn Scopes.owns_within(self, outer: Scope, member: Member) -> Bool {
   any scope, owner in @owners { @is_within(scope, outer) and holds(owner.members, member) }
 }

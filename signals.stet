@@ -30,6 +30,12 @@ pub unique type Graph<Value: Owned + Copy + Equal, Formula: Owned, Effect: Owned
   effects: Effects<Effect, Command>,
   scopes: Scopes<Source>,
 }
+  // Every call keeps it sound. reader.stet explains `is_intact`, which is true of any real graph.
+  claim if @reader.is_intact { @is_sound() }
+  claim every pub method except [get, find_cycle, flush] {
+    @reader.is_intact == old @reader.is_intact
+  }
+
   // No effect can outlive the scopes, so disposing of them all hands back every cleanup.
   claim every effect: Source {
     if @effects.is_live(effect) { @scopes.has_owner(effect) }
@@ -45,7 +51,7 @@ pub fn Graph.new(
   ) -> Reaction<Command> fails ReadError | Postponed,
   max_nesting: Nesting = 100,
 ) -> Graph<Value, Formula, Effect, Command> {
-  claim result.reader.nodes.is_sound()
+  claim result.reader.is_intact
 
   Graph {
     reader: Reader.new(evaluate, max_nesting),
@@ -84,7 +90,6 @@ pub fn Graph.signal(edit self, scope: Scope, take value: Value) -> Signal fails 
   }
 
   claim identical(@effects, old @effects)
-  claim if (old @reader.nodes).is_sound() { @reader.nodes.is_sound() }
 
   if not @scopes.is_open(scope) { fail Disposed {} }
   source = @reader.nodes.add_signal(value)
@@ -98,7 +103,6 @@ pub fn Graph.derived(edit self, scope: Scope, take formula: Formula) -> Source f
   claim if fails { identical(self, old self) }
   claim if succeeds { @has_added(old self, scope, result) }
   claim identical(@effects, old @effects)
-  claim if (old @reader.nodes).is_sound() { @reader.nodes.is_sound() }
 
   if not @scopes.is_open(scope) { fail Disposed {} }
   source = @reader.nodes.add_derived(formula)
@@ -118,8 +122,6 @@ pub fn Graph.effect(edit self, scope: Scope, take effect: Effect) fails Disposed
     }
   }
 
-  claim if (old @reader.nodes).is_sound() { @reader.nodes.is_sound() }
-
   if not @scopes.is_open(scope) { fail Disposed {} }
   node = @reader.nodes.add_effect()
   @effects.add(node, effect)
@@ -128,11 +130,9 @@ pub fn Graph.effect(edit self, scope: Scope, take effect: Effect) fails Disposed
 
 // Returns the value as of all the writes so far, and recomputes only what that takes.
 pub fn Graph.get(edit self, handle: any Readable) -> Value fails ReadError {
-  claim if @reader.is_intact and (old self).is_sound() {
-    @is_sound() and @reader.nodes.is_pulled_from(old @reader.nodes, none)
-  }
+  claim if @reader.is_intact { @reader.nodes.is_pulled_from(old @reader.nodes, none) }
 
-  claim if @reader.is_intact and (old self).is_sound() {
+  claim if @reader.is_intact {
     if succeeds {
       @reader.nodes.gives(handle.as_source(), result)
     } else {
@@ -146,9 +146,7 @@ pub fn Graph.get(edit self, handle: any Readable) -> Value fails ReadError {
 // Explains a read that failed with `:cycle`. Each of the values reads the next, and the last reads
 // the first. The list is empty if the source doesn't depend on a cycle.
 pub fn Graph.find_cycle(edit self, source: Source) -> List<Source> {
-  claim if @reader.is_intact and (old self).is_sound() {
-    @is_sound() and @reader.nodes.is_pulled_from(old @reader.nodes, none)
-  }
+  claim if @reader.is_intact { @reader.nodes.is_pulled_from(old @reader.nodes, none) }
 
   @reader.find_cycle(source)
 }
@@ -161,11 +159,10 @@ pub fn Graph.run_count(self, source: Source) -> Size? {
 pub fn Graph.set(edit self, signal: Signal, take value: Value) fails Disposed {
   claim fails == not (old @reader.nodes).is_signal(signal.source)
   claim if fails { identical(self, old self) }
-  claim if (old @reader.nodes).is_sound() { @reader.nodes.is_sound() }
   claim @keeps_true_cycles(old self)
 
   // The value is written, and no other is touched.
-  claim if succeeds and (old @reader.nodes).is_sound() { @reader.nodes.holds(signal.source, value) }
+  claim if succeeds and @reader.is_intact { @reader.nodes.holds(signal.source, value) }
   claim every other: Source {
     other == signal.source or @reader.nodes.keeps_value(old @reader.nodes, other)
   }
@@ -178,11 +175,10 @@ pub fn Graph.set(edit self, signal: Signal, take value: Value) fails Disposed {
 pub fn Graph.set_all(edit self, writes: [(Signal, Value)]) fails Disposed {
   claim fails == writes.any(((signal, _)) => not (old @reader.nodes).is_signal(signal.source))
   claim if fails { identical(self, old self) }
-  claim if (old @reader.nodes).is_sound() { @reader.nodes.is_sound() }
   claim @keeps_true_cycles(old self)
 
   // Each signal gets the last value that's listed for it, and no other is touched.
-  claim if succeeds and (old @reader.nodes).is_sound() { @has_written(writes) }
+  claim if succeeds and @reader.is_intact { @has_written(writes) }
   claim every other: Source {
     writes.any(((signal, _)) => signal.source == other)
       or @reader.nodes.keeps_value(old @reader.nodes, other)
@@ -190,9 +186,7 @@ pub fn Graph.set_all(edit self, writes: [(Signal, Value)]) fails Disposed {
 
   if writes.any(((signal, _)) => not @reader.nodes.is_signal(signal.source)) { fail Disposed {} }
   for at, (signal, value) in writes {
-    invariant if (old @reader.nodes).is_sound() {
-      @reader.nodes.is_sound() and @has_written(writes[..at])
-    }
+    invariant if @reader.is_intact { @reader.nodes.is_sound() and @has_written(writes[..at]) }
 
     invariant every other: Source {
       writes[..at].any(((earlier, _)) => earlier.source == other)
@@ -218,8 +212,8 @@ pub fn Graph.flush(edit self) -> List<Action<Effect, Command>> {
   }
 
   // Every effect ends up having seen just what's there now, and no signal changes along the way.
-  claim if @reader.is_intact and (old self).is_sound() {
-    @is_sound() and every node: Source {
+  claim if @reader.is_intact {
+    every node: Source {
       (not @effects.is_live(node) or @reader.nodes.is_fresh(node))
         and @reader.nodes.keeps_input(old @reader.nodes, node)
     }
@@ -252,7 +246,7 @@ pub fn Graph.flush(edit self) -> List<Action<Effect, Command>> {
   for at, node in due {
     invariant every later in due[at..] { Reader.run_effect(node: later) never called }
     invariant every earlier in due[..at] { Reader.run_effect(node: earlier) called }
-    invariant if @reader.is_intact and (old self).is_sound() {
+    invariant if @reader.is_intact {
       @reader.is_at_rest() and every other: Source {
         not @reader.nodes.is_due(other)
           and @reader.nodes.keeps_input(old @reader.nodes, other)
@@ -302,7 +296,8 @@ pub fn Graph.dispose(edit self, scope: Scope) -> List<Command> {
     if (old @scopes).owns_within(scope, node) {
       not @reader.nodes.has(node) and not @effects.is_live(node)
     } else {
-      @reader.nodes.has(node) == (old @reader.nodes).has(node)
+      @reader.nodes.keeps_kind(old @reader.nodes, node)
+        and @reader.nodes.keeps_value(old @reader.nodes, node)
         and @effects.is_live(node) == (old @effects).is_live(node)
         and identical(@effects.owed(node), (old @effects).owed(node))
     }
@@ -312,14 +307,18 @@ pub fn Graph.dispose(edit self, scope: Scope) -> List<Command> {
     copies(result, cleanup) + @effects.times_owed(cleanup) == (old @effects).times_owed(cleanup)
   }
 
-  claim if (old @reader.nodes).is_sound() { @reader.nodes.is_sound() }
   claim @keeps_true_cycles(old self)
 
   members = @scopes.close(scope)
   prove every node: Source { members.has(node) == (old @scopes).owns_within(scope, node) }
   for at, member in members {
     invariant every node: Source {
-      @reader.nodes.has(node) == ((old @reader.nodes).has(node) and not members[..at].has(node))
+      if members[..at].has(node) {
+        not @reader.nodes.has(node)
+      } else {
+        @reader.nodes.keeps_kind(old @reader.nodes, node)
+          and @reader.nodes.keeps_value(old @reader.nodes, node)
+      }
     }
 
     @reader.nodes.remove(member)
@@ -352,8 +351,11 @@ spec fn Graph.keeps_true_cycles(self, before: Graph<Value, Formula, Effect, Comm
     or @reader.nodes.has_true_cycles()
 }
 
+// Nothing is under way, the marks are right, and each node belongs to exactly one open scope.
 spec fn Graph.is_sound(self) -> Bool {
-  @reader.is_at_rest()
-    and @reader.nodes.is_sound()
-    and every node: Source { @effects.is_live(node) == @reader.nodes.is_effect(node) }
+  @reader.is_at_rest() and @reader.nodes.is_sound() and every node: Source {
+    @effects.is_live(node) == @reader.nodes.is_effect(node)
+      and @scopes.has_owner(node) == @reader.nodes.has(node)
+      and @scopes.has_one_owner_at_most(node)
+  }
 }
