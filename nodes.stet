@@ -552,10 +552,41 @@ pub spec fn Nodes.has_found(self, reads: [Read<Value>]) -> Bool {
   every earlier in reads { @still_finds(earlier) and @has_issued(earlier.seen) }
 }
 
-// Only stale values have been touched, apart from one node.
+// Apart from one node, only stale values have been touched, and none has been computed twice.
 pub spec fn Nodes.is_pulled_from(self, before: Nodes<Value, Formula>, top: Source?) -> Bool {
-  @has_same_shape(before)
-    and every node: Source { top == node or before.is_stale(node) or @keeps(before, node) }
+  @has_same_shape(before) and every node: Source {
+    top == node
+      or if before.is_stale(node) {
+        @has_run_once_at_most(before, node)
+      } else {
+        @keeps(before, node)
+      }
+  }
+}
+
+pub spec fn Nodes.has_run_once_at_most(self, before: Nodes<Value, Formula>, node: Source) -> Bool {
+  @keeps_run(before, node)
+    or (before.has(node)
+      and @is_fresh(node)
+      and @at(node).run_count == before.at(node).run_count + 1)
+}
+
+// The node has never run, or something that it read is different now.
+pub spec fn Nodes.has_reason_to_run(self, node: Source) -> Bool {
+  @has(node)
+    and (@at(node).run_count == 0 or any earlier in @at(node).reads { @has_changed(earlier) })
+}
+
+spec fn Nodes.has_changed(self, earlier: Read<Value>) -> Bool {
+  if @is_stale(earlier.source) { return false }
+  if earlier.seen is :value(was)
+      and @is_fresh(earlier.source)
+      and @is_value(earlier.source)
+      and @outcome(earlier.source) is some(:value(now)) {
+    return was.shared != now.shared
+  }
+
+  not @shows(earlier.source, earlier.seen)
 }
 
 pub spec fn Nodes.differs_only_at(self, before: Nodes<Value, Formula>, changed: Source?) -> Bool {

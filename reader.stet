@@ -107,6 +107,7 @@ pub fn Reader.get(edit self, handle: any Readable) -> Value fails ReadError | Po
 
 // Reads from outside of any computation.
 internal fn Reader.get_untracked(edit self, source: Source) -> Value fails ReadError {
+  claim if not (old @nodes).is_stale(source) { identical(self, old self) }
   claim if @is_intact { old @is_intact }
   claim if @is_intact and (old self).is_at_rest() {
     @is_at_rest() and @nodes.is_pulled_from(old @nodes, none)
@@ -145,7 +146,10 @@ internal fn Reader.run_effect<Value, Formula, Command: Owned>(
     (old self).is_at_rest() and (old @nodes).is_effect(node) and not (old @nodes).is_fresh(node)
   claim if @is_intact { old @is_intact }
   claim if @is_intact and was_ready {
-    @is_at_rest() and @nodes.is_fresh(node) and @nodes.is_pulled_from(old @nodes, node)
+    @is_at_rest()
+      and @nodes.is_fresh(node)
+      and @nodes.is_pulled_from(old @nodes, node)
+      and @nodes.has_run_once_at_most(old @nodes, node)
   }
 
   // The effect is only skipped if it has run before, and would read just what it did then.
@@ -163,6 +167,7 @@ internal fn Reader.run_effect<Value, Formula, Command: Owned>(
         and @nodes.has_checked(node, frame.checked)
     }
 
+    invariant if verdict is :changed { @nodes.has_reason_to_run(node) }
     invariant if @is_intact and was_ready and verdict is :unchanged {
       @nodes.has_checked_all(node) and @nodes.run_count(node) > 0
     }
@@ -172,15 +177,7 @@ internal fn Reader.run_effect<Value, Formula, Command: Owned>(
   }
 
   if verdict is :changed {
-    spec lent = self
-    ending = Ending.reacted(react(edit self)) catch problem {
-      match problem {
-        ReadError(error) => :failed(error)
-        Postponed(_) => panic("an effect is never postponed")
-      }
-    }
-
-    @is_intact = proof_only(@is_intact and @carries_on(lent))
+    ending = @call_effect(node, react)
     spec ran = @nodes
     @nodes.record_run(node, replace(edit @run.reads, []))
     prove if @is_intact and was_ready {
@@ -194,8 +191,29 @@ internal fn Reader.run_effect<Value, Formula, Command: Owned>(
   ending
 }
 
+// Calls the user's function for an effect.
+fn Reader.call_effect<Value, Formula, Command: Owned>(
+  edit self,
+  _node: Source,
+  react: fn(edit Reader<Value, Formula>) -> Reaction<Command> fails ReadError | Postponed,
+) -> Ending<Command> {
+  proved require @nodes.has_reason_to_run(_node)
+  claim @carries_on(old self)
+
+  ending = Ending.reacted(react(edit self)) catch problem {
+    match problem {
+      ReadError(error) => :failed(error)
+      Postponed(_) => panic("an effect is never postponed")
+    }
+  }
+
+  @is_intact = proof_only(@is_intact and @carries_on(old self))
+  ending
+}
+
 // Brings a node up to date, or else postpones the running computation.
 fn Reader.refresh(edit self, source: Source) {
+  claim if not (old @nodes).is_stale(source) { identical(self, old self) }
   claim if @is_intact { old @is_intact }
   claim if @is_intact and (old self).is_valid() and not (old self).is_postponed() {
     @is_valid() and @follows(old self) and @keeps_run(old self) and not @nodes.is_stale(source)
@@ -225,15 +243,18 @@ fn Reader.is_postponed(self) -> Bool { @run.postponed_by is not none }
 // Finishes the node on top of the stack, or adds a node that it needs.
 fn Reader.step(edit self) {
   require @stack.size > 0
+  spec below = (old @stack)[..old @stack.size - 1]
+  spec node = (old @stack)[below.size].node
   claim if @is_intact { old @is_intact }
   claim if @is_intact and (old self).is_valid() and not (old self).is_postponed() {
     @is_valid()
       and @keeps_run(old self)
-      and @nodes.is_pulled_from(old @nodes, (old @stack)[old @stack.size - 1].node)
-      and not @nodes.is_stale((old @stack)[old @stack.size - 1].node)
-      and @starts_with((old @stack)[..old @stack.size - 1])
-      and every frame in @stack[old @stack.size - 1..] {
-        frame.node == (old @stack)[old @stack.size - 1].node or (old @nodes).is_stale(frame.node)
+      and @nodes.is_pulled_from(old @nodes, node)
+      and @nodes.has_run_once_at_most(old @nodes, node)
+      and not @nodes.is_stale(node)
+      and @starts_with(below)
+      and every frame in @stack[below.size..] {
+        frame.node == node or (old @nodes).is_stale(frame.node)
       }
   }
 
@@ -283,7 +304,11 @@ fn check<Value: Owned + Copy + Equal, Formula: Owned>(
   edit frame: Frame,
 ) -> Verdict {
   claim frame.node == old frame.node and frame.times_postponed == old frame.times_postponed
-  claim if result is :needs(stale) { nodes.is_stale(stale) }
+  claim if result is :changed { nodes.has_reason_to_run(frame.node) }
+  claim if result is :needs(stale) {
+    nodes.is_stale(stale) and nodes.reads(frame.node).get(frame.checked)?.source == stale
+  }
+
   claim if result is :unchanged { nodes.run_count(frame.node) > 0 }
   claim if nodes.is_consistent() and nodes.has_checked(frame.node, old frame.checked) {
     nodes.has_checked(frame.node, frame.checked)
@@ -309,6 +334,7 @@ fn Reader.recompute(edit self, frame: Frame) -> Bool {
   // Postponing keeps within this. It shows the compiler that a user's formulas don't recurse
   // forever.
   max_depth deepest_nesting
+  proved require @nodes.has_reason_to_run(frame.node)
   claim if @is_intact { old @is_intact }
   claim if succeeds
       and @is_intact
@@ -319,7 +345,13 @@ fn Reader.recompute(edit self, frame: Frame) -> Bool {
       and @keeps_run(old self)
       and @nodes.is_pulled_from(old @nodes, frame.node)
       and @starts_with(old @stack)
-      and (not result or (@stack.size == old @stack.size and @nodes.has_checked_all(frame.node)))
+      and if result {
+        @stack.size == old @stack.size
+          and @nodes.has_checked_all(frame.node)
+          and @nodes.run_count(frame.node) == (old @nodes).run_count(frame.node) + 1
+      } else {
+        @nodes.keeps_run(old @nodes, frame.node)
+      }
   }
 
   spec was_ready = @is_valid() and not @is_postponed() and @nodes.is_busy(frame.node)
@@ -327,7 +359,7 @@ fn Reader.recompute(edit self, frame: Frame) -> Bool {
   inner = Run<Value> { nesting: @run.nesting + 1, times_postponed: frame.times_postponed }
   outer = replace(edit @run, inner)
   prove if was_ready { @is_valid() }
-  outcome = @evaluate(formula)
+  outcome = @call_formula(formula)
   run = replace(edit @run, outer)
   prove if was_ready and @is_intact {
     @nodes.is_pulled_from(old @nodes, none) and @starts_with(old @stack)
@@ -365,24 +397,23 @@ fn Reader.recompute(edit self, frame: Frame) -> Bool {
   true
 }
 
-// Calls the user's function. Returns none if that failed with Postponed.
-fn Reader.evaluate(edit self, formula: Formula) -> Outcome<Value>? {
+// Calls the user's function for a formula. Returns none if that failed with Postponed.
+fn Reader.call_formula(edit self, formula: Formula) -> Outcome<Value>? {
   claim @carries_on(old self)
   claim if @is_intact and (old self).is_valid() and result is some(outcome) {
     @nodes.has_issued(outcome)
   }
 
   program = @program
-  spec lent = self
   value = program.evaluate(formula, edit self) catch problem {
-    @is_intact = proof_only(@is_intact and @carries_on(lent))
+    @is_intact = proof_only(@is_intact and @carries_on(old self))
     return match problem {
       ReadError(error) => some(:failed(error))
       Postponed(_) => none
     }
   }
 
-  @is_intact = proof_only(@is_intact and @carries_on(lent))
+  @is_intact = proof_only(@is_intact and @carries_on(old self))
   @nodes.versioned(value)
 }
 

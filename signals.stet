@@ -32,8 +32,12 @@ pub unique type Graph<Value: Owned + Copy + Equal, Formula: Owned, Effect: Owned
 }
   // Every call keeps it sound. reader.stet explains `is_intact`, which is true of any real graph.
   claim if @reader.is_intact { @is_sound() }
+
+  // Only these three run any of the user's code.
   claim every pub method except [get, find_cycle, flush] {
     @reader.is_intact == old @reader.is_intact
+      and Reader.call_formula never called
+      and Reader.call_effect never called
   }
 
   // No effect can outlive the scopes, so disposing of them all hands back every cleanup.
@@ -131,6 +135,7 @@ pub fn Graph.effect(edit self, scope: Scope, take effect: Effect) fails Disposed
 // Returns the value as of all the writes so far, and recomputes only what that takes.
 pub fn Graph.get(edit self, handle: any Readable) -> Value fails ReadError {
   claim if @reader.is_intact { @reader.nodes.is_pulled_from(old @reader.nodes, none) }
+  claim if not (old @reader.nodes).is_stale(handle.as_source()) { identical(self, old self) }
 
   claim if @reader.is_intact {
     if succeeds {
@@ -202,7 +207,9 @@ pub fn Graph.set_all(edit self, writes: [(Signal, Value)]) fails Disposed {
 // effects, newest effect first, and then their commands, oldest effect first.
 pub fn Graph.flush(edit self) -> List<Action<Effect, Command>> {
   claim before Reader.run_effect(_, node, _) {
-    (old @effects).is_live(node) and Reader.run_effect(node: node) never called
+    (old @effects).is_live(node)
+      and (old @reader.nodes).is_due(node)
+      and Reader.run_effect(node: node) never called
   }
 
   claim every effect: Source {
@@ -217,6 +224,11 @@ pub fn Graph.flush(edit self) -> List<Action<Effect, Command>> {
       (not @effects.is_live(node) or @reader.nodes.is_fresh(node))
         and @reader.nodes.keeps_input(old @reader.nodes, node)
     }
+  }
+
+  // No value is computed twice.
+  claim if @reader.is_intact {
+    every node: Source { @reader.nodes.has_run_once_at_most(old @reader.nodes, node) }
   }
 
   // Each cleanup that was owed, or that a run has just given, is either returned or still owed.
@@ -250,6 +262,7 @@ pub fn Graph.flush(edit self) -> List<Action<Effect, Command>> {
       @reader.is_at_rest() and every other: Source {
         not @reader.nodes.is_due(other)
           and @reader.nodes.keeps_input(old @reader.nodes, other)
+          and @reader.nodes.has_run_once_at_most(old @reader.nodes, other)
           and (not @effects.is_live(other) or @reader.nodes.is_fresh(other) != due[at..].has(other))
       }
     }
