@@ -38,12 +38,24 @@ pub type Nodes<Value: Owned + Copy + Equal, Formula: Owned> {
   // The observers of handles that lead nowhere. A disposed value never comes back, but a later node
   // may get the number of a handle from another graph.
   awaited: Map<Source, Set<Source>>,
+  order: ProofOnly<Order>,
 }
+
+// When each node was last marked as up to date, by a clock that counts those times.
+spec data Order { clock: Int = 0, times: SpecMap<Source, Time> = SpecMap() }
+spec data Time { ticks: Int }
 
 pub fn Nodes.new() -> Nodes<Value, Formula> {
   claim result.is_sound() and every node: Source { not result.has(node) }
 
-  Nodes { all: IdMap.new(), last_version: 0, versions: proof_only([]), due: Set(), awaited: Map() }
+  Nodes {
+    all: IdMap.new(),
+    last_version: 0,
+    versions: proof_only([]),
+    due: Set(),
+    awaited: Map(),
+    order: proof_only(Order {}),
+  }
 }
 
 pub fn Nodes.has(self, node: Source) -> Bool { @all.has(Id.from_number(node.number)) }
@@ -267,9 +279,19 @@ pub fn Nodes.mark_busy(edit self, node: Source) {
 // Marks a node as up to date, and has each of its sources tell it of their next change.
 pub fn Nodes.settle(edit self, node: Source) {
   claim @differs_only_at(old self, node) and @is_fresh(node) and @keeps_run(old self, node)
-  claim if (old self).is_consistent() and (old self).has_checked_all(node) { @is_consistent() }
+  claim if (old self).is_consistent()
+      and (old self).has_checked_all(node)
+      and not (old self).is_fresh(node) {
+    @is_consistent()
+  }
 
   @at(node).colour = :fresh
+  @order = proof_only(
+    Order {
+      clock: @order.clock + 1,
+      times: @order.times.with_entry(node, Time { ticks: @order.clock + 1 }),
+    }
+  )
   for at in 0..@reads(node).size {
     invariant @differs_only_at(old self, node) and @is_fresh(node) and @keeps_run(old self, node)
     invariant @last_version == old @last_version and identical(@versions, old @versions)
@@ -413,7 +435,23 @@ pub spec fn Nodes.is_sound(self) -> Bool {
 
 // The part of that which also holds partway through a read or a flush.
 pub spec fn Nodes.is_consistent(self) -> Bool {
-  @has_true_versions() and @has_true_marks() and @spreads_cycles()
+  @has_true_versions() and @has_true_marks() and @spreads_cycles() and @is_ordered()
+}
+
+// A fresh node came after the values that it read, so none of them can rest on itself.
+spec fn Nodes.is_ordered(self) -> Bool {
+  every node: Source {
+    0 <= @time_of(node) <= @order.clock
+      and (not @is_fresh(node) or every earlier in @at(node).reads {
+        earlier.seen is :circular
+          or not @is_value(earlier.source)
+          or @time_of(earlier.source) < @time_of(node)
+      })
+  }
+}
+
+spec fn Nodes.time_of(self, node: Source) -> Int {
+  if @order.times.get(node) is some(time) { time.ticks } else { 0 }
 }
 
 // Whatever read a cycle is a cycle too, unless it's an effect.
@@ -667,4 +705,87 @@ spec fn Nodes.is_same_apart_from(self, before: Nodes<Value, Formula>, changed: S
     and every source: Source, node: Source {
       node == changed or @notifies(source, node) == before.notifies(source, node)
     }
+}
+
+// However everything is worked out again from the signals, the source comes to this value.
+pub spec fn Nodes.gives_from_scratch(self, source: Source, value: Value) -> Bool {
+  every answers: SpecMap<Source, Outcome<Value>> {
+    if @is_covered_by(answers) and @allows(answers) {
+      answers.get(source) is some(:value(found)) and is_alike<Value>(value, found.shared.value)
+    }
+  }
+}
+
+// Whether `answers` could be what comes of working everything out again from the signals. All that
+// this supposes of a formula is that if it reads what it did in its last run, it ends the same way.
+spec fn Nodes.allows(self, answers: SpecMap<Source, Outcome<Value>>) -> Bool {
+  every node: Source {
+    answers.get(node) is not some(answer)
+      or if not @is_value(node) {
+        answer is :failed(:disposed(gone)) and gone == node
+      } else if @is_signal(node) or @reads_only(node, answers) {
+        @outcome(node) is not some(kept) or kept is :circular or is_equal(kept, answer)
+      } else {
+        true
+      }
+  }
+}
+
+spec fn Nodes.reads_only(self, node: Source, answers: SpecMap<Source, Outcome<Value>>) -> Bool {
+  every earlier in @at(node).reads {
+    answers.get(earlier.source) is some(answer) and is_equal(earlier.seen, answer)
+  }
+}
+
+// The answers cover every value, and every handle that one has read.
+spec fn Nodes.is_covered_by(self, answers: SpecMap<Source, Outcome<Value>>) -> Bool {
+  every node: Source {
+    if @is_value(node) {
+      answers.has(node) and every earlier in @at(node).reads { answers.has(earlier.source) }
+    }
+  }
+}
+
+// A value that's marked as up to date is the one that a recomputation from scratch gives.
+proof fn fresh_is_from_scratch<Value: Owned + Copy + Equal, Formula: Owned>(
+  nodes: Nodes<Value, Formula>,
+  answers: SpecMap<Source, Outcome<Value>>,
+  node: Source,
+) {
+  require nodes.is_consistent(), nodes.is_covered_by(answers), nodes.allows(answers)
+  decreases nodes.time_of(node)
+  claim if nodes.is_value(node)
+      and nodes.is_fresh(node)
+      and nodes.outcome(node) is some(kept)
+      and kept is not :circular {
+    answers.get(node) is some(answer) and is_equal(kept, answer)
+  }
+
+  if nodes.is_value(node)
+      and not nodes.is_signal(node)
+      and nodes.is_fresh(node)
+      and nodes.outcome(node) is not some(:circular) {
+    prove every earlier in nodes.at(node).reads {
+      answers.get(earlier.source) is some(answer) and is_equal(earlier.seen, answer)
+    } by {
+      if nodes.is_value(earlier.source) { fresh_is_from_scratch(nodes, answers, earlier.source) }
+    }
+  }
+}
+
+pub proof fn given_is_from_scratch<Value: Owned + Copy + Equal, Formula: Owned>(
+  nodes: Nodes<Value, Formula>,
+  source: Source,
+  value: Value,
+) {
+  require nodes.is_consistent(), nodes.gives(source, value)
+  claim nodes.gives_from_scratch(source, value)
+
+  prove every answers: SpecMap<Source, Outcome<Value>> {
+    if nodes.is_covered_by(answers) and nodes.allows(answers) {
+      answers.get(source) is some(:value(found)) and is_alike<Value>(value, found.shared.value)
+    }
+  } by {
+    fresh_is_from_scratch(nodes, answers, source)
+  }
 }

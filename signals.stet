@@ -6,6 +6,7 @@ pub module
 
 import ./effects { Effects, Finished, copies, promised, times_handed_back, times_promised }
 import ./handles
+import ./nodes { given_is_from_scratch }
 import ./outcomes
 import ./reader
 import ./scopes { Scopes }
@@ -143,6 +144,13 @@ pub fn Graph.get(edit self, handle: any Readable) -> Value fails ReadError {
     } else {
       fails error and @reader.nodes.fails_with(handle.as_source(), error)
     }
+  }
+
+  // The value is the one that you'd get by working everything out again from the signals.
+  claim if succeeds and @reader.is_intact {
+    @reader.nodes.gives_from_scratch(handle.as_source(), result)
+  } by {
+    given_is_from_scratch(@reader.nodes, handle.as_source(), result)
   }
 
   @reader.get_untracked(handle.as_source())
