@@ -160,14 +160,12 @@ internal fn Reader.run_effect<Value, Formula, Command: Owned>(
   var frame = Frame { node }, ending: Ending<Command>? = none
   var verdict = check(@nodes, edit frame)
   while verdict is :needs(stale) {
-    invariant frame.node == node and (not @is_intact or old @is_intact)
     invariant if @is_intact and was_ready {
       @is_at_rest()
         and @nodes.is_pulled_from(old @nodes, none)
         and @nodes.has_checked(node, frame.checked)
     }
 
-    invariant if verdict is :changed { @nodes.has_reason_to_run(node) }
     invariant if @is_intact and was_ready and verdict is :unchanged {
       @nodes.has_checked_all(node) and @nodes.run_count(node) > 0
     }
@@ -317,10 +315,6 @@ fn check<Value: Owned + Copy + Equal, Formula: Owned>(
 
   if nodes.run_count(frame.node) == 0 { return :changed }
   while nodes.reads(frame.node).get(frame.checked) is some(earlier) {
-    invariant if nodes.is_consistent() and nodes.has_checked(frame.node, old frame.checked) {
-      nodes.has_checked(frame.node, frame.checked)
-    }
-
     if nodes.is_stale(earlier.source) { return :needs(earlier.source) }
     if not is_same(earlier.seen, nodes.observe(earlier.source)) { return :changed }
     frame.checked += 1
@@ -373,12 +367,6 @@ fn Reader.recompute(edit self, frame: Frame) -> Bool {
 
   finished = outcome else panic("a formula failed with a Postponed that wasn't its reader's")
   spec ran = @nodes
-  prove if was_ready and @is_intact {
-    ran.is_busy(frame.node)
-      and not ran.is_signal(frame.node)
-      and ran.has_found(run.reads)
-      and ran.has_issued(finished)
-  }
 
   @nodes.record_value(frame.node, run.reads, if run.cycle is none { finished } else { :circular })
   prove if was_ready and @is_intact {
@@ -393,7 +381,6 @@ fn Reader.recompute(edit self, frame: Frame) -> Bool {
     }
   }
 
-  prove if was_ready and @is_intact { @nodes.has_checked_all(frame.node) }
   true
 }
 

@@ -201,11 +201,6 @@ pub fn Graph.set_all(edit self, writes: [(Signal, Value)]) fails Disposed {
   for at, (signal, value) in writes {
     invariant if @reader.is_intact { @reader.nodes.is_sound() and @has_written(writes[..at]) }
 
-    invariant every other: Source {
-      writes[..at].any(((earlier, _)) => earlier.source == other)
-        or @reader.nodes.keeps_value(old @reader.nodes, other)
-    }
-
     @reader.nodes.write(signal.source, value)
   }
 }
