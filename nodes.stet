@@ -128,9 +128,12 @@ pub fn Nodes.add_effect(edit self) -> Source {
 }
 
 pub fn Nodes.write(edit self, signal: Source, take value: Value) {
-  proved require @is_signal(signal)
-  claim if (old self).is_sound() { @is_sound() and @holds(signal, value) }
-  claim if (old self).is_sound() and (old self).has_true_cycles() { @has_true_cycles() }
+  claim if (old self).is_sound() and (old self).is_signal(signal) {
+    @is_sound()
+      and @holds(signal, value)
+      and (@has_true_cycles() or not (old self).has_true_cycles())
+  }
+
   claim every other: Source {
     @keeps_kind(old self, other) and (other == signal or @keeps_value(old self, other))
   }
@@ -390,10 +393,11 @@ fn Nodes.mark_dependants(edit self, changed: Source) {
 }
 
 fn Nodes.add(edit self, take node: Node<Value, Formula>) -> Source {
-  proved require node.reads.size == 0 and node.colour != :busy
   claim @has_added(old self, result) and (node.colour == :fresh or not @is_fresh(result))
   claim identical(@at(result).role, node.role) and identical(@at(result).outcome, node.outcome)
   claim if (old self).is_sound()
+      and node.reads.size == 0
+      and node.colour != :busy
       and (node.outcome is not some(first) or (old self).has_issued(first)) {
     @is_consistent() and every other: Source {
       not @is_busy(other)

@@ -152,6 +152,12 @@ internal fn Reader.run_effect<Value, Formula, Command: Owned>(
       and @nodes.has_run_once_at_most(old @nodes, node)
   }
 
+  claim if @is_intact and was_ready and result is not none {
+    @nodes.has_reason_to_run(old @nodes, node)
+  }
+
+  claim Reader.call_effect.calls.size == Int(result is not none)
+
   // The effect is only skipped if it has run before, and would read just what it did then.
   claim if @is_intact and was_ready and result is none {
     @nodes.keeps_run(old @nodes, node) and @nodes.run_count(node) > 0
@@ -166,6 +172,7 @@ internal fn Reader.run_effect<Value, Formula, Command: Owned>(
         and @nodes.has_checked(node, frame.checked)
     }
 
+    invariant if verdict is :changed { @nodes.has_reason_to_run(@nodes, node) }
     invariant if @is_intact and was_ready and verdict is :unchanged {
       @nodes.has_checked_all(node) and @nodes.run_count(node) > 0
     }
@@ -175,7 +182,9 @@ internal fn Reader.run_effect<Value, Formula, Command: Owned>(
   }
 
   if verdict is :changed {
-    ending = @call_effect(node, react)
+    spec checked = @nodes
+    prove if @is_intact and was_ready { checked.has_reason_to_run(old @nodes, node) }
+    ending = @call_effect(react)
     spec ran = @nodes
     @nodes.record_run(node, replace(edit @run.reads, []))
     prove if @is_intact and was_ready {
@@ -192,10 +201,8 @@ internal fn Reader.run_effect<Value, Formula, Command: Owned>(
 // Calls the user's function for an effect.
 fn Reader.call_effect<Value, Formula, Command: Owned>(
   edit self,
-  _node: Source,
   react: fn(edit Reader<Value, Formula>) -> Reaction<Command> fails ReadError | Postponed,
 ) -> Ending<Command> {
-  proved require @nodes.has_reason_to_run(_node)
   claim @carries_on(old self)
 
   ending = Ending.reacted(react(edit self)) catch problem {
@@ -243,6 +250,13 @@ fn Reader.step(edit self) {
   require @stack.size > 0
   spec below = (old @stack)[..old @stack.size - 1]
   spec node = (old @stack)[below.size].node
+
+  // Without a reason, the formula isn't run, or even begun and postponed.
+  claim (old @nodes).has_reason_to_run(old @nodes, node)
+    or ((every other: Source { @nodes.keeps_run(old @nodes, other) })
+      and (@stack.size == below.size
+        or @stack[below.size].times_postponed == (old @stack)[below.size].times_postponed))
+
   claim if @is_intact { old @is_intact }
   claim if @is_intact and (old self).is_valid() and not (old self).is_postponed() {
     @is_valid()
@@ -302,7 +316,7 @@ fn check<Value: Owned + Copy + Equal, Formula: Owned>(
   edit frame: Frame,
 ) -> Verdict {
   claim frame.node == old frame.node and frame.times_postponed == old frame.times_postponed
-  claim if result is :changed { nodes.has_reason_to_run(frame.node) }
+  claim if result is :changed { nodes.has_reason_to_run(nodes, frame.node) }
   claim if result is :needs(stale) {
     nodes.is_stale(stale) and nodes.reads(frame.node).get(frame.checked)?.source == stale
   }
@@ -328,7 +342,6 @@ fn Reader.recompute(edit self, frame: Frame) -> Bool {
   // Postponing keeps within this. It shows the compiler that a user's formulas don't recurse
   // forever.
   max_depth deepest_nesting
-  proved require @nodes.has_reason_to_run(frame.node)
   claim if @is_intact { old @is_intact }
   claim if succeeds
       and @is_intact

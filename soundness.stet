@@ -155,10 +155,11 @@ pub spec fn Nodes.has_checked_all(self, node: Source) -> Bool {
   @has(node) and every earlier in @at(node).reads { @still_finds(earlier) }
 }
 
-// The node has never run, or something that it read is different now.
-pub spec fn Nodes.has_reason_to_run(self, node: Source) -> Bool {
-  @has(node)
-    and (@at(node).run_count == 0 or any earlier in @at(node).reads { @has_changed(earlier) })
+// The node had never run, or something that it had read is different now.
+pub spec fn Nodes.has_reason_to_run(self, before: Nodes<Value, Formula>, node: Source) -> Bool {
+  before.has(node)
+    and (before.at(node).run_count == 0
+      or any earlier in before.at(node).reads { @has_changed(earlier) })
 }
 
 spec fn Nodes.has_changed(self, earlier: Read<Value>) -> Bool {
