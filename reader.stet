@@ -13,7 +13,7 @@
 import ./effects { Ending, Reaction }
 import ./handles { Readable, Source }
 import ./nodes { Nodes, Read, has_cycle }
-import ./outcomes { Outcome, ReadError, is_same, value_of }
+import ./outcomes { Outcome, ReadError, is_equal, is_same, value_of }
 
 // How many formulas may be under way at once, each inside a read by the one before.
 pub type Nesting = Int where 1 <= it <= deepest_nesting
@@ -186,7 +186,11 @@ internal fn Reader.run_effect<Value, Formula, Command: Owned>(
     prove if @is_intact and was_ready { checked.has_reason_to_run(old @nodes, node) }
     ending = @call_effect(react)
     spec ran = @nodes
+    spec ended = @run
     @nodes.record_run(node, replace(edit @run.reads, []))
+
+    // What's kept is just what the effect read.
+    prove identical(@nodes.reads(node), ended.reads)
     prove if @is_intact and was_ready {
       every earlier: Read<Value> {
         if ran.still_finds(earlier) { @nodes.still_finds(earlier) }
@@ -367,6 +371,7 @@ fn Reader.recompute(edit self, frame: Frame) -> Bool {
   outer = replace(edit @run, inner)
   prove if was_ready { @is_valid() }
   outcome = @call_formula(formula)
+  spec ended = @run
   run = replace(edit @run, outer)
   prove if was_ready and @is_intact {
     @nodes.is_pulled_from(old @nodes, none) and @starts_with(old @stack)
@@ -382,6 +387,14 @@ fn Reader.recompute(edit self, frame: Frame) -> Bool {
   spec ran = @nodes
 
   @nodes.record_value(frame.node, run.reads, if run.cycle is none { finished } else { :circular })
+
+  // What's kept is just what the formula read and gave, which from_scratch.stet relies on.
+  prove identical(@nodes.reads(frame.node), ended.reads)
+  prove if was_ready and @is_intact and outcome is some(given) {
+    @nodes.outcome(frame.node) is some(kept)
+      and if ended.cycle is none { is_equal(kept, given) } else { kept is :circular }
+  }
+
   prove if was_ready and @is_intact {
     @nodes.is_consistent()
       and @nodes.differs_only_at(ran, frame.node)

@@ -43,11 +43,12 @@ fn Sums.chain(edit self, length: Size) -> Source {
   last
 }
 
-fn Sums.most_calls(edit self) -> Int {
-  var most = 0
-  for calls in copy @counters { most = max(most, @reader.get_untracked(calls)) }
-  most
+fn Sums.calls(edit self) -> List<Int> {
+  counters = copy @counters
+  counters.map(counter => @reader.get_untracked(counter))
 }
+
+fn Sums.most_calls(edit self) -> Int { @calls().max() else 0 }
 
 test "a formula is called once if nothing is too deep" {
   var sums = Sums.new(100)
@@ -70,6 +71,20 @@ test "a wide total doesn't start again for each term, under formulas that were p
   for _ in 0..levels { top = sums.sum([sums.chain(120), top]) }
   expect sums.reader.get_untracked(top) == 100 + levels
   expect sums.most_calls() <= 3
+}
+
+test "a formula isn't called unless it's needed and its input has changed" {
+  var sums = Sums.new(2)
+  unread = sums.chain(5)
+  total = sums.sum(List.filled_by(10, _ => sums.chain(5)))
+  expect sums.reader.get_untracked(total) == 10
+  calls = sums.calls()
+  expect calls[..5] == [0, 0, 0, 0, 0]
+
+  sums.reader.nodes.write(sums.one, 2)
+  sums.reader.nodes.write(sums.one, 1)
+  expect sums.reader.get_untracked(total) == 10 and sums.calls() == calls
+  expect sums.reader.get_untracked(unread) == 1 and sums.calls()[5..] == calls[5..]
 }
 
 // The README's bound: the least k for which (nesting + k) choose k exceeds the values, and one
