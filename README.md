@@ -87,14 +87,29 @@ With a million nodes, bench/main.stet takes 0.15 to 0.5 µs for each derived val
 
 ## What's proved
 
-- `dispose` closes exactly the scope and those inside it. It removes all that they're recorded as owning, and no other signal, derived value or effect.
-- `dispose` returns exactly the cleanups that were owed before and aren't afterward, each once. The step of a flush that swaps old cleanups for new ones neither loses nor repeats any.
-- A flush considers each live effect that's due exactly once, and never considers a disposed one.
-- If nothing that's out of date was marked as current before a write or a disposal, the same is true after it, and every effect that it may affect is due.
-- `set` and `set_all` fail exactly when a signal has been disposed, and then change nothing.
+These hold after any sequence of calls, with any handles, and whatever your formulas and effects read.
 
-The proofs are for calls that return, and are checked for the types that the demo and the benchmark use.
+- **Reads.** A value that `get` returns is equal to the one that you'd get by working everything out again from the signals. That rests on a formula giving the same result when it reads equal values. What `reader.get` returns is up to date too, and is recorded as a dependency. A read changes no signal.
+- **Writes.** `set` writes its value, unless an equal one is there already, and `set_all` leaves each signal with the last value listed for it. They write nothing else. They fail exactly when a handle isn't a live signal, and then change nothing.
+- **Batches.** A flush changes no signal, and runs each effect at most once. When it ends, every live effect has read just the values that are there now, so none has seen part of a batch or missed a change.
+- **No needless work.** Only `get`, `find_cycle` and `flush` run your code. A formula or an effect runs only if it never has, or something that it read is different now. Reading a value that's up to date changes nothing, and no call finishes computing a value twice.
+- **Scopes.** Every signal, derived value and effect belongs to exactly one open scope, the one that you gave. `dispose` closes exactly the scope and those inside it, and removes all that they own and nothing else. A flush never runs a disposed effect.
+- **Cleanups.** Each cleanup that an effect gave is either handed back once or still owed, through every `flush` and `dispose`. An effect owes just what its last run gave, and a disposed one owes nothing.
+
+### Where the proofs stop
+
+- They're about calls that return. They don't rule out a panic, or a call that never ends.
+- They're checked for the types that the demo and the benchmark use, whose values are Ints.
+- The prover can't see into your functions, so the proofs suppose that those do nothing to their `Reader` but call `get`. The compiler allows nothing else, which test/only_get.sh tests.
+- They say little about a read that fails. It gives the failure that the graph has on record for that value, but that a `:cycle` is a real one is only tested. The same goes for a `:cycle` that an effect reads.
 
 ## What's only tested
 
-That every read matches a recomputation from scratch is only tested, and so are these: that reads and flushes keep the marks right, that nothing is recomputed needlessly, that effects see whole batches, that new things are recorded in the right scope, the order of a flush's list, cycles and deep chains. tests/model.tests runs random programs beside a model that caches nothing, and compares every value, command, cleanup and count of runs.
+- That cycles are reported just when there are some, and what `find_cycle` lists.
+- That a formula runs only when the read or the effect at hand needs it, even in a branch that's no longer taken, and that a NaN which nobody wrote to isn't a change.
+- That a flush's list has every command and failure, and the order of that list and of `dispose`'s.
+- That each derived value and effect is run with its own tag.
+- That chains can be any depth, and the bound on a formula's calls. reader.tests has formulas count their own calls, and test/large.sh runs graphs of a million nodes.
+- That no call panics or hangs, even with another graph's handles.
+
+tests/model.tests runs random programs beside a model that caches nothing, with and without another graph's handles, and compares every value, command, cleanup and count of runs.

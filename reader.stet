@@ -385,7 +385,6 @@ fn Reader.recompute(edit self, frame: Frame) -> Bool {
 
   finished = outcome else panic("a formula failed with a Postponed that wasn't its reader's")
   spec ran = @nodes
-
   @nodes.record_value(frame.node, run.reads, if run.cycle is none { finished } else { :circular })
 
   // What's kept is just what the formula read and gave, which from_scratch.stet relies on.

@@ -87,7 +87,7 @@ spec fn Nodes.time_of(self, node: Source) -> Int {
 }
 
 // Each cycle that a fresh node read is still one. Reads keep this too, but only because a formula
-// that's run again reads the same things, which no proof can see.
+// that's run again reads the same things, which no proof can see. So it isn't part of `is_sound`.
 pub spec fn Nodes.has_true_cycles(self) -> Bool {
   every node: Source {
     if @is_fresh(node) {
