@@ -92,7 +92,7 @@ These hold after any sequence of calls, with any handles, and whatever your form
 - **Reads.** A value that `get` returns is equal to the one that you'd get by working everything out again from the signals. That rests on a formula giving the same result when it reads equal values. What `reader.get` returns is up to date too, and is recorded as a dependency. A read changes no signal.
 - **Writes.** `set` writes its value, unless an equal one is there already, and `set_all` leaves each signal with the last value listed for it. They write nothing else. They fail exactly when a handle isn't a live signal, and then change nothing.
 - **Batches.** A flush changes no signal, and runs each effect at most once. When it ends, every live effect has read just the values that are there now, so none has seen part of a batch or missed a change.
-- **No needless work.** Only `get`, `find_cycle` and `flush` run your code. A formula or an effect runs only if it never has, or something that it read is different now. Reading a value that's up to date changes nothing, and no call finishes computing a value twice.
+- **No needless work.** Only `get`, `find_cycle` and `flush` run a formula or an effect. One runs only if it never has, or something that it read is different now. Reading a value that's up to date changes nothing, and no call finishes computing a value twice.
 - **Scopes.** Every signal, derived value and effect belongs to exactly one open scope, the one that you gave. `dispose` closes exactly the scope and those inside it, and removes all that they own and nothing else. A flush never runs a disposed effect.
 - **Cleanups.** Each cleanup that an effect gave is either handed back once or still owed, through every `flush` and `dispose`. An effect owes just what its last run gave, and a disposed one owes nothing.
 

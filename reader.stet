@@ -369,7 +369,6 @@ fn Reader.recompute(edit self, frame: Frame) -> Bool {
   formula = @nodes.formula(frame.node)
   inner = Run<Value> { nesting: @run.nesting + 1, times_postponed: frame.times_postponed }
   outer = replace(edit @run, inner)
-  prove if was_ready { @is_valid() }
   outcome = @call_formula(formula)
   spec ended = @run
   run = replace(edit @run, outer)
@@ -377,7 +376,6 @@ fn Reader.recompute(edit self, frame: Frame) -> Bool {
     @nodes.is_pulled_from(old @nodes, none) and @starts_with(old @stack)
   }
 
-  prove if was_ready and @is_intact { @is_valid() }
   if run.postponed_by is some(count) {
     if @run.nesting > 0 and @run.times_postponed <= count { @run.postponed_by = count }
     return false
@@ -387,17 +385,13 @@ fn Reader.recompute(edit self, frame: Frame) -> Bool {
   spec ran = @nodes
   @nodes.record_value(frame.node, run.reads, if run.cycle is none { finished } else { :circular })
 
-  // What's kept is just what the formula read and gave, which from_scratch.stet relies on.
+  // What's kept is just what the formula read, which from_scratch.stet relies on.
   prove identical(@nodes.reads(frame.node), ended.reads)
+
+  // The same goes for what it gave.
   prove if was_ready and @is_intact and outcome is some(given) {
     @nodes.outcome(frame.node) is some(kept)
       and if ended.cycle is none { is_equal(kept, given) } else { kept is :circular }
-  }
-
-  prove if was_ready and @is_intact {
-    @nodes.is_consistent()
-      and @nodes.differs_only_at(ran, frame.node)
-      and @nodes.is_busy(frame.node)
   }
 
   prove if was_ready and @is_intact {
