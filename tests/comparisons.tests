@@ -1,0 +1,58 @@
+// Comparing a large value takes as long as the value is large, so these tests count comparisons.
+import signals { Graph, Reaction, Reader, Source }
+import sim
+
+// Stands for a large value. An `equals` can't keep a count, so this one asks the heap for far more
+// than all else here does, and the tests count that.
+type Table { edition: Int }
+
+const bytes_per_comparison = 1 << 20
+
+Table is Equal {
+  fn equals(self, other: Table) -> Bool {
+    var scratch = List<u8>()
+    scratch.reserve(bytes_per_comparison)
+    @edition == other.edition
+  }
+}
+
+fn comparisons<E>(work: fn() fails E) -> Int fails E {
+  sim.bytes_allocated(work) / bytes_per_comparison
+}
+
+type Value = table(Table) | cell(Int)
+type Formula = cell_of(Source)
+type Sheet = Graph<Value, Formula, Source, Int>
+
+fn edition(number: Int) -> Value { :table(Table { edition: number }) }
+
+fn cell_of(source: Source, edit reader: Reader<Value, Formula>) -> Int {
+  match reader.get(source) {
+    :table(found) => found.edition
+    :cell(number) => number
+  }
+}
+
+fn evaluate(formula: Formula, edit reader: Reader<Value, Formula>) -> Value {
+  match formula {
+    :cell_of(source) => :cell(cell_of(source, edit reader))
+  }
+}
+
+fn react(source: Source, edit reader: Reader<Value, Formula>) -> Reaction<Int> {
+  Reaction { commands: [cell_of(source, edit reader)] }
+}
+
+test "an edit to a table isn't compared again for each row that reads it" {
+  var graph = Sheet.new(evaluate, react)
+  scope = graph.scope()
+  prices = graph.signal(scope, edition(0))
+  for _ in 0..100 {
+    graph.effect(scope, graph.derived(scope, :cell_of(prices.source)))
+  }
+
+  _ = graph.flush()
+
+  expect comparisons(() => graph.set(prices, edition(1))) == 1
+  expect comparisons(() => { expect graph.flush() == List.filled(100, :command(1)) }) <= 1
+}
