@@ -21,7 +21,7 @@ fn comparisons<E>(work: fn() fails E) -> Int fails E {
 }
 
 type Value = table(Table) | cell(Int)
-type Formula = cell_of(Source)
+type Formula = same_as(Source) | cell_of(Source)
 type Sheet = Graph<Value, Formula, Source, Int>
 
 fn edition(number: Int) -> Value { :table(Table { edition: number }) }
@@ -35,6 +35,7 @@ fn cell_of(source: Source, edit reader: Reader<Value, Formula>) -> Int {
 
 fn evaluate(formula: Formula, edit reader: Reader<Value, Formula>) -> Value {
   match formula {
+    :same_as(source) => reader.get(source)
     :cell_of(source) => :cell(cell_of(source, edit reader))
   }
 }
@@ -55,4 +56,39 @@ test "an edit to a table isn't compared again for each row that reads it" {
 
   expect comparisons(() => graph.set(prices, edition(1))) == 1
   expect comparisons(() => { expect graph.flush() == List.filled(100, :command(1)) }) <= 1
+}
+
+// With so few editions, a table often changes back. Groups of rows that are read at different times
+// come to have seen different editions.
+type Few = Int where 0 <= it <= 2
+type Step = write(Few) | read_groups(Few, Few) | watch(Few) | flush
+
+// Takes the steps with `size` rows in each group, and returns how many comparisons each one made.
+fn comparisons_by_step(steps: [Step], size: Size) -> List<Int> {
+  var graph = Sheet.new(evaluate, react)
+  scope = graph.scope()
+  prices = graph.signal(scope, edition(0))
+  tables = [prices.source, prices.source, graph.derived(scope, :same_as(prices.source))]
+  groups = tables.map(each => List.filled_by(size, _ => graph.derived(scope, :cell_of(each))))
+  var latest = 0
+  steps.map(step => comparisons(() => {
+    match step {
+      :write(number) => {
+        graph.set(prices, edition(number))
+        latest = number
+      }
+      :read_groups(first, second) => for at in 0..size {
+        expect graph.get(groups[first][at]) == :cell(latest)
+        expect graph.get(groups[second][at]) == :cell(latest)
+      }
+      :watch(group) => for _ in 0..size { graph.effect(scope, tables[group]) }
+      :flush => expect graph.flush().all(action => action == :command(latest))
+    }
+  }))
+}
+
+type Steps = List<Step> where it.size <= 60
+
+test "a value is compared no more often for having more readers" (steps: Steps) {
+  expect comparisons_by_step(steps, 4) == comparisons_by_step(steps, 1)
 }
