@@ -16,6 +16,7 @@
 7. A cycle is reported to me. It never hangs or crashes my program, and everything works again once I break it.
 8. However deep or wide my graph is, a read calls each formula no more often than README.md says.
 9. A handle from another graph can't crash my program, or make a graph break these rules.
+10. A large value is compared no more often for having more readers.
 
 ## Other rules
 - An effect that's disposed before its first flush never runs, and has no cleanups.

@@ -20,6 +20,10 @@ type Node<Value: Owned, Formula: Owned> {
   colour: Colour,
   outcome: Outcome<Value>? = none,
 
+  // Whether the outcome is equal to each earlier version that it's been compared with. A large
+  // value may have a great many readers, and they share these answers.
+  is_equal_to: Map<Size, Bool> = Map(),
+
   // What the last run read, in order.
   reads: List<Read<Value>> = [],
 
@@ -90,6 +94,24 @@ pub fn Nodes.observe(self, source: Source) -> Outcome<Value> {
   if not @is_value(source) { return :failed(:disposed(source)) }
   if @at(source).colour == :busy { return :circular }
   @at(source).outcome else panic("a node is brought up to date before it's read")
+}
+
+// Whether a read of a source that's no longer stale would find what an earlier one did.
+pub fn Nodes.is_unchanged(edit self, earlier: Read<Value>) -> Bool {
+  claim @differs_only_at(old self, none)
+  claim if (old self).is_consistent() and (old self).has_issued(earlier.seen) {
+    @is_consistent() and every found: Outcome<Value> {
+      if (old self).shows(earlier.source, found) { result == is_same(earlier.seen, found) }
+    }
+  }
+
+  now = @observe(earlier.source)
+  if earlier.seen is :value(was) and now is :value(current) and was.version != current.version {
+    edit known = @at(earlier.source).is_equal_to
+    return known.get_or_insert_by(was.version, () => is_same(earlier.seen, now))
+  }
+
+  is_same(earlier.seen, now)
 }
 
 // Returns the cycle that a fresh node is in or depends on, or nothing if there isn't one.
@@ -320,6 +342,7 @@ pub fn Nodes.settle(edit self, node: Source) {
 fn Nodes.store(edit self, node: Source, take outcome: Outcome<Value>) -> Bool {
   if @at(node).outcome is some(before) and is_same(before, outcome) { return false }
   @at(node).outcome = outcome
+  @at(node).is_equal_to = Map()
   true
 }
 
@@ -397,6 +420,7 @@ fn Nodes.add(edit self, take node: Node<Value, Formula>) -> Source {
   claim identical(@at(result).role, node.role) and identical(@at(result).outcome, node.outcome)
   claim if (old self).is_sound()
       and node.reads.size == 0
+      and node.is_equal_to.is_empty()
       and node.colour != :busy
       and (node.outcome is not some(first) or (old self).has_issued(first)) {
     @is_consistent() and every other: Source {

@@ -164,7 +164,7 @@ internal fn Reader.run_effect<Value, Formula, Command: Owned>(
   }
 
   var frame = Frame { node }, ending: Ending<Command>? = none
-  var verdict = check(@nodes, edit frame)
+  var verdict = check(edit @nodes, edit frame)
   while verdict is :needs(stale) {
     invariant if @is_intact and was_ready {
       @is_at_rest()
@@ -172,13 +172,16 @@ internal fn Reader.run_effect<Value, Formula, Command: Owned>(
         and @nodes.has_checked(node, frame.checked)
     }
 
-    invariant if verdict is :changed { @nodes.has_reason_to_run(@nodes, node) }
+    invariant if @is_intact and was_ready and verdict is :changed {
+      @nodes.has_reason_to_run(@nodes, node)
+    }
+
     invariant if @is_intact and was_ready and verdict is :unchanged {
       @nodes.has_checked_all(node) and @nodes.run_count(node) > 0
     }
 
     @refresh(stale)
-    verdict = check(@nodes, edit frame)
+    verdict = check(edit @nodes, edit frame)
   }
 
   if verdict is :changed {
@@ -256,7 +259,8 @@ fn Reader.step(edit self) {
   spec node = (old @stack)[below.size].node
 
   // Without a reason, the formula isn't run, or even begun and postponed.
-  claim (old @nodes).has_reason_to_run(old @nodes, node)
+  claim not (old @nodes).is_consistent()
+    or (old @nodes).has_reason_to_run(old @nodes, node)
     or ((every other: Source { @nodes.keeps_run(old @nodes, other) })
       and (@stack.size == below.size
         or @stack[below.size].times_postponed == (old @stack)[below.size].times_postponed))
@@ -276,7 +280,7 @@ fn Reader.step(edit self) {
 
   spec was_ready = @is_valid() and not @is_postponed()
   top = @stack.size - 1
-  match check(@nodes, edit @stack[top]) {
+  match check(edit @nodes, edit @stack[top]) {
     :needs(stale) => return @begin(stale)
     :changed => {
       is_done = @recompute(@stack[top]) catch TooDeep {} { panic("deep formulas are postponed") }
@@ -316,17 +320,21 @@ fn Reader.begin(edit self, node: Source) {
 // Goes on comparing what a node read last time with what's there now. It stops at the first change,
 // since the node may then take another branch, and not need the rest.
 fn check<Value: Owned + Copy + Equal, Formula: Owned>(
-  nodes: Nodes<Value, Formula>,
+  edit nodes: Nodes<Value, Formula>,
   edit frame: Frame,
 ) -> Verdict {
   claim frame.node == old frame.node and frame.times_postponed == old frame.times_postponed
-  claim if result is :changed { nodes.has_reason_to_run(nodes, frame.node) }
+  claim nodes.differs_only_at(old nodes, none)
+  claim if (old nodes).is_consistent() {
+    nodes.is_consistent() and (result is not :changed or nodes.has_reason_to_run(nodes, frame.node))
+  }
+
   claim if result is :needs(stale) {
     nodes.is_stale(stale) and nodes.reads(frame.node).get(frame.checked)?.source == stale
   }
 
   claim if result is :unchanged { nodes.run_count(frame.node) > 0 }
-  claim if nodes.is_consistent() and nodes.has_checked(frame.node, old frame.checked) {
+  claim if (old nodes).is_consistent() and (old nodes).has_checked(frame.node, old frame.checked) {
     nodes.has_checked(frame.node, frame.checked)
       and (result is not :unchanged or nodes.has_checked_all(frame.node))
   }
@@ -334,7 +342,7 @@ fn check<Value: Owned + Copy + Equal, Formula: Owned>(
   if nodes.run_count(frame.node) == 0 { return :changed }
   while nodes.reads(frame.node).get(frame.checked) is some(earlier) {
     if nodes.is_stale(earlier.source) { return :needs(earlier.source) }
-    if not is_same(earlier.seen, nodes.observe(earlier.source)) { return :changed }
+    if not nodes.is_unchanged(earlier) { return :changed }
     frame.checked += 1
   }
 

@@ -47,8 +47,18 @@ pub spec fn Nodes.has_true_versions(self) -> Bool {
   @versions.size == @last_version and every node: Source {
     if @has(node) {
       (@at(node).outcome is not some(outcome) or @has_issued(outcome))
-        and every earlier in @at(node).reads { @has_issued(earlier.seen) }
+        and (every earlier in @at(node).reads { @has_issued(earlier.seen) })
+        and @has_true_comparisons(node)
     }
+  }
+}
+
+// Each answer that the node remembers is the one that comparing again would give.
+spec fn Nodes.has_true_comparisons(self, node: Source) -> Bool {
+  every version, answer in @at(node).is_equal_to {
+    1 <= version <= @versions.size
+      and @at(node).outcome is some(:value(now))
+      and answer == (@versions[version - 1] == now.shared)
   }
 }
 
@@ -260,7 +270,8 @@ spec fn Nodes.is_marked_from(self, before: Nodes<Value, Formula>) -> Bool {
             or (@is_effect(node) and before.is_fresh(node) and not @is_fresh(node))))
         and (not @has(node)
           or (identical(@at(node).reads, before.at(node).reads)
-            and identical(@at(node).outcome, before.at(node).outcome)))
+            and identical(@at(node).outcome, before.at(node).outcome)
+            and identical(@at(node).is_equal_to, before.at(node).is_equal_to)))
     }
 }
 
@@ -284,6 +295,7 @@ spec fn Nodes.is_same_apart_from(self, before: Nodes<Value, Formula>, changed: S
         and (not @has(node) or @at(node).colour == before.at(node).colour)
         and (not @has(node) or @at(node).run_count == before.at(node).run_count)
         and (not @has(node) or identical(@at(node).outcome, before.at(node).outcome))
+        and (not @has(node) or identical(@at(node).is_equal_to, before.at(node).is_equal_to))
         and (not @has(node) or node == changed or identical(@at(node).reads, before.at(node).reads))
     })
     and every source: Source, node: Source {
