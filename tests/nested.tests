@@ -32,3 +32,11 @@ test "a formula can read a graph of its own" {
   expect end_of_chain(List.filled(3, Level { length: 70 })) == 210
   expect end_of_chain(List.filled(2, Level { length: 120, max_nesting: 200 })) == 240
 }
+
+type Length = Int where 0 <= it <= 450
+type Shapes = List<(Length, Nesting)> where it.size <= 6
+
+test "a graph gives the same answer inside any others, whatever their limits" (shapes: Shapes) {
+  levels = shapes.map(((length, max_nesting)) => Level { length, max_nesting })
+  expect end_of_chain(levels) == levels.sum(level => level.length)
+}
