@@ -79,6 +79,7 @@ demo/main.stet is a longer example, which prices only the quotes being watched.
 - **Disposed values.** Reading one fails with `:disposed`, which a formula or an effect can catch. Writing to one, or adding to a disposed scope, fails with `Disposed`.
 - **Cycles.** Reading a value that's in a cycle, or depends on one, fails with `:cycle` until a write breaks it. An effect can catch that, but a formula that catches it still fails. If an effect doesn't catch a failure, the flush reports it as `:failed`, and the effect stays live.
 - **Depth.** A chain can be any length. When 100 formulas are waiting on each other, a read fails with `Postponed`, and they're run again later. So catch `:disposed(_)`, and not `_`. A formula that catches everything still gets the right value, but its fallback also runs when nothing is wrong. On a small stack, give `new` a lower `max_nesting`.
+- **Recursion.** A formula can build and read a graph of its own, and each graph has its own `max_nesting`. In a server or a package, `stet check` warns that your `evaluate` may recurse forever. Answer it with an allow note, as the demo does.
 - **Calls.** `run_count` leaves out the runs that were postponed. Counting those too, a read that updates up to 4 million values calls no formula more than 5 times, whatever the graph's shape. A lower `max_nesting` allows more: for a million values, 14 calls at 10, and 1,414 at 1 or 2. In general it's k + 1, for the least k where (`max_nesting` + k choose k) exceeds the number of values.
 - **Handles** can be stored in tags and values. Use one only with the graph that it came from. Any other graph takes it for whichever of its own handles has the same number, so you may read, write or dispose of the wrong thing with no error. If it has no such handle, or the call makes no sense for it, as with a write to a derived value, the call fails as if it had been disposed. The graph's rules hold either way.
 - **Large values.** `get` returns a copy, so put a large value in a `Frozen`. Its readers share the work of comparing it with what they last saw, so it can have any number of them.
@@ -109,7 +110,7 @@ These hold after any sequence of calls, with any handles, and whatever your form
 - That a formula runs only when the read or the effect at hand needs it, even in a branch that's no longer taken, and that a NaN which nobody wrote to isn't a change.
 - That a flush's list has every command and failure, and the order of that list and of `dispose`'s.
 - That each derived value and effect is run with its own tag.
-- That chains can be any depth, and the bound on a formula's calls. reader.tests has formulas count their own calls, and test/large.sh runs graphs of a million nodes.
+- That chains can be any depth, even in a graph inside another, and the bound on a formula's calls. reader.tests has formulas count their own calls, and test/large.sh runs graphs of a million nodes.
 - That a value is compared no more often for having more readers.
 - That no call panics or hangs, even with another graph's handles.
 

@@ -16,9 +16,7 @@ import ./nodes { Nodes, Read, has_cycle }
 import ./outcomes { Outcome, ReadError, is_equal, is_same, value_of }
 
 // How many formulas may be under way at once, each inside a read by the one before.
-pub type Nesting = Int where 1 <= it <= deepest_nesting
-
-const deepest_nesting = 200
+pub type Nesting = Int where 1 <= it <= 200
 
 // Stops a formula that will be run again later. Let it pass: catching it changes nothing.
 pub type Postponed { source: Source }
@@ -282,12 +280,9 @@ fn Reader.step(edit self) {
   top = @stack.size - 1
   match check(edit @nodes, edit @stack[top]) {
     :needs(stale) => return @begin(stale)
-    :changed => {
-      is_done = @recompute(@stack[top]) catch TooDeep {} { panic("deep formulas are postponed") }
-      if not is_done {
-        @stack[top].times_postponed += 1
-        return
-      }
+    :changed => if not @recompute(@stack[top]) {
+      @stack[top].times_postponed += 1
+      return
     }
     :unchanged => {}
   }
@@ -350,13 +345,10 @@ fn check<Value: Owned + Copy + Equal, Formula: Owned>(
 }
 
 // Runs a node's formula. Returns false, and keeps nothing of the run, if it was postponed.
+// It has no `max_depth`, which would count the formulas of all graphs that are inside each other.
 fn Reader.recompute(edit self, frame: Frame) -> Bool {
-  // Postponing keeps within this. It shows the compiler that a user's formulas don't recurse
-  // forever.
-  max_depth deepest_nesting
   claim if @is_intact { old @is_intact }
-  claim if succeeds
-      and @is_intact
+  claim if @is_intact
       and (old self).is_valid()
       and not (old self).is_postponed()
       and (old @nodes).is_busy(frame.node) {

@@ -6,6 +6,7 @@ const size = 1_000_000
 // Every formula adds up its sources, and every effect reports one value.
 type Sums = Graph<Int, List<Source>, Source, Int>
 
+// allow(may-not-terminate): the graph limits how deeply formulas nest.
 fn add_up(terms: List<Source>, edit reader: Reader<Int, List<Source>>) -> Int {
   terms.sum(term => reader.get(term))
 }

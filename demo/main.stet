@@ -8,6 +8,7 @@ type Command = show(Text, Int) | erase(Text)
 
 type Prices = Graph<Int, Formula, Watch, Command>
 
+// allow(may-not-terminate): the graph limits how deeply formulas nest.
 fn evaluate(formula: Formula, edit reader: Reader<Int, Formula>) -> Int {
   match formula {
     :in_euros(price, rate) => reader.get(price) * reader.get(rate) / 100
