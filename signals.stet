@@ -41,6 +41,18 @@ pub unique type Graph<Value: Owned + Copy + Equal, Formula: Owned, Effect: Owned
       and Reader.call_effect never called
   }
 
+  // Nor does any other call change what a run is remembered to have read. `get` is only as right as
+  // that record is.
+  claim every pub method except [get, find_cycle, flush] {
+    every node: Source { @reader.nodes.keeps_record(old @reader.nodes, node) }
+  }
+
+  // No cleanup is lost, and nothing changes hands, in a call that isn't about that.
+  claim every pub method except [effect, flush, dispose] { identical(@effects, old @effects) }
+  claim every pub method except [scope, child_scope, signal, derived, effect, dispose] {
+    identical(@scopes, old @scopes)
+  }
+
   // No effect can outlive the scopes, so disposing of them all hands back every cleanup.
   claim every effect: Source {
     if @effects.is_live(effect) { @scopes.has_owner(effect) }
@@ -69,7 +81,7 @@ pub fn Graph.new(
 // Opens a scope that lasts until it's disposed.
 pub fn Graph.scope(edit self) -> Scope {
   claim @scopes.has_opened(old @scopes, result, none)
-  claim identical(@reader, old @reader) and identical(@effects, old @effects)
+  claim identical(@reader, old @reader)
 
   @scopes.open(none)
 }
@@ -79,7 +91,7 @@ pub fn Graph.child_scope(edit self, parent: Scope) -> Scope fails Disposed {
   claim fails == not (old self).is_open(parent)
   claim if fails { identical(self, old self) }
   claim if succeeds { @scopes.has_opened(old @scopes, result, parent) }
-  claim identical(@reader, old @reader) and identical(@effects, old @effects)
+  claim identical(@reader, old @reader)
 
   if not @scopes.is_open(parent) { fail Disposed {} }
   @scopes.open(parent)
@@ -94,8 +106,6 @@ pub fn Graph.signal(edit self, scope: Scope, take value: Value) -> Signal fails 
     @has_added(old self, scope, result.source) and @reader.nodes.holds(result.source, value)
   }
 
-  claim identical(@effects, old @effects)
-
   if not @scopes.is_open(scope) { fail Disposed {} }
   source = @reader.nodes.add_signal(value)
   @scopes.adopt(scope, source)
@@ -107,7 +117,6 @@ pub fn Graph.derived(edit self, scope: Scope, take formula: Formula) -> Source f
   claim fails == not (old self).is_open(scope)
   claim if fails { identical(self, old self) }
   claim if succeeds { @has_added(old self, scope, result) }
-  claim identical(@effects, old @effects)
 
   if not @scopes.is_open(scope) { fail Disposed {} }
   source = @reader.nodes.add_derived(formula)
@@ -334,6 +343,7 @@ pub fn Graph.dispose(edit self, scope: Scope) -> List<Command> {
       } else {
         @reader.nodes.keeps_kind(old @reader.nodes, node)
           and @reader.nodes.keeps_value(old @reader.nodes, node)
+          and @reader.nodes.keeps_record(old @reader.nodes, node)
       }
     }
 

@@ -219,6 +219,14 @@ pub spec fn Nodes.keeps_run(self, before: Nodes<Value, Formula>, node: Source) -
     and identical(@at(node).reads, before.at(node).reads)
 }
 
+// A node that's still there has the same runs on record, and one that's new has none.
+pub spec fn Nodes.keeps_record(self, before: Nodes<Value, Formula>, node: Source) -> Bool {
+  if not @has(node) { return true }
+  if not before.has(node) { return @at(node).run_count == 0 }
+  @at(node).run_count == before.at(node).run_count
+    and identical(@at(node).reads, before.at(node).reads)
+}
+
 pub spec fn Nodes.has_run_once_at_most(self, before: Nodes<Value, Formula>, node: Source) -> Bool {
   @keeps_run(before, node)
     or (before.has(node)
@@ -268,9 +276,9 @@ spec fn Nodes.is_marked_from(self, before: Nodes<Value, Formula>) -> Bool {
         and (@due.has(node)
           or not (before.due.has(node)
             or (@is_effect(node) and before.is_fresh(node) and not @is_fresh(node))))
+        and @keeps_record(before, node)
         and (not @has(node)
-          or (identical(@at(node).reads, before.at(node).reads)
-            and identical(@at(node).outcome, before.at(node).outcome)
+          or (identical(@at(node).outcome, before.at(node).outcome)
             and identical(@at(node).is_equal_to, before.at(node).is_equal_to)))
     }
 }
