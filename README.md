@@ -75,16 +75,16 @@ demo/main.stet is a longer example, which prices only the quotes being watched.
 - **Order.** A flush returns the old cleanups of the effects that ran, newest effect first, and then their commands, oldest effect first. `dispose` also goes newest first. Each effect's own list keeps its order.
 - **Carry out the whole list, in order.** If a command leads you to dispose of a scope, carry out those cleanups after the rest of the list, which may still hold the commands that they undo. Writes that you make along the way belong to the next batch.
 - **Dispose of your scopes before you drop a graph,** or their cleanups are dropped with it.
-- **A change is judged by `==`,** against what a computation last saw. So a value that changes and changes back recomputes nothing, and values that are equal have to be interchangeable.
+- **A change is judged by `==`,** against what a computation last saw. So a value that changes and changes back recomputes nothing, and values that are equal have to be interchangeable. Note that `==` takes -0.0 for 0.0, and ignores the order of a Map or a Set. If the order matters to a formula, use a List, or you may get an old value, a false `:cycle` or a panic in `find_cycle`.
 - **Disposed values.** Reading one fails with `:disposed`, which a formula or an effect can catch. Writing to one, or adding to a disposed scope, fails with `Disposed`.
 - **Cycles.** Reading a value that's in a cycle, or depends on one, fails with `:cycle` until a write breaks it. An effect can catch that, but a formula that catches it still fails. If an effect doesn't catch a failure, the flush reports it as `:failed`, and the effect stays live.
-- **Depth.** A chain can be any length. When 100 formulas are waiting on each other, a read fails with `Postponed`, and they're run again later. So catch `:disposed(_)`, and not `_`. A formula that catches everything still gets the right value, but its fallback also runs when nothing is wrong. On a small stack, give `new` a lower `max_nesting`.
+- **Depth.** A chain can be any length. When 100 formulas are waiting on each other, a read fails with `Postponed`, and they're run again later. So catch `:disposed(_)`, and not `_`. If a formula catches everything, its fallback also runs when nothing is wrong. That result is thrown away, but a panic there is real. On a small stack, give `new` a lower `max_nesting`.
 - **Recursion.** A formula can build and read a graph of its own, and each graph has its own `max_nesting`. In a server or a package, `stet check` warns that your `evaluate` may recurse forever. Answer it with an allow note, as the demo does.
 - **Calls.** `run_count` leaves out the runs that were postponed. Counting those too, a read that updates up to 4 million values calls no formula more than 5 times, whatever the graph's shape. A lower `max_nesting` allows more: for a million values, 14 calls at 10, and 1,414 at 1 or 2. In general it's k + 1, for the least k where (`max_nesting` + k choose k) exceeds the number of values.
 - **Handles** can be stored in tags and values. Use one only with the graph that it came from. Any other graph takes it for whichever of its own handles has the same number, so you may read, write or dispose of the wrong thing with no error. If it has no such handle, or the call makes no sense for it, as with a write to a derived value, the call fails as if it had been disposed. The graph's rules hold either way.
-- **Large values.** `get` returns a copy, so put a large value in a `Frozen`. Its readers share the work of comparing it with what they last saw, so it can have any number of them.
+- **Large values.** `get` returns a copy, so put a large value in a `Frozen`. Its readers share the work of comparing it with what they last saw, so it can have any number of them. Each keeps the version that it last saw until it next runs or is disposed, so dispose of readers that you're done with.
 
-With a million nodes, bench/main.stet takes 0.15 to 0.5 µs for each derived value or effect that it updates, and about 500 bytes for each node.
+With a million nodes, bench/main.stet takes 0.2 to 0.6 µs for each derived value or effect that it updates, and about 500 bytes for each node.
 
 ## What's proved
 
@@ -95,13 +95,14 @@ These hold after any sequence of calls, with any handles, and whatever your form
 - **Batches.** A flush changes no signal, and runs each effect at most once. When it ends, every live effect has read just the values that are there now, so none has seen part of a batch or missed a change.
 - **No needless work.** Only `get`, `find_cycle` and `flush` run a formula or an effect. One runs only if it never has, or something that it read is different now. Reading a value that's up to date changes nothing, and no call finishes computing a value twice.
 - **Scopes.** Every signal, derived value and effect belongs to exactly one open scope, the one that you gave. `dispose` closes exactly the scope and those inside it, and removes all that they own and nothing else. A flush never runs a disposed effect.
-- **Cleanups.** Each cleanup that an effect gave is either handed back once or still owed, through every `flush` and `dispose`. An effect owes just what its last run gave, and a disposed one owes nothing.
+- **Cleanups.** Each cleanup that an effect gave is either handed back once or still owed, and only `flush` and `dispose` change what's owed. An effect owes just what its last run gave, and a disposed one owes nothing.
 
 ### Where the proofs stop
 
 - They're about calls that return. They don't rule out a panic, or a call that never ends.
 - They're checked for the types that the demo and the benchmark use, whose values are Ints.
 - The prover can't see into your functions, so the proofs suppose that those do nothing to their `Reader` but call `get`. The compiler allows nothing else, which test/only_get.sh tests.
+- The few lines that call your functions are only tested: that they pass the right tag, and lose nothing that a function read or returned.
 - They say little about a read that fails. It gives the failure that the graph has on record for that value, but that a `:cycle` is a real one is only tested. The same goes for a `:cycle` that an effect reads.
 
 ## What's only tested
@@ -109,7 +110,6 @@ These hold after any sequence of calls, with any handles, and whatever your form
 - That cycles are reported just when there are some, and what `find_cycle` lists.
 - That a formula runs only when the read or the effect at hand needs it, even in a branch that's no longer taken, and that a NaN which nobody wrote to isn't a change.
 - That a flush's list has every command and failure, and the order of that list and of `dispose`'s.
-- That each derived value and effect is run with its own tag.
 - That chains can be any depth, even in a graph inside another, and the bound on a formula's calls. reader.tests has formulas count their own calls, and test/large.sh runs graphs of a million nodes.
 - That a value is compared no more often for having more readers.
 - That no call panics or hangs, even with another graph's handles.
