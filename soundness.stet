@@ -39,7 +39,7 @@ pub spec fn Nodes.still_finds(self, earlier: Read<Value>) -> Bool {
   if earlier.seen is :circular { return not @is_stale(earlier.source) }
   @is_fresh(earlier.source)
     and @outcome(earlier.source) is some(now)
-    and is_equal(earlier.seen, now)
+    and identical(earlier.seen, now)
 }
 
 // Each version stands for one value, wherever it's kept.
