@@ -75,16 +75,30 @@ demo/main.stet is a longer example, which prices only the quotes being watched.
 - **Order.** A flush returns the old cleanups of the effects that ran, newest effect first, and then their commands, oldest effect first. `dispose` also goes newest first. Each effect's own list keeps its order.
 - **Carry out the whole list, in order.** If a command leads you to dispose of a scope, carry out those cleanups after the rest of the list, which may still hold the commands that they undo. Writes that you make along the way belong to the next batch.
 - **Dispose of your scopes before you drop a graph,** or their cleanups are dropped with it.
-- **A change is judged by `==`,** against what a computation last saw. So a value that changes and changes back recomputes nothing, and values that are equal have to be interchangeable. Note that `==` takes -0.0 for 0.0, and ignores the order of a Map or a Set. If the order matters to a formula, use a List, or you may get an old value, a false `:cycle` or a panic in `find_cycle`.
+- **A change is judged by `==`.** Whenever a value counts as unchanged, the older of the two equal values stands, and `get`, every formula and every effect see that one. So a difference that `==` ignores may be dropped, such as the sign of -0.0, or the order of a Map or a Set. If the order matters, use a List.
 - **Disposed values.** Reading one fails with `:disposed`, which a formula or an effect can catch. Writing to one, or adding to a disposed scope, fails with `Disposed`.
 - **Cycles.** Reading a value that's in a cycle, or depends on one, fails with `:cycle` until a write breaks it. An effect can catch that, but a formula that catches it still fails. If an effect doesn't catch a failure, the flush reports it as `:failed`, and the effect stays live.
 - **Depth.** A chain can be any length. When 100 formulas are waiting on each other, a read fails with `Postponed`, and they're run again later. So catch `:disposed(_)`, and not `_`. If a formula catches everything, its fallback also runs when nothing is wrong. That result is thrown away, but a panic there is real. On a small stack, give `new` a lower `max_nesting`.
 - **Recursion.** A formula can build and read a graph of its own, and each graph has its own `max_nesting`. In a server or a package, `stet check` warns that your `evaluate` may recurse forever. Answer it with an allow note, as the demo does.
 - **Calls.** `run_count` leaves out the runs that were postponed. Counting those too, a read that updates up to 4 million values calls no formula more than 5 times, whatever the graph's shape. A lower `max_nesting` allows more: for a million values, 14 calls at 10, and 1,414 at 1 or 2. In general it's k + 1, for the least k where (`max_nesting` + k choose k) exceeds the number of values.
 - **Handles** can be stored in tags and values. Use one only with the graph that it came from. Any other graph takes it for whichever of its own handles has the same number, so you may read, write or dispose of the wrong thing with no error. If it has no such handle, or the call makes no sense for it, as with a write to a derived value, the call fails as if it had been disposed. The graph's rules hold either way.
-- **Large values.** `get` returns a copy, so put a large value in a `Frozen`. Its readers share the work of comparing it with what they last saw, so it can have any number of them. Each keeps the version that it last saw until it next runs or is disposed, so dispose of readers that you're done with.
+- **Large values.** `get` returns a copy, so put a large value in a `Frozen`. It's only compared when it's set or computed, once at most with each of its versions, so it can have any number of readers. Each keeps the version that it last saw until it next runs or is disposed, so dispose of readers that you're done with.
 
 With a million nodes, bench/main.stet takes 0.2 to 0.6 µs for each derived value or effect that it updates, and about 500 bytes for each node.
+
+### Changing back
+
+Each signal or derived value has at most three versions:
+
+1. Its latest.
+2. The one that it had when it was last read.
+3. The one that it had at the end of the last flush that left it up to date, or its first if no flush has.
+
+If it's set or computed to a value that's equal to one of those, that version stands, and it's unchanged for whatever saw that version. Any other value is a change for every derived value that read it, even one that last saw an equal value.
+
+A value is *read* when a `get`, a `find_cycle` or a live effect at a flush needs it, directly or through derived values, whether or not anything has to run. A new signal counts as read. A value is then *up to date* until a write or a `dispose` changes it or something that it depends on.
+
+So a change back recomputes nothing if nothing read the value in between, even if there were flushes. If an effect was watching the value, and one batch leaves it as it found it, only what read it partway through is recomputed. An effect never runs for a change back that it didn't see.
 
 ## What's proved
 

@@ -5,12 +5,12 @@ part soundness, from_scratch
 
 import idmap { Id, IdMap }
 import ./handles { Source }
-import ./outcomes { Outcome, ReadError, Versioned, is_alike, is_equal, is_same }
+import ./outcomes { Outcome, ReadError, Versioned, is_alike, is_equal, is_same, stamp_of }
 
 type Role<Formula: Owned> = signal | derived(Frozen<Formula>) | effect
 
 // A stale node may be out of date. Comparing what it read with what's there now tells whether it
-// is. A busy node is being brought up to date.
+// is. A signal is stale from a write until it's next read. A busy node is being brought up to date.
 type Colour = fresh | stale | busy
 
 pub data Read<Value: Owned> { source: Source, seen: Outcome<Value> }
@@ -20,9 +20,11 @@ type Node<Value: Owned, Formula: Owned> {
   colour: Colour,
   outcome: Outcome<Value>? = none,
 
-  // Whether the outcome is equal to each earlier version that it's been compared with. A large
-  // value may have a great many readers, and they share these answers.
-  is_equal_to: Map<Size, Bool> = Map(),
+  // The two older outcomes that the node can change back to. One is from when it was last fresh,
+  // and the other from the last flush that left it fresh, or else is its first. Each is none if the
+  // outcome hasn't changed since.
+  last_read: Outcome<Value>? = none,
+  at_flush: Outcome<Value>? = none,
 
   // What the last run read, in order.
   reads: List<Read<Value>> = [],
@@ -42,6 +44,9 @@ pub type Nodes<Value: Owned + Copy + Equal, Formula: Owned> {
   versions: ProofOnly<List<Frozen<Value>>>,  // The value of each version, from 1.
   due: Set<Source>,                          // The effects that are stale.
 
+  // Has every fresh node with an `at_flush`, which the next flush will let go of.
+  superseded: Set<Source>,
+
   // The observers of handles that lead nowhere. A disposed value never comes back, but a later node
   // may get the number of a handle from another graph.
   awaited: Map<Source, Set<Source>>,
@@ -60,6 +65,7 @@ pub fn Nodes.new() -> Nodes<Value, Formula> {
     last_version: 0,
     versions: proof_only([]),
     due: Set(),
+    superseded: Set(),
     awaited: Map(),
     order: proof_only(Order {}),
   }
@@ -96,22 +102,10 @@ pub fn Nodes.observe(self, source: Source) -> Outcome<Value> {
   @at(source).outcome else panic("a node is brought up to date before it's read")
 }
 
-// Whether a read of a source that's no longer stale would find what an earlier one did.
-pub fn Nodes.is_unchanged(edit self, earlier: Read<Value>) -> Bool {
-  claim @differs_only_at(old self, none)
-  claim if (old self).is_consistent() and (old self).has_issued(earlier.seen) {
-    @is_consistent() and every found: Outcome<Value> {
-      if (old self).shows(earlier.source, found) { result == is_same(earlier.seen, found) }
-    }
-  }
-
-  now = @observe(earlier.source)
-  if earlier.seen is :value(was) and now is :value(current) and was.version != current.version {
-    edit known = @at(earlier.source).is_equal_to
-    return known.get_or_insert_by(was.version, () => is_same(earlier.seen, now))
-  }
-
-  is_same(earlier.seen, now)
+// Whether a read of a source that's no longer stale would find the very outcome that an earlier one
+// did. An equal value wouldn't do, since a formula may be able to tell them apart.
+pub fn Nodes.is_unchanged(self, earlier: Read<Value>) -> Bool {
+  stamp_of(@observe(earlier.source)) == stamp_of(earlier.seen)
 }
 
 // Returns the cycle that a fresh node is in or depends on, or nothing if there isn't one.
@@ -160,7 +154,9 @@ pub fn Nodes.write(edit self, signal: Source, take value: Value) {
     @keeps_kind(old self, other) and (other == signal or @keeps_value(old self, other))
   }
 
-  if @store(signal, @versioned(value)) { @mark_dependants(signal) }
+  if not @store(signal, @versioned(value)) { return }
+  @mark_dependants(signal)
+  @at(signal).colour = :stale
 }
 
 pub fn Nodes.remove(edit self, node: Source) {
@@ -297,6 +293,14 @@ pub fn Nodes.take_due(edit self) -> List<Source> {
   due
 }
 
+// Ends a batch for the values that are up to date. Any other may have changed back without being
+// read since, so it keeps what it had.
+pub fn Nodes.end_batch(edit self) {
+  for node in replace(edit @superseded, Set()).into_list() {
+    if @at(node).colour == :fresh { @at(node).at_flush = none }
+  }
+}
+
 pub fn Nodes.mark_busy(edit self, node: Source) {
   claim @differs_only_at(old self, node) and @is_busy(node) and @keeps_run(old self, node)
   claim if (old self).is_consistent() and (old self).is_stale(node) { @is_consistent() }
@@ -314,6 +318,8 @@ pub fn Nodes.settle(edit self, node: Source) {
   }
 
   @at(node).colour = :fresh
+  @at(node).last_read = none
+  if @at(node).at_flush is not none { @superseded.add(node) }
   @order = proof_only(
     Order {
       clock: @order.clock + 1,
@@ -337,13 +343,26 @@ pub fn Nodes.settle(edit self, node: Source) {
   }
 }
 
-// Returns whether the outcome is a change. If it isn't, the old one is kept, along with its
-// version.
+// Returns whether the outcome is a change. If it's equal to one that the node still has, that older
+// one stands, along with its version.
 fn Nodes.store(edit self, node: Source, take outcome: Outcome<Value>) -> Bool {
-  if @at(node).outcome is some(before) and is_same(before, outcome) { return false }
-  @at(node).outcome = outcome
-  @at(node).is_equal_to = Map()
+  edit held = @at(node)
+  if held.outcome is some(latest) and is_same(latest, outcome) { return false }
+  standing = held.older_equal(outcome) else outcome
+  before = replace(edit held.outcome, standing)
+  if held.last_read is none { held.last_read = before }
+  if held.at_flush is none { held.at_flush = before }
   true
+}
+
+fn Node.older_equal<Value: Owned + Equal, Formula>(
+  self,
+  outcome: Outcome<Value>,
+) -> Outcome<Value>? {
+  oldest = try @at_flush
+  if is_same(oldest, outcome) { return oldest }
+  older = try @last_read
+  if stamp_of(older) != stamp_of(oldest) and is_same(older, outcome) { older } else { none }
 }
 
 fn Nodes.record_reads(edit self, node: Source, take reads: List<Read<Value>>) {
@@ -420,7 +439,8 @@ fn Nodes.add(edit self, take node: Node<Value, Formula>) -> Source {
   claim identical(@at(result).role, node.role) and identical(@at(result).outcome, node.outcome)
   claim if (old self).is_sound()
       and node.reads.size == 0
-      and node.is_equal_to.is_empty()
+      and node.at_flush is none
+      and node.last_read is none
       and node.colour != :busy
       and (node.outcome is not some(first) or (old self).has_issued(first)) {
     @is_consistent() and every other: Source {
@@ -447,6 +467,7 @@ fn Nodes.drop(edit self, node: Source) {
   claim every other: Source { @due.has(other) == (other != node and (old @due).has(other)) }
 
   @due.swap_remove(node)
+  @superseded.swap_remove(node)
   _ = @all.remove(Id.from_number(node.number))
 }
 

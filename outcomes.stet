@@ -19,9 +19,20 @@ pub data Versioned<Value: Owned> { version: Size, shared: Frozen<Value> }
 
 pub type Outcome<Value: Owned> = value(Versioned<Value>) | failed(ReadError) | circular
 
-// The versions save comparing large values, and keep a NaN from seeming to change on every look.
+// Tells one outcome from another, even if their values are equal or are NaNs.
+pub type Stamp = version(Size) | failed(ReadError) | circular
+
+pub fn stamp_of<Value: Owned>(outcome: Outcome<Value>) -> Stamp {
+  match outcome {
+    :value(found) => :version(found.version)
+    :failed(error) => :failed(error)
+    :circular => :circular
+  }
+}
+
+// Whether a new outcome is equal to an older one, whatever their versions.
 pub fn is_same<Value: Owned + Equal>(a: Outcome<Value>, b: Outcome<Value>) -> Bool {
-  if a is :value(x) and b is :value(y) { return x.version == y.version or x.shared == y.shared }
+  if a is :value(x) and b is :value(y) { return x.shared == y.shared }
   a == b
 }
 
@@ -34,7 +45,7 @@ pub fn value_of<Value: Owned + Copy>(source: Source, outcome: Outcome<Value>) ->
   }
 }
 
-// What `is_same` stands for, without trusting the versions.
+// Like `is_same`, but a NaN is equal to itself.
 pub spec fn is_equal<Value: Owned + Equal>(a: Outcome<Value>, b: Outcome<Value>) -> Bool {
   if a is :value(x) and b is :value(y) { return is_alike<Value>(x.shared.value, y.shared.value) }
   identical(a, b)

@@ -162,7 +162,7 @@ internal fn Reader.run_effect<Value, Formula, Command: Owned>(
   }
 
   var frame = Frame { node }, ending: Ending<Command>? = none
-  var verdict = check(edit @nodes, edit frame)
+  var verdict = check(@nodes, edit frame)
   while verdict is :needs(stale) {
     invariant if @is_intact and was_ready {
       @is_at_rest()
@@ -179,7 +179,7 @@ internal fn Reader.run_effect<Value, Formula, Command: Owned>(
     }
 
     @refresh(stale)
-    verdict = check(edit @nodes, edit frame)
+    verdict = check(@nodes, edit frame)
   }
 
   if verdict is :changed {
@@ -232,7 +232,10 @@ fn Reader.refresh(edit self, source: Source) {
   if not @nodes.is_stale(source) { return }
   base = @stack.size
   @begin(source)
-  if @run.nesting >= @max_nesting { @run.postponed_by = @run.times_postponed }
+  if @run.nesting >= @max_nesting and not @nodes.is_signal(source) {
+    @run.postponed_by = @run.times_postponed
+  }
+
   while @stack.size > base and not @is_postponed() {
     invariant if @is_intact { old @is_intact }
     invariant if @is_intact and (old self).is_valid() and not (old self).is_postponed() {
@@ -278,7 +281,7 @@ fn Reader.step(edit self) {
 
   spec was_ready = @is_valid() and not @is_postponed()
   top = @stack.size - 1
-  match check(edit @nodes, edit @stack[top]) {
+  match check(@nodes, edit @stack[top]) {
     :needs(stale) => return @begin(stale)
     :changed => if not @recompute(@stack[top]) {
       @stack[top].times_postponed += 1
@@ -315,26 +318,26 @@ fn Reader.begin(edit self, node: Source) {
 // Goes on comparing what a node read last time with what's there now. It stops at the first change,
 // since the node may then take another branch, and not need the rest.
 fn check<Value: Owned + Copy + Equal, Formula: Owned>(
-  edit nodes: Nodes<Value, Formula>,
+  nodes: Nodes<Value, Formula>,
   edit frame: Frame,
 ) -> Verdict {
   claim frame.node == old frame.node and frame.times_postponed == old frame.times_postponed
-  claim nodes.differs_only_at(old nodes, none)
-  claim if (old nodes).is_consistent() {
-    nodes.is_consistent() and (result is not :changed or nodes.has_reason_to_run(nodes, frame.node))
-  }
+  claim if result is :changed { nodes.has_reason_to_run(nodes, frame.node) }
 
   claim if result is :needs(stale) {
     nodes.is_stale(stale) and nodes.reads(frame.node).get(frame.checked)?.source == stale
   }
 
-  claim if result is :unchanged { nodes.run_count(frame.node) > 0 }
-  claim if (old nodes).is_consistent() and (old nodes).has_checked(frame.node, old frame.checked) {
+  claim if result is :unchanged {
+    nodes.run_count(frame.node) > 0 or nodes.is_signal(frame.node)
+  }
+
+  claim if nodes.is_consistent() and nodes.has_checked(frame.node, old frame.checked) {
     nodes.has_checked(frame.node, frame.checked)
       and (result is not :unchanged or nodes.has_checked_all(frame.node))
   }
 
-  if nodes.run_count(frame.node) == 0 { return :changed }
+  if nodes.run_count(frame.node) == 0 and not nodes.is_signal(frame.node) { return :changed }
   while nodes.reads(frame.node).get(frame.checked) is some(earlier) {
     if nodes.is_stale(earlier.source) { return :needs(earlier.source) }
     if not nodes.is_unchanged(earlier) { return :changed }

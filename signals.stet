@@ -302,6 +302,7 @@ pub fn Graph.flush(edit self) -> List<Action<Effect, Command>> {
     runs.push(Finished { node, ending: ending else continue })
   }
 
+  @reader.nodes.end_batch()
   @effects.finish(runs)
 }
 

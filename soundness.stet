@@ -48,17 +48,9 @@ pub spec fn Nodes.has_true_versions(self) -> Bool {
     if @has(node) {
       (@at(node).outcome is not some(outcome) or @has_issued(outcome))
         and (every earlier in @at(node).reads { @has_issued(earlier.seen) })
-        and @has_true_comparisons(node)
+        and (@at(node).last_read is not some(older) or @has_issued(older))
+        and (@at(node).at_flush is not some(oldest) or @has_issued(oldest))
     }
-  }
-}
-
-// Each answer that the node remembers is the one that comparing again would give.
-spec fn Nodes.has_true_comparisons(self, node: Source) -> Bool {
-  every version, answer in @at(node).is_equal_to {
-    1 <= version <= @versions.size
-      and @at(node).outcome is some(:value(now))
-      and answer == (@versions[version - 1] == now.shared)
   }
 }
 
@@ -165,7 +157,7 @@ pub spec fn Nodes.has_checked_all(self, node: Source) -> Bool {
   @has(node) and every earlier in @at(node).reads { @still_finds(earlier) }
 }
 
-// The node had never run, or something that it had read is different now.
+// The node had never run, or something that it had read has another version now.
 pub spec fn Nodes.has_reason_to_run(self, before: Nodes<Value, Formula>, node: Source) -> Bool {
   before.has(node)
     and (before.at(node).run_count == 0
@@ -178,7 +170,7 @@ spec fn Nodes.has_changed(self, earlier: Read<Value>) -> Bool {
       and @is_fresh(earlier.source)
       and @is_value(earlier.source)
       and @outcome(earlier.source) is some(:value(now)) {
-    return was.shared != now.shared
+    return was.version != now.version
   }
 
   not @shows(earlier.source, earlier.seen)
@@ -200,6 +192,12 @@ pub spec fn Nodes.keeps_kind(self, before: Nodes<Value, Formula>, node: Source) 
 
 pub spec fn Nodes.keeps_value(self, before: Nodes<Value, Formula>, node: Source) -> Bool {
   identical(@outcome(node), before.outcome(node))
+}
+
+spec fn Nodes.keeps_versions(self, before: Nodes<Value, Formula>, node: Source) -> Bool {
+  identical(@at(node).outcome, before.at(node).outcome)
+    and identical(@at(node).last_read, before.at(node).last_read)
+    and identical(@at(node).at_flush, before.at(node).at_flush)
 }
 
 pub spec fn Nodes.keeps_input(self, before: Nodes<Value, Formula>, node: Source) -> Bool {
@@ -277,9 +275,7 @@ spec fn Nodes.is_marked_from(self, before: Nodes<Value, Formula>) -> Bool {
           or not (before.due.has(node)
             or (@is_effect(node) and before.is_fresh(node) and not @is_fresh(node))))
         and @keeps_record(before, node)
-        and (not @has(node)
-          or (identical(@at(node).outcome, before.at(node).outcome)
-            and identical(@at(node).is_equal_to, before.at(node).is_equal_to)))
+        and (not @has(node) or @keeps_versions(before, node))
     }
 }
 
@@ -302,8 +298,7 @@ spec fn Nodes.is_same_apart_from(self, before: Nodes<Value, Formula>, changed: S
         and (not @has(node) or identical(@at(node).role, before.at(node).role))
         and (not @has(node) or @at(node).colour == before.at(node).colour)
         and (not @has(node) or @at(node).run_count == before.at(node).run_count)
-        and (not @has(node) or identical(@at(node).outcome, before.at(node).outcome))
-        and (not @has(node) or identical(@at(node).is_equal_to, before.at(node).is_equal_to))
+        and (not @has(node) or @keeps_versions(before, node))
         and (not @has(node) or node == changed or identical(@at(node).reads, before.at(node).reads))
     })
     and every source: Source, node: Source {

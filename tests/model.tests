@@ -1,5 +1,6 @@
-// Runs random programs on a graph and on a model that's written from SPEC.md. The model caches no
-// values and marks nothing: it works everything out from the signals each time.
+// Runs random programs on a graph and on a model that's written from SPEC.md and README.md. The
+// model works every answer out from the signals each time. What it remembers only serves to count
+// runs.
 import signals { Action, Graph, Reaction, ReadError, Reader, Scope, Signal, Source }
 import sim
 
@@ -47,10 +48,23 @@ type Answer = value(Cell) | failed(ReadError)
 type Trace = List<(Source, Answer)>
 type Definition = signal(Cell) | derived(Formula)
 
+// A value gets a new edition whenever it counts as changed. A failure's is always 0.
+data Edition { answer: Answer, number: Int = 0 }
+
 // `within` is the scope that owns it and all of that one's ancestors.
-data Node { within: List<Scope>, definition: Definition, last: Trace? = none, run_count: Int = 0 }
+data Node {
+  within: List<Scope>,
+  definition: Definition,
+  last: List<(Source, Edition)>? = none,
+  run_count: Int = 0,
+  is_up_to_date: Bool = false,
+  latest: Edition? = none,
+  last_read: Edition? = none,
+  at_flush: Edition? = none,
+}
+
 data Watcher { within: List<Scope>, watch: Watch, last: Trace? = none, owed: List<Text> = [] }
-data Model { nodes: Map<Source, Node> = Map(), watchers: List<Watcher> = [] }
+data Model { nodes: Map<Source, Node> = Map(), watchers: List<Watcher> = [], editions: Int = 0 }
 
 fn Model.answer(self, source: Source, path: [Source]) -> Answer {
   node = @nodes.get(source) else return :failed(:disposed(source))
@@ -84,14 +98,61 @@ fn Model.run(self, formula: Formula, path: [Source]) -> (Answer, Trace) {
 
 fn has_cycle(trace: Trace) -> Bool { trace.any(((_, answer)) => answer is :failed(:cycle(_))) }
 
-// Counts a run of each value that this one needs, unless it would read just what it did last time.
+// Counts a run of each value that this one needs, unless it would read just the editions that it
+// did last time.
 fn Model.need(edit self, source: Source, edit visited: Set<Source>) {
   if not visited.add(source) { return }
-  some(:derived(formula)) = copy @nodes.get(source)?.definition else return
-  (_, trace) = @run(formula, [source])
-  if @nodes[source].last != trace { @nodes[source].run_count += 1 }
-  @nodes[source].last = trace
-  for (input, _) in trace { @need(input, edit visited) }
+  definition = copy @nodes.get(source)?.definition else return
+  if definition is :derived(formula) {
+    (_, trace) = @run(formula, [source])
+    for (input, _) in trace { @need(input, edit visited) }
+    seen = trace.map(((input, answer)) => (input, @edition(input, answer)))
+    if @nodes[source].last != seen {
+      @nodes[source].run_count += 1
+      @nodes[source].last = seen
+      @give(source, @answer(source, []))
+    }
+  }
+
+  @nodes[source].last_read = @nodes[source].latest
+  @nodes[source].is_up_to_date = true
+}
+
+// README.md's rule for changing back.
+fn Model.edition(self, source: Source, answer: Answer) -> Edition {
+  if answer is :failed(_) { return Edition { answer } }
+  node = @nodes[source]
+  for remembered in [node.latest, node.last_read, node.at_flush] {
+    if remembered is some(older) and older.answer == answer { return older }
+  }
+
+  Edition { answer, number: @editions }
+}
+
+fn Model.give(edit self, source: Source, answer: Answer) {
+  @editions += 1
+  edition = @edition(source, answer)
+  edit node = @nodes[source]
+  if node.latest is none { node.at_flush = edition }
+  node.latest = edition
+}
+
+fn Model.write(edit self, signal: Source, cell: Cell) {
+  if @nodes[signal].definition == :signal(cell) { return }
+  @nodes[signal].definition = :signal(cell)
+  @nodes[signal].is_up_to_date = false
+  @give(signal, :value(cell))
+  @outdate_readers(signal)
+}
+
+fn Model.outdate_readers(edit self, changed: Source) {
+  for source in @nodes.keys() {
+    node = @nodes[source]
+    if node.is_up_to_date and node.last is some(seen) and seen.any(each => each.0 == changed) {
+      @nodes[source].is_up_to_date = false
+      @outdate_readers(source)
+    }
+  }
 }
 
 fn Model.get(edit self, source: Source) -> Answer {
@@ -121,13 +182,21 @@ fn Model.flush(edit self) -> List<Action<Watch, Text>> {
     }
   }
 
+  for _, edit node in @nodes {
+    if node.is_up_to_date { node.at_flush = node.latest }
+  }
+
   actions
 }
 
 fn Model.dispose(edit self, scope: Scope) -> List<Text> {
   owed = @watchers.filter(w => w.within.has(scope)).reversed().flat_map(w => w.owed)
   @watchers.retain(watcher => not watcher.within.has(scope))
-  @nodes.retain((_, node) => not node.within.has(scope))
+  for gone in @nodes.filter((_, node) => node.within.has(scope)).keys() {
+    @nodes.swap_remove(gone)
+    @outdate_readers(gone)
+  }
+
   owed
 }
 
@@ -136,6 +205,9 @@ fn Model.dispose(edit self, scope: Scope) -> List<Text> {
 type Trial {
   graph: Graph<Cell, Formula, Watch, Text>,
   model: Model = Model {},
+
+  // Has a signal for each node of the graph, to tell which stranger's handle an effect takes.
+  twin: Graph<Cell, Formula, Watch, Text> = Graph.new(evaluate, react),
   scopes: List<List<Scope>> = [],  // Each open scope, after its ancestors.
   signals: List<Signal> = [],
   sources: List<Source> = [],    // Some of these have been disposed.
@@ -151,13 +223,22 @@ fn Trial.add_scope(edit self) {
   }
 
   scope = if parent.last() is some(outer) { @graph.child_scope(outer) } else { @graph.scope() }
+  _ = if parent.last() is some(outer) { @twin.child_scope(outer) } else { @twin.scope() }
   @scopes.push(parent + [scope])
+}
+
+// Whatever had read the new node's handle, when it was only a stranger's, is no longer up to date.
+fn Trial.note_added(edit self, within: [Scope]) {
+  @model.outdate_readers(@twin.signal(innermost(within), :number(0)).source)
 }
 
 fn Trial.add_signal(edit self) {
   within = sim.one_of(@scopes)
   signal = @graph.signal(innermost(within), :number(0))
   @model.nodes[signal.source] = Node { within, definition: :signal(:number(0)) }
+  @note_added(within)
+  @model.give(signal.source, :value(:number(0)))
+  _ = @model.get(signal.source)  // A new signal counts as read.
   @signals.push(signal)
   @sources.push(signal.source)
 }
@@ -167,6 +248,7 @@ fn Trial.add_derived(edit self) {
   formula = @some_formula()
   source = @graph.derived(innermost(within), formula)
   @model.nodes[source] = Node { within, definition: :derived(formula) }
+  @note_added(within)
   @sources.push(source)
 }
 
@@ -176,13 +258,14 @@ fn Trial.add_effect(edit self) {
   @effect_count += 1
   @graph.effect(innermost(within), watch)
   @model.watchers.push(Watcher { within, watch })
+  @note_added(within)
 }
 
 fn Trial.write(edit self) {
   signal = @some_stranger() else sim.one_of(@signals.last_items(4))
   cell: Cell = if Sim.below(4) == 0 { :link(@some_source()) } else { :number(Sim.below(3)) }
-  if edit @model.nodes.get(signal.source) is some(node) and node.definition is :signal(_) {
-    node.definition = :signal(cell)
+  if @model.nodes.get(signal.source) is some(node) and node.definition is :signal(_) {
+    @model.write(signal.source, cell)
     @graph.set(signal, cell)
   } else {
     expect @graph.set(signal, cell) fails signals.Disposed {}
@@ -205,6 +288,7 @@ fn Trial.read(edit self) {
 fn Trial.dispose(edit self) {
   scope = innermost(sim.one_of(@scopes.last_items(2)))
   expect @graph.dispose(scope) == @model.dispose(scope)
+  _ = @twin.dispose(scope)
   for within in @scopes {
     expect @graph.is_open(innermost(within)) != within.has(scope)
   }
