@@ -15,6 +15,7 @@ None.
 9. A handle from another graph can't crash my program, or make a graph break these rules.
 10. A large value is compared no more often for having more readers.
 11. What I read from a derived value equals what its formula gives on the very values that `get` shows for its inputs, even if the formula can tell equal values apart.
+12. However many readers a value has, and whenever they last looked, the graph holds no more versions of it than README.md says.
 
 ## Other rules
 - An effect that's disposed before its first flush never runs, and has no cleanups.

@@ -82,13 +82,13 @@ demo/main.stet is a longer example, which prices only the quotes being watched.
 - **Recursion.** A formula can build and read a graph of its own, and each graph has its own `max_nesting`. In a server or a package, `stet check` warns that your `evaluate` may recurse forever. Answer it with an allow note, as the demo does.
 - **Calls.** `run_count` leaves out the runs that were postponed. Counting those too, a read that updates up to 4 million values calls no formula more than 5 times, whatever the graph's shape. A lower `max_nesting` allows more: for a million values, 14 calls at 10, and 1,414 at 1 or 2. In general it's k + 1, for the least k where (`max_nesting` + k choose k) exceeds the number of values.
 - **Handles** can be stored in tags and values. Use one only with the graph that it came from. Any other graph takes it for whichever of its own handles has the same number, so you may read, write or dispose of the wrong thing with no error. If it has no such handle, or the call makes no sense for it, as with a write to a derived value, the call fails as if it had been disposed. The graph's rules hold either way.
-- **Large values.** `get` returns a copy, so put a large value in a `Frozen`. It's only compared when it's set or computed, once at most with each of its versions, so it can have any number of readers. Each keeps the version that it last saw until it next runs or is disposed, so dispose of readers that you're done with.
+- **Large values.** `get` returns a copy, so put a large value in a `Frozen`. It's only compared when it's set or computed, once at most with each of its versions, so it can have any number of readers.
 
 With a million nodes, bench/main.stet takes 0.2 to 0.6 µs for each derived value or effect that it updates, and about 500 bytes for each node.
 
 ### Changing back
 
-Each signal or derived value has at most three versions:
+The graph holds at most three versions of each signal or derived value, however many readers it has, whenever they last looked, and whether or not you flush:
 
 1. Its latest.
 2. The one that it had when it was last read.

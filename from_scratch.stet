@@ -29,8 +29,13 @@ spec fn Nodes.allows(self, answers: SpecMap<Source, Outcome<Value>>) -> Bool {
 
 spec fn Nodes.reads_only(self, node: Source, answers: SpecMap<Source, Outcome<Value>>) -> Bool {
   every earlier in @at(node).reads {
-    answers.get(earlier.source) is some(answer) and is_equal(earlier.seen, answer)
+    answers.get(earlier.source) is some(answer) and @saw_equal(earlier, answer)
   }
+}
+
+spec fn Nodes.saw_equal(self, earlier: Read, answer: Outcome<Value>) -> Bool {
+  :value(found) = answer else return earlier.seen == stamp_of(answer)
+  @value_seen(earlier) is some(seen) and is_alike<Value>(seen.value, found.shared.value)
 }
 
 // The answers cover every value, and every handle that one has read.
@@ -62,7 +67,7 @@ proof fn fresh_is_from_scratch<Value: Owned + Copy + Equal, Formula: Owned>(
       and nodes.is_fresh(node)
       and nodes.outcome(node) is not some(:circular) {
     prove every earlier in nodes.at(node).reads {
-      answers.get(earlier.source) is some(answer) and is_equal(earlier.seen, answer)
+      answers.get(earlier.source) is some(answer) and nodes.saw_equal(earlier, answer)
     } by {
       if nodes.is_value(earlier.source) { fresh_is_from_scratch(nodes, answers, earlier.source) }
     }

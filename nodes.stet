@@ -5,7 +5,7 @@ part soundness, from_scratch
 
 import idmap { Id, IdMap }
 import ./handles { Source }
-import ./outcomes { Outcome, ReadError, Versioned, is_alike, is_equal, is_same, stamp_of }
+import ./outcomes { Outcome, ReadError, Stamp, Versioned, is_alike, is_equal, is_same, stamp_of }
 
 type Role<Formula: Owned> = signal | derived(Frozen<Formula>) | effect
 
@@ -13,7 +13,8 @@ type Role<Formula: Owned> = signal | derived(Frozen<Formula>) | effect
 // is. A signal is stale from a write until it's next read. A busy node is being brought up to date.
 type Colour = fresh | stale | busy
 
-pub data Read<Value: Owned> { source: Source, seen: Outcome<Value> }
+// This can't hold a value, so however long ago a read was, it keeps no version alive.
+pub data Read { source: Source, seen: Stamp }
 
 type Node<Value: Owned, Formula: Owned> {
   role: Role<Formula>,
@@ -27,7 +28,7 @@ type Node<Value: Owned, Formula: Owned> {
   at_flush: Outcome<Value>? = none,
 
   // What the last run read, in order.
-  reads: List<Read<Value>> = [],
+  reads: List<Read> = [],
 
   // Has every fresh node that read this one. A write empties it, so that later writes don't pay for
   // the nodes that nobody has looked at since.
@@ -88,7 +89,7 @@ pub fn Nodes.formula(self, node: Source) -> Frozen<Formula> {
   formula
 }
 
-pub fn Nodes.reads(self, node: Source) -> [Read<Value>] { @at(node).reads }
+pub fn Nodes.reads(self, node: Source) -> [Read] { @at(node).reads }
 
 pub fn Nodes.run_count(self, node: Source) -> Size { @at(node).run_count }
 
@@ -104,8 +105,8 @@ pub fn Nodes.observe(self, source: Source) -> Outcome<Value> {
 
 // Whether a read of a source that's no longer stale would find the very outcome that an earlier one
 // did. An equal value wouldn't do, since a formula may be able to tell them apart.
-pub fn Nodes.is_unchanged(self, earlier: Read<Value>) -> Bool {
-  stamp_of(@observe(earlier.source)) == stamp_of(earlier.seen)
+pub fn Nodes.is_unchanged(self, earlier: Read) -> Bool {
+  stamp_of(@observe(earlier.source)) == earlier.seen
 }
 
 // Returns the cycle that a fresh node is in or depends on, or nothing if there isn't one.
@@ -219,7 +220,7 @@ pub fn Nodes.versioned(edit self, take value: Value) -> Outcome<Value> {
 
 // Adds a read to a run's list, unless it's a repeat. A repeat gets through if a nested run has read
 // the same source in between, which does no harm.
-pub fn Nodes.note_read(edit self, edit reads: List<Read<Value>>, source: Source) {
+pub fn Nodes.note_read(edit self, edit reads: List<Read>, source: Source) {
   claim @differs_only_at(old self, none)
   claim if (old self).is_consistent() { @is_consistent() }
   claim any earlier in reads { earlier.source == source }
@@ -227,7 +228,7 @@ pub fn Nodes.note_read(edit self, edit reads: List<Read<Value>>, source: Source)
     if at < (old reads).size {
       identical(earlier, (old reads)[at])
     } else {
-      earlier.source == source and @shows(source, earlier.seen)
+      earlier.source == source and @would_find(earlier)
     }
   }
 
@@ -236,10 +237,10 @@ pub fn Nodes.note_read(edit self, edit reads: List<Read<Value>>, source: Source)
     @at(source).read_position = reads.size
   }
 
-  reads.push(Read { source, seen: @observe(source) })
+  reads.push(Read { source, seen: stamp_of(@observe(source)) })
 }
 
-pub fn Nodes.record_run(edit self, node: Source, take reads: List<Read<Value>>) {
+pub fn Nodes.record_run(edit self, node: Source, take reads: List<Read>) {
   claim @differs_only_at(old self, node) and identical(@reads(node), reads)
   claim @keeps_value(old self, node) and @at(node).colour == (old self).at(node).colour
   claim @run_count(node) == (old self).run_count(node) + 1
@@ -264,7 +265,7 @@ pub fn Nodes.record_run(edit self, node: Source, take reads: List<Read<Value>>) 
 pub fn Nodes.record_value(
   edit self,
   node: Source,
-  take reads: List<Read<Value>>,
+  take reads: List<Read>,
   take outcome: Outcome<Value>,
 ) {
   claim if not (old self).is_signal(node) { @differs_only_at(old self, node) }
@@ -365,7 +366,7 @@ fn Node.older_equal<Value: Owned + Equal, Formula>(
   if stamp_of(older) != stamp_of(oldest) and is_same(older, outcome) { older } else { none }
 }
 
-fn Nodes.record_reads(edit self, node: Source, take reads: List<Read<Value>>) {
+fn Nodes.record_reads(edit self, node: Source, take reads: List<Read>) {
   claim @is_same_apart_from(old self, node) and identical(@at(node).reads, reads)
 
   earlier = replace(edit @at(node).reads, reads)

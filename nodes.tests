@@ -3,7 +3,7 @@ test "nothing is kept for a disposed value once nothing reads it" {
   gone = nodes.add_signal(1)
   nodes.remove(gone)
   node = nodes.add_derived(())
-  var reads = List<Read<Int>>()
+  var reads = List<Read>()
   nodes.note_read(edit reads, gone)
   nodes.record_run(node, reads)
   nodes.settle(node)

@@ -30,7 +30,7 @@ pub unique type Reader<Value: Owned + Copy + Equal, Formula: Owned> {
 
   // The nodes that are being brought up to date. Each is needed by the one before it.
   stack: List<Frame> = [],
-  run: Run<Value> = Run {},
+  run: Run = Run {},
 
   // The prover supposes that a user's function, given a Reader to edit, could do anything to it.
   // Really it can only call `get`. So the proofs are about graphs in which no such function has
@@ -47,8 +47,8 @@ type Program<Value: Owned + Copy + Equal, Formula: Owned> {
 type Frame { node: Source, checked: Size = 0, times_postponed: Size = 0 }
 
 // The innermost computation that's under way.
-type Run<Value: Owned> {
-  reads: List<Read<Value>> = [],
+type Run {
+  reads: List<Read> = [],
   nesting: Size = 0,          // The number of formulas that are under way, which is 0 in an effect.
   times_postponed: Size = 0,  // Before this run.
 
@@ -193,7 +193,7 @@ internal fn Reader.run_effect<Value, Formula, Command: Owned>(
     // What's kept is just what the effect read.
     prove identical(@nodes.reads(node), ended.reads)
     prove if @is_intact and was_ready {
-      every earlier: Read<Value> {
+      every earlier: Read {
         if ran.still_finds(earlier) { @nodes.still_finds(earlier) }
       }
     }
@@ -297,7 +297,7 @@ fn Reader.step(edit self) {
 
   @nodes.settle(@stack[top].node)
   prove if was_ready and @is_intact {
-    every earlier: Read<Value> {
+    every earlier: Read {
       if checked.nodes.still_finds(earlier) { @nodes.still_finds(earlier) }
     }
   }
@@ -370,7 +370,7 @@ fn Reader.recompute(edit self, frame: Frame) -> Bool {
 
   spec was_ready = @is_valid() and not @is_postponed() and @nodes.is_busy(frame.node)
   formula = @nodes.formula(frame.node)
-  inner = Run<Value> { nesting: @run.nesting + 1, times_postponed: frame.times_postponed }
+  inner = Run { nesting: @run.nesting + 1, times_postponed: frame.times_postponed }
   outer = replace(edit @run, inner)
   outcome = @call_formula(formula)
   spec ended = @run
@@ -398,7 +398,7 @@ fn Reader.recompute(edit self, frame: Frame) -> Bool {
   }
 
   prove if was_ready and @is_intact {
-    every earlier: Read<Value> {
+    every earlier: Read {
       if ran.still_finds(earlier) { @nodes.still_finds(earlier) }
     }
   }

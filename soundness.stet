@@ -26,12 +26,12 @@ pub spec fn Nodes.has_true_marks(self) -> Bool {
 }
 
 // A read would find what it found before, and the node will be told if that changes.
-spec fn Nodes.is_current(self, node: Source, earlier: Read<Value>) -> Bool {
+spec fn Nodes.is_current(self, node: Source, earlier: Read) -> Bool {
   @still_finds(earlier) and @notifies(earlier.source, node)
 }
 
 // A read that closed a cycle found its source busy, so all that's known is that it isn't stale.
-pub spec fn Nodes.still_finds(self, earlier: Read<Value>) -> Bool {
+pub spec fn Nodes.still_finds(self, earlier: Read) -> Bool {
   if not @is_value(earlier.source) {
     return earlier.seen is :failed(:disposed(gone)) and gone == earlier.source
   }
@@ -39,7 +39,7 @@ pub spec fn Nodes.still_finds(self, earlier: Read<Value>) -> Bool {
   if earlier.seen is :circular { return not @is_stale(earlier.source) }
   @is_fresh(earlier.source)
     and @outcome(earlier.source) is some(now)
-    and identical(earlier.seen, now)
+    and earlier.seen == stamp_of(now)
 }
 
 // Each version stands for one value, wherever it's kept.
@@ -47,11 +47,16 @@ pub spec fn Nodes.has_true_versions(self) -> Bool {
   @versions.size == @last_version and every node: Source {
     if @has(node) {
       (@at(node).outcome is not some(outcome) or @has_issued(outcome))
-        and (every earlier in @at(node).reads { @has_issued(earlier.seen) })
         and (@at(node).last_read is not some(older) or @has_issued(older))
         and (@at(node).at_flush is not some(oldest) or @has_issued(oldest))
     }
   }
+}
+
+// The value that a read was given.
+spec fn Nodes.value_seen(self, earlier: Read) -> Frozen<Value>? {
+  :version(number) = earlier.seen else return none
+  if 1 <= number <= @versions.size { @versions[number - 1] } else { none }
 }
 
 pub spec fn Nodes.has_issued(self, outcome: Outcome<Value>) -> Bool {
@@ -68,7 +73,7 @@ spec fn Nodes.spreads_cycles(self) -> Bool {
   }
 }
 
-pub spec fn has_cycle<Value: Owned>(reads: [Read<Value>]) -> Bool {
+pub spec fn has_cycle(reads: [Read]) -> Bool {
   any earlier in reads { earlier.seen is :circular }
 }
 
@@ -128,6 +133,12 @@ spec fn Nodes.shows(self, source: Source, seen: Outcome<Value>) -> Bool {
   if @is_busy(source) { seen is :circular } else { identical(@outcome(source), some(seen)) }
 }
 
+spec fn Nodes.would_find(self, earlier: Read) -> Bool {
+  if not @is_value(earlier.source) { return earlier.seen == :failed(:disposed(earlier.source)) }
+  if @is_busy(earlier.source) { return earlier.seen is :circular }
+  @outcome(earlier.source) is some(now) and earlier.seen == stamp_of(now)
+}
+
 // The source is up to date, and this is its value.
 pub spec fn Nodes.gives(self, source: Source, value: Value) -> Bool {
   @is_value(source)
@@ -144,8 +155,8 @@ pub spec fn Nodes.fails_with(self, source: Source, error: ReadError) -> Bool {
   @outcome(source) is some(:failed(kept)) and kept == error
 }
 
-pub spec fn Nodes.has_found(self, reads: [Read<Value>]) -> Bool {
-  every earlier in reads { @still_finds(earlier) and @has_issued(earlier.seen) }
+pub spec fn Nodes.has_found(self, reads: [Read]) -> Bool {
+  every earlier in reads { @still_finds(earlier) }
 }
 
 // The node's first reads would find what they found before.
@@ -160,20 +171,9 @@ pub spec fn Nodes.has_checked_all(self, node: Source) -> Bool {
 // The node had never run, or something that it had read has another version now.
 pub spec fn Nodes.has_reason_to_run(self, before: Nodes<Value, Formula>, node: Source) -> Bool {
   before.has(node)
-    and (before.at(node).run_count == 0
-      or any earlier in before.at(node).reads { @has_changed(earlier) })
-}
-
-spec fn Nodes.has_changed(self, earlier: Read<Value>) -> Bool {
-  if @is_stale(earlier.source) { return false }
-  if earlier.seen is :value(was)
-      and @is_fresh(earlier.source)
-      and @is_value(earlier.source)
-      and @outcome(earlier.source) is some(:value(now)) {
-    return was.version != now.version
-  }
-
-  not @shows(earlier.source, earlier.seen)
+    and (before.at(node).run_count == 0 or any earlier in before.at(node).reads {
+      not @is_stale(earlier.source) and not @would_find(earlier)
+    })
 }
 
 // What a call may change.
