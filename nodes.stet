@@ -156,8 +156,24 @@ pub fn Nodes.write(edit self, signal: Source, take value: Value) {
   }
 
   if not @store(signal, @versioned(value)) { return }
-  @mark_dependants(signal)
   @at(signal).colour = :stale
+  spec written = self
+  prove every source: Source, other: Source {
+    written.notifies(source, other) == (old self).notifies(source, other)
+  }
+
+  prove every other: Source {
+    written.keeps_kind(old self, other) and (other == signal or written.keeps(old self, other))
+  }
+
+  @mark_dependants(signal)
+  prove if (old self).is_sound() {
+    every other: Source {
+      if @is_fresh(other) {
+        every earlier in @at(other).reads { earlier.source != signal }
+      }
+    }
+  }
 }
 
 pub fn Nodes.remove(edit self, node: Source) {
@@ -297,7 +313,13 @@ pub fn Nodes.take_due(edit self) -> List<Source> {
 // Ends a batch for the values that are up to date. Any other may have changed back without being
 // read since, so it keeps what it had.
 pub fn Nodes.end_batch(edit self) {
+  claim @differs_only_at(old self, none)
+  claim if (old self).is_consistent() { @is_consistent() }
+
   for node in replace(edit @superseded, Set()).into_list() {
+    invariant @differs_only_at(old self, none)
+    invariant if (old self).is_consistent() { @is_consistent() }
+
     if @at(node).colour == :fresh { @at(node).at_flush = none }
   }
 }
@@ -347,6 +369,13 @@ pub fn Nodes.settle(edit self, node: Source) {
 // Returns whether the outcome is a change. If it's equal to one that the node still has, that older
 // one stands, along with its version.
 fn Nodes.store(edit self, node: Source, take outcome: Outcome<Value>) -> Bool {
+  claim if (old self).has_true_versions() and (old self).has_issued(outcome) {
+    @has_true_versions()
+  }
+
+  claim @outcome(node) is some(kept) and is_equal(kept, outcome)
+  claim result or identical(self, old self)
+
   edit held = @at(node)
   if held.outcome is some(latest) and is_same(latest, outcome) { return false }
   standing = held.older_equal(outcome) else outcome
