@@ -52,6 +52,9 @@ pub type Nodes<Value: Owned + Copy + Equal, Formula: Owned> {
   // may get the number of a handle from another graph.
   awaited: Map<Source, Set<Source>>,
   order: ProofOnly<Order>,
+
+  // The proofs can't see that an IdMap never gives out the same id twice.
+  removed: ProofOnly<SpecSet<Source>>,
 }
 
 // When each node was last marked as up to date, by a clock that counts those times.
@@ -69,6 +72,7 @@ pub fn Nodes.new() -> Nodes<Value, Formula> {
     superseded: Set(),
     awaited: Map(),
     order: proof_only(Order {}),
+    removed: proof_only(SpecSet()),
   }
 }
 
@@ -155,6 +159,8 @@ pub fn Nodes.write(edit self, signal: Source, take value: Value) {
     @keeps_kind(old self, other) and (other == signal or @keeps_value(old self, other))
   }
 
+  claim @keeps_baselines(old self)
+
   if not @store(signal, @versioned(value)) { return }
   @at(signal).colour = :stale
   spec written = self
@@ -178,7 +184,7 @@ pub fn Nodes.write(edit self, signal: Source, take value: Value) {
 
 pub fn Nodes.remove(edit self, node: Source) {
   require @has(node)
-  claim not @has(node)
+  claim not @has(node) and @keeps_baselines(old self)
   claim every other: Source {
     other == node or (@keeps_kind(old self, other) and @keeps_value(old self, other))
   }
@@ -313,14 +319,32 @@ pub fn Nodes.take_due(edit self) -> List<Source> {
 // Ends a batch for the values that are up to date. Any other may have changed back without being
 // read since, so it keeps what it had.
 pub fn Nodes.end_batch(edit self) {
-  claim @differs_only_at(old self, none)
+  claim every node: Source { @keeps_kind(old self, node) and @keeps(old self, node) }
   claim if (old self).is_consistent() { @is_consistent() }
+  claim if (old self).is_consistent() {
+    every node: Source { not @is_fresh(node) or @saw_baselines(node) }
+  }
 
-  for node in replace(edit @superseded, Set()).into_list() {
-    invariant @differs_only_at(old self, none)
-    invariant if (old self).is_consistent() { @is_consistent() }
+  superseded = replace(edit @superseded, Set()).into_list()
+  for at, node in superseded {
+    invariant every other: Source {
+      @has(other) == (old self).has(other)
+        and if @has(other) {
+          identical(@at(other), Node { ..(old self).at(other), at_flush: @at(other).at_flush })
+            and if @is_fresh(other) and superseded[..at].has(other) {
+              @at(other).at_flush is none
+            } else {
+              identical(@at(other).at_flush, (old self).at(other).at_flush)
+            }
+        }
+    }
 
     if @at(node).colour == :fresh { @at(node).at_flush = none }
+  }
+
+  prove every node: Source { superseded.has(node) == (old @superseded).has(node) }
+  prove if (old self).is_consistent() {
+    every node: Source { not @is_fresh(node) or @at(node).at_flush is none }
   }
 }
 
@@ -375,6 +399,7 @@ fn Nodes.store(edit self, node: Source, take outcome: Outcome<Value>) -> Bool {
 
   claim @outcome(node) is some(kept) and is_equal(kept, outcome)
   claim result or identical(self, old self)
+  claim @keeps_baselines(old self)
 
   edit held = @at(node)
   if held.outcome is some(latest) and is_same(latest, outcome) { return false }
@@ -467,6 +492,7 @@ fn Nodes.mark_dependants(edit self, changed: Source) {
 fn Nodes.add(edit self, take node: Node<Value, Formula>) -> Source {
   claim @has_added(old self, result) and (node.colour == :fresh or not @is_fresh(result))
   claim identical(@at(result).role, node.role) and identical(@at(result).outcome, node.outcome)
+  claim @keeps_baselines(old self)
   claim if (old self).is_sound()
       and node.reads.size == 0
       and node.at_flush is none
@@ -495,9 +521,14 @@ fn Nodes.drop(edit self, node: Source) {
   }
 
   claim every other: Source { @due.has(other) == (other != node and (old @due).has(other)) }
+  claim every other: Source {
+    @superseded.has(other) == (other != node and (old @superseded).has(other))
+      and @removed.has(other) == (other == node or (old @removed).has(other))
+  }
 
   @due.swap_remove(node)
   @superseded.swap_remove(node)
+  @removed = proof_only(@removed.with_key(node))
   _ = @all.remove(Id.from_number(node.number))
 }
 

@@ -12,7 +12,7 @@
 // takes (max_nesting + k choose k) such reads, each of a different value, to get a count past k.
 import ./effects { Ending, Reaction }
 import ./handles { Readable, Source }
-import ./nodes { Nodes, Read, has_cycle }
+import ./nodes { Nodes, Read, has_cycle, other_version_is_unequal }
 import ./outcomes { Outcome, ReadError, is_equal, is_same, value_of }
 
 // How many formulas may be under way at once, each inside a read by the one before.
@@ -152,6 +152,12 @@ internal fn Reader.run_effect<Value, Formula, Command: Owned>(
 
   claim if @is_intact and was_ready and result is not none {
     @nodes.has_reason_to_run(old @nodes, node)
+  }
+
+  claim if @is_intact and was_ready and result is not none and (old @nodes).saw_baselines(node) {
+    @nodes.has_reason_to_react(old @nodes, node)
+  } by {
+    other_version_is_unequal(old @nodes, @nodes, node)
   }
 
   claim Reader.call_effect.calls.size == Int(result is not none)

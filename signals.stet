@@ -33,6 +33,7 @@ pub unique type Graph<Value: Owned + Copy + Equal, Formula: Owned, Effect: Owned
 }
   // Every call keeps it sound. reader.stet explains `is_intact`, which is true of any real graph.
   claim if @reader.is_intact { @is_sound() }
+  claim if @reader.is_intact { @reader.nodes.has_true_baselines() }
 
   // Only these three run any of the user's code.
   claim every pub method except [get, find_cycle, flush] {
@@ -162,6 +163,11 @@ pub fn Graph.get(edit self, handle: any Readable) -> Value fails ReadError {
     given_is_from_scratch(@reader.nodes, handle.as_source(), result)
   }
 
+  // It's the very one that every formula and effect that's up to date has seen.
+  claim if succeeds and @reader.is_intact {
+    @reader.nodes.gave_every_reader(handle.as_source(), result)
+  }
+
   @reader.get_untracked(handle.as_source())
 }
 
@@ -209,6 +215,7 @@ pub fn Graph.set_all(edit self, writes: [(Signal, Value)]) fails Disposed {
   if writes.any(((signal, _)) => not @reader.nodes.is_signal(signal.source)) { fail Disposed {} }
   for at, (signal, value) in writes {
     invariant if @reader.is_intact { @reader.nodes.is_sound() and @has_written(writes[..at]) }
+    invariant @reader.nodes.keeps_baselines(old @reader.nodes)
 
     @reader.nodes.write(signal.source, value)
   }
@@ -222,6 +229,11 @@ pub fn Graph.flush(edit self) -> List<Action<Effect, Command>> {
     (old @effects).is_live(node)
       and (old @reader.nodes).is_due(node)
       and Reader.run_effect(node: node) never called
+  }
+
+  // With `run_effect`'s claim, this says that no effect runs for a value that has changed back.
+  claim before Reader<Value, Formula>.run_effect<Command>(pulling, node, _) {
+    if pulling.is_intact { pulling.nodes.saw_baselines(node) }
   }
 
   claim every effect: Source {
@@ -280,6 +292,7 @@ pub fn Graph.flush(edit self) -> List<Action<Effect, Command>> {
     }
 
     invariant if @reader.is_intact { old @reader.is_intact }
+    invariant if @reader.is_intact { @reader.nodes.keeps_baselines(old @reader.nodes) }
     invariant every run in runs { due[..at].has(run.node) }
     invariant runs.all_distinct(run => run.node)
     invariant every Reader<Value, Formula>.run_effect<Command>(_, earlier, _) returned ending {
@@ -338,6 +351,7 @@ pub fn Graph.dispose(edit self, scope: Scope) -> List<Command> {
   members = @scopes.close(scope)
   prove every node: Source { members.has(node) == (old @scopes).owns_within(scope, node) }
   for at, member in members {
+    invariant @reader.nodes.keeps_baselines(old @reader.nodes)
     invariant every node: Source {
       if members[..at].has(node) {
         not @reader.nodes.has(node)

@@ -12,9 +12,37 @@ pub spec fn Nodes.is_sound(self) -> Bool {
   }
 }
 
+// Every effect saw the versions that the graph keeps from the last flush.
+pub spec fn Nodes.has_true_baselines(self) -> Bool {
+  every node: Source { not @is_effect(node) or @saw_baselines(node) }
+}
+
+pub spec fn Nodes.saw_baselines(self, node: Source) -> Bool {
+  @has(node) and every earlier in @at(node).reads {
+    earlier.seen is not :version(_)
+      or @removed.has(earlier.source)
+      or @baseline(earlier.source) == earlier.seen
+  }
+}
+
 // The part of that which also holds partway through a read or a flush.
 pub spec fn Nodes.is_consistent(self) -> Bool {
-  @has_true_versions() and @has_true_marks() and @spreads_cycles() and @is_ordered()
+  @has_true_versions()
+    and @has_true_marks()
+    and @spreads_cycles()
+    and @is_ordered()
+    and @has_true_changes()
+}
+
+// A value only has another version than at the flush if it's unequal to that one.
+spec fn Nodes.has_true_changes(self) -> Bool {
+  every node: Source {
+    if @has(node) and @at(node).at_flush is some(oldest) {
+      @at(node).outcome is some(now)
+        and (stamp_of(oldest) == stamp_of(now) or not is_same(oldest, now))
+        and (not @is_fresh(node) or @superseded.has(node))
+    }
+  }
 }
 
 pub spec fn Nodes.has_true_marks(self) -> Bool {
@@ -124,6 +152,11 @@ pub spec fn Nodes.outcome(self, node: Source) -> Outcome<Value>? {
   if @has(node) { @at(node).outcome } else { none }
 }
 
+spec fn Nodes.baseline(self, node: Source) -> Stamp? {
+  if not @is_value(node) { return none }
+  stamp_of(try (@at(node).at_flush else @at(node).outcome))
+}
+
 pub spec fn Nodes.holds(self, node: Source, value: Value) -> Bool {
   @outcome(node) is some(:value(found)) and is_alike<Value>(found.shared.value, value)
 }
@@ -145,6 +178,19 @@ pub spec fn Nodes.gives(self, source: Source, value: Value) -> Bool {
     and @is_fresh(source)
     and @outcome(source) is some(:value(found))
     and identical(found.shared.value, value)
+}
+
+// Whatever is up to date and has read the source was given this very value, unless it met a cycle.
+pub spec fn Nodes.gave_every_reader(self, source: Source, value: Value) -> Bool {
+  every node: Source {
+    if @is_fresh(node) {
+      every earlier in @at(node).reads {
+        if earlier.source == source and earlier.seen is not :circular {
+          @value_seen(earlier) is some(seen) and identical(seen.value, value)
+        }
+      }
+    }
+  }
 }
 
 // The source is gone, or is up to date and has no value, or is waiting for this very read.
@@ -176,7 +222,45 @@ pub spec fn Nodes.has_reason_to_run(self, before: Nodes<Value, Formula>, node: S
     })
 }
 
+// The same, but another version only counts if `==` tells it from the one that was read.
+pub spec fn Nodes.has_reason_to_react(self, before: Nodes<Value, Formula>, node: Source) -> Bool {
+  before.has(node)
+    and (before.at(node).run_count == 0
+      or any earlier in before.at(node).reads { @has_changed(earlier) })
+}
+
+spec fn Nodes.has_changed(self, earlier: Read) -> Bool {
+  if @is_stale(earlier.source) or @would_find(earlier) { return false }
+  if earlier.seen is :version(_)
+      and not @removed.has(earlier.source)
+      and @outcome(earlier.source) is some(:value(now)) {
+    return @value_seen(earlier) is some(was) and was != now.shared
+  }
+
+  true
+}
+
+// So an effect, which only compares versions, runs just when comparing values would have it run.
+pub proof fn other_version_is_unequal<Value: Owned + Copy + Equal, Formula: Owned>(
+  before: Nodes<Value, Formula>,
+  nodes: Nodes<Value, Formula>,
+  node: Source,
+) {
+  require before.saw_baselines(node), nodes.keeps_baselines(before)
+  require nodes.has_true_versions(), nodes.has_true_changes()
+  require every other: Source { not nodes.is_busy(other) }
+  claim if nodes.has_reason_to_run(before, node) { nodes.has_reason_to_react(before, node) }
+}
+
 // What a call may change.
+
+pub spec fn Nodes.keeps_baselines(self, before: Nodes<Value, Formula>) -> Bool {
+  every node: Source {
+    @removed.has(node)
+      or (not before.removed.has(node)
+        and (before.baseline(node) is none or @baseline(node) == before.baseline(node)))
+  }
+}
 
 pub spec fn Nodes.has_added(self, before: Nodes<Value, Formula>, node: Source) -> Bool {
   not before.has(node) and @has(node) and every other: Source {
@@ -235,6 +319,7 @@ pub spec fn Nodes.has_run_once_at_most(self, before: Nodes<Value, Formula>, node
 // Reading adds and removes nothing, and changes no signal.
 pub spec fn Nodes.has_same_shape(self, before: Nodes<Value, Formula>) -> Bool {
   identical(@due, before.due)
+    and @keeps_baselines(before)
     and before.versions.size <= @versions.size
     and (every i in 0..before.versions.size { identical(@versions[i], before.versions[i]) })
     and every node: Source {
@@ -264,6 +349,8 @@ pub spec fn Nodes.differs_only_at(self, before: Nodes<Value, Formula>, changed: 
 spec fn Nodes.is_marked_from(self, before: Nodes<Value, Formula>) -> Bool {
   @last_version == before.last_version
     and identical(@versions, before.versions)
+    and identical(@removed, before.removed)
+    and identical(@superseded, before.superseded)
     and every node: Source {
       @has(node) == before.has(node)
         and @is_effect(node) == before.is_effect(node)
@@ -293,6 +380,8 @@ spec fn Nodes.is_same_apart_from(self, before: Nodes<Value, Formula>, changed: S
   identical(@due, before.due)
     and @last_version == before.last_version
     and identical(@versions, before.versions)
+    and identical(@removed, before.removed)
+    and identical(@superseded, before.superseded)
     and (every node: Source {
       @has(node) == before.has(node)
         and (not @has(node) or identical(@at(node).role, before.at(node).role))
