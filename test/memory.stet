@@ -1,30 +1,32 @@
 // Runs two large graphs whose readers each look once, and checks the built program's peak memory.
+// Its numbers are floats, so that the package is also proved for values that can be equal without
+// being the same.
 import signals { Graph, Reaction, Reader, Source }
 import unix { Process }
 
 type Formula = item(Source, Size) | doubled(Source)
-type Sheet = Graph<List<Int>, Formula, Source, Int>
+type Sheet = Graph<List<F64>, Formula, Source, F64>
 
 // allow(may-not-terminate): the graph limits how deeply formulas nest.
-fn evaluate(formula: Formula, edit reader: Reader<List<Int>, Formula>) -> List<Int> {
+fn evaluate(formula: Formula, edit reader: Reader<List<F64>, Formula>) -> List<F64> {
   match formula {
     :item(numbers, at) => [reader.get(numbers)[at]]
-    :doubled(numbers) => reader.get(numbers).map(number => 2 * number)
+    :doubled(numbers) => reader.get(numbers).map(number => 2.0 * number)
   }
 }
 
-fn react(source: Source, edit reader: Reader<List<Int>, Formula>) -> Reaction<Int> {
+fn react(source: Source, edit reader: Reader<List<F64>, Formula>) -> Reaction<F64> {
   Reaction { commands: reader.get(source) }
 }
 
 // Returns the total of the reads.
-fn edit_each_row() -> Int {
-  var graph = Sheet.new(evaluate, react), numbers = List.filled(20_000, 0), total = 0
+fn edit_each_row() -> F64 {
+  var graph = Sheet.new(evaluate, react), numbers = List.filled(20_000, 0.0), total = 0.0
   scope = graph.scope()
   signal = graph.signal(scope, numbers)
   rows = List.filled_by(numbers.size, at => graph.derived(scope, :item(signal.source, at)))
   for at, row in rows {
-    numbers[at] = at + 1
+    numbers[at] = F64(at + 1)
     graph.set(signal, numbers)
     total += graph.get(row)[0]
   }
@@ -33,15 +35,15 @@ fn edit_each_row() -> Int {
 }
 
 // Returns the total of the reads, and the number of actions.
-fn look_up_each_quote() -> (Int, Int) {
-  var graph = Sheet.new(evaluate, react), total = 0, actions = 0
+fn look_up_each_quote() -> (F64, Int) {
+  var graph = Sheet.new(evaluate, react), total = 0.0, actions = 0
   scope = graph.scope()
-  points = graph.signal(scope, List.filled(1000, 0))
+  points = graph.signal(scope, List.filled(1000, 0.0))
   curve = graph.derived(scope, :doubled(points.source))
   quotes = List.filled_by(100_000, at => graph.derived(scope, :item(curve, at % 1000)))
   for quote in quotes[..50] { graph.effect(scope, quote) }
   for tick, quote in quotes {
-    graph.set(points, List.filled(1000, tick + 1))
+    graph.set(points, List.filled(1000, F64(tick + 1)))
     actions += graph.flush().size
     total += graph.get(quote)[0]
   }
@@ -57,7 +59,7 @@ fn passes(name: Str, is_right: Bool, max_megabytes: Int) -> Bool {
 
 // A peak never falls, so the lower limit comes first.
 fn main() -> u8 {
-  if not passes("table", edit_each_row() == 200_010_000, 100) { return 1 }
-  if not passes("quotes", look_up_each_quote() == (10_000_100_000, 5_000_000), 150) { return 1 }
+  if not passes("table", edit_each_row() == 200_010_000.0, 100) { return 1 }
+  if not passes("quotes", look_up_each_quote() == (10_000_100_000.0, 5_000_000), 150) { return 1 }
   0
 }
