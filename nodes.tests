@@ -12,3 +12,13 @@ test "nothing is kept for a disposed value once nothing reads it" {
   if each(true, false) { nodes.remove(node) } else { nodes.record_run(node, []) }
   expect nodes.awaited.is_empty()
 }
+
+test "a value has just one version once it's been read and flushed" {
+  var nodes = Nodes<Int, ()>.new()
+  signal = nodes.add_signal(1)
+  nodes.write(signal, 2)
+  if each(true, false) { nodes.end_batch() }
+  nodes.settle(signal)
+  nodes.end_batch()
+  expect nodes.at(signal).last_read is none and nodes.at(signal).at_flush is none
+}

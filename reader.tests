@@ -57,6 +57,14 @@ test "a formula is called once if nothing is too deep" {
   expect sums.most_calls() == 1
 }
 
+test "a signal that's just been written doesn't count as nesting" {
+  var sums = Sums.new(100)
+  last = sums.chain(100)
+  sums.reader.nodes.write(sums.one, 2)
+  expect sums.reader.get_untracked(last) == 2
+  expect sums.most_calls() == 1
+}
+
 test "a wide total doesn't start again for each term, even at the lowest limit" {
   var sums = Sums.new(each(1, 2))
   total = sums.sum(List.filled_by(1000, _ => sums.chain(2)))

@@ -92,3 +92,8 @@ type Steps = List<Step> where it.size <= 60
 test "a value is compared no more often for having more readers" (steps: Steps) {
   expect comparisons_by_step(steps, 4) == comparisons_by_step(steps, 1)
 }
+
+// No step both sets the signal's table and computes the derived one.
+test "a new value is compared once at most with each of three versions" (steps: Steps) {
+  expect comparisons_by_step(steps, 4).all(count => count <= 3)
+}
