@@ -23,5 +23,6 @@ None.
 - Disposing of a value counts as a change to whatever read it, even in another scope.
 - An effect that fails gives no commands, but its earlier cleanups are still handed back.
 - A NaN isn't equal to itself, so writing one always counts as a change. Leaving one alone doesn't.
+- A `:cycle` that a formula passes on from a graph of its own is in that graph, so the outer one's `find_cycle` lists nothing.
 - A run that's postponed doesn't count in `run_count`. Effects are never postponed.
 - `max_nesting` is from 1 to 200, and 1 counts as 2.

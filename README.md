@@ -100,21 +100,24 @@ A value is *read* when a `get`, a `find_cycle` or a live effect at a flush needs
 
 So a change back recomputes nothing if nothing read the value in between, even if there were flushes. If an effect was watching the value, and one batch leaves it as it found it, only what read it partway through is recomputed. An effect never runs for a change back that it didn't see.
 
+A flush lets go of the older versions of each value that's up to date. So to free a large value that nothing reads, set its signal to a small one, read it and flush, or dispose of it.
+
 ## What's proved
 
 These hold after any sequence of calls, with any handles, and whatever your formulas and effects read.
 
 - **Reads.** A value that `get` returns is equal to the one that you'd get by working everything out again from the signals. That rests on a formula giving the same result when it reads equal values. What `reader.get` returns is up to date too, and is recorded as a dependency. A read changes no signal.
+- **One value for all.** What `get` returns is the very value, and not just an equal one, that was given to each formula or effect that read it and is up to date.
 - **Writes.** `set` writes its value, unless an equal one is there already, and `set_all` leaves each signal with the last value listed for it. They write nothing else. They fail exactly when a handle isn't a live signal, and then change nothing.
 - **Batches.** A flush changes no signal, and runs each effect at most once. When it ends, every live effect has read just the values that are there now, so none has seen part of a batch or missed a change.
-- **No needless work.** Only `get`, `find_cycle` and `flush` run a formula or an effect. One runs only if it never has, or something that it read is different now. Reading a value that's up to date changes nothing, and no call finishes computing a value twice.
+- **No needless work.** Only `get`, `find_cycle` and `flush` run a formula or an effect. A formula runs only if it never has, or something that it read has another version now. An effect runs only if it never has, or something that it read has been disposed or isn't equal to what it saw. Reading a value that's up to date changes nothing, and no call finishes computing a value twice.
 - **Scopes.** Every signal, derived value and effect belongs to exactly one open scope, the one that you gave. `dispose` closes exactly the scope and those inside it, and removes all that they own and nothing else. A flush never runs a disposed effect.
 - **Cleanups.** Each cleanup that an effect gave is either handed back once or still owed, and only `flush` and `dispose` change what's owed. An effect owes just what its last run gave, and a disposed one owes nothing.
 
 ### Where the proofs stop
 
 - They're about calls that return. They don't rule out a panic, or a call that never ends.
-- They're checked for the types that the demo and the benchmark use, whose values are Ints.
+- They're checked for the types that the demo, the benchmark and test/memory.stet use, whose values are Ints and lists of floats.
 - The prover can't see into your functions, so the proofs suppose that those do nothing to their `Reader` but call `get`. The compiler allows nothing else, which test/only_get.sh tests.
 - The few lines that call your functions are only tested: that they pass the right tag, and lose nothing that a function read or returned.
 - They say little about a read that fails. It gives the failure that the graph has on record for that value, but that a `:cycle` is a real one is only tested. The same goes for a `:cycle` that an effect reads.
@@ -126,6 +129,8 @@ These hold after any sequence of calls, with any handles, and whatever your form
 - That a flush's list has every command and failure, and the order of that list and of `dispose`'s.
 - That chains can be any depth, even in a graph inside another, and the bound on a formula's calls. reader.tests has formulas count their own calls, and test/large.sh runs graphs of a million nodes.
 - That a value is compared no more often for having more readers.
+- That the graph holds three versions at most. A reader's record has no place for a value, tests/memory.tests runs random steps with too little memory for a fourth version of each, and test/memory.stet checks the peak of two large graphs.
+- Which changes back leave a derived value alone.
 - That no call panics or hangs, even with another graph's handles.
 
-tests/model.tests runs random programs beside a model that caches nothing, with and without another graph's handles, and compares every value, command, cleanup and count of runs.
+tests/model.tests runs random programs beside a model that caches nothing, with and without another graph's handles, and compares every value, command, cleanup and count of runs. tests/equal_values.tests runs formulas that can tell equal values apart, and checks each value, cycle and effect against what `get` shows.
