@@ -26,6 +26,7 @@ type Node<Value: Owned, Formula: Owned> {
   // outcome hasn't changed since.
   last_read: Outcome<Value>? = none,
   at_flush: Outcome<Value>? = none,
+  is_in_superseded: Bool = false,
 
   // What the last run read, in order.
   reads: List<Read> = [],
@@ -45,8 +46,9 @@ pub type Nodes<Value: Owned + Copy + Equal, Formula: Owned> {
   versions: ProofOnly<List<Frozen<Value>>>,  // The value of each version, from 1.
   due: Set<Source>,                          // The effects that are stale.
 
-  // Has every fresh node with an `at_flush`, which the next flush will let go of.
-  superseded: Set<Source>,
+  // Has every fresh node with an `at_flush`, which the next flush will let go of. It may have
+  // others too, even disposed ones.
+  superseded: List<Source>,
 
   // The observers of handles that lead nowhere. A disposed value never comes back, but a later node
   // may get the number of a handle from another graph.
@@ -69,7 +71,7 @@ pub fn Nodes.new() -> Nodes<Value, Formula> {
     last_version: 0,
     versions: proof_only([]),
     due: Set(),
-    superseded: Set(),
+    superseded: [],
     awaited: Map(),
     order: proof_only(Order {}),
     removed: proof_only(SpecSet()),
@@ -325,20 +327,14 @@ pub fn Nodes.end_batch(edit self) {
     every node: Source { not @is_fresh(node) or @saw_baselines(node) }
   }
 
-  superseded = replace(edit @superseded, Set()).into_list()
+  superseded = replace(edit @superseded, [])
   for at, node in superseded {
     invariant every other: Source {
-      @has(other) == (old self).has(other)
-        and if @has(other) {
-          identical(@at(other), Node { ..(old self).at(other), at_flush: @at(other).at_flush })
-            and if @is_fresh(other) and superseded[..at].has(other) {
-              @at(other).at_flush is none
-            } else {
-              identical(@at(other).at_flush, (old self).at(other).at_flush)
-            }
-        }
+      @has_ended_batch(old self, other, superseded[..at].has(other))
     }
 
+    if not @has(node) { continue }
+    @at(node).is_in_superseded = false
     if @at(node).colour == :fresh { @at(node).at_flush = none }
   }
 
@@ -366,7 +362,11 @@ pub fn Nodes.settle(edit self, node: Source) {
 
   @at(node).colour = :fresh
   @at(node).last_read = none
-  if @at(node).at_flush is not none { @superseded.add(node) }
+  if @at(node).at_flush is not none and not @at(node).is_in_superseded {
+    @at(node).is_in_superseded = true
+    @superseded.push(node)
+  }
+
   @order = proof_only(
     Order {
       clock: @order.clock + 1,
@@ -497,6 +497,7 @@ fn Nodes.add(edit self, take node: Node<Value, Formula>) -> Source {
       and node.reads.size == 0
       and node.at_flush is none
       and node.last_read is none
+      and not node.is_in_superseded
       and node.colour != :busy
       and (node.outcome is not some(first) or (old self).has_issued(first)) {
     @is_consistent() and every other: Source {
@@ -522,14 +523,16 @@ fn Nodes.drop(edit self, node: Source) {
 
   claim every other: Source { @due.has(other) == (other != node and (old @due).has(other)) }
   claim every other: Source {
-    @superseded.has(other) == (other != node and (old @superseded).has(other))
+    (not @has(other) or @superseded.has(other) == (old @superseded).has(other))
       and @removed.has(other) == (other == node or (old @removed).has(other))
   }
 
   @due.swap_remove(node)
-  @superseded.swap_remove(node)
   @removed = proof_only(@removed.with_key(node))
   _ = @all.remove(Id.from_number(node.number))
+
+  // A graph that's never flushed mustn't keep a handle for every node that it ever had.
+  if @superseded.size > 2 * @all.size() { @superseded = @superseded.filter(other => @has(other)) }
 }
 
 fn Nodes.at(self, node: Source) -> edit Node<Value, Formula> {

@@ -22,3 +22,18 @@ test "a value has just one version once it's been read and flushed" {
   nodes.end_batch()
   expect nodes.at(signal).last_read is none and nodes.at(signal).at_flush is none
 }
+
+test "the list for the next flush doesn't grow if that never comes" {
+  var nodes = Nodes<Int, ()>.new()
+  kept = nodes.add_signal(0)
+  for value in 1..=100 {
+    passing = nodes.add_signal(0)
+    for signal in [kept, passing] {
+      nodes.write(signal, value)
+      nodes.settle(signal)
+    }
+
+    nodes.remove(passing)
+    expect nodes.superseded.size <= 2 and nodes.superseded.has(kept)
+  }
+}

@@ -32,6 +32,7 @@ pub spec fn Nodes.is_consistent(self) -> Bool {
     and @spreads_cycles()
     and @is_ordered()
     and @has_true_changes()
+    and @lists_superseded()
 }
 
 // A value only has another version than at the flush if it's unequal to that one.
@@ -40,8 +41,14 @@ spec fn Nodes.has_true_changes(self) -> Bool {
     if @has(node) and @at(node).at_flush is some(oldest) {
       @at(node).outcome is some(now)
         and (stamp_of(oldest) == stamp_of(now) or not is_same(oldest, now))
-        and (not @is_fresh(node) or @superseded.has(node))
+        and (not @is_fresh(node) or @at(node).is_in_superseded)
     }
+  }
+}
+
+spec fn Nodes.lists_superseded(self) -> Bool {
+  every node: Source {
+    if @has(node) and @at(node).is_in_superseded { @superseded.has(node) }
   }
 }
 
@@ -282,6 +289,21 @@ spec fn Nodes.keeps_versions(self, before: Nodes<Value, Formula>, node: Source) 
   identical(@at(node).outcome, before.at(node).outcome)
     and identical(@at(node).last_read, before.at(node).last_read)
     and identical(@at(node).at_flush, before.at(node).at_flush)
+    and @at(node).is_in_superseded == before.at(node).is_in_superseded
+}
+
+// All that `end_batch` does to a node, which is nothing until it's reached.
+spec fn Nodes.has_ended_batch(
+  self,
+  before: Nodes<Value, Formula>,
+  node: Source,
+  is_reached: Bool,
+) -> Bool {
+  if not before.has(node) { return not @has(node) }
+  was = before.at(node)
+  at_flush = if is_reached and was.colour == :fresh { none } else { was.at_flush }
+  is_in_superseded = was.is_in_superseded and not is_reached
+  @has(node) and identical(@at(node), Node { ..was, at_flush, is_in_superseded })
 }
 
 pub spec fn Nodes.keeps_input(self, before: Nodes<Value, Formula>, node: Source) -> Bool {
