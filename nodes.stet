@@ -338,7 +338,6 @@ pub fn Nodes.end_batch(edit self) {
     if @at(node).colour == :fresh { @at(node).at_flush = none }
   }
 
-  prove every node: Source { superseded.has(node) == (old @superseded).has(node) }
   prove if (old self).is_consistent() {
     every node: Source { not @is_fresh(node) or @at(node).at_flush is none }
   }

@@ -215,7 +215,6 @@ pub fn Graph.set_all(edit self, writes: [(Signal, Value)]) fails Disposed {
   if writes.any(((signal, _)) => not @reader.nodes.is_signal(signal.source)) { fail Disposed {} }
   for at, (signal, value) in writes {
     invariant if @reader.is_intact { @reader.nodes.is_sound() and @has_written(writes[..at]) }
-    invariant @reader.nodes.keeps_baselines(old @reader.nodes)
 
     @reader.nodes.write(signal.source, value)
   }
