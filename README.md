@@ -108,7 +108,7 @@ These hold after any sequence of calls, with any handles, and whatever your form
 
 - **Reads.** A value that `get` returns is equal to the one that you'd get by working everything out again from the signals. That rests on a formula giving the same result when it reads equal values. What `reader.get` returns is up to date too, and is recorded as a dependency. A read changes no signal.
 - **One value for all.** What `get` returns is the very value, and not just an equal one, that was given to each formula or effect that read it and is up to date.
-- **Writes.** `set` writes its value, unless an equal one is there already, and `set_all` leaves each signal with the last value listed for it. They write nothing else. They fail exactly when a handle isn't a live signal, and then change nothing.
+- **Writes.** `set` leaves its signal with the value that you gave or an equal one, and `set_all` does so with the last value listed for each signal. They write nothing else. They fail exactly when a handle isn't a live signal, and then change nothing.
 - **Batches.** A flush changes no signal, and runs each effect at most once. When it ends, every live effect has read just the values that are there now, so none has seen part of a batch or missed a change.
 - **No needless work.** Only `get`, `find_cycle` and `flush` run a formula or an effect. A formula runs only if it never has, or something that it read has another version now. An effect runs only if it never has, or something that it read has been disposed or isn't equal to what it saw. Reading a value that's up to date changes nothing, and no call finishes computing a value twice.
 - **Scopes.** Every signal, derived value and effect belongs to exactly one open scope, the one that you gave. `dispose` closes exactly the scope and those inside it, and removes all that they own and nothing else. A flush never runs a disposed effect.
@@ -130,7 +130,7 @@ These hold after any sequence of calls, with any handles, and whatever your form
 - That chains can be any depth, even in a graph inside another, and the bound on a formula's calls. reader.tests has formulas count their own calls, and test/large.sh runs graphs of a million nodes.
 - That a value is compared no more often for having more readers.
 - That the graph holds three versions at most. A reader's record has no place for a value, tests/memory.tests runs random steps with too little memory for a fourth version of each, and test/memory.stet checks the peak of two large graphs.
-- Which changes back leave a derived value alone.
+- That a value takes back an older version just when the rule for changing back says so.
 - That no call panics or hangs, even with another graph's handles.
 
-tests/model.tests runs random programs beside a model that caches nothing, with and without another graph's handles, and compares every value, command, cleanup and count of runs. tests/equal_values.tests runs formulas that can tell equal values apart, and checks each value, cycle and effect against what `get` shows.
+tests/model.tests runs random programs beside a model that works every answer out from the signals, with and without another graph's handles, and compares every value, command, cleanup and count of runs. tests/equal_values.tests runs formulas that can tell equal values apart, and checks each value, cycle and effect against what `get` shows.
