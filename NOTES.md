@@ -1,7 +1,7 @@
 # Notes
 
 ## Open questions
-None.
+- Should a flush also limit how many children it starts? The rule for endless nesting only stops a folder that's inside itself at once if its tag comes round equal. If the tag holds a NaN, or something that grows, such as a path, it stops at level 1,000. That's quick for one such loop, but a folder that's inside itself twice then has 2^999 descendants, and the flush runs out of memory. The ticket gives no such limit, so there's none, and README.md warns against those tags.
 
 ## Rules that must always hold
 1. A value that I read is the one that I'd get by working everything out again from the signals, except that a difference which `==` ignores may be dropped along the way.
@@ -9,13 +9,17 @@ None.
 3. An effect never misses a change to something that it read.
 4. Nothing is recomputed unless a read or a live effect needs it, and something that it read has changed. README.md says when a change back counts as one for a derived value. It never does for an effect.
 5. Once I dispose of a scope, nothing that it owned runs again, and other scopes keep what they own.
-6. Every cleanup is handed back to me exactly once.
+6. Every cleanup is handed back to me exactly once, and when both are due, a child's come before its parent's.
 7. A cycle is reported to me, and a reported cycle is a real one. Neither it nor asking about it ever hangs or crashes my program, and everything works again once I break it.
 8. However deep or wide my graph is, a read calls each formula no more often than README.md says.
 9. A handle from another graph can't crash my program, or make a graph break these rules.
 10. A large value is compared no more often for having more readers.
 11. What I read from a derived value equals what its formula gives on the very values that `get` shows for its inputs, even if the formula can tell equal values apart.
 12. However many readers a value has, and whenever they last looked, the graph holds no more versions of it than README.md says.
+13. After a flush, the live children are just those that a new graph would have, given the same values and the effects that I added. No second flush is needed.
+14. A child that a batch removes never runs for that batch, reports a failure or has anything recomputed for it. No child outlives its parent.
+15. No effect has a tag that equals that of an effect above it, or is below level 1,000.
+16. Updating a child takes no longer for its having more siblings, matching takes time in proportion to the two lists, and a stopped child leaves nothing behind in memory.
 
 ## Other rules
 - An effect that's disposed before its first flush never runs, and has no cleanups.
@@ -23,6 +27,8 @@ None.
 - Disposing of a value counts as a change to whatever read it, even in another scope.
 - An effect that fails gives no commands, but its earlier cleanups are still handed back.
 - A NaN isn't equal to itself, so writing one always counts as a change. Leaving one alone doesn't.
+- A child whose tag holds a NaN starts afresh whenever its parent runs.
+- A run at level 1,000 that lists a repeated tag fails with `:too_deep`.
 - A `:cycle` that a formula passes on from a graph of its own is in that graph, so the outer one's `find_cycle` lists nothing.
 - A run that's postponed doesn't count in `run_count`. Effects are never postponed.
 - `max_nesting` is from 1 to 200, and 1 counts as 2.
