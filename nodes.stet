@@ -194,6 +194,7 @@ pub fn Nodes.remove(edit self, node: Source) {
   claim if (old self).is_sound() { @is_sound() }
   claim if (old self).is_sound() and (old self).has_true_cycles() { @has_true_cycles() }
 
+  if not @is_value(node) { return @remove_effect(node) }
   @mark_dependants(node)
   prove if (old self).is_sound() { @is_sound() }
 
@@ -229,6 +230,14 @@ pub fn Nodes.remove(edit self, node: Source) {
   prove every source: Source, other: Source {
     source == node or other == node or @notifies(source, other) == marked.notifies(source, other)
   }
+}
+
+// No read can tell that an effect is gone, so this makes nothing stale.
+pub fn Nodes.remove_effect(edit self, node: Source) {
+  @record_reads(node, [])
+  observers = replace(edit @at(node).observers, Set())
+  if not observers.is_empty() { @awaited[node] = observers }
+  @drop(node)
 }
 
 pub fn Nodes.versioned(edit self, take value: Value) -> Outcome<Value> {
@@ -508,7 +517,9 @@ fn Nodes.add(edit self, take node: Node<Value, Formula>) -> Source {
   added = Source { number: @all.add(node).number() }
   if @awaited.swap_remove(added) is some(observers) {
     @at(added).observers = observers
-    @mark_dependants(added)
+
+    // An effect can't be read, so its handle gives what it did when it led nowhere.
+    if @is_value(added) { @mark_dependants(added) }
   }
 
   added

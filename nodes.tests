@@ -37,3 +37,20 @@ test "the list for the next flush doesn't grow if that never comes" {
     expect nodes.superseded.size <= 2 and nodes.superseded.has(kept)
   }
 }
+
+test "an effect comes and goes without disturbing what read its handle" {
+  var nodes = Nodes<Int, ()>.new(), other = Nodes<Int, ()>.new()
+  node = nodes.add_derived(())
+  _ = other.add_signal(0)
+  stranger = other.add_signal(0)
+  var reads = List<Read>()
+  nodes.note_read(edit reads, stranger)
+  nodes.record_run(node, reads)
+  nodes.settle(node)
+
+  expect nodes.add_effect() == stranger and not nodes.is_stale(node)
+  nodes.remove(stranger)
+  expect not nodes.is_stale(node)
+  nodes.remove(node)
+  expect nodes.awaited.is_empty()
+}

@@ -205,9 +205,6 @@ fn Model.dispose(edit self, scope: Scope) -> List<Text> {
 type Trial {
   graph: Graph<Cell, Formula, Watch, Text>,
   model: Model = Model {},
-
-  // Has a signal for each node of the graph, to tell which stranger's handle an effect takes.
-  twin: Graph<Cell, Formula, Watch, Text> = Graph.new(evaluate, react),
   scopes: List<List<Scope>> = [],  // Each open scope, after its ancestors.
   signals: List<Signal> = [],
   sources: List<Source> = [],    // Some of these have been disposed.
@@ -223,24 +220,23 @@ fn Trial.add_scope(edit self) {
   }
 
   scope = if parent.last() is some(outer) { @graph.child_scope(outer) } else { @graph.scope() }
-  _ = if parent.last() is some(outer) { @twin.child_scope(outer) } else { @twin.scope() }
   @scopes.push(parent + [scope])
 }
 
-// Whatever had read the new node's handle, when it was only a stranger's, is no longer up to date.
-fn Trial.note_added(edit self, within: [Scope]) {
-  @model.outdate_readers(@twin.signal(innermost(within), :number(0)).source)
+// Whatever had read the new value's handle, when it was only a stranger's, is no longer up to date.
+fn Trial.note_added(edit self, source: Source) {
+  @model.outdate_readers(source)
+  @sources.push(source)
 }
 
 fn Trial.add_signal(edit self) {
   within = sim.one_of(@scopes)
   signal = @graph.signal(innermost(within), :number(0))
   @model.nodes[signal.source] = Node { within, definition: :signal(:number(0)) }
-  @note_added(within)
+  @note_added(signal.source)
   @model.give(signal.source, :value(:number(0)))
   _ = @model.get(signal.source)  // A new signal counts as read.
   @signals.push(signal)
-  @sources.push(signal.source)
 }
 
 fn Trial.add_derived(edit self) {
@@ -248,8 +244,7 @@ fn Trial.add_derived(edit self) {
   formula = @some_formula()
   source = @graph.derived(innermost(within), formula)
   @model.nodes[source] = Node { within, definition: :derived(formula) }
-  @note_added(within)
-  @sources.push(source)
+  @note_added(source)
 }
 
 fn Trial.add_effect(edit self) {
@@ -258,7 +253,6 @@ fn Trial.add_effect(edit self) {
   @effect_count += 1
   @graph.effect(innermost(within), watch)
   @model.watchers.push(Watcher { within, watch })
-  @note_added(within)
 }
 
 fn Trial.write(edit self) {
@@ -288,7 +282,6 @@ fn Trial.read(edit self) {
 fn Trial.dispose(edit self) {
   scope = innermost(sim.one_of(@scopes.last_items(2)))
   expect @graph.dispose(scope) == @model.dispose(scope)
-  _ = @twin.dispose(scope)
   for within in @scopes {
     expect @graph.is_open(innermost(within)) != within.has(scope)
   }
