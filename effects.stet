@@ -1,4 +1,5 @@
 // The live effects, and the cleanups that are still owed to the caller.
+import ./actions { Expired, Report, copies, times_expired }
 import ./handles { Source }
 import ./outcomes { ReadError }
 
@@ -6,16 +7,7 @@ import ./outcomes { ReadError }
 // when it's disposed.
 pub data Reaction<Command: Owned> { commands: List<Command> = [], cleanups: List<Command> = [] }
 
-// Something for the caller to carry out, or to know.
-pub type Action<Effect: Owned, Command: Owned> =
-  | cleanup(Command)
-  | command(Command)
-  // The effect didn't catch a failed read. It runs again when something that it read changes.
-  | failed(Effect, ReadError)
-
 pub type Ending<Command: Owned> = reacted(Reaction<Command>) | failed(ReadError)
-
-pub data Finished<Command: Owned> { node: Source, ending: Ending<Command> }
 
 // `birth` counts the effects that were added before this one.
 type Entry<Effect: Owned, Command: Owned> { birth: Size, tag: Effect, cleanups: List<Command> }
@@ -46,79 +38,44 @@ pub fn Effects.oldest_first(self, nodes: [Source]) -> List<Source> {
   nodes.filter(node => @live.has(node)).sorted_by(node => @entry(node).birth)
 }
 
-// Swaps each effect's old cleanups for its new ones. All of the old ones come before any command,
-// so that one effect can take over what another has just let go of.
-pub fn Effects.finish(edit self, runs: [Finished<Command>]) -> List<Action<Effect, Command>> {
+// Swaps an effect's old cleanups for those of the run that has just ended, and reports the old ones
+// along with the run's commands or its failure.
+pub fn Effects.finish(
+  edit self,
+  node: Source,
+  ending: Ending<Command>,
+  edit report: Report<Effect, Command>,
+) {
   claim every cleanup: Command {
-    times_handed_back(result, cleanup) + @times_owed(cleanup)
-      == (old self).times_owed(cleanup) + runs.sum(run => times_promised(run.ending, cleanup))
+    report.times_listed(cleanup) + @times_owed(cleanup)
+      == (old report).times_listed(cleanup)
+        + (old self).times_owed(cleanup)
+        + times_promised(ending, cleanup)
   }
 
-  claim every node: Source {
-    @is_live(node) == (old self).is_live(node)
-      and (runs.any(run => run.node == node) or identical(@owed(node), (old self).owed(node)))
+  claim every other: Source {
+    other == node or identical(@live.get(other), (old @live).get(other))
   }
 
   // It's the old cleanups that are handed back, and the new ones that are kept.
-  claim if runs.all_distinct(run => run.node) {
-    every run in runs { identical(@owed(run.node), promised(run.ending)) }
+  claim @is_live(node) and identical(@owed(node), promised(ending))
+
+  edit entry = @entry(node)
+  report.expired.push(Expired { birth: entry.birth, cleanups: replace(edit entry.cleanups, []) })
+  match ending {
+    :reacted(reaction) => {
+      for command in reaction.commands { report.requested.push(:command(command)) }
+      entry.cleanups = reaction.cleanups
+    }
+    :failed(error) => report.requested.push(:failed(entry.tag, error))
   }
-
-  var expired = List<List<Command>>(), requested = List<Action<Effect, Command>>()
-  for at, run in runs {
-    invariant every cleanup: Command {
-      expired.sum(each => copies(each, cleanup)) + @times_owed(cleanup)
-        == (old self).times_owed(cleanup)
-          + runs[..at].sum(earlier => times_promised(earlier.ending, cleanup))
-    }
-
-    invariant every action in requested { action is not :cleanup(_) }
-    invariant every node: Source {
-      @is_live(node) == (old self).is_live(node)
-        and (runs[..at].any(earlier => earlier.node == node)
-          or identical(@owed(node), (old self).owed(node)))
-    }
-
-    invariant if runs.all_distinct(each => each.node) {
-      every earlier in runs[..at] { identical(@owed(earlier.node), promised(earlier.ending)) }
-    }
-
-    expired.push(replace(edit @entry(run.node).cleanups, []))
-    match run.ending {
-      :reacted(reaction) => {
-        for command in reaction.commands { requested.push(:command(command)) }
-        @entry(run.node).cleanups = reaction.cleanups
-      }
-      :failed(error) => requested.push(:failed(@tag(run.node), error))
-    }
-  }
-
-  var actions = List<Action<Effect, Command>>()
-  for at, cleanups in reverse expired {
-    invariant every cleanup: Command {
-      times_handed_back(actions, cleanup) == expired[at..].sum(each => copies(each, cleanup))
-    }
-
-    for index, next in cleanups {
-      invariant every cleanup: Command {
-        times_handed_back(actions, cleanup)
-          == expired[at + 1..].sum(each => copies(each, cleanup))
-            + copies(cleanups[..index], cleanup)
-      }
-
-      actions.push(:cleanup(next))
-    }
-  }
-
-  actions.append(requested)
-  actions
 }
 
-// Removes the effects among the nodes, and returns their cleanups, the newest effect's first.
-pub fn Effects.stop(edit self, nodes: [Source]) -> List<Command> {
+// Removes the effects among the nodes, and returns their cleanups.
+pub fn Effects.stop(edit self, nodes: [Source]) -> List<Expired<Command>> {
   // Each cleanup is either returned or still owed, and never both.
   claim every cleanup: Command {
-    copies(result, cleanup) + @times_owed(cleanup) == (old self).times_owed(cleanup)
+    times_expired(result, cleanup) + @times_owed(cleanup) == (old self).times_owed(cleanup)
   }
 
   claim every node: Source {
@@ -129,21 +86,21 @@ pub fn Effects.stop(edit self, nodes: [Source]) -> List<Command> {
     }
   }
 
-  var cleanups = List<Command>()
-  stopping = @oldest_first(nodes)
-  for at, node in reverse stopping {
+  var expired = List<Expired<Command>>()
+  for at, node in nodes {
     invariant every other: Source {
-      if stopping[at..].has(other) {
+      if nodes[..at].has(other) {
         not @is_live(other)
       } else {
         identical(@live.get(other), (old @live).get(other))
       }
     }
 
-    if @live.swap_remove(node) is some(entry) { cleanups.append(entry.cleanups) }
+    entry = @live.swap_remove(node) else continue
+    expired.push(Expired { birth: entry.birth, cleanups: entry.cleanups })
   }
 
-  cleanups
+  expired
 }
 
 fn Effects.entry(self, node: Source) -> edit Entry<Effect, Command> {
@@ -173,17 +130,6 @@ pub spec fn Effects.owed(self, node: Source) -> [Command] {
 
 pub spec fn Effects.times_owed(self, cleanup: Command) -> Int {
   @live.values().sum(entry => copies(entry.cleanups, cleanup))
-}
-
-pub spec fn copies<Command: Exact>(commands: [Command], command: Command) -> Int {
-  commands.count(each => identical(each, command))
-}
-
-pub spec fn times_handed_back<Effect: Owned, Command: Owned>(
-  actions: [Action<Effect, Command>],
-  cleanup: Command,
-) -> Int {
-  actions.count(action => action is :cleanup(each) and identical(each, cleanup))
 }
 
 pub spec fn times_promised<Command: Owned>(ending: Ending<Command>?, cleanup: Command) -> Int {

@@ -4,7 +4,8 @@
 
 pub module
 
-import ./effects { Effects, Finished, copies, promised, times_handed_back, times_promised }
+import ./actions { Report, copies, newest_first, times_handed_back }
+import ./effects { Effects, promised, times_promised }
 import ./handles
 import ./nodes { given_is_from_scratch }
 import ./outcomes
@@ -21,7 +22,7 @@ pub type Postponed = reader.Postponed
 pub type ReadError = outcomes.ReadError
 pub type Reader<Value: Owned + Copy + Equal, Formula: Owned> = reader.Reader<Value, Formula>
 pub type Reaction<Command: Owned> = effects.Reaction<Command>
-pub type Action<Effect: Owned, Command: Owned> = effects.Action<Effect, Command>
+pub type Action<Effect: Owned, Command: Owned> = actions.Action<Effect, Command>
 
 // A Formula is a tag that names the computation of a derived value, and an Effect is one that names
 // an effect's. A graph can't be copied, since both copies would hand back the same cleanups.
@@ -276,7 +277,7 @@ pub fn Graph.flush(edit self) -> List<Action<Effect, Command>> {
         or identical(@effects.owed(node), (old @effects).owed(node)))
   }
 
-  var runs = List<Finished<Command>>()
+  var report = Report<Effect, Command> {}
   due = @effects.oldest_first(@reader.nodes.take_due())
   for at, node in due {
     invariant every later in due[at..] { Reader.run_effect(node: later) never called }
@@ -292,30 +293,13 @@ pub fn Graph.flush(edit self) -> List<Action<Effect, Command>> {
 
     invariant if @reader.is_intact { old @reader.is_intact }
     invariant if @reader.is_intact { @reader.nodes.keeps_baselines(old @reader.nodes) }
-    invariant every run in runs { due[..at].has(run.node) }
-    invariant runs.all_distinct(run => run.node)
-    invariant every Reader<Value, Formula>.run_effect<Command>(_, earlier, _) returned ending {
-      due[..at].has(earlier)
-        and if ending is some(ended) {
-          any run in runs { run.node == earlier and identical(run.ending, ended) }
-        } else {
-          every run in runs { run.node != earlier }
-        }
-    }
-
-    invariant every cleanup: Command {
-      runs.sum(run => times_promised(run.ending, cleanup))
-        == Reader<Value, Formula>.run_effect<Command>.calls.sum(
-          call => times_promised(call.result else none, cleanup)
-        )
-    }
 
     ending = @reader.run_effect(node, (edit reads) => @react(@effects.tag(node), edit reads))
-    runs.push(Finished { node, ending: ending else continue })
+    @effects.finish(node, ending else continue, edit report)
   }
 
   @reader.nodes.end_batch()
-  @effects.finish(runs)
+  report.into_actions()
 }
 
 // Removes a scope, the scopes inside it and all that they own. Returns their effects' outstanding
@@ -364,7 +348,7 @@ pub fn Graph.dispose(edit self, scope: Scope) -> List<Command> {
     @reader.nodes.remove(member)
   }
 
-  @effects.stop(members)
+  newest_first(@effects.stop(members))
 }
 
 // The node is new, and is the only one that is. It belongs to the scope.
