@@ -1,18 +1,39 @@
-// The live effects, and the cleanups that are still owed to the caller.
+// The live effects, their children, and the cleanups that are still owed to the caller.
 import ./actions { Expired, Report, copies, times_expired }
+import ./children { Listing, Slot, by_slot }
 import ./handles { Source }
 import ./outcomes { ReadError }
 
 // What a run of an effect asks for. The cleanups are handed back before its next run's commands, or
-// when it's disposed.
-pub data Reaction<Command: Owned> { commands: List<Command> = [], cleanups: List<Command> = [] }
+// when it stops. Each child is a key and an effect's tag.
+pub data Reaction<Command: Owned, Effect: Owned = NoChild> {
+  commands: List<Command> = [],
+  cleanups: List<Command> = [],
+  children: List<(Text, Effect)> = [],
+}
 
-pub type Ending<Command: Owned> = reacted(Reaction<Command>) | failed(ReadError)
+// Nobody can make one of these, so a `Reaction<Command>` can't list a child.
+pub type NoChild { never_made: () }
 
-// `birth` counts the effects that were added before this one.
-type Entry<Effect: Owned, Command: Owned> { birth: Size, tag: Effect, cleanups: List<Command> }
+NoChild is Equal
 
-pub type Effects<Effect: Owned + Copy, Command: Owned + Copy> {
+// What came of a run. One that has an error has nothing else.
+pub data Ending<Effect: Owned, Command: Owned> {
+  commands: List<Command> = [],
+  cleanups: List<Command> = [],
+  children: Listing<Effect> = Map(),
+  error: ReadError? = none,
+}
+
+type Entry<Effect: Owned, Command: Owned> {
+  birth: Size,  // Counts the effects that were added before this one.
+  tag: Effect,
+  cleanups: List<Command> = [],
+  parent: Source? = none,
+  children: Map<Slot, Source> = Map(),
+}
+
+pub type Effects<Effect: Owned + Copy + Equal, Command: Owned + Copy> {
   live: Map<Source, Entry<Effect, Command>>,
   added: Size,
 }
@@ -22,11 +43,41 @@ pub fn Effects.new() -> Effects<Effect, Command> { Effects { live: Map(), added:
 pub fn Effects.add(edit self, node: Source, take tag: Effect) {
   claim @has_added(old self, node, tag)
 
-  @live[node] = Entry { birth: @added, tag, cleanups: [] }
+  @live[node] = Entry { birth: @added, tag }
   @added += 1
 }
 
+pub fn Effects.add_child(edit self, parent: Source, slot: Slot, node: Source, take tag: Effect) {
+  @add(node, tag)
+  @entry(node).parent = parent
+  @entry(parent).children[slot] = node
+}
+
+pub fn Effects.is_live(self, node: Source) -> Bool { @live.has(node) }
+
 pub fn Effects.tag(self, node: Source) -> read Effect { @entry(node).tag }
+
+pub fn Effects.child(self, parent: Source, slot: Slot) -> Source? {
+  (try @live.get(parent)).children.get(slot)
+}
+
+// Returns the nodes, and every effect that's below one of them.
+pub fn Effects.with_descendants(self, take nodes: List<Source>) -> List<Source> {
+  var at = 0
+  while at < nodes.size {
+    if @live.get(nodes[at]) is some(entry) { nodes.append(entry.children.values()) }
+    at += 1
+  }
+
+  nodes
+}
+
+pub fn ending_of<Effect: Owned + Copy, Command: Owned>(
+  take reaction: Reaction<Command, Effect>,
+) -> Ending<Effect, Command> {
+  Reaction { commands, cleanups, children } = take reaction
+  Ending { commands, cleanups, children: by_slot(children) }
+}
 
 // Returns those of the nodes that are live effects.
 pub fn Effects.oldest_first(self, nodes: [Source]) -> List<Source> {
@@ -43,7 +94,7 @@ pub fn Effects.oldest_first(self, nodes: [Source]) -> List<Source> {
 pub fn Effects.finish(
   edit self,
   node: Source,
-  ending: Ending<Command>,
+  ending: Ending<Effect, Command>,
   edit report: Report<Effect, Command>,
 ) {
   claim every cleanup: Command {
@@ -58,17 +109,30 @@ pub fn Effects.finish(
   }
 
   // It's the old cleanups that are handed back, and the new ones that are kept.
-  claim @is_live(node) and identical(@owed(node), promised(ending))
+  claim @is_live(node) and identical(@owed(node), ending.cleanups)
 
   edit entry = @entry(node)
-  report.expired.push(Expired { birth: entry.birth, cleanups: replace(edit entry.cleanups, []) })
-  match ending {
-    :reacted(reaction) => {
-      for command in reaction.commands { report.requested.push(:command(command)) }
-      entry.cleanups = reaction.cleanups
-    }
-    :failed(error) => report.requested.push(:failed(entry.tag, error))
-  }
+  cleanups = replace(edit entry.cleanups, ending.cleanups)
+  report.expired.push(Expired { birth: entry.birth, cleanups })
+  for command in ending.commands { report.requested.push(:command(command)) }
+  if ending.error is some(error) { report.requested.push(:failed(entry.tag, error)) }
+}
+
+// Stops each child whose slot isn't listed with an equal tag, and all that's below it. Reports
+// their cleanups, and returns their nodes.
+pub fn Effects.stop_unlisted(
+  edit self,
+  parent: Source,
+  listing: Listing<Effect>,
+  edit report: Report<Effect, Command>,
+) -> List<Source> {
+  unlisted = @entry(parent).children
+    .filter((slot, child) => listing.get(slot) is not some(tag) or tag != @tag(child))
+  if unlisted.is_empty() { return [] }
+  stopping = @with_descendants(unlisted.values())
+  @entry(parent).children.retain((slot, _) => not unlisted.has(slot))
+  report.expired.append(@stop(stopping))
+  stopping
 }
 
 // Removes the effects among the nodes, and returns their cleanups.
@@ -107,8 +171,6 @@ fn Effects.entry(self, node: Source) -> edit Entry<Effect, Command> {
   @live.get(node) else panic("the effect is live")
 }
 
-pub spec fn Effects.is_live(self, node: Source) -> Bool { @live.has(node) }
-
 // The node is a live effect that owes nothing yet, and the others are as they were.
 pub spec fn Effects.has_added(
   self,
@@ -132,10 +194,9 @@ pub spec fn Effects.times_owed(self, cleanup: Command) -> Int {
   @live.values().sum(entry => copies(entry.cleanups, cleanup))
 }
 
-pub spec fn times_promised<Command: Owned>(ending: Ending<Command>?, cleanup: Command) -> Int {
-  if ending is some(ended) { copies(promised(ended), cleanup) } else { 0 }
-}
-
-pub spec fn promised<Command: Owned>(ending: Ending<Command>) -> [Command] {
-  if ending is :reacted(reaction) { reaction.cleanups } else { [] }
+pub spec fn times_promised<Effect: Owned, Command: Owned>(
+  ending: Ending<Effect, Command>?,
+  cleanup: Command,
+) -> Int {
+  if ending is some(ended) { copies(ended.cleanups, cleanup) } else { 0 }
 }

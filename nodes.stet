@@ -145,10 +145,13 @@ pub fn Nodes.add_effect(edit self) -> Source {
   claim @has_added(old self, result) and @is_effect(result) and @is_due(result)
   claim if (old self).is_sound() { @is_sound() }
 
-  node = @add(Node { role: :effect, colour: :stale })
+  node = @add_child()
   @due.add(node)
   node
 }
+
+// Adds an effect that isn't due at the next flush, since the one that's under way will run it.
+pub fn Nodes.add_child(edit self) -> Source { @add(Node { role: :effect, colour: :stale }) }
 
 pub fn Nodes.write(edit self, signal: Source, take value: Value) {
   claim if (old self).is_sound() and (old self).is_signal(signal) {

@@ -10,7 +10,7 @@
 // moves outward, where it has more room. The counts never rise from an outer formula to an inner
 // one, and each read that's too deep advances them by one step at most, like an odometer. It thus
 // takes (max_nesting + k choose k) such reads, each of a different value, to get a count past k.
-import ./effects { Ending, Reaction }
+import ./effects { Ending }
 import ./handles { Readable, Source }
 import ./nodes { Nodes, Read, has_cycle, other_version_is_unequal }
 import ./outcomes { Outcome, ReadError, is_equal, is_same, value_of }
@@ -135,11 +135,11 @@ internal fn Reader.find_cycle(edit self, source: Source) -> List<Source> {
 
 // Runs a stale effect if it's new or something that it read has changed, and returns how that
 // ended.
-internal fn Reader.run_effect<Value, Formula, Command: Owned>(
+internal fn Reader.run_effect<Value, Formula, Effect: Owned, Command: Owned>(
   edit self,
   node: Source,
-  react: fn(edit Reader<Value, Formula>) -> Reaction<Command> fails ReadError | Postponed,
-) -> Ending<Command>? {
+  react: fn(edit Reader<Value, Formula>) -> Ending<Effect, Command> fails ReadError | Postponed,
+) -> Ending<Effect, Command>? {
   spec was_ready =
     (old self).is_at_rest() and (old @nodes).is_effect(node) and not (old @nodes).is_fresh(node)
   claim if @is_intact { old @is_intact }
@@ -167,7 +167,7 @@ internal fn Reader.run_effect<Value, Formula, Command: Owned>(
     @nodes.keeps_run(old @nodes, node) and @nodes.run_count(node) > 0
   }
 
-  var frame = Frame { node }, ending: Ending<Command>? = none
+  var frame = Frame { node }, ending: Ending<Effect, Command>? = none
   var verdict = check(@nodes, edit frame)
   while verdict is :needs(stale) {
     invariant if @is_intact and was_ready {
@@ -210,15 +210,15 @@ internal fn Reader.run_effect<Value, Formula, Command: Owned>(
 }
 
 // Calls the user's function for an effect.
-fn Reader.call_effect<Value, Formula, Command: Owned>(
+fn Reader.call_effect<Value, Formula, Effect: Owned, Command: Owned>(
   edit self,
-  react: fn(edit Reader<Value, Formula>) -> Reaction<Command> fails ReadError | Postponed,
-) -> Ending<Command> {
+  react: fn(edit Reader<Value, Formula>) -> Ending<Effect, Command> fails ReadError | Postponed,
+) -> Ending<Effect, Command> {
   claim @carries_on(old self)
 
-  ending = Ending.reacted(react(edit self)) catch problem {
+  ending = react(edit self) catch problem {
     match problem {
-      ReadError(error) => :failed(error)
+      ReadError(error) => Ending<Effect, Command> { error }
       Postponed(_) => panic("an effect is never postponed")
     }
   }

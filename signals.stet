@@ -1,11 +1,12 @@
 // Fine-grained reactive state. Signals hold values, derived values are computed from them on
-// demand, and effects react to both by returning commands. All three belong to scopes that can be
-// disposed.
+// demand, and effects react to both by returning commands and listing child effects. All three
+// belong to scopes that can be disposed.
 
 pub module
 
-import ./actions { Report, copies, newest_first, times_handed_back }
-import ./effects { Effects, promised, times_promised }
+import ./actions { copies, newest_first, times_handed_back }
+import ./batch { Batch }
+import ./effects { Effects, ending_of, times_promised }
 import ./handles
 import ./nodes { given_is_from_scratch }
 import ./outcomes
@@ -21,14 +22,18 @@ pub type Nesting = reader.Nesting
 pub type Postponed = reader.Postponed
 pub type ReadError = outcomes.ReadError
 pub type Reader<Value: Owned + Copy + Equal, Formula: Owned> = reader.Reader<Value, Formula>
-pub type Reaction<Command: Owned> = effects.Reaction<Command>
+pub type NoChild = effects.NoChild
+pub type Reaction<Command: Owned, Effect: Owned = NoChild> = effects.Reaction<Command, Effect>
 pub type Action<Effect: Owned, Command: Owned> = actions.Action<Effect, Command>
 
 // A Formula is a tag that names the computation of a derived value, and an Effect is one that names
 // an effect's. A graph can't be copied, since both copies would hand back the same cleanups.
-pub unique type Graph<Value: Owned + Copy + Equal, Formula: Owned, Effect: Owned + Copy, Command: Owned + Copy> {
+pub unique type Graph<Value: Owned + Copy + Equal, Formula: Owned, Effect: Owned + Copy + Equal, Command: Owned + Copy> {
   reader: Reader<Value, Formula>,
-  react: fn(Effect, edit Reader<Value, Formula>) -> Reaction<Command> fails ReadError | Postponed,
+  react: fn(
+    Effect,
+    edit Reader<Value, Formula>,
+  ) -> Reaction<Command, Effect> fails ReadError | Postponed,
   effects: Effects<Effect, Command>,
   scopes: Scopes<Source>,
 }
@@ -60,6 +65,8 @@ pub unique type Graph<Value: Owned + Copy + Equal, Formula: Owned, Effect: Owned
     if @effects.is_live(effect) { @scopes.has_owner(effect) }
   }
 
+// Makes a graph whose effects list no children.
+//
 // `max_nesting` only limits the use of the native stack, and not how deep a graph can be. A formula
 // that would be nested further is postponed, and run again later. A limit of 1 counts as 2.
 pub fn Graph.new(
@@ -72,12 +79,35 @@ pub fn Graph.new(
 ) -> Graph<Value, Formula, Effect, Command> {
   claim result.reader.is_intact
 
+  Graph.with_children(evaluate, react_childless(_, _, react), max_nesting)
+}
+
+// Like `new`, but an effect's run may list children.
+pub fn Graph.with_children(
+  take evaluate: fn(Formula, edit Reader<Value, Formula>) -> Value fails ReadError | Postponed,
+  take react: fn(
+    Effect,
+    edit Reader<Value, Formula>,
+  ) -> Reaction<Command, Effect> fails ReadError | Postponed,
+  max_nesting: Nesting = 100,
+) -> Graph<Value, Formula, Effect, Command> {
+  claim result.reader.is_intact
+
   Graph {
     reader: Reader.new(evaluate, max_nesting),
     react,
     effects: Effects.new(),
     scopes: Scopes.new(),
   }
+}
+
+fn react_childless<Value: Owned + Copy + Equal, Formula: Owned, Effect: Owned, Command: Owned>(
+  effect: Effect,
+  edit reads: Reader<Value, Formula>,
+  react: fn(Effect, edit Reader<Value, Formula>) -> Reaction<Command> fails ReadError | Postponed,
+) -> Reaction<Command, Effect> fails ReadError | Postponed {
+  Reaction { commands, cleanups, .. } = take react(effect, edit reads)
+  Reaction { commands, cleanups }
 }
 
 // Opens a scope that lasts until it's disposed.
@@ -222,8 +252,8 @@ pub fn Graph.set_all(edit self, writes: [(Signal, Value)]) fails Disposed {
 }
 
 // Ends a batch, which is all the writes since the last flush. Runs each effect that's new or whose
-// inputs have changed, and returns what the caller should do, in order: the old cleanups of those
-// effects, newest effect first, and then their commands, oldest effect first.
+// inputs have changed, and returns what the caller should do, in order: the old cleanups of the
+// effects that ran or stopped, newest effect first, and then the commands, oldest effect first.
 pub fn Graph.flush(edit self) -> List<Action<Effect, Command>> {
   claim before Reader.run_effect(_, node, _) {
     (old @effects).is_live(node)
@@ -232,7 +262,7 @@ pub fn Graph.flush(edit self) -> List<Action<Effect, Command>> {
   }
 
   // With `run_effect`'s claim, this says that no effect runs for a value that has changed back.
-  claim before Reader<Value, Formula>.run_effect<Command>(pulling, node, _) {
+  claim before Reader<Value, Formula>.run_effect<Effect, Command>(pulling, node, _) {
     if pulling.is_intact { pulling.nodes.saw_baselines(node) }
   }
 
@@ -258,16 +288,17 @@ pub fn Graph.flush(edit self) -> List<Action<Effect, Command>> {
   // Each cleanup that was owed, or that a run has just given, is either returned or still owed.
   claim every cleanup: Command {
     times_handed_back(result, cleanup) + @effects.times_owed(cleanup)
-      == (old @effects).times_owed(cleanup) + Reader<Value, Formula>.run_effect<Command>.calls.sum(
-        call => times_promised(call.result else none, cleanup)
-      )
+      == (old @effects).times_owed(cleanup)
+        + Reader<Value, Formula>.run_effect<Effect, Command>.calls.sum(
+          call => times_promised(call.result else none, cleanup)
+        )
   }
 
   // An effect that ran now owes just what that run gave, and any other owes what it did before.
-  claim every Reader<Value, Formula>.run_effect<Command>(_, node, _) returned ending {
+  claim every Reader<Value, Formula>.run_effect<Effect, Command>(_, node, _) returned ending {
     identical(
       @effects.owed(node),
-      if ending is some(ended) { promised(ended) } else { (old @effects).owed(node) },
+      if ending is some(ended) { ended.cleanups } else { (old @effects).owed(node) },
     )
   }
 
@@ -277,33 +308,22 @@ pub fn Graph.flush(edit self) -> List<Action<Effect, Command>> {
         or identical(@effects.owed(node), (old @effects).owed(node)))
   }
 
-  var report = Report<Effect, Command> {}
-  due = @effects.oldest_first(@reader.nodes.take_due())
-  for at, node in due {
-    invariant every later in due[at..] { Reader.run_effect(node: later) never called }
-    invariant every earlier in due[..at] { Reader.run_effect(node: earlier) called }
-    invariant if @reader.is_intact {
-      @reader.is_at_rest() and every other: Source {
-        not @reader.nodes.is_due(other)
-          and @reader.nodes.keeps_input(old @reader.nodes, other)
-          and @reader.nodes.has_run_once_at_most(old @reader.nodes, other)
-          and (not @effects.is_live(other) or @reader.nodes.is_fresh(other) != due[at..].has(other))
-      }
-    }
-
-    invariant if @reader.is_intact { old @reader.is_intact }
-    invariant if @reader.is_intact { @reader.nodes.keeps_baselines(old @reader.nodes) }
-
-    ending = @reader.run_effect(node, (edit reads) => @react(@effects.tag(node), edit reads))
-    @effects.finish(node, ending else continue, edit report)
+  var batch = Batch<Effect, Command> { queue: @effects.oldest_first(@reader.nodes.take_due()) }
+  while batch.visited < batch.queue.size {
+    node = batch.queue[batch.visited]
+    batch.visited += 1
+    if not @effects.is_live(node) { continue }
+    ending =
+      @reader.run_effect(node, (edit reads) => ending_of(@react(@effects.tag(node), edit reads)))
+    batch.finish(edit @reader.nodes, edit @effects, node, ending else continue)
   }
 
-  @reader.nodes.end_batch()
-  report.into_actions()
+  batch.end(edit @reader.nodes)
+  batch.report.into_actions()
 }
 
 // Removes a scope, the scopes inside it and all that they own. Returns their effects' outstanding
-// cleanups, newest effect first. A second call does nothing.
+// cleanups, newest effect first, and children count among those. A second call does nothing.
 pub fn Graph.dispose(edit self, scope: Scope) -> List<Command> {
   claim every other: Scope {
     @is_open(other) == ((old self).is_open(other) and not (old @scopes).is_within(other, scope))
@@ -331,8 +351,9 @@ pub fn Graph.dispose(edit self, scope: Scope) -> List<Command> {
 
   claim @keeps_true_cycles(old self)
 
-  members = @scopes.close(scope)
-  prove every node: Source { members.has(node) == (old @scopes).owns_within(scope, node) }
+  owned = @scopes.close(scope)
+  prove every node: Source { owned.has(node) == (old @scopes).owns_within(scope, node) }
+  members = @effects.with_descendants(owned)
   for at, member in members {
     invariant @reader.nodes.keeps_baselines(old @reader.nodes)
     invariant every node: Source {
