@@ -1,12 +1,38 @@
 // What a flush or a `dispose` hands to the caller, and in what order.
+import ./handles { Source }
 import ./outcomes { ReadError }
 
 // Something for the caller to carry out, or to know.
 pub type Action<Effect: Owned, Command: Owned> =
   | cleanup(Command)
   | command(Command)
-  // The effect didn't catch a failed read. It runs again when something that it read changes.
-  | failed(Effect, ReadError)
+  // The effect's run gave nothing. It runs again when something that it read changes.
+  | failed(Effect, EffectError)
+
+// The first two are a ReadError that the effect didn't catch, and the others stop endless nesting.
+pub type EffectError =
+  | disposed(Source)
+  | cycle(Source)
+  | inside_itself  // It listed a child whose tag equals its own, or that of an effect above it.
+  | too_deep       // It listed a child, but is at the last level.
+
+EffectError is Shown {
+  fn text(self) -> Text {
+    match self {
+      :disposed(source) => "{ReadError.disposed(source)}"
+      :cycle(source) => "{ReadError.cycle(source)}"
+      :inside_itself => "an effect would be nested inside itself"
+      :too_deep => "effects would be nested too deeply"
+    }
+  }
+}
+
+pub fn uncaught(error: ReadError) -> EffectError {
+  match error {
+    :disposed(source) => :disposed(source)
+    :cycle(source) => :cycle(source)
+  }
+}
 
 // The cleanups of an effect that has run again or stopped. A newer effect has a higher `birth`.
 pub data Expired<Command: Owned> { birth: Size, cleanups: List<Command> }

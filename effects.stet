@@ -1,8 +1,10 @@
 // The live effects, their children, and the cleanups that are still owed to the caller.
-import ./actions { Expired, Report, copies, times_expired }
+import ./actions { EffectError, Expired, Report, copies, times_expired }
 import ./children { Listing, Slot, by_slot }
 import ./handles { Source }
-import ./outcomes { ReadError }
+
+// An effect that the user adds is at level 1, and one at this level can't have children.
+const last_level = 1000
 
 // What a run of an effect asks for. The cleanups are handed back before its next run's commands, or
 // when it stops. Each child is a key and an effect's tag.
@@ -22,7 +24,7 @@ pub data Ending<Effect: Owned, Command: Owned> {
   commands: List<Command> = [],
   cleanups: List<Command> = [],
   children: Listing<Effect> = Map(),
-  error: ReadError? = none,
+  error: EffectError? = none,
 }
 
 type Entry<Effect: Owned, Command: Owned> {
@@ -72,11 +74,17 @@ pub fn Effects.with_descendants(self, take nodes: List<Source>) -> List<Source> 
   nodes
 }
 
-pub fn ending_of<Effect: Owned + Copy, Command: Owned>(
+// Accepts what a run asked for, unless its children could nest without end.
+pub fn Effects.judge(
+  self,
+  node: Source,
   take reaction: Reaction<Command, Effect>,
 ) -> Ending<Effect, Command> {
   Reaction { commands, cleanups, children } = take reaction
-  Ending { commands, cleanups, children: by_slot(children) }
+  if children.is_empty() { return Ending { commands, cleanups } }
+  listing = by_slot(children)
+  if @nesting_error(node, listing) is some(error) { return Ending { error } }
+  Ending { commands, cleanups, children: listing }
 }
 
 // Returns those of the nodes that are live effects.
@@ -165,6 +173,29 @@ pub fn Effects.stop(edit self, nodes: [Source]) -> List<Expired<Command>> {
   }
 
   expired
+}
+
+fn Effects.nesting_error(self, parent: Source, listing: Listing<Effect>) -> EffectError? {
+  lineage = @lineage(parent)
+  if lineage.size >= last_level { return :too_deep }
+  for slot, tag in listing {
+    // A child that's kept was tested when it started, so keeping it costs the same at any level.
+    if @child(parent, slot) is some(child) and tag == @tag(child) { continue }
+    if lineage.any(above => above == tag) { return :inside_itself }
+  }
+
+  none
+}
+
+// Returns the tags of an effect and of all those above it.
+fn Effects.lineage(self, node: Source) -> List<read Effect> {
+  var tags = List<read Effect>(), next: Source? = node
+  while next is some(above) {
+    tags.push(@tag(above))
+    next = @entry(above).parent
+  }
+
+  tags
 }
 
 fn Effects.entry(self, node: Source) -> edit Entry<Effect, Command> {

@@ -10,6 +10,7 @@
 // moves outward, where it has more room. The counts never rise from an outer formula to an inner
 // one, and each read that's too deep advances them by one step at most, like an odometer. It thus
 // takes (max_nesting + k choose k) such reads, each of a different value, to get a count past k.
+import ./actions { uncaught }
 import ./effects { Ending }
 import ./handles { Readable, Source }
 import ./nodes { Nodes, Read, has_cycle, other_version_is_unequal }
@@ -218,7 +219,7 @@ fn Reader.call_effect<Value, Formula, Effect: Owned, Command: Owned>(
 
   ending = react(edit self) catch problem {
     match problem {
-      ReadError(error) => Ending<Effect, Command> { error }
+      ReadError(error) => Ending<Effect, Command> { error: uncaught(error) }
       Postponed(_) => panic("an effect is never postponed")
     }
   }

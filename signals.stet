@@ -6,7 +6,7 @@ pub module
 
 import ./actions { copies, newest_first, times_handed_back }
 import ./batch { Batch }
-import ./effects { Effects, ending_of, times_promised }
+import ./effects { Effects, times_promised }
 import ./handles
 import ./nodes { given_is_from_scratch }
 import ./outcomes
@@ -21,6 +21,7 @@ pub type Disposed = scopes.Disposed
 pub type Nesting = reader.Nesting
 pub type Postponed = reader.Postponed
 pub type ReadError = outcomes.ReadError
+pub type EffectError = actions.EffectError
 pub type Reader<Value: Owned + Copy + Equal, Formula: Owned> = reader.Reader<Value, Formula>
 pub type NoChild = effects.NoChild
 pub type Reaction<Command: Owned, Effect: Owned = NoChild> = effects.Reaction<Command, Effect>
@@ -313,8 +314,10 @@ pub fn Graph.flush(edit self) -> List<Action<Effect, Command>> {
     node = batch.queue[batch.visited]
     batch.visited += 1
     if not @effects.is_live(node) { continue }
-    ending =
-      @reader.run_effect(node, (edit reads) => ending_of(@react(@effects.tag(node), edit reads)))
+    ending = @reader.run_effect(
+      node,
+      (edit reads) => @effects.judge(node, @react(@effects.tag(node), edit reads)),
+    )
     batch.finish(edit @reader.nodes, edit @effects, node, ending else continue)
   }
 

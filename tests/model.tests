@@ -178,7 +178,8 @@ fn Model.flush(edit self) -> List<Action<Watch, Text>> {
         watcher.owed = reaction(watcher.watch, n).cleanups
       }
       :value(:link(_)) => panic("a formula gives a number")
-      :failed(error) => actions.push(:failed(watcher.watch, error))
+      :failed(:disposed(source)) => actions.push(:failed(watcher.watch, :disposed(source)))
+      :failed(:cycle(source)) => actions.push(:failed(watcher.watch, :cycle(source)))
     }
   }
 

@@ -1,0 +1,116 @@
+// A tree of folders, in which each folder's effect has a child for each folder in it.
+import signals { Graph, Reaction, Reader, Scope, Signal }
+
+data Folder { name: Text, contents: Signal }
+
+fn evaluate(_formula: (), edit _reader: Reader<List<Folder>, ()>) -> List<Folder> { [] }
+
+fn react(folder: Folder, edit reader: Reader<List<Folder>, ()>) -> Reaction<Text, Folder> {
+  Reaction {
+    commands: ["open {folder.name}"],
+    cleanups: ["close {folder.name}"],
+    children: reader.get(folder.contents).map(inner => (inner.name, inner)),
+  }
+}
+
+// The effects belong to `screen`, and each folder's signal has a scope of its own.
+type Tree {
+  graph: Graph<List<Folder>, (), Folder, Text>,
+  screen: Scope,
+  folders: Map<Text, Folder> = Map(),
+  scopes: Map<Text, Scope> = Map(),
+}
+
+fn Tree.new() -> Tree {
+  var graph = Graph<List<Folder>, (), Folder, Text>.with_children(evaluate, react)
+  screen = graph.scope()
+  Tree { graph, screen }
+}
+
+// Makes an empty folder if there's none of that name.
+fn Tree.folder(edit self, name: Str) -> Folder {
+  if not @folders.has(name) {
+    @scopes[name] = @graph.scope()
+    @folders[name] = Folder { name, contents: @graph.signal(@scopes[name], []) }
+  }
+
+  @folders[name]
+}
+
+fn Tree.fill(edit self, name: Str, contents: [Str]) {
+  folder = @folder(name)
+  inner = contents.map(each => @folder(each))
+  @graph.set(folder.contents, inner)
+}
+
+fn Tree.watch(edit self, name: Str) {
+  folder = @folder(name)
+  @graph.effect(@screen, folder)
+}
+
+fn Tree.flush(edit self) -> List<Text> {
+  @graph.flush().map(action => match action {
+    :cleanup(command) | :command(command) => command
+    :failed(folder, :inside_itself) => "{folder.name} fails: inside itself"
+    :failed(folder, :too_deep) => "{folder.name} fails: too deep"
+    :failed(folder, error) => "{folder.name} fails: {error}"
+  })
+}
+
+fn opened_tree() -> Tree {
+  var tree = Tree.new()
+  tree.fill("root", ["a", "b"])
+  tree.fill("a", ["c"])
+  tree.watch("root")
+  tree.watch("z")
+  expect tree.flush() == ["open root", "open z", "open a", "open b", "open c"]
+  tree
+}
+
+test "a folder that leaves takes all that's below it, and none of those runs" {
+  var tree = opened_tree()
+  tree.fill("c", ["d"])
+  tree.fill("root", ["b"])
+  expect tree.flush() == ["close c", "close a", "close root", "open root"]
+  expect tree.flush().is_empty()
+}
+
+test "a run that fails, for its nesting or a read, has no children" {
+  var tree = opened_tree()
+  tree.fill("c", ["d", each("root", "a", "c")])
+  expect tree.flush() == ["close c", "c fails: inside itself"]
+  expect tree.flush().is_empty()
+  tree.fill("c", ["d"])
+  expect tree.flush() == ["open c", "open d"]
+
+  expect tree.graph.dispose(tree.scopes["a"]).is_empty()
+  expect tree.flush() == [
+    "close d",
+    "close c",
+    "close a",
+    "a fails: a value was read after its scope had been disposed",
+  ]
+}
+
+test "a failure for nesting stops the children that would have been kept" {
+  var tree = opened_tree()
+  tree.fill("a", ["c", "root"])
+  expect tree.flush() == ["close c", "close a", "a fails: inside itself"]
+  expect tree.graph.dispose(tree.screen) == ["close b", "close z", "close root"]
+}
+
+test "a folder can be in two places, if neither is above the other" {
+  var tree = opened_tree()
+  tree.fill("b", ["a", "z"])
+  expect tree.flush() == ["close b", "open b", "open a", "open z", "open c"]
+}
+
+test "folders nest to level 1,000, and no further" {
+  var tree = Tree.new()
+  for level in 1..1000 { tree.fill("{level}", ["{level + 1}"]) }
+  tree.watch("1")
+  expect tree.flush() == List.filled_by(1000, at => "open {at + 1}")
+  tree.fill("1000", [each("1001", "1")])
+  expect tree.flush() == ["close 1000", "1000 fails: too deep"]
+  expect tree.graph.dispose(tree.screen) == List.filled_by(999, at => "close {999 - at}")
+}
