@@ -1,5 +1,6 @@
 // A tree of folders, in which each folder's effect has a child for each folder in it.
 import signals { Graph, Reaction, Reader, Scope, Signal }
+import sim
 
 data Folder { name: Text, contents: Signal }
 
@@ -37,7 +38,7 @@ fn Tree.folder(edit self, name: Str) -> Folder {
   @folders[name]
 }
 
-fn Tree.fill(edit self, name: Str, contents: [Str]) {
+fn Tree.fill(edit self, name: Str, contents: [Text]) {
   folder = @folder(name)
   inner = contents.map(each => @folder(each))
   @graph.set(folder.contents, inner)
@@ -113,4 +114,42 @@ test "folders nest to level 1,000, and no further" {
   tree.fill("1000", [each("1001", "1")])
   expect tree.flush() == ["close 1000", "1000 fails: too deep"]
   expect tree.graph.dispose(tree.screen) == List.filled_by(999, at => "close {999 - at}")
+}
+
+// Carries out a flush's commands or a scope's cleanups, on a list of the folders that are open.
+fn carry_out(commands: [Text], edit open: List<Text>) {
+  for command in commands {
+    if command.strip_prefix("open ") is some(name) { open.push(name) }
+    if command.strip_prefix("close ") is some(name) {
+      _ = open.remove(open.find(name) else panic("{name} was closed twice"))
+    }
+  }
+}
+
+const names: List<Text> = ["a", "b", "c", "d", "e", "f"]
+
+type BatchSize = Int where 1 <= it <= 4
+
+test "after any batches, just the folders are open that a new graph opens" (writes: BatchSize) {
+  var tree = Tree.new(), open = List<Text>(), contents = Map<Text, List<Text>>()
+  tree.watch("a")
+  for _ in 0..15 {
+    for _ in 0..writes {
+      name = sim.one_of(names)
+      contents[name] = List.filled_by(Sim.below(4), _ => sim.one_of(names))
+      tree.fill(name, contents[name])
+    }
+
+    carry_out(tree.flush(), edit open)
+    expect tree.flush().is_empty()
+
+    var anew = Tree.new(), expected = List<Text>()
+    for name, inner in contents { anew.fill(name, inner) }
+    anew.watch("a")
+    carry_out(anew.flush(), edit expected)
+    expect open.sorted() == expected.sorted()
+  }
+
+  carry_out(tree.graph.dispose(tree.screen), edit open)
+  expect open.is_empty()
 }

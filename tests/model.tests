@@ -1,7 +1,7 @@
 // Runs random programs on a graph and on a model that's written from SPEC.md and README.md. The
 // model works every answer out from the signals each time. What it remembers only serves to count
 // runs.
-import signals { Action, Graph, Reaction, ReadError, Reader, Scope, Signal, Source }
+import signals { Action, EffectError, Graph, Reaction, ReadError, Reader, Scope, Signal, Source }
 import sim
 
 // The user's program, which both of them run. Links let it make and break cycles.
@@ -10,7 +10,12 @@ type Cell = number(Int) | link(Source)
 
 type Formula = add(Source, Source) | choose(Source, Source, Source) | either(Source, Source)
 
-data Watch { name: Int, formula: Formula }
+// An effect and all that's below it share some plans, and each follows one of them. A plan has a
+// list of children for each result of its formula, and a child is a key and the plan to follow.
+data Plan { formula: Formula, lists: List<List<(Text, Size)>> }
+data Watch { name: Int, plans: List<Plan>, at: Size = 0 }
+
+fn Watch.formula(self) -> Formula { @plans[@at].formula }
 
 fn compute<E>(formula: Formula, get: fn(Source) -> Cell fails E) -> Int fails E {
   match formula {
@@ -27,10 +32,11 @@ fn follow<E>(source: Source, get: fn(Source) -> Cell fails E) -> Int fails E {
   }
 }
 
-fn reaction(watch: Watch, n: Int) -> Reaction<Text> {
+fn reaction(watch: Watch, n: Int) -> Reaction<Text, Watch> {
   Reaction {
-    commands: List.filled_by(2 - n, i => "start {watch.name}.{i} with {n}"),
-    cleanups: List.filled_by(n, i => "end {watch.name}.{i} with {n}"),
+    commands: List.filled_by(2 - n, i => "start {watch.name}.{watch.at}.{i} with {n}"),
+    cleanups: List.filled_by(n, i => "end {watch.name}.{watch.at}.{i} with {n}"),
+    children: watch.plans[watch.at].lists[n].map(((key, at)) => (key, Watch { ..watch, at })),
   }
 }
 
@@ -38,8 +44,8 @@ fn evaluate(formula: Formula, edit reader: Reader<Cell, Formula>) -> Cell {
   :number(compute(formula, source => reader.get(source)))
 }
 
-fn react(watch: Watch, edit reader: Reader<Cell, Formula>) -> Reaction<Text> {
-  reaction(watch, compute(watch.formula, source => reader.get(source)))
+fn react(watch: Watch, edit reader: Reader<Cell, Formula>) -> Reaction<Text, Watch> {
+  reaction(watch, compute(watch.formula(), source => reader.get(source)))
 }
 
 // The model.
@@ -63,7 +69,19 @@ data Node {
   at_flush: Edition? = none,
 }
 
-data Watcher { within: List<Scope>, watch: Watch, last: Trace? = none, owed: List<Text> = [] }
+// `above` has the numbers of the effects above it, its parent's last. Its children are in the order
+// of its last list.
+data Watcher {
+  within: List<Scope>,
+  watch: Watch,
+  above: List<Size> = [],
+  children: List<(Text, Size)> = [],
+  is_live: Bool = true,
+  last: Trace? = none,
+  owed: List<Text> = [],
+}
+
+// Has every effect that there's ever been, oldest first.
 data Model { nodes: Map<Source, Node> = Map(), watchers: List<Watcher> = [], editions: Int = 0 }
 
 fn Model.answer(self, source: Source, path: [Source]) -> Answer {
@@ -162,25 +180,31 @@ fn Model.get(edit self, source: Source) -> Answer {
 }
 
 fn Model.flush(edit self) -> List<Action<Watch, Text>> {
-  var actions = List<Action<Watch, Text>>()
-  for at in 0..@watchers.size {
-    (answer, trace) = @run(@watchers[at].watch.formula, [])
+  owed_before = @watchers.map(watcher => watcher.owed)
+  var actions = List<Action<Watch, Text>>(), ran = Set<Int>(), next = 0
+  while next < @watchers.size {
+    at = next
+    next += 1
+    if not @watchers[at].is_live { continue }
+    (answer, trace) = @run(@watchers[at].watch.formula(), [])
     for (input, _) in trace { _ = @get(input) }
+    if @watchers[at].last == trace { continue }
+    @watchers[at].last = trace
+    ran.add(at)
 
-    edit watcher = @watchers[at]
-    if watcher.last == trace { continue }
-    watcher.last = trace
-    for index, cleanup in watcher.owed { actions.insert(index, :cleanup(cleanup)) }
-    watcher.owed = []
-    match answer {
-      :value(:number(n)) => {
-        for command in reaction(watcher.watch, n).commands { actions.push(:command(command)) }
-        watcher.owed = reaction(watcher.watch, n).cleanups
-      }
-      :value(:link(_)) => panic("a formula gives a number")
-      :failed(:disposed(source)) => actions.push(:failed(watcher.watch, :disposed(source)))
-      :failed(:cycle(source)) => actions.push(:failed(watcher.watch, :cycle(source)))
+    given = @reaction(at, answer) catch error {
+      actions.push(:failed(@watchers[at].watch, error))
+      Reaction<Text, Watch> {}
     }
+
+    for command in given.commands { actions.push(:command(command)) }
+    @watchers[at].owed = given.cleanups
+    @relist(at, given.children)
+  }
+
+  for at, owed in owed_before {
+    if @watchers[at].is_live and not ran.has(at) { continue }
+    for index, cleanup in owed { actions.insert(index, :cleanup(cleanup)) }
   }
 
   for _, edit node in @nodes {
@@ -190,9 +214,59 @@ fn Model.flush(edit self) -> List<Action<Watch, Text>> {
   actions
 }
 
+// There are too few plans to get near level 1,000.
+fn Model.reaction(self, at: Size, answer: Answer) -> Reaction<Text, Watch> {
+  given = match answer {
+    :value(:number(n)) => reaction(@watchers[at].watch, n)
+    :value(:link(_)) => panic("a formula gives a number")
+    :failed(:disposed(source)) => fail EffectError.disposed(source)
+    :failed(:cycle(source)) => fail EffectError.cycle(source)
+  }
+
+  for outer in @watchers[at].above + [at] {
+    if given.children.any(child => child.1 == @watchers[outer].watch) {
+      fail EffectError.inside_itself
+    }
+  }
+
+  given
+}
+
+fn Model.relist(edit self, parent: Size, listed: [(Text, Watch)]) {
+  var unmatched = replace(edit @watchers[parent].children, [])
+  for (key, watch) in listed {
+    if unmatched.find_where(child => child.0 == key) is some(first) {
+      (_, matched) = unmatched.remove(first)
+      if @watchers[matched].watch == watch {
+        @watchers[parent].children.push((key, matched))
+        continue
+      }
+
+      @stop(matched)
+    }
+
+    @watchers[parent].children.push((key, @watchers.size))
+    above = @watchers[parent].above + [parent]
+    @watchers.push(Watcher { within: @watchers[parent].within, watch, above })
+  }
+
+  for (_, child) in unmatched { @stop(child) }
+}
+
+fn Model.stop(edit self, top: Size) {
+  for at, edit watcher in @watchers {
+    if at != top and not watcher.above.has(top) { continue }
+    watcher.is_live = false
+    watcher.owed = []
+  }
+}
+
 fn Model.dispose(edit self, scope: Scope) -> List<Text> {
   owed = @watchers.filter(w => w.within.has(scope)).reversed().flat_map(w => w.owed)
-  @watchers.retain(watcher => not watcher.within.has(scope))
+  for at in 0..@watchers.size {
+    if @watchers[at].within.has(scope) { @stop(at) }
+  }
+
   for gone in @nodes.filter((_, node) => node.within.has(scope)).keys() {
     @nodes.swap_remove(gone)
     @outdate_readers(gone)
@@ -203,6 +277,8 @@ fn Model.dispose(edit self, scope: Scope) -> List<Text> {
 
 // The two side by side.
 
+const plan_count = 5
+
 type Trial {
   graph: Graph<Cell, Formula, Watch, Text>,
   model: Model = Model {},
@@ -211,6 +287,7 @@ type Trial {
   sources: List<Source> = [],    // Some of these have been disposed.
   strangers: List<Signal> = [],  // Handles from another graph.
   effect_count: Int = 0,
+  most_children: Size = 0,  // In any one list.
 }
 
 fn Trial.add_scope(edit self) {
@@ -250,7 +327,7 @@ fn Trial.add_derived(edit self) {
 
 fn Trial.add_effect(edit self) {
   within = sim.one_of(@scopes)
-  watch = Watch { name: @effect_count, formula: @some_formula() }
+  watch = Watch { name: @effect_count, plans: List.filled_by(plan_count, at => @some_plan(at)) }
   @effect_count += 1
   @graph.effect(innermost(within), watch)
   @model.watchers.push(Watcher { within, watch })
@@ -308,6 +385,19 @@ fn Trial.some_formula(self) -> Formula {
   }
 }
 
+// Most children follow a later plan, since the others often fail their parent's run.
+fn Trial.some_plan(self, at: Size) -> Plan {
+  var lists = List.filled(3, List<(Text, Size)>())
+  for edit list in lists {
+    for _ in 0..Sim.below(@most_children + 1) {
+      plan = if Sim.below(10) == 0 { Sim.below(plan_count) } else { at + 1 + Sim.below(2) }
+      if plan < plan_count { list.push((sim.one_of(["x", "y"]), plan)) }
+    }
+  }
+
+  Plan { formula: @some_formula(), lists }
+}
+
 fn innermost(within: [Scope]) -> Scope { within[within.size - 1] }
 
 fn play(edit trial: Trial) {
@@ -340,15 +430,24 @@ fn play(edit trial: Trial) {
 type LowNesting = Int where 1 <= it <= 6
 
 test "values, runs, commands and cleanups are all the model's" (max_nesting: LowNesting) {
-  var trial = Trial { graph: Graph.new(evaluate, react, max_nesting) }
+  var trial = Trial {
+    graph: Graph.with_children(evaluate, react, max_nesting),
+    most_children: each(0, 3),
+  }
+
   play(edit trial)
 }
 
 // Such a handle may mean a signal, a derived value, an effect, or nothing until later.
 test "they still are when another graph's handles are mixed in" (max_nesting: LowNesting) {
-  var other = Graph<Cell, Formula, Watch, Text>.new(evaluate, react)
+  var other = Graph<Cell, Formula, Watch, Text>.with_children(evaluate, react)
   scope = other.scope()
   strangers = List.filled_by(20, _ => other.signal(scope, :number(0)))
-  var trial = Trial { graph: Graph.new(evaluate, react, max_nesting), strangers }
+  var trial = Trial {
+    graph: Graph.with_children(evaluate, react, max_nesting),
+    strangers,
+    most_children: each(0, 3),
+  }
+
   play(edit trial)
 }
