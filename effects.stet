@@ -139,6 +139,7 @@ pub fn Effects.stop_unlisted(
   if unlisted.is_empty() { return [] }
   stopping = @with_descendants(unlisted.values())
   @entry(parent).children.retain((slot, _) => not unlisted.has(slot))
+  @entry(parent).children.shrink_to_fit()
   report.expired.append(@stop(stopping))
   stopping
 }

@@ -7,6 +7,9 @@ import idmap { Id, IdMap }
 import ./handles { Source }
 import ./outcomes { Outcome, ReadError, Stamp, Versioned, is_alike, is_equal, is_same, stamp_of }
 
+// Room for so few isn't worth giving back.
+const spare_observers = 8
+
 type Role<Formula: Owned> = signal | derived(Frozen<Formula>) | effect
 
 // A stale node may be out of date. Comparing what it read with what's there now tells whether it
@@ -34,6 +37,9 @@ type Node<Value: Owned, Formula: Owned> {
   // Has every fresh node that read this one. A write empties it, so that later writes don't pay for
   // the nodes that nobody has looked at since.
   observers: Set<Source> = Set(),
+
+  // How many observers have left since the set last gave back its spare room.
+  departures: Size = 0,
   run_count: Size = 0,
 
   // Where this node was last put in some run's list of reads.
@@ -443,10 +449,20 @@ fn Nodes.record_reads(edit self, node: Source, take reads: List<Read>) {
 
 fn Nodes.stop_observing(edit self, source: Source, node: Source) {
   if @has(source) {
-    @at(source).observers.swap_remove(node)
+    @at(source).forget_observer(node)
   } else if edit @awaited.get(source) is some(observers) {
     observers.swap_remove(node)
     if observers.is_empty() { _ = @awaited.swap_remove(source) }
+  }
+}
+
+// A value mustn't keep room for all the rows that once read it.
+fn Node.forget_observer(edit self, observer: Source) {
+  @observers.swap_remove(observer)
+  @departures += 1
+  if @departures > @observers.size + spare_observers {
+    @observers.shrink_to_fit()
+    @departures = 0
   }
 }
 

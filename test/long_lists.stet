@@ -69,6 +69,23 @@ fn replaced_rows_leave_nothing() -> Bool {
   actions == 1_999_999 and growth < 500_000
 }
 
+// Each list has a price of its own, and is long for one flush before it's cut to one row.
+fn shortened_lists_leave_nothing() -> Bool {
+  var screen = Watchlist.new(1), actions = 0, early_peak = 0
+  for lists in 1..=200 {
+    price = screen.graph.signal(screen.scope, :number(4))
+    screen.list = screen.graph.signal(screen.scope, :rows([]))
+    screen.graph.effect(screen.scope, :list(screen.list))
+    rows = List.filled_by(5000, at => ("row {at}", Effect.row(price.source, 0.5)))
+    actions += screen.show(rows) + screen.show(rows[..1])
+    if lists == 20 { early_peak = peak_bytes() }
+  }
+
+  growth = peak_bytes() - early_peak
+  Console.print("200 lists, long one at a time: {growth} bytes more than 20")
+  actions == 200 * 9999 and growth < 2_000_000
+}
+
 // This takes under a second, but would take minutes if each row cost as much as its siblings.
 fn long_list_is_quick(label: Str, level: Size, key_of: fn(Int) -> Text) -> Bool {
   start = Clock.monotonic()
@@ -95,8 +112,9 @@ fn long_list_is_quick(label: Str, level: Size, key_of: fn(Int) -> Text) -> Bool 
 // A peak never falls, so memory comes first.
 fn main() -> u8 {
   if not replaced_rows_leave_nothing() { return 1 }
-  if not long_list_is_quick("a key for each row", 1, at => "row {at}") { return 2 }
-  if not long_list_is_quick("one key for all", 1, _ => "row") { return 3 }
-  if not long_list_is_quick("rows at level 1,000", 999, at => "row {at}") { return 4 }
+  if not shortened_lists_leave_nothing() { return 2 }
+  if not long_list_is_quick("a key for each row", 1, at => "row {at}") { return 3 }
+  if not long_list_is_quick("one key for all", 1, _ => "row") { return 4 }
+  if not long_list_is_quick("rows at level 1,000", 999, at => "row {at}") { return 5 }
   0
 }
