@@ -64,7 +64,15 @@ pub fn newest_first<Command: Owned>(take expired: List<Expired<Command>>) -> Lis
 
   expired.sort_by(each => each.birth)
   var cleanups = List<Command>()
-  while expired.pop() is some(newest) { cleanups.append(newest.cleanups) }
+  while expired.pop() is some(newest) {
+    invariant every cleanup: Command {
+      copies(cleanups, cleanup) + times_expired(expired, cleanup)
+        == times_expired(old expired, cleanup)
+    }
+
+    cleanups.append(newest.cleanups)
+  }
+
   cleanups
 }
 

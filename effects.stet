@@ -1,7 +1,11 @@
 // The live effects, their children, and the cleanups that are still owed to the caller.
+
+part forest
+
 import ./actions { EffectError, Expired, Report, copies, times_expired }
 import ./children { Listing, Slot, by_slot }
 import ./handles { Source }
+import ./outcomes { is_alike }
 
 // An effect that the user adds is at level 1, and one at this level can't have children.
 const last_level = 1000
@@ -32,6 +36,7 @@ type Entry<Effect: Owned, Command: Owned> {
   tag: Effect,
   cleanups: List<Command> = [],
   parent: Source? = none,
+  slot: ProofOnly<Slot?> = proof_only(none),  // Where its parent has it.
   children: Map<Slot, Source> = Map(),
 }
 
@@ -44,14 +49,34 @@ pub fn Effects.new() -> Effects<Effect, Command> { Effects { live: Map(), added:
 
 pub fn Effects.add(edit self, node: Source, take tag: Effect) {
   claim @has_added(old self, node, tag)
+  claim if (old self).is_forest() and not (old self).is_live(node) { @is_forest() }
 
   @live[node] = Entry { birth: @added, tag }
   @added += 1
 }
 
 pub fn Effects.add_child(edit self, parent: Source, slot: Slot, node: Source, take tag: Effect) {
+  require @is_live(parent) and not @is_live(node)
+  claim if (old self).is_forest() and (old self).child(parent, slot) is none { @is_forest() }
+  claim @parent_of(node) == parent and @has_tag(node, tag) and @keeps_place(old self, parent)
+  claim identical(@owed(parent), (old self).owed(parent))
+  claim every cleanup: Command { @times_owed(cleanup) == (old self).times_owed(cleanup) }
+  claim every other: Source { other == node or other == parent or @keeps(old self, other) }
+  claim every other: Slot {
+    @child(parent, other)
+      == if other == slot { some(node) } else { (old self).child(parent, other) }
+  }
+
+  // It's the newest effect.
+  claim if (old self).is_forest() {
+    every other: Source {
+      not (old self).is_live(other) or @birth(other) < @birth(node)
+    }
+  }
+
   @add(node, tag)
   @entry(node).parent = parent
+  @entry(node).slot = proof_only(slot)
   @entry(parent).children[slot] = node
 }
 
@@ -64,14 +89,41 @@ pub fn Effects.child(self, parent: Source, slot: Slot) -> Source? {
 }
 
 // Returns the nodes, and every effect that's below one of them.
-pub fn Effects.with_descendants(self, take nodes: List<Source>) -> List<Source> {
-  var at = 0
-  while at < nodes.size {
-    if @live.get(nodes[at]) is some(entry) { nodes.append(entry.children.values()) }
+pub fn Effects.with_descendants(self, nodes: [Source]) -> List<Source> {
+  claim if @is_forest() {
+    every node: Source {
+      result.has(node) == (nodes.has(node) or @has_parent_in(result, node))
+    }
+  }
+
+  claim if @is_forest() {
+    every node in result {
+      any top in nodes { @birth(top) <= @birth(node) }
+    }
+  }
+
+  var found = copy nodes, at = 0
+  while at < found.size {
+    invariant at <= found.size and every node in nodes { found.has(node) }
+    invariant if @is_forest() {
+      every node in found { nodes.has(node) or @has_parent_in(found, node) }
+    }
+
+    invariant if @is_forest() {
+      every node: Source { not @has_parent_in(found[..at], node) or found.has(node) }
+    }
+
+    invariant if @is_forest() {
+      every node in found {
+        any top in nodes { @birth(top) <= @birth(node) }
+      }
+    }
+
+    found.append(@children_of(found[at]))
     at += 1
   }
 
-  nodes
+  found
 }
 
 // Accepts what a run asked for, unless its children could nest without end.
@@ -80,6 +132,14 @@ pub fn Effects.judge(
   node: Source,
   take reaction: Reaction<Command, Effect>,
 ) -> Ending<Effect, Command> {
+  claim if result.error is none {
+    identical(result.commands, old reaction.commands)
+      and identical(result.cleanups, old reaction.cleanups)
+      and result.children.size == old reaction.children.size
+  } else {
+    result.commands.size == 0 and result.cleanups.size == 0 and result.children.size == 0
+  }
+
   Reaction { commands, cleanups, children } = take reaction
   if children.is_empty() { return Ending { commands, cleanups } }
   listing = by_slot(children)
@@ -92,7 +152,7 @@ pub fn Effects.oldest_first(self, nodes: [Source]) -> List<Source> {
   claim every node: Source { result.has(node) == (nodes.has(node) and @is_live(node)) }
   claim is_permutation(result, nodes.filter(node => @is_live(node)))
   claim if nodes.all_distinct(node => node) { result.all_distinct(node => node) }
-  claim every i in 1..result.size { @entry(result[i - 1]).birth <= @entry(result[i]).birth }
+  claim @are_oldest_first(result)
 
   nodes.filter(node => @live.has(node)).sorted_by(node => @entry(node).birth)
 }
@@ -112,9 +172,10 @@ pub fn Effects.finish(
         + times_promised(ending, cleanup)
   }
 
-  claim every other: Source {
-    other == node or identical(@live.get(other), (old @live).get(other))
-  }
+  claim every other: Source { other == node or @keeps(old self, other) }
+  claim @keeps_place(old self, node)
+  claim every slot: Slot { @child(node, slot) == (old self).child(node, slot) }
+  claim if (old self).is_forest() { @is_forest() }
 
   // It's the old cleanups that are handed back, and the new ones that are kept.
   claim @is_live(node) and identical(@owed(node), ending.cleanups)
@@ -134,12 +195,68 @@ pub fn Effects.stop_unlisted(
   listing: Listing<Effect>,
   edit report: Report<Effect, Command>,
 ) -> List<Source> {
+  claim every cleanup: Command {
+    report.times_listed(cleanup) + @times_owed(cleanup)
+      == (old report).times_listed(cleanup) + (old self).times_owed(cleanup)
+  }
+
+  claim if (old self).is_forest() {
+    @is_forest()
+      and @keeps_place(old self, parent)
+      and identical(@owed(parent), (old self).owed(parent))
+  }
+
+  claim if (old self).is_forest() {
+    every slot: Slot {
+      @child(parent, slot) == (old self).kept_child(parent, slot, listing)
+    }
+  }
+
+  claim if (old self).is_forest() {
+    every node: Source {
+      if result.has(node) {
+        (old self).parent_of(node) is not none
+          and (old self).birth(parent) < (old self).birth(node)
+          and not @is_live(node)
+      } else {
+        node == parent or @keeps(old self, node)
+      }
+    }
+  }
+
   unlisted = @entry(parent).children
     .filter((slot, child) => listing.get(slot) is not some(tag) or tag != @tag(child))
+  prove if @is_forest() {
+    every slot: Slot {
+      unlisted.get(slot)
+        == if @kept_child(parent, slot, listing) is none { @child(parent, slot) } else { none }
+    }
+  }
+
   if unlisted.is_empty() { return [] }
-  stopping = @with_descendants(unlisted.values())
+  tops = unlisted.values()
+  prove every _, child in unlisted { tops.has(child) }
+  prove if @is_forest() {
+    every top in tops {
+      @parent_of(top) == parent and @live[top].slot is some(slot) and unlisted.has(slot)
+    }
+  }
+
+  stopping = @with_descendants(tops)
+  prove if @is_forest() {
+    every node in stopping {
+      @parent_of(node) is not none and @birth(parent) < @birth(node)
+    }
+  }
+
   @entry(parent).children.retain((slot, _) => not unlisted.has(slot))
   @entry(parent).children.shrink_to_fit()
+  prove if (old self).is_forest() {
+    every slot: Slot {
+      @child(parent, slot) == (old self).kept_child(parent, slot, listing)
+    }
+  }
+
   report.expired.append(@stop(stopping))
   stopping
 }
@@ -159,6 +276,8 @@ pub fn Effects.stop(edit self, nodes: [Source]) -> List<Expired<Command>> {
     }
   }
 
+  claim if (old self).is_forest() and (old self).are_whole_trees(nodes) { @is_forest() }
+
   var expired = List<Expired<Command>>()
   for at, node in nodes {
     invariant every other: Source {
@@ -174,6 +293,14 @@ pub fn Effects.stop(edit self, nodes: [Source]) -> List<Expired<Command>> {
   }
 
   expired
+}
+
+fn Effects.children_of(self, parent: Source) -> List<Source> {
+  claim if @is_forest() {
+    every node: Source { result.has(node) == (@parent_of(node) == parent) }
+  }
+
+  if @live.get(parent) is some(entry) { entry.children.values() } else { [] }
 }
 
 fn Effects.nesting_error(self, parent: Source, listing: Listing<Effect>) -> EffectError? {
@@ -213,6 +340,7 @@ pub spec fn Effects.has_added(
   @live.get(node) is some(entry)
     and identical(entry.tag, tag)
     and entry.cleanups.size == 0
+    and entry.parent is none
     and every other: Source {
       other == node or identical(@live.get(other), before.live.get(other))
     }

@@ -157,7 +157,13 @@ pub fn Nodes.add_effect(edit self) -> Source {
 }
 
 // Adds an effect that isn't due at the next flush, since the one that's under way will run it.
-pub fn Nodes.add_child(edit self) -> Source { @add(Node { role: :effect, colour: :stale }) }
+pub fn Nodes.add_child(edit self) -> Source {
+  claim not (old self).has(result) and @is_effect(result) and @is_new(result)
+  claim @keeps_all_but(old self, result) and identical(@due, old @due)
+  claim if (old self).is_consistent() { @is_consistent() }
+
+  @insert(Node { role: :effect, colour: :stale })
+}
 
 pub fn Nodes.write(edit self, signal: Source, take value: Value) {
   claim if (old self).is_sound() and (old self).is_signal(signal) {
@@ -243,10 +249,29 @@ pub fn Nodes.remove(edit self, node: Source) {
 
 // No read can tell that an effect is gone, so this makes nothing stale.
 pub fn Nodes.remove_effect(edit self, node: Source) {
+  claim not @has(node) and @keeps_all_but(old self, node)
+  claim every other: Source {
+    @is_due(other) == (other != node and (old self).is_due(other))
+  }
+
+  claim if (old self).is_consistent() and not (old self).is_value(node) { @is_consistent() }
+
   @record_reads(node, [])
   observers = replace(edit @at(node).observers, Set())
   if not observers.is_empty() { @awaited[node] = observers }
   @drop(node)
+  prove every other: Source {
+    if @has(other) {
+      other != node
+        and (old self).has(other)
+        and identical(@at(other).reads, (old self).at(other).reads)
+        and @keeps_versions(old self, other)
+    }
+  }
+
+  prove every source: Source, other: Source {
+    if other != node and (old self).notifies(source, other) { @notifies(source, other) }
+  }
 }
 
 pub fn Nodes.versioned(edit self, take value: Value) -> Outcome<Value> {
@@ -458,6 +483,11 @@ fn Nodes.stop_observing(edit self, source: Source, node: Source) {
 
 // A value mustn't keep room for all the rows that once read it.
 fn Node.forget_observer(edit self, observer: Source) {
+  claim identical(self, Node { ..old self, observers: @observers, departures: @departures })
+  claim every other: Source {
+    @observers.has(other) == (other != observer and (old @observers).has(other))
+  }
+
   @observers.swap_remove(observer)
   @departures += 1
   if @departures > @observers.size + spare_observers {
@@ -533,14 +563,16 @@ fn Nodes.add(edit self, take node: Node<Value, Formula>) -> Source {
     }
   }
 
+  added = @insert(node)
+  if not @at(added).observers.is_empty() { @mark_dependants(added) }
+  added
+}
+
+// Makes nothing stale, which is enough for an effect. That can't be read, so its handle gives what
+// it did when it led nowhere.
+fn Nodes.insert(edit self, take node: Node<Value, Formula>) -> Source {
   added = Source { number: @all.add(node).number() }
-  if @awaited.swap_remove(added) is some(observers) {
-    @at(added).observers = observers
-
-    // An effect can't be read, so its handle gives what it did when it led nowhere.
-    if @is_value(added) { @mark_dependants(added) }
-  }
-
+  if @awaited.swap_remove(added) is some(observers) { @at(added).observers = observers }
   added
 }
 

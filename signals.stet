@@ -31,10 +31,7 @@ pub type Action<Effect: Owned, Command: Owned> = actions.Action<Effect, Command>
 // an effect's. A graph can't be copied, since both copies would hand back the same cleanups.
 pub unique type Graph<Value: Owned + Copy + Equal, Formula: Owned, Effect: Owned + Copy + Equal, Command: Owned + Copy> {
   reader: Reader<Value, Formula>,
-  react: fn(
-    Effect,
-    edit Reader<Value, Formula>,
-  ) -> Reaction<Command, Effect> fails ReadError | Postponed,
+  react: React<Value, Formula, Effect, Command>,
   effects: Effects<Effect, Command>,
   scopes: Scopes<Source>,
 }
@@ -61,10 +58,25 @@ pub unique type Graph<Value: Owned + Copy + Equal, Formula: Owned, Effect: Owned
     identical(@scopes, old @scopes)
   }
 
-  // No effect can outlive the scopes, so disposing of them all hands back every cleanup.
-  claim every effect: Source {
-    if @effects.is_live(effect) { @scopes.has_owner(effect) }
+  // No effect can outlive the scopes, and no child its parent, so disposing of all the scopes hands
+  // back every cleanup.
+  claim if @reader.is_intact {
+    @effects.is_forest() and every effect: Source {
+      if @effects.is_root(effect) { @scopes.has_owner(effect) }
+    }
   }
+
+// The user's function for effects.
+type React<Value: Owned + Copy + Equal, Formula: Owned, Effect: Owned, Command: Owned> =
+  | childless(
+    fn(Effect, edit Reader<Value, Formula>) -> Reaction<Command> fails ReadError | Postponed,
+  )
+  | with_children(
+    fn(
+      Effect,
+      edit Reader<Value, Formula>,
+    ) -> Reaction<Command, Effect> fails ReadError | Postponed,
+  )
 
 // Makes a graph whose effects list no children.
 //
@@ -80,7 +92,12 @@ pub fn Graph.new(
 ) -> Graph<Value, Formula, Effect, Command> {
   claim result.reader.is_intact
 
-  Graph.with_children(evaluate, react_childless(_, _, react), max_nesting)
+  Graph {
+    reader: Reader.new(evaluate, max_nesting),
+    react: :childless(react),
+    effects: Effects.new(),
+    scopes: Scopes.new(),
+  }
 }
 
 // Like `new`, but an effect's run may list children.
@@ -96,19 +113,10 @@ pub fn Graph.with_children(
 
   Graph {
     reader: Reader.new(evaluate, max_nesting),
-    react,
+    react: :with_children(react),
     effects: Effects.new(),
     scopes: Scopes.new(),
   }
-}
-
-fn react_childless<Value: Owned + Copy + Equal, Formula: Owned, Effect: Owned, Command: Owned>(
-  effect: Effect,
-  edit reads: Reader<Value, Formula>,
-  react: fn(Effect, edit Reader<Value, Formula>) -> Reaction<Command> fails ReadError | Postponed,
-) -> Reaction<Command, Effect> fails ReadError | Postponed {
-  Reaction { commands, cleanups, .. } = take react(effect, edit reads)
-  Reaction { commands, cleanups }
 }
 
 // Opens a scope that lasts until it's disposed.
@@ -256,10 +264,13 @@ pub fn Graph.set_all(edit self, writes: [(Signal, Value)]) fails Disposed {
 // inputs have changed, and returns what the caller should do, in order: the old cleanups of the
 // effects that ran or stopped, newest effect first, and then the commands, oldest effect first.
 pub fn Graph.flush(edit self) -> List<Action<Effect, Command>> {
-  claim before Reader.run_effect(_, node, _) {
-    (old @effects).is_live(node)
-      and (old @reader.nodes).is_due(node)
-      and Reader.run_effect(node: node) never called
+  // An effect only runs if it was due or is a new child, and then only once.
+  claim before Reader<Value, Formula>.run_effect<Effect, Command>(pulling, node, _) {
+    if pulling.is_intact {
+      (not (old @reader.nodes).has(node)
+          or ((old @effects).is_live(node) and (old @reader.nodes).is_due(node)))
+        and Reader.run_effect(node: node) never called
+    }
   }
 
   // With `run_effect`'s claim, this says that no effect runs for a value that has changed back.
@@ -267,24 +278,22 @@ pub fn Graph.flush(edit self) -> List<Action<Effect, Command>> {
     if pulling.is_intact { pulling.nodes.saw_baselines(node) }
   }
 
-  claim every effect: Source {
-    if (old @reader.nodes).is_due(effect) and (old @effects).is_live(effect) {
-      Reader.run_effect(node: effect) called
+  // Each of those gets its turn, unless it's stopped.
+  claim if @reader.is_intact {
+    every effect: Source {
+      if @effects.is_live(effect) and not (old @reader.nodes).is_fresh(effect) {
+        Reader.run_effect(node: effect) called
+      }
     }
   }
 
-  // Every effect ends up having seen just what's there now, and no signal changes along the way.
+  // Every effect ends up having seen just what's there now.
   claim if @reader.is_intact {
-    every node: Source {
-      (not @effects.is_live(node) or @reader.nodes.is_fresh(node))
-        and @reader.nodes.keeps_input(old @reader.nodes, node)
-    }
+    every node: Source { not @effects.is_live(node) or @reader.nodes.is_fresh(node) }
   }
 
-  // No value is computed twice.
-  claim if @reader.is_intact {
-    every node: Source { @reader.nodes.has_run_once_at_most(old @reader.nodes, node) }
-  }
+  // No value comes or goes, no signal changes, and no value is computed twice.
+  claim if @reader.is_intact { @reader.nodes.is_flushed_from(old @reader.nodes) }
 
   // Each cleanup that was owed, or that a run has just given, is either returned or still owed.
   claim every cleanup: Command {
@@ -295,30 +304,131 @@ pub fn Graph.flush(edit self) -> List<Action<Effect, Command>> {
         )
   }
 
-  // An effect that ran now owes just what that run gave, and any other owes what it did before.
-  claim every Reader<Value, Formula>.run_effect<Effect, Command>(_, node, _) returned ending {
-    identical(
-      @effects.owed(node),
-      if ending is some(ended) { ended.cleanups } else { (old @effects).owed(node) },
-    )
+  // An effect that ran hasn't been stopped. It owes just what that run gave, and has just the
+  // children that it listed. Any other is as it was, unless it has stopped.
+  claim if @reader.is_intact {
+    every Reader<Value, Formula>.run_effect<Effect, Command>(_, node, _) returned ending {
+      @effects.is_live(node) and @effects.reflects(old @effects, node, ending)
+    }
   }
 
-  claim every node: Source {
-    @effects.is_live(node) == (old @effects).is_live(node)
-      and ((old @reader.nodes).is_due(node)
-        or identical(@effects.owed(node), (old @effects).owed(node)))
+  claim if @reader.is_intact {
+    every node: Source {
+      if @effects.is_live(node) and (old @reader.nodes).is_fresh(node) {
+        @effects.keeps(old @effects, node)
+      }
+    }
   }
+
+  // Only children start or stop.
+  claim if @reader.is_intact { @effects.keeps_roots(old @effects) }
 
   var batch = Batch<Effect, Command> { queue: @effects.oldest_first(@reader.nodes.take_due()) }
-  while batch.visited < batch.queue.size {
-    node = batch.queue[batch.visited]
-    batch.visited += 1
-    if not @effects.is_live(node) { continue }
+  while batch.next(@effects) is some(node) {
+    invariant if @reader.is_intact { @effects.keeps_roots(old @effects) }
+    invariant if @reader.is_intact { old @reader.is_intact }
+    invariant if @reader.is_intact {
+      @reader.is_at_rest() and batch.is_sound(@reader.nodes, @effects)
+    }
+
+    invariant if @reader.is_intact { @reader.nodes.is_flushed_from(old @reader.nodes) }
+    invariant if @reader.is_intact {
+      every other: Source {
+        not (old @reader.nodes).has(other) or @reader.nodes.has(other)
+      }
+    }
+
+    invariant if @reader.is_intact {
+      every other: Source {
+        if batch.is_waiting(other) {
+          @reader.nodes.saw_baselines(other) and not (old @reader.nodes).is_fresh(other)
+        }
+      }
+    }
+
+    invariant if @reader.is_intact {
+      every other: Source {
+        if @effects.is_live(other) {
+          if batch.is_waiting(other) and not (old @reader.nodes).has(other) {
+            @reader.nodes.is_new(other)
+          } else if batch.is_waiting(other) or (old @reader.nodes).is_fresh(other) {
+            @effects.keeps(old @effects, other)
+          } else {
+            Reader.run_effect(node: other) called
+          }
+        }
+      }
+    }
+
+    invariant if @reader.is_intact {
+      every other: Source {
+        batch.has_passed(@effects, other) or Reader.run_effect(node: other) never called
+      }
+    }
+
+    invariant if @reader.is_intact {
+      every Reader<Value, Formula>.run_effect<Effect, Command>(_, earlier, _) returned ending {
+        batch.has_passed(@effects, earlier) and @effects.reflects(old @effects, earlier, ending)
+      }
+    }
+
+    invariant every cleanup: Command {
+      batch.report.times_listed(cleanup) + @effects.times_owed(cleanup)
+        == (old @effects).times_owed(cleanup)
+          + Reader<Value, Formula>.run_effect<Effect, Command>.calls.sum(
+            call => times_promised(call.result else none, cleanup)
+          )
+    }
+
+    spec waiting = @reader.nodes
+    prove if @reader.is_intact {
+      @reader.is_at_rest() and waiting.is_effect(node) and not waiting.is_fresh(node)
+    }
+
+    prove if @reader.is_intact {
+      batch.is_ordered(@effects) and batch.has_passed(@effects, node)
+    }
+
+    prove if @reader.is_intact { waiting.is_new(node) or @effects.keeps(old @effects, node) }
     ending = @reader.run_effect(
       node,
-      (edit reads) => @effects.judge(node, @react(@effects.tag(node), edit reads)),
+      (edit reads) => @effects.judge(node, @react.call(@effects.tag(node), edit reads)),
     )
+    prove if @reader.is_intact {
+      @reader.is_at_rest()
+        and @reader.nodes.is_pulled_from(waiting, node)
+        and @reader.nodes.is_fresh(node)
+    }
+
+    prove if @reader.is_intact {
+      every other: Source {
+        @reader.nodes.keeps_kind(waiting, other)
+          and not @reader.nodes.is_busy(other)
+          and not @reader.nodes.is_due(other)
+          and (other == node or not waiting.is_effect(other) or @reader.nodes.keeps(waiting, other))
+      }
+    }
+
+    prove if @reader.is_intact { batch.is_sound(@reader.nodes, @effects) }
+    prove if @reader.is_intact {
+      every other: Source {
+        if batch.is_waiting(other) {
+          waiting.is_effect(other) and other != node and @reader.nodes.saw_baselines(other)
+        }
+      }
+    }
+
+    prove if @reader.is_intact and ending is none { @effects.keeps(old @effects, node) }
     batch.finish(edit @reader.nodes, edit @effects, node, ending else continue)
+    prove if @reader.is_intact {
+      every other: Source { not @reader.nodes.is_busy(other) }
+    }
+  }
+
+  prove if @reader.is_intact {
+    every node: Source {
+      if @effects.is_live(node) { @reader.nodes.is_fresh(node) and not batch.stopped.has(node) }
+    }
   }
 
   batch.end(edit @reader.nodes)
@@ -336,9 +446,10 @@ pub fn Graph.dispose(edit self, scope: Scope) -> List<Command> {
     if @is_open(other) { @scopes.keeps(old @scopes, other) }
   }
 
-  // A node is gone if one of those scopes owned it, and is otherwise kept.
-  claim every node: Source {
-    if (old @scopes).owns_within(scope, node) {
+  // A node is gone if one of those scopes owned it or its parent is gone, and is otherwise kept.
+  claim not @reader.is_intact or every node: Source {
+    if (old @scopes).owns_within(scope, node)
+        or ((old @effects).parent_of(node) is some(parent) and not @effects.is_live(parent)) {
       not @reader.nodes.has(node) and not @effects.is_live(node)
     } else {
       @reader.nodes.keeps_kind(old @reader.nodes, node)
@@ -357,6 +468,20 @@ pub fn Graph.dispose(edit self, scope: Scope) -> List<Command> {
   owned = @scopes.close(scope)
   prove every node: Source { owned.has(node) == (old @scopes).owns_within(scope, node) }
   members = @effects.with_descendants(owned)
+  prove if @reader.is_intact {
+    every node in owned {
+      (old @scopes).has_owner(node) and @effects.parent_of(node) is none
+    }
+  }
+
+  prove if @reader.is_intact { @effects.are_whole_trees(members) }
+  prove if @reader.is_intact {
+    every node: Source {
+      @scopes.has_one_owner_at_most(node)
+        and @scopes.has_owner(node) == ((old @scopes).has_owner(node) and not owned.has(node))
+    }
+  }
+
   for at, member in members {
     invariant @reader.nodes.keeps_baselines(old @reader.nodes)
     invariant every node: Source {
@@ -373,6 +498,17 @@ pub fn Graph.dispose(edit self, scope: Scope) -> List<Command> {
   }
 
   newest_first(@effects.stop(members))
+}
+
+fn React.call(self, effect: Effect, edit reads: Reader<Value, Formula>) -> Reaction<Command, Effect>
+    fails ReadError | Postponed {
+  match self {
+    :with_children(react) => react(effect, edit reads)
+    :childless(react) => {
+      Reaction { commands, cleanups, .. } = take react(effect, edit reads)
+      Reaction { commands, cleanups }
+    }
+  }
 }
 
 // The node is new, and is the only one that is. It belongs to the scope.
@@ -399,11 +535,12 @@ spec fn Graph.keeps_true_cycles(self, before: Graph<Value, Formula, Effect, Comm
     or @reader.nodes.has_true_cycles()
 }
 
-// Nothing is under way, the marks are right, and each node belongs to exactly one open scope.
+// Nothing is under way, the marks are right, and each node belongs to exactly one open scope or
+// else to a parent.
 spec fn Graph.is_sound(self) -> Bool {
   @reader.is_at_rest() and @reader.nodes.is_sound() and every node: Source {
     @effects.is_live(node) == @reader.nodes.is_effect(node)
-      and @scopes.has_owner(node) == @reader.nodes.has(node)
+      and @scopes.has_owner(node) == (@reader.nodes.has(node) and @effects.parent_of(node) is none)
       and @scopes.has_one_owner_at_most(node)
   }
 }

@@ -148,6 +148,13 @@ pub spec fn Nodes.is_busy(self, node: Source) -> Bool { @has(node) and @at(node)
 
 pub spec fn Nodes.is_effect(self, node: Source) -> Bool { @has(node) and @at(node).role is :effect }
 
+pub spec fn Nodes.is_new(self, node: Source) -> Bool {
+  @has(node)
+    and @at(node).colour == :stale
+    and @at(node).run_count == 0
+    and @at(node).reads.size == 0
+}
+
 pub spec fn Nodes.is_due(self, node: Source) -> Bool { @due.has(node) }
 
 spec fn Nodes.notifies(self, source: Source, node: Source) -> Bool {
@@ -275,6 +282,36 @@ pub spec fn Nodes.has_added(self, before: Nodes<Value, Formula>, node: Source) -
   }
 }
 
+// One node may have come or gone, but no other has even been marked.
+pub spec fn Nodes.keeps_all_but(self, before: Nodes<Value, Formula>, node: Source) -> Bool {
+  @keeps_baselines(before) and every other: Source {
+    other == node or (@keeps_kind(before, other) and @keeps(before, other))
+  }
+}
+
+// Each new node is an effect that's yet to run, and no other has even been marked.
+pub spec fn Nodes.adds_only_effects(self, before: Nodes<Value, Formula>) -> Bool {
+  @keeps_baselines(before) and every node: Source {
+    if @has(node) and not before.has(node) {
+      @is_effect(node) and @is_new(node)
+    } else {
+      @keeps_kind(before, node) and @keeps(before, node)
+    }
+  }
+}
+
+// Those nodes are gone, and no other has even been marked.
+pub spec fn Nodes.has_removed(self, before: Nodes<Value, Formula>, nodes: [Source]) -> Bool {
+  every node: Source {
+    (not @is_due(node) or before.is_due(node))
+      and if nodes.has(node) {
+        not @has(node)
+      } else {
+        @keeps_kind(before, node) and @keeps(before, node)
+      }
+  }
+}
+
 pub spec fn Nodes.keeps_kind(self, before: Nodes<Value, Formula>, node: Source) -> Bool {
   @has(node) == before.has(node)
     and @is_effect(node) == before.is_effect(node)
@@ -360,6 +397,15 @@ pub spec fn Nodes.is_pulled_from(self, before: Nodes<Value, Formula>, top: Sourc
       } else {
         @keeps(before, node)
       }
+  }
+}
+
+// Only effects have come or gone, no signal has changed, and no value has been computed twice.
+pub spec fn Nodes.is_flushed_from(self, before: Nodes<Value, Formula>) -> Bool {
+  every node: Source {
+    if @is_value(node) or before.is_value(node) {
+      @keeps_input(before, node) and @has_run_once_at_most(before, node)
+    }
   }
 }
 
