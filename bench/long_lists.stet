@@ -1,4 +1,4 @@
-// Runs long lists of children through a built program, and checks its time and its peak memory.
+// Runs long lists of children, and checks their answers, their time and the peak memory.
 // Its tags hold floats, so that the package is also proved for tags that may not equal themselves.
 import signals { Graph, Reaction, Reader, Scope, Signal, Source }
 import unix { Process }
