@@ -56,11 +56,92 @@ fn main() {
 
 demo/main.stet is a longer example, which prices only the quotes being watched.
 
+## Lists that change
+
+An effect can list *children*, each as a text key and an effect's tag. Have `react` return a `Reaction<Command, Effect>`, and make the graph by `with_children`.
+
+```stet
+import you/signals { Graph, Reaction, Reader, Signal }
+
+data Row { name: Text, price: Signal }
+type Value = number(Int) | rows(List<Row>)
+type Effect = watchlist(Signal) | row(Row)
+type Command = arrange(List<Text>) | show(Text, Int) | erase(Text)
+type Prices = Graph<Value, (), Effect, Command>
+
+fn evaluate(_formula: (), edit _reader: Reader<Value, ()>) -> Value { panic("nothing is derived") }
+
+fn react(effect: Effect, edit reader: Reader<Value, ()>) -> Reaction<Command, Effect> {
+  match effect {
+    :watchlist(list) => {
+      :rows(rows) = reader.get(list) else panic("a list holds rows")
+      Reaction {
+        // A row that only moves doesn't run, so it's the parent that tells the screen their order.
+        commands: [:arrange(rows.map(row => row.name))],
+        children: rows.map(row => (row.name, Effect.row(row))),
+      }
+    }
+    :row(row) => {
+      :number(price) = reader.get(row.price) else panic("a price is a number")
+      Reaction { commands: [:show(row.name, price)], cleanups: [:erase(row.name)] }
+    }
+  }
+}
+
+// The order is kept apart from the prices. It arrives before a new row is shown, and has to outlast
+// a row's being erased and shown again.
+data Screen { order: List<Text> = [], prices: Map<Text, Int> = Map() }
+
+fn Screen.update(edit self, edit graph: Prices) {
+  for action in graph.flush() {
+    match action {
+      :cleanup(command) | :command(command) => @carry_out(command)
+      :failed(_, error) => Log.line("an effect failed: {error}")
+    }
+  }
+
+  Console.print(@order.filter_map(name => "{name} {try @prices.get(name)}").join(", "))
+}
+
+fn Screen.carry_out(edit self, command: Command) {
+  match command {
+    :arrange(names) => @order = names
+    :show(name, price) => @prices[name] = price
+    :erase(name) => _ = @prices.swap_remove(name)
+  }
+}
+
+fn main() {
+  var graph = Prices.with_children(evaluate, react), screen = Screen {}
+  page = graph.scope()
+  tea = Row { name: "tea", price: graph.signal(page, :number(4)) }
+  cocoa = Row { name: "cocoa", price: graph.signal(page, :number(7)) }
+  rice = Row { name: "rice", price: graph.signal(page, :number(9)) }
+  list = graph.signal(page, :rows([tea, cocoa]))
+  graph.effect(page, :watchlist(list))
+  screen.update(edit graph)  // Prints "tea 4, cocoa 7".
+
+  // Cocoa's row stops without running, rice's starts, and tea's is kept as it is.
+  graph.set(cocoa.price, :number(8))
+  graph.set(list, :rows([rice, tea]))
+  screen.update(edit graph)  // Prints "rice 9, tea 4".
+
+  for cleanup in graph.dispose(page) { screen.carry_out(cleanup) }
+}
+```
+
+- **A child is an effect like any other,** and can have children itself. It belongs to its parent's scope, and what it reads doesn't make its parent run. You still make and dispose of its signals and derived values.
+- **Matching.** When a parent runs again, its new list is matched with its last by key. If a key is repeated, its first is matched with its first, and so on. A matched child with an equal tag is kept as it is, wherever it has moved. Every other old child stops, with all that's below it, and none of those runs in that flush. Every other listed child starts, and runs in that same flush. A parent that doesn't run keeps its children, and a run that fails lists none.
+- **Age.** New children become the newest effects when their parent runs, in the list's order, and a kept child keeps its age. So a child's cleanups come before its parent's, and its commands after.
+- **Endless nesting.** A run fails with `:inside_itself` if it lists a child whose tag equals its own, or that of an effect above it. It fails with `:too_deep` if it lists any child at level 1,000, where an effect that you add is at level 1. So give a folder the same tag wherever it appears, with no path, depth or NaN in it. Otherwise only the level stops it, and a folder that's inside itself twice will run a flush out of memory first.
+- **Cost.** Updating a child takes no longer for its having more siblings, and matching takes time in proportion to the two lists. A new child's tag is also compared with that of each effect above it. A stopped child leaves nothing behind, though the graph keeps room for as many nodes as it has had at once.
+
 ## The calls
 
 | On a `Graph` | What it does |
 |-|-|
 | `new(evaluate, react)` | Takes two named functions. They can have stored arguments, as in `evaluate(_, _, rates)`, and can't use ports. |
+| `with_children(evaluate, react)` | The same, for a `react` that may list children. With either, effects' tags have to support `==`. |
 | `scope()`, `child_scope(parent)` | Opens a scope. `is_open(scope)` says whether it still is. |
 | `signal(scope, value)` | Returns a `Signal`. Its `.source` is a handle that can only read. |
 | `derived(scope, formula)` | Returns a `Source`, and computes nothing yet. |
@@ -68,23 +149,24 @@ demo/main.stet is a longer example, which prices only the quotes being watched.
 | `get(handle)` | Returns the value as of all the writes so far, even partway through a batch. |
 | `set(signal, value)`, `set_all(writes)` | Writes, and runs nothing. `set_all` makes all of its writes or none. |
 | `flush()` | Ends a batch, which is all the writes since the last flush, and returns what to carry out. |
-| `dispose(scope)` | Removes the scope, those inside it and all that they own, and returns their cleanups. |
+| `dispose(scope)` | Removes the scope, those inside it and all that they own, children included, and returns their cleanups. |
 | `find_cycle(source)` | Lists the values in the cycle that made a read fail. |
 | `run_count(source)` | Says how many times a derived value has been computed. |
 
-- **Order.** A flush returns the old cleanups of the effects that ran, newest effect first, and then their commands, oldest effect first. `dispose` also goes newest first. Each effect's own list keeps its order.
+- **Order.** A flush returns the old cleanups of the effects that ran or stopped, newest effect first, and then the commands and failures, oldest effect first. `dispose` also goes newest first. Each effect's own list keeps its order.
 - **Carry out the whole list, in order.** If a command leads you to dispose of a scope, carry out those cleanups after the rest of the list, which may still hold the commands that they undo. Writes that you make along the way belong to the next batch.
 - **Dispose of your scopes before you drop a graph,** or their cleanups are dropped with it.
 - **A change is judged by `==`.** Whenever a value counts as unchanged, the older of the two equal values stands, and `get`, every formula and every effect see that one. So a difference that `==` ignores may be dropped, such as the sign of -0.0, or the order of a Map or a Set. If the order matters, use a List.
 - **Disposed values.** Reading one fails with `:disposed`, which a formula or an effect can catch. Writing to one, or adding to a disposed scope, fails with `Disposed`.
-- **Cycles.** Reading a value that's in a cycle, or depends on one, fails with `:cycle` until a write breaks it. An effect can catch that, but a formula that catches it still fails. If an effect doesn't catch a failure, the flush reports it as `:failed`, and the effect stays live.
+- **Cycles.** Reading a value that's in a cycle, or depends on one, fails with `:cycle` until a write breaks it. An effect can catch that, but a formula that catches it still fails.
+- **Failed effects.** A flush reports a run that failed as `:failed`, with an `EffectError`. That's `:disposed` or `:cycle` for a read that it didn't catch, and otherwise `:inside_itself` or `:too_deep`. The run gives no commands, cleanups or children, and the effect runs again when something that it read changes.
 - **Depth.** A chain can be any length. When 100 formulas are waiting on each other, a read fails with `Postponed`, and they're run again later. So catch `:disposed(_)`, and not `_`. If a formula catches everything, its fallback also runs when nothing is wrong. That result is thrown away, but a panic there is real. On a small stack, give `new` a lower `max_nesting`.
 - **Recursion.** A formula can build and read a graph of its own, and each graph has its own `max_nesting`. In a server or a package, `stet check` warns that your `evaluate` may recurse forever. Answer it with an allow note, as the demo does.
 - **Calls.** `run_count` leaves out the runs that were postponed. Counting those too, a read that updates up to 4 million values calls no formula more than 5 times, whatever the graph's shape. A lower `max_nesting` allows more: for a million values, 14 calls at 10, and 1,414 at 1 or 2. In general it's k + 1, for the least k where (`max_nesting` + k choose k) exceeds the number of values.
 - **Handles** can be stored in tags and values. Use one only with the graph that it came from. Any other graph takes it for whichever of its own handles has the same number, so you may read, write or dispose of the wrong thing with no error. If it has no such handle, or the call makes no sense for it, as with a write to a derived value, the call fails as if it had been disposed. The graph's rules hold either way.
 - **Large values.** `get` returns a copy, so put a large value in a `Frozen`. It's only compared when it's set or computed, once at most with each of its versions, so it can have any number of readers.
 
-With a million nodes, bench/main.stet takes 0.2 to 0.6 µs for each derived value or effect that it updates, and about 500 bytes for each node.
+With a million nodes, bench/main.stet takes 0.2 to 0.8 µs for each derived value or effect that it updates, and about 500 bytes for each node. Time your own program with `stet build`. A development build, as `stet run` makes, checks the room left by every removed node whenever one is added or removed, so it's slow once many thousands have gone.
 
 ### Changing back
 
@@ -111,13 +193,14 @@ These hold after any sequence of calls, with any handles, and whatever your form
 - **Writes.** `set` leaves its signal with the value that you gave or an equal one, and `set_all` does so with the last value listed for each signal. They write nothing else. They fail exactly when a handle isn't a live signal, and then change nothing.
 - **Batches.** A flush changes no signal, and runs each effect at most once. When it ends, every live effect has read just the values that are there now, so none has seen part of a batch or missed a change.
 - **No needless work.** Only `get`, `find_cycle` and `flush` run a formula or an effect. A formula runs only if it never has, or something that it read has another version now. An effect runs only if it never has, or something that it read has been disposed or isn't equal to what it saw. Reading a value that's up to date changes nothing, and no call finishes computing a value twice.
-- **Scopes.** Every signal, derived value and effect belongs to exactly one open scope, the one that you gave. `dispose` closes exactly the scope and those inside it, and removes all that they own and nothing else. A flush never runs a disposed effect.
-- **Cleanups.** Each cleanup that an effect gave is either handed back once or still owed, and only `flush` and `dispose` change what's owed. An effect owes just what its last run gave, and a disposed one owes nothing.
+- **Scopes.** Every signal, derived value and effect that you add belongs to exactly one open scope, the one that you gave. `dispose` closes exactly the scope and those inside it, and removes all that they own, every child below that, and nothing else. A flush never runs a disposed effect.
+- **Cleanups.** Each cleanup that an effect gave is either handed back once or still owed, and only `flush` and `dispose` change what's owed. An effect owes just what its last run gave, and one that has stopped owes nothing.
+- **Children.** Every child has a live parent, which is older. A flush never both runs an effect and stops it, and never stops one that you added. When it ends, an effect that ran has one live child with an equal tag for each that it listed, and no others. Any other live effect has the children that it had, and every new child has run.
 
 ### Where the proofs stop
 
 - They're about calls that return. They don't rule out a panic, or a call that never ends.
-- They're checked for the types that the demo, the benchmark and test/memory.stet use, whose values are Ints and lists of floats.
+- They're checked for the types that the demo, the benchmarks and test/memory.stet use, which have floats among their values and tags.
 - The prover can't see into your functions, so the proofs suppose that those do nothing to their `Reader` but call `get`. The compiler allows nothing else, which test/only_get.sh tests.
 - The few lines that call your functions are only tested: that they pass the right tag, and lose nothing that a function read or returned.
 - They say little about a read that fails. It gives the failure that the graph has on record for that value, but that a `:cycle` is a real one is only tested. The same goes for a `:cycle` that an effect reads.
@@ -127,10 +210,13 @@ These hold after any sequence of calls, with any handles, and whatever your form
 - That cycles are reported just when there are some, and what `find_cycle` lists.
 - That a formula runs only when the read or the effect at hand needs it, even in a branch that's no longer taken, and that a NaN which nobody wrote to isn't a change.
 - That a flush's list has every command and failure, and the order of that list and of `dispose`'s.
+- That children are matched by key as described, that a kept one keeps its age, and that a run fails for its nesting just when the rule says so.
+- That the live children are those that a new graph would have. tests/folders.tests compares the two after random batches.
+- What children cost. test/long_lists.stet times lists of 100,000 rows, and checks the peak memory as a million rows come and go.
 - That chains can be any depth, even in a graph inside another, and the bound on a formula's calls. reader.tests has formulas count their own calls, and test/large.sh runs graphs of a million nodes.
 - That a value is compared no more often for having more readers.
 - That the graph holds three versions at most. A reader's record has no place for a value, tests/memory.tests runs random steps with too little memory for a fourth version of each, and test/memory.stet checks the peak of two large graphs.
 - That a value takes back an older version just when the rule for changing back says so.
 - That no call panics or hangs, even with another graph's handles.
 
-tests/model.tests runs random programs beside a model that works every answer out from the signals, with and without another graph's handles, and compares every value, command, cleanup and count of runs. tests/equal_values.tests runs formulas that can tell equal values apart, and checks each value, cycle and effect against what `get` shows.
+tests/model.tests runs random programs beside a model that works every answer out from the signals, with and without children and another graph's handles, and compares every value, command, cleanup and count of runs. tests/equal_values.tests runs formulas that can tell equal values apart, and checks each value, cycle and effect against what `get` shows. test/readme.sh runs this page's examples.
