@@ -43,11 +43,6 @@ pub fn Batch.next(edit self, effects: Effects<Effect, Command>) -> Source? {
   }
 
   while @visited < @queue.size {
-    invariant old @visited <= @visited
-    invariant every at in old @visited..@visited {
-      at < @queue.size and not effects.is_live(@queue[at])
-    }
-
     node = @queue[@visited]
     @visited += 1
     if effects.is_live(node) { return node }

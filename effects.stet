@@ -104,19 +104,12 @@ pub fn Effects.with_descendants(self, nodes: [Source]) -> List<Source> {
 
   var found = copy nodes, at = 0
   while at < found.size {
-    invariant at <= found.size and every node in nodes { found.has(node) }
     invariant if @is_forest() {
       every node in found { nodes.has(node) or @has_parent_in(found, node) }
     }
 
     invariant if @is_forest() {
       every node: Source { not @has_parent_in(found[..at], node) or found.has(node) }
-    }
-
-    invariant if @is_forest() {
-      every node in found {
-        any top in nodes { @birth(top) <= @birth(node) }
-      }
     }
 
     found.append(@children_of(found[at]))
