@@ -212,7 +212,7 @@ These hold after any sequence of calls, with any handles, and whatever your form
 - That a flush's list has every command and failure, and the order of that list and of `dispose`'s.
 - That children are matched by key as described, that a kept one keeps its age, and that a run fails for its nesting just when the rule says so.
 - That the live children are those that a new graph would have. tests/folders.tests compares the two after random batches.
-- What children cost. test/long_lists.stet times lists of 100,000 rows, and checks the peak memory as a million rows come and go.
+- What children cost. test/long_lists.sh times lists of 100,000 rows, and checks the peak memory as a million rows come and go.
 - That chains can be any depth, even in a graph inside another, and the bound on a formula's calls. reader.tests has formulas count their own calls, and test/large.sh runs graphs of a million nodes.
 - That a value is compared no more often for having more readers.
 - That the graph holds three versions at most. A reader's record has no place for a value, tests/memory.tests runs random steps with too little memory for a fourth version of each, and test/memory.stet checks the peak of two large graphs.

@@ -3,7 +3,7 @@
 part forest
 
 import ./actions { EffectError, Expired, Report, copies, times_expired }
-import ./children { Listing, Slot, by_slot }
+import ./children { Listing, Slot, by_slot, is_listing_of }
 import ./handles { Source }
 import ./outcomes { is_alike }
 
@@ -128,7 +128,7 @@ pub fn Effects.judge(
   claim if result.error is none {
     identical(result.commands, old reaction.commands)
       and identical(result.cleanups, old reaction.cleanups)
-      and result.children.size == old reaction.children.size
+      and is_listing_of(result.children, old reaction.children)
   } else {
     result.commands.size == 0 and result.cleanups.size == 0 and result.children.size == 0
   }
