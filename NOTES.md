@@ -1,7 +1,7 @@
 # Notes
 
 ## Open questions
-- Should a flush also limit how many children it starts? The rule for endless nesting only stops a folder that's inside itself at once if its tag comes round equal. If the tag holds a NaN, or something that grows, such as a path, it stops at level 1,000. That's quick for one such loop, but a folder that's inside itself twice then has 2^999 descendants, and the flush runs out of memory. The ticket gives no such limit, so there's none, and README.md warns against those tags.
+- Should a marked run be skipped if its commands are unchanged, but it gives a cleanup that its effect doesn't already owe? Say it gives "show online" both times, first with the cleanup "close session 1" and then with "close session 2". The ticket would skip it, and one of the two would never be handed back. The ticket doesn't name rule 6, so that rule wins, and such a run isn't skipped. If a skipped run's cleanups may simply be dropped, remove the call of `are_among` in effects.stet, and reword rule 6.
 
 ## Rules that must always hold
 1. A value that I read is the one that I'd get by working everything out again from the signals, except that a difference which `==` ignores may be dropped along the way.
@@ -9,7 +9,7 @@
 3. An effect never misses a change to something that it read.
 4. Nothing is recomputed unless a read or a live effect needs it, and something that it read has changed. README.md says when a change back counts as one for a derived value. It never does for an effect.
 5. Once I dispose of a scope, nothing that it owned runs again, and other scopes keep what they own.
-6. Every cleanup is handed back to me exactly once, and when both are due, a child's come before its parent's.
+6. Every cleanup is handed back to me exactly once, and when both are due, a child's come before its parent's. A skipped run's cleanups count as the equal ones that its effect already owes.
 7. A cycle is reported to me, and a reported cycle is a real one. Neither it nor asking about it ever hangs or crashes my program, and everything works again once I break it.
 8. However deep or wide my graph is, a read calls each formula no more often than README.md says.
 9. A handle from another graph can't crash my program, or make a graph break these rules.
@@ -20,6 +20,8 @@
 14. A child that a batch removes never runs for that batch, reports a failure or has anything recomputed for it. No child outlives its parent.
 15. No effect has a tag that equals that of an effect above it, or is below level 1,000.
 16. Updating a child takes no longer for its having more siblings, matching takes time in proportion to the two lists, and a stopped child leaves nothing behind in memory.
+17. Commands that differ from the effect's previous ones are never skipped.
+18. A program that marks no run has nothing skipped, and pays next to nothing in time or memory for skipping.
 
 ## Other rules
 - An effect that's disposed before its first flush never runs, and has no cleanups.
@@ -28,6 +30,7 @@
 - An effect that fails gives no commands, but its earlier cleanups are still handed back.
 - A NaN isn't equal to itself, so writing one always counts as a change. Leaving one alone doesn't.
 - A child whose tag holds a NaN starts afresh whenever its parent runs.
+- A marked run whose cleanups hold a NaN is never skipped, since no cleanup that's owed equals that one.
 - A run at level 1,000 that lists a repeated tag fails with `:too_deep`.
 - A `:cycle` that a formula passes on from a graph of its own is in that graph, so the outer one's `find_cycle` lists nothing.
 - A run that's postponed doesn't count in `run_count`. Effects are never postponed.
