@@ -5,7 +5,7 @@ import ./effects { Effects, Ending }
 import ./handles { Source }
 import ./nodes { Nodes }
 
-pub data Batch<Effect: Owned + Copy + Equal, Command: Owned + Copy> {
+pub data Batch<Effect: Owned + Copy + Equal, Command: Owned + Copy + Equal> {
   // The stale effects, oldest first. A parent is older than its children, so it has stopped the
   // ones that it no longer lists before their turn comes.
   queue: List<Source>,

@@ -10,12 +10,16 @@ import ./outcomes { is_alike }
 // An effect that the user adds is at level 1, and one at this level can't have children.
 const last_level = 1000
 
-// What a run of an effect asks for. The cleanups are handed back before its next run's commands, or
-// when it stops. Each child is a key and an effect's tag.
+// What a run of an effect asks for. The cleanups are handed back before the commands of its next
+// run that isn't skipped, or when it stops. Each child is a key and an effect's tag.
 pub data Reaction<Command: Owned, Effect: Owned = NoChild> {
   commands: List<Command> = [],
   cleanups: List<Command> = [],
   children: List<(Text, Effect)> = [],
+
+  // Has the flush return nothing for this run if the previous one was marked too and gave equal
+  // commands, and the effect already owes each of these cleanups.
+  skip_if_unchanged: Bool = false,
 }
 
 // Nobody can make one of these, so a `Reaction<Command>` can't list a child.
@@ -23,24 +27,28 @@ pub type NoChild { never_made: () }
 
 NoChild is Equal
 
-// What came of a run. One that has an error has nothing else.
+// What came of a run. One that has an error has nothing else, and one that's skipped has no
+// cleanups of its own.
 pub data Ending<Effect: Owned, Command: Owned> {
   commands: List<Command> = [],
   cleanups: List<Command> = [],
   children: Listing<Effect> = Map(),
   error: EffectError? = none,
+  is_marked: Bool = false,
+  is_skipped: Bool = false,
 }
 
 type Entry<Effect: Owned, Command: Owned> {
   birth: Size,  // Counts the effects that were added before this one.
   tag: Effect,
   cleanups: List<Command> = [],
+  marked_commands: List<Command>? = none,  // Those of its last run, if that was marked.
   parent: Source? = none,
   slot: ProofOnly<Slot?> = proof_only(none),  // Where its parent has it.
   children: Map<Slot, Source> = Map(),
 }
 
-pub type Effects<Effect: Owned + Copy + Equal, Command: Owned + Copy> {
+pub type Effects<Effect: Owned + Copy + Equal, Command: Owned + Copy + Equal> {
   live: Map<Source, Entry<Effect, Command>>,
   added: Size,
 }
@@ -119,7 +127,8 @@ pub fn Effects.with_descendants(self, nodes: [Source]) -> List<Source> {
   found
 }
 
-// Accepts what a run asked for, unless its children could nest without end.
+// Accepts what a run asked for, unless its children could nest without end, and decides whether
+// it's skipped.
 pub fn Effects.judge(
   self,
   node: Source,
@@ -133,11 +142,13 @@ pub fn Effects.judge(
     result.commands.size == 0 and result.cleanups.size == 0 and result.children.size == 0
   }
 
-  Reaction { commands, cleanups, children } = take reaction
-  if children.is_empty() { return Ending { commands, cleanups } }
+  is_skipped = reaction.skip_if_unchanged and @is_unchanged(node, reaction)
+  if is_skipped { reaction.cleanups = [] }
+  Reaction { commands, cleanups, children, skip_if_unchanged: is_marked } = take reaction
+  if children.is_empty() { return Ending { commands, cleanups, is_marked, is_skipped } }
   listing = by_slot(children)
   if @nesting_error(node, listing) is some(error) { return Ending { error } }
-  Ending { commands, cleanups, children: listing }
+  Ending { commands, cleanups, children: listing, is_marked, is_skipped }
 }
 
 // Returns those of the nodes that are live effects.
@@ -151,7 +162,8 @@ pub fn Effects.oldest_first(self, nodes: [Source]) -> List<Source> {
 }
 
 // Swaps an effect's old cleanups for those of the run that has just ended, and reports the old ones
-// along with the run's commands or its failure.
+// along with the run's commands or its failure. A skipped run leaves the old ones owed, and reports
+// nothing.
 pub fn Effects.finish(
   edit self,
   node: Source,
@@ -174,6 +186,8 @@ pub fn Effects.finish(
   claim @is_live(node) and identical(@owed(node), ending.cleanups)
 
   edit entry = @entry(node)
+  entry.marked_commands = if ending.is_marked { ending.commands } else { none }
+  if ending.is_skipped { return }
   cleanups = replace(edit entry.cleanups, ending.cleanups)
   report.expired.push(Expired { birth: entry.birth, cleanups })
   for command in ending.commands { report.requested.push(:command(command)) }
@@ -286,6 +300,27 @@ pub fn Effects.stop(edit self, nodes: [Source]) -> List<Expired<Command>> {
   }
 
   expired
+}
+
+// A skipped run's cleanups are never handed back, so each has to be owed already.
+fn Effects.is_unchanged(self, node: Source, reaction: Reaction<Command, Effect>) -> Bool {
+  entry = @entry(node)
+  entry.marked_commands is some(previous)
+    and previous == reaction.commands
+    and are_among(reaction.cleanups, entry.cleanups)
+}
+
+// Whether each of the cleanups can be paired with an equal one of those that are owed.
+fn are_among<Command: Owned + Copy + Equal>(cleanups: [Command], owed: [Command]) -> Bool {
+  if cleanups == owed { return true }
+
+  // Going backward keeps this quick for two long lists that are nearly the same.
+  var unpaired = copy owed
+  for cleanup in reverse cleanups {
+    _ = unpaired.remove(unpaired.find_last_where(each => each == cleanup) else return false)
+  }
+
+  true
 }
 
 fn Effects.children_of(self, parent: Source) -> List<Source> {

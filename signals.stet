@@ -29,7 +29,7 @@ pub type Action<Effect: Owned, Command: Owned> = actions.Action<Effect, Command>
 
 // A Formula is a tag that names the computation of a derived value, and an Effect is one that names
 // an effect's. A graph can't be copied, since both copies would hand back the same cleanups.
-pub unique type Graph<Value: Owned + Copy + Equal, Formula: Owned, Effect: Owned + Copy + Equal, Command: Owned + Copy> {
+pub unique type Graph<Value: Owned + Copy + Equal, Formula: Owned, Effect: Owned + Copy + Equal, Command: Owned + Copy + Equal> {
   reader: Reader<Value, Formula>,
   react: React<Value, Formula, Effect, Command>,
   effects: Effects<Effect, Command>,
@@ -263,6 +263,7 @@ pub fn Graph.set_all(edit self, writes: [(Signal, Value)]) fails Disposed {
 // Ends a batch, which is all the writes since the last flush. Runs each effect that's new or whose
 // inputs have changed, and returns what the caller should do, in order: the old cleanups of the
 // effects that ran or stopped, newest effect first, and then the commands, oldest effect first.
+// A run that's skipped adds nothing to either.
 pub fn Graph.flush(edit self) -> List<Action<Effect, Command>> {
   // An effect only runs if it was due or is a new child, and then only once.
   claim before Reader<Value, Formula>.run_effect<Effect, Command>(pulling, node, _) {
@@ -505,8 +506,8 @@ fn React.call(self, effect: Effect, edit reads: Reader<Value, Formula>) -> React
   match self {
     :with_children(react) => react(effect, edit reads)
     :childless(react) => {
-      Reaction { commands, cleanups, .. } = take react(effect, edit reads)
-      Reaction { commands, cleanups }
+      Reaction { commands, cleanups, skip_if_unchanged, .. } = take react(effect, edit reads)
+      Reaction { commands, cleanups, skip_if_unchanged }
     }
   }
 }

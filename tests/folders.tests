@@ -6,11 +6,16 @@ data Folder { name: Text, contents: Signal }
 
 fn evaluate(_formula: (), edit _reader: Reader<List<Folder>, ()>) -> List<Folder> { [] }
 
-fn react(folder: Folder, edit reader: Reader<List<Folder>, ()>) -> Reaction<Text, Folder> {
+fn react(
+  folder: Folder,
+  edit reader: Reader<List<Folder>, ()>,
+  is_marked: Bool,
+) -> Reaction<Text, Folder> {
   Reaction {
     commands: ["open {folder.name}"],
     cleanups: ["close {folder.name}"],
     children: reader.get(folder.contents).map(inner => (inner.name, inner)),
+    skip_if_unchanged: is_marked,
   }
 }
 
@@ -22,8 +27,8 @@ type Tree {
   scopes: Map<Text, Scope> = Map(),
 }
 
-fn Tree.new() -> Tree {
-  var graph = Graph<List<Folder>, (), Folder, Text>.with_children(evaluate, react)
+fn Tree.new(is_marked: Bool = false) -> Tree {
+  var graph = Graph<List<Folder>, (), Folder, Text>.with_children(evaluate, react(_, _, is_marked))
   screen = graph.scope()
   Tree { graph, screen }
 }
@@ -106,6 +111,28 @@ test "a folder can be in two places, if neither is above the other" {
   expect tree.flush() == ["close b", "open b", "open a", "open z", "open c"]
 }
 
+test "a skipped folder stays open while its contents change" {
+  var tree = Tree.new(is_marked: true)
+  tree.fill("root", ["a", "b"])
+  tree.watch("root")
+  expect tree.flush() == ["open root", "open a", "open b"]
+  tree.fill("root", ["b", "c"])
+  expect tree.flush() == ["close a", "open c"]
+  expect tree.graph.dispose(tree.screen) == ["close c", "close b", "close root"]
+}
+
+test "a run that fails for its nesting isn't skipped, though its commands are unchanged" {
+  var tree = Tree.new(is_marked: true)
+  tree.watch("root")
+  expect tree.flush() == ["open root"]
+  tree.fill("root", ["root"])
+  expect tree.flush() == ["close root", "root fails: inside itself"]
+  tree.fill("root", ["a", "root"])
+  expect tree.flush() == ["root fails: inside itself"]
+  tree.fill("root", [])
+  expect tree.flush() == ["open root"]
+}
+
 test "folders nest to level 1,000, and no further" {
   var tree = Tree.new()
   for level in 1..1000 { tree.fill("{level}", ["{level + 1}"]) }
@@ -131,7 +158,9 @@ const names: List<Text> = ["a", "b", "c", "d", "e", "f"]
 type BatchSize = Int where 1 <= it <= 4
 
 test "after any batches, just the folders are open that a new graph opens" (writes: BatchSize) {
-  var tree = Tree.new(), open = List<Text>(), contents = Map<Text, List<Text>>()
+  var tree = Tree.new(is_marked: each(false, true))
+  var open = List<Text>()
+  var contents = Map<Text, List<Text>>()
   tree.watch("a")
   for _ in 0..15 {
     for _ in 0..writes {
