@@ -11,8 +11,10 @@ type Cell = number(Int) | link(Source)
 type Formula = add(Source, Source) | choose(Source, Source, Source) | either(Source, Source)
 
 // An effect and all that's below it share some plans, and each follows one of them. A plan has a
-// list of children for each result of its formula, and a child is a key and the plan to follow.
-data Plan { formula: Formula, lists: List<List<(Text, Size)>> }
+// list of children and an output for each result of its formula, and a child is a key and the plan
+// to follow.
+data Plan { formula: Formula, lists: List<List<(Text, Size)>>, outputs: List<Output> }
+data Output { commands: List<Text>, cleanups: List<Text>, is_marked: Bool = false }
 data Watch { name: Int, plans: List<Plan>, at: Size = 0 }
 
 fn Watch.formula(self) -> Formula { @plans[@at].formula }
@@ -33,9 +35,11 @@ fn follow<E>(source: Source, get: fn(Source) -> Cell fails E) -> Int fails E {
 }
 
 fn reaction(watch: Watch, n: Int) -> Reaction<Text, Watch> {
+  output = watch.plans[watch.at].outputs[n]
   Reaction {
-    commands: List.filled_by(2 - n, i => "start {watch.name}.{watch.at}.{i} with {n}"),
-    cleanups: List.filled_by(n, i => "end {watch.name}.{watch.at}.{i} with {n}"),
+    commands: output.commands.map(step => "start {watch.name}.{watch.at}.{step}"),
+    cleanups: output.cleanups.map(step => "end {watch.name}.{watch.at}.{step}"),
+    skip_if_unchanged: output.is_marked,
     children: watch.plans[watch.at].lists[n].map(((key, at)) => (key, Watch { ..watch, at })),
   }
 }
@@ -78,6 +82,7 @@ data Watcher {
   children: List<(Text, Size)> = [],
   is_live: Bool = true,
   last: Trace? = none,
+  previous: Reaction<Text, Watch> = Reaction {},
   owed: List<Text> = [],
 }
 
@@ -181,7 +186,7 @@ fn Model.get(edit self, source: Source) -> Answer {
 
 fn Model.flush(edit self) -> List<Action<Watch, Text>> {
   owed_before = @watchers.map(watcher => watcher.owed)
-  var actions = List<Action<Watch, Text>>(), ran = Set<Int>(), next = 0
+  var actions = List<Action<Watch, Text>>(), renewed = Set<Int>(), next = 0
   while next < @watchers.size {
     at = next
     next += 1
@@ -190,20 +195,24 @@ fn Model.flush(edit self) -> List<Action<Watch, Text>> {
     for (input, _) in trace { _ = @get(input) }
     if @watchers[at].last == trace { continue }
     @watchers[at].last = trace
-    ran.add(at)
 
     given = @reaction(at, answer) catch error {
       actions.push(:failed(@watchers[at].watch, error))
       Reaction<Text, Watch> {}
     }
 
-    for command in given.commands { actions.push(:command(command)) }
-    @watchers[at].owed = given.cleanups
+    if not @watchers[at].skips(given) {
+      renewed.add(at)
+      for command in given.commands { actions.push(:command(command)) }
+      @watchers[at].owed = given.cleanups
+    }
+
+    @watchers[at].previous = given
     @relist(at, given.children)
   }
 
   for at, owed in owed_before {
-    if @watchers[at].is_live and not ran.has(at) { continue }
+    if @watchers[at].is_live and not renewed.has(at) { continue }
     for index, cleanup in owed { actions.insert(index, :cleanup(cleanup)) }
   }
 
@@ -212,6 +221,17 @@ fn Model.flush(edit self) -> List<Action<Watch, Text>> {
   }
 
   actions
+}
+
+// A failed run counts as an unmarked one, and so does the lack of a previous run.
+fn Watcher.skips(self, given: Reaction<Text, Watch>) -> Bool {
+  would_lose_cleanup = given.cleanups.any(
+    cleanup => given.cleanups.count(each => each == cleanup) > @owed.count(each => each == cleanup)
+  )
+  given.skip_if_unchanged
+    and @previous.skip_if_unchanged
+    and given.commands == @previous.commands
+    and not would_lose_cleanup
 }
 
 // There are too few plans to get near level 1,000.
@@ -288,6 +308,7 @@ type Trial {
   strangers: List<Signal> = [],  // Handles from another graph.
   effect_count: Int = 0,
   most_children: Size = 0,  // In any one list.
+  has_marks: Bool = false,
 }
 
 fn Trial.add_scope(edit self) {
@@ -395,7 +416,24 @@ fn Trial.some_plan(self, at: Size) -> Plan {
     }
   }
 
-  Plan { formula: @some_formula(), lists }
+  Plan { formula: @some_formula(), lists, outputs: List.filled_by(3, n => @some_output(n)) }
+}
+
+// With marks, the choices are few, so that two results often give equal commands or cleanups.
+fn Trial.some_output(self, n: Size) -> Output {
+  if not @has_marks {
+    return Output {
+      commands: List.filled_by(2 - n, i => "{i} with {n}"),
+      cleanups: List.filled_by(n, i => "{i} with {n}"),
+    }
+  }
+
+  Output { commands: some_steps(), cleanups: some_steps(), is_marked: Sim.below(5) != 0 }
+}
+
+fn some_steps() -> List<Text> {
+  if Sim.below(3) != 0 { return ["a", "b"] }
+  List.filled_by(Sim.below(3), _ => sim.one_of(["a", "b"]))
 }
 
 fn innermost(within: [Scope]) -> Scope { within[within.size - 1] }
@@ -433,6 +471,16 @@ test "values, runs, commands and cleanups are all the model's" (max_nesting: Low
   var trial = Trial {
     graph: Graph.with_children(evaluate, react, max_nesting),
     most_children: each(0, 3),
+  }
+
+  play(edit trial)
+}
+
+test "they still are when most runs are marked" (max_nesting: LowNesting) {
+  var trial = Trial {
+    graph: Graph.with_children(evaluate, react, max_nesting),
+    most_children: each(0, 3),
+    has_marks: true,
   }
 
   play(edit trial)
