@@ -6,7 +6,7 @@ import unix { Process }
 const row_count = 100_000
 
 type Value = number(Int) | rows(List<(Text, Effect)>)
-type Effect = list(Signal) | row(Source, F64) | above(Signal, Size)
+type Effect = list(Signal) | row(Source, F64) | in_dollars(Signal) | above(Signal, Size)
 type Product = (Signal, Signal)
 
 fn number(value: Value) -> Int {
@@ -30,6 +30,10 @@ fn react(effect: Effect, edit reader: Reader<Value, Product>) -> Reaction<Int, E
     :row(quote, _) => {
       shown = number(reader.get(quote))
       Reaction { commands: [shown], cleanups: [shown] }
+    }
+    :in_dollars(price) => {
+      shown = number(reader.get(price)) / 100
+      Reaction { commands: [shown], cleanups: [shown], skip_if_unchanged: true }
     }
   }
 }
@@ -109,6 +113,28 @@ fn long_list_is_quick(label: Str, level: Size, key_of: fn(Int) -> Text) -> Bool 
   taken < 5s
 }
 
+// All of the rows are skipped at once, then each by itself, and then none is.
+fn skipping_is_quick() -> Bool {
+  start = Clock.monotonic()
+  var screen = Watchlist.new(1)
+  prices = List.filled_by(row_count, _ => screen.graph.signal(screen.scope, :number(420)))
+  rows = List.filled_by(row_count, at => ("row {at}", Effect.in_dollars(prices[at])))
+  if screen.show(rows) != row_count { return false }
+  for price in prices { screen.graph.set(price, :number(450)) }
+  if not screen.graph.flush().is_empty() { return false }
+  for price in prices {
+    screen.graph.set(price, :number(499))
+    if not screen.graph.flush().is_empty() { return false }
+  }
+
+  for price in prices { screen.graph.set(price, :number(500)) }
+  if screen.graph.flush().size != 2 * row_count { return false }
+  if screen.graph.dispose(screen.scope) != List.filled(row_count, 5) { return false }
+  taken = Clock.monotonic() - start
+  Console.print("marked rows: {taken.ms()} ms")
+  taken < 5s
+}
+
 // A peak never falls, so memory comes first.
 fn main() -> u8 {
   if not replaced_rows_leave_nothing() { return 1 }
@@ -116,5 +142,6 @@ fn main() -> u8 {
   if not long_list_is_quick("a key for each row", 1, at => "row {at}") { return 3 }
   if not long_list_is_quick("one key for all", 1, _ => "row") { return 4 }
   if not long_list_is_quick("rows at level 1,000", 999, at => "row {at}") { return 5 }
+  if not skipping_is_quick() { return 6 }
   0
 }
