@@ -1,7 +1,7 @@
 // A flush that's under way: which effects it has to visit, and what has come of those that ran.
-import ./actions { Report, copies }
+import ./actions { Report }
 import ./children { Listing, Slot }
-import ./effects { Effects, Ending }
+import ./effects { Effects, Ending, times_promised }
 import ./handles { Source }
 import ./nodes { Nodes }
 
@@ -64,14 +64,14 @@ pub fn Batch.finish<Effect, Command, Value: Owned + Copy + Equal, Formula: Owned
     @report.times_listed(cleanup) + effects.times_owed(cleanup)
       == (old @report).times_listed(cleanup)
         + (old effects).times_owed(cleanup)
-        + copies(ending.cleanups, cleanup)
+        + times_promised(ending, cleanup)
   }
 
   claim nodes.adds_only_effects(old nodes)
   claim if (old effects).is_forest() { effects.is_forest() and effects.keeps_roots(old effects) }
   claim if was_ready { @is_sound(nodes, effects) }
   claim if was_ready { @follows(old self, old nodes, old effects, effects, node) }
-  claim if was_ready { effects.has_ended(node, ending) }
+  claim if was_ready { effects.has_ended(old effects, node, ending) }
 
   // It can't stop an effect that has had its turn, or queue one again.
   claim if was_ready {
@@ -148,7 +148,7 @@ fn Batch.fill_slots<Effect, Command, Value: Owned + Copy + Equal, Formula: Owned
     effects.times_owed(cleanup) == (old effects).times_owed(cleanup)
   }
 
-  claim identical(effects.owed(parent), (old effects).owed(parent))
+  claim effects.keeps_output(old effects, parent)
   claim nodes.adds_only_effects(old nodes)
   claim if (old effects).is_forest() { effects.is_forest() and effects.keeps_roots(old effects) }
   claim if was_ready { @is_sound(nodes, effects) }
@@ -162,7 +162,7 @@ fn Batch.fill_slots<Effect, Command, Value: Owned + Copy + Equal, Formula: Owned
       effects.times_owed(cleanup) == (old effects).times_owed(cleanup)
     }
 
-    invariant identical(effects.owed(parent), (old effects).owed(parent))
+    invariant effects.keeps_output(old effects, parent)
     invariant nodes.adds_only_effects(old nodes)
     invariant if (old effects).is_forest() {
       effects.is_forest() and effects.keeps_roots(old effects)
@@ -249,7 +249,9 @@ pub spec fn Batch.follows<Effect, Command, Value: Owned + Copy + Equal, Formula:
           or (not effects.is_live(node) and old_effects.birth(parent) < old_effects.birth(node)))
     } else {
       not effects.is_live(node)
-        or (@is_waiting(node) and effects.birth(parent) < effects.birth(node))
+        or (@is_waiting(node)
+          and effects.birth(parent) < effects.birth(node)
+          and effects.has_no_output(node))
     }
   }
 }

@@ -27,8 +27,7 @@ pub type NoChild { never_made: () }
 
 NoChild is Equal
 
-// What came of a run. One that has an error has nothing else, and one that's skipped has no
-// cleanups of its own.
+// What came of a run. One that has an error has nothing else.
 pub data Ending<Effect: Owned, Command: Owned> {
   commands: List<Command> = [],
   cleanups: List<Command> = [],
@@ -67,7 +66,7 @@ pub fn Effects.add_child(edit self, parent: Source, slot: Slot, node: Source, ta
   require @is_live(parent) and not @is_live(node)
   claim if (old self).is_forest() and (old self).child(parent, slot) is none { @is_forest() }
   claim @parent_of(node) == parent and @has_tag(node, tag) and @keeps_place(old self, parent)
-  claim identical(@owed(parent), (old self).owed(parent))
+  claim @keeps_output(old self, parent) and @has_no_output(node)
   claim every cleanup: Command { @times_owed(cleanup) == (old self).times_owed(cleanup) }
   claim every other: Source { other == node or other == parent or @keeps(old self, other) }
   claim every other: Slot {
@@ -142,8 +141,22 @@ pub fn Effects.judge(
     result.commands.size == 0 and result.cleanups.size == 0 and result.children.size == 0
   }
 
+  claim result.is_marked == (old reaction.skip_if_unchanged and result.error is none)
+  claim result.is_skipped
+    == (result.is_marked
+      and @marked_commands(node) is some(previous)
+      and previous == old reaction.commands
+      and has_each(@owed(node), old reaction.cleanups))
+
+  // Skipping hides no command that's new, and drops no cleanup that won't be handed back anyway.
+  claim if result.is_skipped {
+    @marked_commands(node) is some(previous)
+      and previous.size == result.commands.size
+      and (every at in 0..previous.size { previous[at] == result.commands[at] })
+      and every cleanup in result.cleanups { @owed(node).any(each => each == cleanup) }
+  }
+
   is_skipped = reaction.skip_if_unchanged and @is_unchanged(node, reaction)
-  if is_skipped { reaction.cleanups = [] }
   Reaction { commands, cleanups, children, skip_if_unchanged: is_marked } = take reaction
   if children.is_empty() { return Ending { commands, cleanups, is_marked, is_skipped } }
   listing = by_slot(children)
@@ -183,7 +196,17 @@ pub fn Effects.finish(
   claim if (old self).is_forest() { @is_forest() }
 
   // It's the old cleanups that are handed back, and the new ones that are kept.
-  claim @is_live(node) and identical(@owed(node), ending.cleanups)
+  claim @is_live(node) and @has_output(old self, node, ending)
+
+  // A skipped run reports nothing, and any other reports all of its commands.
+  claim if ending.is_skipped { identical(report, old report) }
+  claim if not ending.is_skipped and ending.error is none {
+    report.requested.size == old report.requested.size + ending.commands.size
+      and every at, command in ending.commands {
+        report.requested[old report.requested.size + at] is :command(reported)
+          and identical(reported, command)
+      }
+  }
 
   edit entry = @entry(node)
   entry.marked_commands = if ending.is_marked { ending.commands } else { none }
@@ -208,9 +231,7 @@ pub fn Effects.stop_unlisted(
   }
 
   claim if (old self).is_forest() {
-    @is_forest()
-      and @keeps_place(old self, parent)
-      and identical(@owed(parent), (old self).owed(parent))
+    @is_forest() and @keeps_place(old self, parent) and @keeps_output(old self, parent)
   }
 
   claim if (old self).is_forest() {
@@ -312,11 +333,18 @@ fn Effects.is_unchanged(self, node: Source, reaction: Reaction<Command, Effect>)
 
 // Whether each of the cleanups can be paired with an equal one of those that are owed.
 fn are_among<Command: Owned + Copy + Equal>(cleanups: [Command], owed: [Command]) -> Bool {
+  claim result == has_each(owed, cleanups)
+
   if cleanups == owed { return true }
 
   // Going backward keeps this quick for two long lists that are nearly the same.
   var unpaired = copy owed
-  for cleanup in reverse cleanups {
+  for at, cleanup in reverse cleanups {
+    invariant every paired in cleanups[at..] { paired == paired }
+    invariant every other: Command {
+      times_equal(unpaired, other) + times_equal(cleanups[at..], other) == times_equal(owed, other)
+    }
+
     _ = unpaired.remove(unpaired.find_last_where(each => each == cleanup) else return false)
   }
 
@@ -367,7 +395,7 @@ pub spec fn Effects.has_added(
 ) -> Bool {
   @live.get(node) is some(entry)
     and identical(entry.tag, tag)
-    and entry.cleanups.size == 0
+    and @has_no_output(node)
     and entry.parent is none
     and every other: Source {
       other == node or identical(@live.get(other), before.live.get(other))
@@ -378,6 +406,36 @@ pub spec fn Effects.owed(self, node: Source) -> [Command] {
   if @live.get(node) is some(entry) { entry.cleanups } else { [] }
 }
 
+pub spec fn Effects.marked_commands(self, node: Source) -> List<Command>? {
+  (try @live.get(node)).marked_commands
+}
+
+// The effect owes nothing, and its next run can't be skipped.
+pub spec fn Effects.has_no_output(self, node: Source) -> Bool {
+  @owed(node).size == 0 and @marked_commands(node) is none
+}
+
+// The effect owes the run's cleanups, or just what it did before if the run was skipped. Its next
+// run is compared with this one's commands if this one was marked, and otherwise can't be skipped.
+pub spec fn Effects.has_output(
+  self,
+  before: Effects<Effect, Command>,
+  node: Source,
+  ending: Ending<Effect, Command>,
+) -> Bool {
+  identical(@owed(node), if ending.is_skipped { before.owed(node) } else { ending.cleanups[..] })
+    and if @marked_commands(node) is some(commands) {
+      ending.is_marked and identical(commands, ending.commands)
+    } else {
+      not ending.is_marked
+    }
+}
+
+pub spec fn Effects.keeps_output(self, before: Effects<Effect, Command>, node: Source) -> Bool {
+  identical(@owed(node), before.owed(node))
+    and identical(@marked_commands(node), before.marked_commands(node))
+}
+
 pub spec fn Effects.times_owed(self, cleanup: Command) -> Int {
   @live.values().sum(entry => copies(entry.cleanups, cleanup))
 }
@@ -386,5 +444,16 @@ pub spec fn times_promised<Effect: Owned, Command: Owned>(
   ending: Ending<Effect, Command>?,
   cleanup: Command,
 ) -> Int {
-  if ending is some(ended) { copies(ended.cleanups, cleanup) } else { 0 }
+  if ending is some(ended) and not ended.is_skipped { copies(ended.cleanups, cleanup) } else { 0 }
+}
+
+// Each of the cleanups is owed at least as often as it's listed. One that holds a NaN never is.
+spec fn has_each<Command: Owned + Equal>(owed: [Command], cleanups: [Command]) -> Bool {
+  every cleanup in cleanups {
+    cleanup == cleanup and times_equal(cleanups, cleanup) <= times_equal(owed, cleanup)
+  }
+}
+
+spec fn times_equal<Command: Owned + Equal>(commands: [Command], command: Command) -> Int {
+  commands.count(each => each == command)
 }

@@ -63,9 +63,14 @@ pub spec fn Effects.has_children(self, parent: Source, listing: Listing<Effect>)
   }
 }
 
-// The effect owes just the cleanups that the run gave, and has just the children that it listed.
-pub spec fn Effects.has_ended(self, node: Source, ending: Ending<Effect, Command>) -> Bool {
-  identical(@owed(node), ending.cleanups) and @has_children(node, ending.children)
+// The effect has the run's output, and just the children that it listed, even if it was skipped.
+pub spec fn Effects.has_ended(
+  self,
+  before: Effects<Effect, Command>,
+  node: Source,
+  ending: Ending<Effect, Command>,
+) -> Bool {
+  @has_output(before, node, ending) and @has_children(node, ending.children)
 }
 
 // The same if the effect ran, and otherwise it's as it was.
@@ -75,7 +80,7 @@ pub spec fn Effects.reflects(
   node: Source,
   ending: Ending<Effect, Command>?,
 ) -> Bool {
-  if ending is some(ended) { @has_ended(node, ended) } else { @keeps(before, node) }
+  if ending is some(ended) { @has_ended(before, node, ended) } else { @keeps(before, node) }
 }
 
 // A slot that was empty has a child with the tag that's listed for it. Any other is as it was.

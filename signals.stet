@@ -296,7 +296,8 @@ pub fn Graph.flush(edit self) -> List<Action<Effect, Command>> {
   // No value comes or goes, no signal changes, and no value is computed twice.
   claim if @reader.is_intact { @reader.nodes.is_flushed_from(old @reader.nodes) }
 
-  // Each cleanup that was owed, or that a run has just given, is either returned or still owed.
+  // Each cleanup that was owed, or that a run has just given and wasn't skipped, is either returned
+  // or still owed.
   claim every cleanup: Command {
     times_handed_back(result, cleanup) + @effects.times_owed(cleanup)
       == (old @effects).times_owed(cleanup)
@@ -305,8 +306,9 @@ pub fn Graph.flush(edit self) -> List<Action<Effect, Command>> {
         )
   }
 
-  // An effect that ran hasn't been stopped. It owes just what that run gave, and has just the
-  // children that it listed. Any other is as it was, unless it has stopped.
+  // An effect that ran hasn't been stopped. It owes just what that run gave, or what it did before
+  // if the run was skipped, and has just the children that it listed. Any other is as it was,
+  // unless it has stopped.
   claim if @reader.is_intact {
     every Reader<Value, Formula>.run_effect<Effect, Command>(_, node, _) returned ending {
       @effects.is_live(node) and @effects.reflects(old @effects, node, ending)
@@ -351,7 +353,7 @@ pub fn Graph.flush(edit self) -> List<Action<Effect, Command>> {
       every other: Source {
         if @effects.is_live(other) {
           if batch.is_waiting(other) and not (old @reader.nodes).has(other) {
-            @reader.nodes.is_new(other)
+            @reader.nodes.is_new(other) and @effects.has_no_output(other)
           } else if batch.is_waiting(other) or (old @reader.nodes).is_fresh(other) {
             @effects.keeps(old @effects, other)
           } else {
@@ -391,6 +393,7 @@ pub fn Graph.flush(edit self) -> List<Action<Effect, Command>> {
     }
 
     prove if @reader.is_intact { waiting.is_new(node) or @effects.keeps(old @effects, node) }
+    prove if @reader.is_intact { @effects.keeps_output(old @effects, node) }
     ending = @reader.run_effect(
       node,
       (edit reads) => @effects.judge(node, @react.call(@effects.tag(node), edit reads)),
@@ -456,7 +459,7 @@ pub fn Graph.dispose(edit self, scope: Scope) -> List<Command> {
       @reader.nodes.keeps_kind(old @reader.nodes, node)
         and @reader.nodes.keeps_value(old @reader.nodes, node)
         and @effects.is_live(node) == (old @effects).is_live(node)
-        and identical(@effects.owed(node), (old @effects).owed(node))
+        and @effects.keeps_output(old @effects, node)
     }
   }
 
