@@ -340,7 +340,6 @@ fn are_among<Command: Owned + Copy + Equal>(cleanups: [Command], owed: [Command]
   // Going backward keeps this quick for two long lists that are nearly the same.
   var unpaired = copy owed
   for at, cleanup in reverse cleanups {
-    invariant every paired in cleanups[at..] { paired == paired }
     invariant every other: Command {
       times_equal(unpaired, other) + times_equal(cleanups[at..], other) == times_equal(owed, other)
     }
