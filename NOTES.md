@@ -1,7 +1,7 @@
 # Notes
 
 ## Open questions
-- Should a marked run be skipped if its commands are unchanged, but it gives a cleanup that its effect doesn't already owe? Say it gives "show online" both times, first with the cleanup "close session 1" and then with "close session 2". The ticket would skip it, and one of the two would never be handed back. The ticket doesn't name rule 6, so that rule wins, and such a run isn't skipped. If a skipped run's cleanups may simply be dropped, remove the call of `are_among` in effects.stet, and reword rule 6.
+- Should a marked run be skipped if its commands are unchanged, but it gives a cleanup that its effect doesn't already owe? Say it gives "show online" both times, first with the cleanup "close session 1" and then with "close session 2". The ticket would skip it, and one of the two would never be handed back. The ticket doesn't name rule 6, so that rule wins, and such a run isn't skipped. If a skipped run's cleanups may simply be dropped, remove the call of `are_among` in effects.stet, and reword `judge`'s claims and rule 6.
 
 ## Rules that must always hold
 1. A value that I read is the one that I'd get by working everything out again from the signals, except that a difference which `==` ignores may be dropped along the way.
@@ -30,7 +30,6 @@
 - An effect that fails gives no commands, but its earlier cleanups are still handed back.
 - A NaN isn't equal to itself, so writing one always counts as a change. Leaving one alone doesn't.
 - A child whose tag holds a NaN starts afresh whenever its parent runs.
-- A marked run whose cleanups hold a NaN is never skipped, since no cleanup that's owed equals that one.
 - A run at level 1,000 that lists a repeated tag fails with `:too_deep`.
 - A `:cycle` that a formula passes on from a graph of its own is in that graph, so the outer one's `find_cycle` lists nothing.
 - A run that's postponed doesn't count in `run_count`. Effects are never postponed.

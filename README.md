@@ -136,12 +136,61 @@ fn main() {
 - **Endless nesting.** A run fails with `:inside_itself` if it lists a child whose tag equals its own, or that of an effect above it. It fails with `:too_deep` if it lists any child at level 1,000, where an effect that you add is at level 1. So give a folder the same tag wherever it appears, with no path, depth or NaN in it. Otherwise only the level stops it, and a folder that's inside itself twice will run a flush out of memory first.
 - **Cost.** Updating a child takes no longer for its having more siblings, and matching takes time in proportion to the two lists. A new child's tag is also compared with that of each effect above it. A stopped child leaves nothing behind, though the graph keeps room for as many nodes as it has had at once.
 
+## Skipping what hasn't changed
+
+A row that shows a rounded price runs at every tick, and mostly gives the same text. Mark its runs with `skip_if_unchanged`, and it stays on the screen until the text changes.
+
+```stet
+import you/signals { Graph, Reaction, Reader, Signal }
+
+data Row { name: Text, cents: Signal }
+type Prices = Graph<Int, (), Row, Text>
+
+fn evaluate(_formula: (), edit _reader: Reader<Int, ()>) -> Int { panic("nothing is derived") }
+
+fn react(row: Row, edit reader: Reader<Int, ()>) -> Reaction<Text> {
+  Reaction {
+    commands: ["show {row.name} {reader.get(row.cents) / 100}"],
+    cleanups: ["erase {row.name}"],
+    skip_if_unchanged: true,
+  }
+}
+
+fn end_batch(edit graph: Prices) {
+  for action in graph.flush() {
+    match action {
+      :cleanup(command) | :command(command) => Console.print(command)
+      :failed(_, error) => Log.line("an effect failed: {error}")
+    }
+  }
+}
+
+fn main() {
+  var graph = Prices.new(evaluate, react)
+  page = graph.scope()
+  cents = graph.signal(page, 420)
+  graph.effect(page, Row { name: "tea", cents })
+  end_batch(edit graph)  // Prints "show tea 4".
+
+  graph.set(cents, 450)
+  end_batch(edit graph)  // Prints nothing: the row runs, but it's skipped.
+
+  for cleanup in graph.dispose(page) { Console.print(cleanup) }  // Prints "erase tea".
+}
+```
+
+- **A marked run is skipped** if its effect's previous run was marked too, and gave equal commands in the same order. The flush then returns no cleanups and no commands for that effect. A run is unmarked unless you say so, since a bell should ring at every change.
+- **These are never skipped:** an effect's first run, even in a child that starts afresh, a failed run, the one after it, and a run whose commands or cleanups hold a NaN.
+- **No cleanup is lost.** A skipped effect still owes the cleanups of its last run that wasn't skipped, until another isn't or it stops. So a run also isn't skipped if it gives a cleanup that isn't owed already, or gives it more times than it's owed. If a row still flickers, see whether its cleanup holds something that changes, such as the exact price.
+- **It's still a run.** The effect keeps its age and depends on what this run read, and the children that it lists are matched as usual.
+- **Cost.** A marked effect keeps a copy of its commands, and each run compares its own with those, so keep large values out of them. If the commands are equal, the cleanups are compared too. When thousands of one effect's cleanups are reordered or left out at once, that can take time in proportion to the square of their number.
+
 ## The calls
 
 | On a `Graph` | What it does |
 |-|-|
 | `new(evaluate, react)` | Takes two named functions. They can have stored arguments, as in `evaluate(_, _, rates)`, and can't use ports. |
-| `with_children(evaluate, react)` | The same, for a `react` that may list children. With either, effects' tags have to support `==`. |
+| `with_children(evaluate, react)` | The same, for a `react` that may list children. With either, effects' tags and commands have to support `==`. |
 | `scope()`, `child_scope(parent)` | Opens a scope. `is_open(scope)` says whether it still is. |
 | `signal(scope, value)` | Returns a `Signal`. Its `.source` is a handle that can only read. |
 | `derived(scope, formula)` | Returns a `Source`, and computes nothing yet. |
@@ -153,7 +202,7 @@ fn main() {
 | `find_cycle(source)` | Lists the values in the cycle that made a read fail. |
 | `run_count(source)` | Says how many times a derived value has been computed. |
 
-- **Order.** A flush returns the old cleanups of the effects that ran or stopped, newest effect first, and then the commands and failures, oldest effect first. `dispose` also goes newest first. Each effect's own list keeps its order.
+- **Order.** A flush returns the old cleanups of the effects that ran or stopped, newest effect first, and then the commands and failures, oldest effect first. It leaves out the runs that are skipped. `dispose` also goes newest first. Each effect's own list keeps its order.
 - **Carry out the whole list, in order.** If a command leads you to dispose of a scope, carry out those cleanups after the rest of the list, which may still hold the commands that they undo. Writes that you make along the way belong to the next batch.
 - **Dispose of your scopes before you drop a graph,** or their cleanups are dropped with it.
 - **A change is judged by `==`.** Whenever a value counts as unchanged, the older of the two equal values stands, and `get`, every formula and every effect see that one. So a difference that `==` ignores may be dropped, such as the sign of -0.0, or the order of a Map or a Set. If the order matters, use a List.
@@ -194,7 +243,8 @@ These hold after any sequence of calls, with any handles, and whatever your form
 - **Batches.** A flush changes no signal, and runs each effect at most once. When it ends, every live effect has read just the values that are there now, so none has seen part of a batch or missed a change.
 - **No needless work.** Only `get`, `find_cycle` and `flush` run a formula or an effect. A formula runs only if it never has, or something that it read has another version now. An effect runs only if it never has, or something that it read has been disposed or isn't equal to what it saw. Reading a value that's up to date changes nothing, and no call finishes computing a value twice.
 - **Scopes.** Every signal, derived value and effect that you add belongs to exactly one open scope, the one that you gave. `dispose` closes exactly the scope and those inside it, and removes all that they own, every child below that, and nothing else. A flush never runs a disposed effect.
-- **Cleanups.** Each cleanup that an effect gave is either handed back once or still owed, and only `flush` and `dispose` change what's owed. An effect owes just what its last run gave, and one that has stopped owes nothing.
+- **Cleanups.** Each cleanup from a run that wasn't skipped is either handed back once or still owed, and only `flush` and `dispose` change what's owed. An effect owes just what the last such run gave, and one that has stopped owes nothing.
+- **Skipping.** A run is skipped just when it's marked and doesn't fail, its effect's previous run was marked too, didn't fail and gave equal commands in the same order, and each of its cleanups is owed at least as often as it gives it. So commands that differ are never skipped, nor is an unmarked run, and a skipped run has no cleanup without an equal one that's owed.
 - **Children.** Every child has a live parent, which is older. A flush never both runs an effect and stops it, and never stops one that you added. When it ends, an effect that ran has one live child with an equal tag for each that it listed, and no others. Any other live effect has the children that it had, and every new child has run.
 
 ### Where the proofs stop
@@ -202,21 +252,21 @@ These hold after any sequence of calls, with any handles, and whatever your form
 - They're about calls that return. They don't rule out a panic, or a call that never ends.
 - They're checked for the types that the demo, the benchmarks and test/memory.stet use, which have floats among their values and tags.
 - The prover can't see into your functions, so the proofs suppose that those do nothing to their `Reader` but call `get`. The compiler allows nothing else, which test/only_get.sh tests.
-- The few lines that call your functions are only tested: that they pass the right tag, and lose nothing that a function read or returned.
+- The few lines that call your functions are only tested: that they pass the right tag, have each run judged for skipping and nesting, and lose nothing that a function read or returned.
 - They say little about a read that fails. It gives the failure that the graph has on record for that value, but that a `:cycle` is a real one is only tested. The same goes for a `:cycle` that an effect reads.
 
 ## What's only tested
 
 - That cycles are reported just when there are some, and what `find_cycle` lists.
 - That a formula runs only when the read or the effect at hand needs it, even in a branch that's no longer taken, and that a NaN which nobody wrote to isn't a change.
-- That a flush's list has every command and failure, and the order of that list and of `dispose`'s.
+- That a flush's list has every command and failure but none of a skipped run's commands, and the order of that list and of `dispose`'s.
 - That children are matched by key as described, that a kept one keeps its age, and that a run fails for its nesting just when the rule says so.
 - That the live children are those that a new graph would have. tests/folders.tests compares the two after random batches.
-- What children cost. test/long_lists.sh times lists of 100,000 rows, and checks the peak memory as a million rows come and go.
+- What children and skipping cost. test/long_lists.sh times lists of 100,000 rows, marked and unmarked, and checks the peak memory as a million rows come and go.
 - That chains can be any depth, even in a graph inside another, and the bound on a formula's calls. reader.tests has formulas count their own calls, and test/large.sh runs graphs of a million nodes.
 - That a value is compared no more often for having more readers.
 - That the graph holds three versions at most. A reader's record has no place for a value, tests/memory.tests runs random steps with too little memory for a fourth version of each, and test/memory.stet checks the peak of two large graphs.
 - That a value takes back an older version just when the rule for changing back says so.
 - That no call panics or hangs, even with another graph's handles.
 
-tests/model.tests runs random programs beside a model that works every answer out from the signals, with and without children and another graph's handles, and compares every value, command, cleanup and count of runs. tests/equal_values.tests runs formulas that can tell equal values apart, and checks each value, cycle and effect against what `get` shows. test/readme.sh runs this page's examples.
+tests/model.tests runs random programs beside a model that works every answer out from the signals, with and without children, marks and another graph's handles, and compares every value, command, cleanup and count of runs. tests/equal_values.tests runs formulas that can tell equal values apart, and checks each value, cycle and effect against what `get` shows. test/readme.sh runs this page's examples.
