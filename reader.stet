@@ -163,7 +163,7 @@ internal fn Reader.run_effect<Value, Formula, Effect: Owned, Command: Owned>(
 
   claim Reader.call_effect.calls.size == Int(result is not none)
 
-  // The effect is only skipped if it has run before, and would read just what it did then.
+  // The effect is only left alone if it has run before, and would read just what it did then.
   claim if @is_intact and was_ready and result is none {
     @nodes.keeps_run(old @nodes, node) and @nodes.run_count(node) > 0
   }
