@@ -235,31 +235,33 @@ A flush lets go of the older versions of each value that's up to date. So to fre
 
 ## What's proved
 
-These hold after any sequence of calls, with any handles, and whatever your formulas and effects read.
+These hold after any sequence of calls, with any handles, and whatever your formulas and effects read. "Equal" always means by `==`, for commands and tags as well as values. So two that differ only in the order of a Map or a Set, or in the sign of a zero, count as the same.
 
 - **Reads.** A value that `get` returns is equal to the one that you'd get by working everything out again from the signals. That rests on a formula giving the same result when it reads equal values. What `reader.get` returns is up to date too, and is recorded as a dependency. A read changes no signal.
-- **One value for all.** What `get` returns is the very value, and not just an equal one, that was given to each formula or effect that read it and is up to date.
+- **One value for all.** If a formula or an effect read a value and is up to date, it saw the very one that `get` returns, and not just an equal one.
 - **Writes.** `set` leaves its signal with the value that you gave or an equal one, and `set_all` does so with the last value listed for each signal. They write nothing else. They fail exactly when a handle isn't a live signal, and then change nothing.
 - **Batches.** A flush changes no signal, and runs each effect at most once. When it ends, every live effect has read just the values that are there now, so none has seen part of a batch or missed a change.
-- **No needless work.** Only `get`, `find_cycle` and `flush` run a formula or an effect. A formula runs only if it never has, or something that it read has another version now. An effect runs only if it never has, or something that it read has been disposed or isn't equal to what it saw. Reading a value that's up to date changes nothing, and no call finishes computing a value twice.
+- **No needless work.** Only `get`, `find_cycle` and `flush` run a formula or an effect. A formula runs only if it never has, or something that it read has another version now (see "Changing back"). That an equal value keeps its version, and so recomputes nothing, is only tested. An effect runs only if it never has, or something that it read has been disposed or isn't equal to what it saw. Reading a value that's up to date changes nothing, and no call finishes computing a value twice.
 - **Scopes.** Every signal, derived value and effect that you add belongs to exactly one open scope, the one that you gave. `dispose` closes exactly the scope and those inside it, and removes all that they own, every child below that, and nothing else. A flush never runs a disposed effect.
-- **Cleanups.** Each cleanup from a run that wasn't skipped is either handed back once or still owed, and only `flush` and `dispose` change what's owed. An effect owes just what the last such run gave, and one that has stopped owes nothing.
-- **Skipping.** A run is skipped just when it's marked and doesn't fail, its effect's previous run was marked too, didn't fail and gave equal commands in the same order, and each of its cleanups is owed at least as often as it gives it. So commands that differ are never skipped, nor is an unmarked run, and a skipped run has no cleanup without an equal one that's owed.
+- **Cleanups.** Each cleanup from a run that wasn't skipped is either handed back once or still owed, and only `flush` and `dispose` change what's owed. An effect owes just the cleanups of its last run that wasn't skipped, and one that has stopped owes nothing.
+- **Skipping.** A run is skipped just when all of these hold: it and its effect's previous run were both marked, neither failed, they gave equal commands in the same order, and the effect already owes each of this run's cleanups, as many times as the run gives it. So unequal commands are never skipped, nor is an unmarked run, and skipping loses no cleanup.
 - **Children.** Every child has a live parent, which is older. A flush never both runs an effect and stops it, and never stops one that you added. When it ends, an effect that ran has one live child with an equal tag for each that it listed, and no others. Any other live effect has the children that it had, and every new child has run.
 
 ### Where the proofs stop
 
-- They're about calls that return. They don't rule out a panic, or a call that never ends.
-- They're checked for the types that the demo, the benchmarks and test/memory.stet use, which have floats among their values and tags.
+- They're about calls that return. They don't rule out a panic, or a call that's slow or never ends.
+- They say which effects run and which runs are skipped. That the list from `flush` then has the right commands and failures is only tested, and so is the order of that list and of `dispose`'s.
+- They're checked for the types that the demo, the benchmarks and test/memory.stet use, which have floats among their values, tags and commands. None of those types has its own `equals`. If yours allows a tolerance, a marked effect can be skipped at every small step, however far the steps add up.
 - The prover can't see into your functions, so the proofs suppose that those do nothing to their `Reader` but call `get`. The compiler allows nothing else, which test/only_get.sh tests.
-- The few lines that call your functions are only tested: that they pass the right tag, have each run judged for skipping and nesting, and lose nothing that a function read or returned.
+- The few lines that call your functions are only tested: that they pass the right tag, apply the rules for skipping and nesting to each run, count a failure that your function didn't catch as a failed run, and lose nothing that it read or returned.
 - They say little about a read that fails. It gives the failure that the graph has on record for that value, but that a `:cycle` is a real one is only tested. The same goes for a `:cycle` that an effect reads.
 
 ## What's only tested
 
+Besides the gaps above:
+
 - That cycles are reported just when there are some, and what `find_cycle` lists.
 - That a formula runs only when the read or the effect at hand needs it, even in a branch that's no longer taken, and that a NaN which nobody wrote to isn't a change.
-- That a flush's list has every command and failure but none of a skipped run's commands, and the order of that list and of `dispose`'s.
 - That children are matched by key as described, that a kept one keeps its age, and that a run fails for its nesting just when the rule says so.
 - That the live children are those that a new graph would have. tests/folders.tests compares the two after random batches.
 - What children and skipping cost. test/long_lists.sh times lists of 100,000 rows, marked and unmarked, and checks the peak memory as a million rows come and go.
