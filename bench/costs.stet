@@ -1,0 +1,127 @@
+// Runs one large case, and checks its answers, its time and the peak memory. A peak never falls, so
+// each case has a process of its own.
+import signals { Graph, Reaction, ReadError, Reader, Scope, Signal, Source }
+import unix { Process }
+
+type Value = number(Int) | prices(Frozen<List<Int>>)
+type Formula = thousands(Signal) | total(Signal, Signal, Source)
+type Effect = show(Source) | by_turns(Signal, Signal)
+
+fn number(value: Value) -> Int {
+  :number(found) = value else panic("the value is a number")
+  found
+}
+
+fn or_zero(signal: Signal, edit reader: Reader<Value, Formula>) -> Int {
+  number(reader.get(signal)) catch ReadError.disposed(_) { 0 }
+}
+
+// allow(may-not-terminate): the graph limits how deeply formulas nest.
+fn evaluate(formula: Formula, edit reader: Reader<Value, Formula>) -> Value {
+  match formula {
+    :thousands(tick) => :number(number(reader.get(tick)) / 1000)
+    :total(list, discount, extra) => {
+      :prices(prices) = reader.get(list) else panic("the list holds prices")
+      total = prices.sum(price => price - or_zero(discount, edit reader))
+      :number(total + number(reader.get(extra)))
+    }
+  }
+}
+
+fn react(effect: Effect, edit reader: Reader<Value, Formula>) -> Reaction<Text, Effect> {
+  match effect {
+    :show(source) => Reaction { commands: ["{number(reader.get(source))}"] }
+    :by_turns(first, second) => {
+      var sum = 0
+      for _ in 0..100_000 {
+        sum += or_zero(first, edit reader) + or_zero(second, edit reader)
+      }
+
+      Reaction { commands: ["{sum}"] }
+    }
+  }
+}
+
+type Shop { graph: Graph<Value, Formula, Effect, Text>, scope: Scope }
+
+fn Shop.new() -> Shop {
+  var graph = Graph<Value, Formula, Effect, Text>.with_children(evaluate, react)
+  scope = graph.scope()
+  Shop { graph, scope }
+}
+
+fn Shop.flush(edit self) -> List<Text> {
+  @graph.flush().map(action => match action {
+    :cleanup(command) | :command(command) => command
+    :failed(_, error) => "failed: {error}"
+  })
+}
+
+fn Shop.change(edit self, signal: Signal, value: Int) -> List<Text> {
+  @graph.set(signal, :number(value))
+  @flush()
+}
+
+// Returns the scope's cleanups, and then what the flush gives.
+fn Shop.dispose(edit self, scope: Scope) -> List<Text> { @graph.dispose(scope) + @flush() }
+
+fn check_gives(given: [Text], expected: [Text]) {
+  if given != expected {
+    panic("gave {given.size} actions, starting with {given.first_items(3)}")
+  }
+}
+
+fn check_time<E>(limit: Duration, work: fn() fails E) fails E {
+  start = Clock.monotonic()
+  work()
+  taken = Clock.monotonic() - start
+  Console.print("took {taken}")
+  if taken >= limit { panic("that was too slow") }
+}
+
+fn check_peak(max_megabytes: Int) {
+  :ok(_, _, peak) = Process.resource_usage() else panic("a process can read its own usage")
+  Console.print("peaked at {peak / 1_000_000} MB")
+  if peak >= max_megabytes * 1_000_000 { panic("that was too much memory") }
+}
+
+fn totals_read_a_disposed_discount() {
+  var shop = Shop.new()
+  offer = shop.graph.scope()
+  prices = shop.graph.signal(shop.scope, :prices(Frozen.of(List.filled(100_000, 10))))
+  discount = shop.graph.signal(offer, :number(1))
+  tick = shop.graph.signal(shop.scope, :number(0))
+  extra = shop.graph.derived(shop.scope, :thousands(tick))
+  for _ in 0..500 {
+    total = shop.graph.derived(shop.scope, :total(prices, discount, extra))
+    shop.graph.effect(shop.scope, :show(total))
+  }
+
+  check_gives(shop.flush(), List.filled(500, "900000"))
+  check_gives(shop.dispose(offer), List.filled(500, "1000000"))
+  for time in [1, 2] {
+    check_time(50ms, () => check_gives(shop.change(tick, time), []))
+  }
+
+  check_gives(shop.change(tick, 1000), List.filled(500, "1000001"))
+  check_peak(50)
+}
+
+fn effects_read_disposed_signals_by_turns() {
+  var shop = Shop.new()
+  inputs = shop.graph.scope()
+  first = shop.graph.signal(inputs, :number(1))
+  second = shop.graph.signal(inputs, :number(2))
+  for _ in 0..200 { shop.graph.effect(shop.scope, :by_turns(first, second)) }
+  check_gives(shop.flush(), List.filled(200, "300000"))
+  check_gives(shop.dispose(inputs), List.filled(200, "0"))
+  check_peak(50)
+}
+
+fn main() {
+  match Env.args() {
+    ["totals"] => totals_read_a_disposed_discount()
+    ["by_turns"] => effects_read_disposed_signals_by_turns()
+    else => panic("name one of the cases in test/costs.sh")
+  }
+}
