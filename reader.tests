@@ -13,6 +13,54 @@ test "a source that's read in a loop is recorded once" {
   expect reader.nodes.reads(total).map(earlier => earlier.source) == [a, b]
 }
 
+fn count_live(terms: List<Source>, edit reader: Reader<Int, List<Source>>) -> Int {
+  terms.sum(term => min(reader.get(term), 1) catch ReadError.disposed(_) { 0 })
+}
+
+// A derived value reads any of the earlier handles, in any order and any number of times.
+type Handle = signal | derived | disposed | effect | unknown
+type Handles = List<Handle> where it.size <= 40
+
+test "a run records each handle once, whatever it reads in between" (
+  handles: Handles,
+  max_nesting: LowNesting,
+) {
+  var reader = Reader<Int, List<Source>>.new(count_live, max_nesting)
+  first = reader.nodes.add_signal(0)
+  var sources: List<Source> = [first], formulas = Map<Source, List<Source>>()
+  for at, handle in handles + [Handle.derived] {
+    terms = List.filled_by(Sim.below(3 * sources.size), _ => sim.one_of(sources))
+    source = match handle {
+      :signal | :disposed => reader.nodes.add_signal(1)
+      :derived => reader.nodes.add_derived(terms)
+      :effect => reader.nodes.add_effect()
+      :unknown => Source { number: u64(1000 + at) }
+    }
+
+    if handle is :disposed { reader.nodes.remove(source) }
+    if handle is :derived or handle is :effect { formulas[source] = terms }
+    sources.push(source)
+  }
+
+  for value in [1, 0] {
+    for node in formulas.keys().reversed() {
+      if reader.nodes.is_value(node) {
+        _ = reader.get_untracked(node)
+      } else {
+        _ = reader.run_effect(node, (edit reads) => {
+          Ending<(), Int> { commands: [count_live(formulas[node], edit reads)] }
+        })
+      }
+    }
+
+    for node, terms in formulas {
+      expect reader.nodes.reads(node).map(earlier => earlier.source) == Set.of(terms).keys()
+    }
+
+    reader.nodes.write(first, value)
+  }
+}
+
 // A formula that counts its own calls, since `run_count` leaves out those that were postponed. It
 // keeps the count in a signal that nothing reads, which only a test of this module can do.
 data Counted { terms: List<Source>, calls: Source }
