@@ -6,6 +6,7 @@ part soundness, from_scratch
 import idmap { Id, IdMap }
 import ./handles { Source }
 import ./outcomes { Outcome, ReadError, Stamp, Versioned, is_alike, is_equal, is_same, stamp_of }
+import ./read_log { Mark, Read, ReadLog }
 
 // Room for so few isn't worth giving back.
 const spare_observers = 8
@@ -15,9 +16,6 @@ type Role<Formula: Owned> = signal | derived(Frozen<Formula>) | effect
 // A stale node may be out of date. Comparing what it read with what's there now tells whether it
 // is. A signal is stale from a write until it's next read. A busy node is being brought up to date.
 type Colour = fresh | stale | busy
-
-// This can't hold a value, so however long ago a read was, it keeps no version alive.
-pub data Read { source: Source, seen: Stamp }
 
 type Node<Value: Owned, Formula: Owned> {
   role: Role<Formula>,
@@ -41,14 +39,13 @@ type Node<Value: Owned, Formula: Owned> {
   // How many observers have left since the set last gave back its spare room.
   departures: Size = 0,
   run_count: Size = 0,
-
-  // Where this node was last put in some run's list of reads.
-  read_position: Size = 0,
+  read_mark: Mark = 0,
 }
 
 pub type Nodes<Value: Owned + Copy + Equal, Formula: Owned> {
   all: IdMap<Node<Value, Formula>>,
   last_version: Size,
+  reads_logged: Size,
   versions: ProofOnly<List<Frozen<Value>>>,  // The value of each version, from 1.
   due: Set<Source>,                          // The effects that are stale.
 
@@ -75,6 +72,7 @@ pub fn Nodes.new() -> Nodes<Value, Formula> {
   Nodes {
     all: IdMap.new(),
     last_version: 0,
+    reads_logged: 1,  // So no read has the mark that a new node does.
     versions: proof_only([]),
     due: Set(),
     superseded: [],
@@ -285,26 +283,23 @@ pub fn Nodes.versioned(edit self, take value: Value) -> Outcome<Value> {
   :value(Versioned { version: @last_version, shared })
 }
 
-// Adds a read to a run's list, unless it's a repeat. A repeat gets through if a nested run has read
-// the same source in between, which does no harm.
-pub fn Nodes.note_read(edit self, edit reads: List<Read>, source: Source) {
+// Adds a read to a run's log, unless it's a repeat.
+pub fn Nodes.note_read(edit self, edit log: ReadLog, source: Source) {
   claim @differs_only_at(old self, none)
   claim if (old self).is_consistent() { @is_consistent() }
-  claim any earlier in reads { earlier.source == source }
-  claim (old reads).size <= reads.size and every at, earlier in reads {
-    if at < (old reads).size {
-      identical(earlier, (old reads)[at])
+  claim any earlier in log.reads { earlier.source == source }
+  claim (old log.reads).size <= log.reads.size and every at, earlier in log.reads {
+    if at < (old log.reads).size {
+      identical(earlier, (old log.reads)[at])
     } else {
       earlier.source == source and @would_find(earlier)
     }
   }
 
-  if @has(source) {
-    if reads.get(@at(source).read_position)?.source == source { return }
-    @at(source).read_position = reads.size
-  }
-
-  reads.push(Read { source, seen: stamp_of(@observe(source)) })
+  if log.has(source, @all.get(Id.from_number(source.number))?.read_mark) { return }
+  mark = log.add(Read { source, seen: stamp_of(@observe(source)) }, @reads_logged)
+  @reads_logged += 1
+  if @has(source) { @at(source).read_mark = mark }
 }
 
 pub fn Nodes.record_run(edit self, node: Source, take reads: List<Read>) {

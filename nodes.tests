@@ -3,9 +3,9 @@ test "nothing is kept for a disposed value once nothing reads it" {
   gone = nodes.add_signal(1)
   nodes.remove(gone)
   node = nodes.add_derived(())
-  var reads = List<Read>()
-  nodes.note_read(edit reads, gone)
-  nodes.record_run(node, reads)
+  var log = ReadLog.new()
+  nodes.note_read(edit log, gone)
+  nodes.record_run(node, log.into_reads())
   nodes.settle(node)
   expect nodes.awaited.size == 1
 
@@ -43,9 +43,9 @@ test "an effect comes and goes without disturbing what read its handle" {
   node = nodes.add_derived(())
   _ = other.add_signal(0)
   stranger = other.add_signal(0)
-  var reads = List<Read>()
-  nodes.note_read(edit reads, stranger)
-  nodes.record_run(node, reads)
+  var log = ReadLog.new()
+  nodes.note_read(edit log, stranger)
+  nodes.record_run(node, log.into_reads())
   nodes.settle(node)
 
   expect nodes.add_effect() == stranger and not nodes.is_stale(node)

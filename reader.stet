@@ -13,8 +13,9 @@
 import ./actions { uncaught }
 import ./effects { Ending }
 import ./handles { Readable, Source }
-import ./nodes { Nodes, Read, has_cycle, other_version_is_unequal }
+import ./nodes { Nodes, has_cycle, other_version_is_unequal }
 import ./outcomes { Outcome, ReadError, is_equal, is_same, value_of }
+import ./read_log { Read, ReadLog }
 
 // How many formulas may be under way at once, each inside a read by the one before.
 pub type Nesting = Int where 1 <= it <= 200
@@ -49,7 +50,7 @@ type Frame { node: Source, checked: Size = 0, times_postponed: Size = 0 }
 
 // The innermost computation that's under way.
 type Run {
-  reads: List<Read> = [],
+  log: ReadLog = ReadLog.new(),
   nesting: Size = 0,          // The number of formulas that are under way, which is 0 in an effect.
   times_postponed: Size = 0,  // Before this run.
 
@@ -86,19 +87,19 @@ pub fn Reader.get(edit self, handle: any Readable) -> Value fails ReadError | Po
   claim if @is_intact and (old self).is_valid() {
     @is_postponed()
       or old @run.cycle is not none
-      or any earlier in @run.reads { earlier.source == handle.as_source() }
+      or any earlier in @run.log.reads { earlier.source == handle.as_source() }
   }
 
   claim if @is_intact and (old self).is_valid() {
-    (old @run.reads).size <= @run.reads.size
-      and every at, earlier in old @run.reads { identical(@run.reads[at], earlier) }
+    (old @run.log.reads).size <= @run.log.reads.size
+      and every at, earlier in old @run.log.reads { identical(@run.log.reads[at], earlier) }
   }
 
   if @run.cycle is some(earlier) { fail ReadError.cycle(earlier) }
   source = handle.as_source()
   if not @is_postponed() { @refresh(source) }
   if @is_postponed() { fail Postponed { source } }
-  @nodes.note_read(edit @run.reads, source)
+  @nodes.note_read(edit @run.log, source)
   seen = @nodes.observe(source)
   if seen is :circular and @run.nesting > 0 { @run.cycle = source }
   value_of(source, seen)
@@ -195,10 +196,10 @@ internal fn Reader.run_effect<Value, Formula, Effect: Owned, Command: Owned>(
     ending = @call_effect(react)
     spec ran = @nodes
     spec ended = @run
-    @nodes.record_run(node, replace(edit @run.reads, []))
+    @nodes.record_run(node, replace(edit @run.log, ReadLog.new()).into_reads())
 
     // What's kept is just what the effect read.
-    prove identical(@nodes.reads(node), ended.reads)
+    prove identical(@nodes.reads(node), ended.log.reads)
     prove if @is_intact and was_ready {
       every earlier: Read {
         if ran.still_finds(earlier) { @nodes.still_finds(earlier) }
@@ -393,10 +394,14 @@ fn Reader.recompute(edit self, frame: Frame) -> Bool {
 
   finished = outcome else panic("a formula failed with a Postponed that wasn't its reader's")
   spec ran = @nodes
-  @nodes.record_value(frame.node, run.reads, if run.cycle is none { finished } else { :circular })
+  @nodes.record_value(
+    frame.node,
+    run.log.into_reads(),
+    if run.cycle is none { finished } else { :circular },
+  )
 
   // What's kept is just what the formula read, which from_scratch.stet relies on.
-  prove identical(@nodes.reads(frame.node), ended.reads)
+  prove identical(@nodes.reads(frame.node), ended.log.reads)
 
   // The same goes for what it gave.
   prove if was_ready and @is_intact and outcome is some(given) {
@@ -437,7 +442,7 @@ fn Reader.call_formula(edit self, formula: Formula) -> Outcome<Value>? {
 
 // No formula or effect is under way.
 internal spec fn Reader.is_at_rest(self) -> Bool {
-  @is_valid() and @stack.size == 0 and @run.nesting == 0 and @run.reads.size == 0
+  @is_valid() and @stack.size == 0 and @run.nesting == 0 and @run.log.reads.size == 0
 }
 
 // All that a call of `get` can do to a Reader, and so all that any number of them can.
@@ -448,8 +453,8 @@ spec fn Reader.carries_on(self, before: Reader<Value, Formula>) -> Bool {
 
 spec fn Reader.is_valid(self) -> Bool {
   @nodes.is_consistent()
-    and @nodes.has_found(@run.reads)
-    and (@run.nesting == 0 or @run.cycle is not none or not has_cycle(@run.reads))
+    and @nodes.has_found(@run.log.reads)
+    and (@run.nesting == 0 or @run.cycle is not none or not has_cycle(@run.log.reads))
     and (@run.nesting > 0 or not @is_postponed())
     and (every frame in @stack {
       @nodes.is_value(frame.node)
