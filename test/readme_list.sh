@@ -61,5 +61,30 @@ test "a row that was listed twice stays when it's listed once" {
   expect page.change(tea.price, :number(5)) == "tea 5, tea 5"
   expect page.change(page.list, :rows([tea])) == "tea 5"
 }
+
+// With so few rows, a list often repeats one, or has two with the same name.
+type Few = Int where 0 <= it <= 3
+type Step = list(List<Few>) | price(Few, Few) | update
+
+test "the screen has just the listed rows, in order, each with its own price" (steps: List<Step>) {
+  var page = Page.new(), prices = [0; 4], listed = List<Few>()
+  rows = ["tea", "tea", "tea", "rice"].map(name => page.row(name, 0))
+  for step in steps + [Step.update] {
+    match step {
+      :list(places) => {
+        page.graph.set(page.list, :rows(places.map(at => rows[at])))
+        listed = places
+      }
+      :price(at, price) => {
+        page.graph.set(rows[at].price, :number(price))
+        prices[at] = price
+      }
+      :update => {
+        expect page.update() == listed.map(at => "{rows[at].name} {prices[at]}").join(", ")
+        expect page.screen.prices.size <= listed.size
+      }
+    }
+  }
+}
 STET
 stet test src/main.tests
