@@ -66,7 +66,7 @@ import you/signals { Graph, Reaction, Reader, Signal }
 data Row { name: Text, price: Signal }
 type Value = number(Int) | rows(List<Row>)
 type Effect = watchlist(Signal) | row(Row)
-type Command = arrange(List<Text>) | show(Text, Int) | erase(Text)
+type Command = arrange(List<Row>) | show(Row, Int) | erase(Row)
 type Prices = Graph<Value, (), Effect, Command>
 
 fn evaluate(_formula: (), edit _reader: Reader<Value, ()>) -> Value { panic("nothing is derived") }
@@ -77,20 +77,21 @@ fn react(effect: Effect, edit reader: Reader<Value, ()>) -> Reaction<Command, Ef
       :rows(rows) = reader.get(list) else panic("a list holds rows")
       Reaction {
         // A row that only moves doesn't run, so it's the parent that tells the screen their order.
-        commands: [:arrange(rows.map(row => row.name))],
+        commands: [:arrange(rows)],
         children: rows.map(row => (row.name, Effect.row(row))),
       }
     }
     :row(row) => {
       :number(price) = reader.get(row.price) else panic("a price is a number")
-      Reaction { commands: [:show(row.name, price)], cleanups: [:erase(row.name)] }
+      Reaction { commands: [:show(row, price)], cleanups: [:erase(row)] }
     }
   }
 }
 
 // The order is kept apart from the prices. It arrives before a new row is shown, and has to outlast
-// a row's being erased and shown again.
-data Screen { order: List<Text> = [], prices: Map<Text, Int> = Map() }
+// a row's being erased and shown again. Names can repeat, so prices are kept by row, and a row
+// that's listed twice has its price twice.
+data Screen { order: List<Row> = [], prices: Map<Row, List<Int>> = Map() }
 
 fn Screen.update(edit self, edit graph: Prices) {
   for action in graph.flush() {
@@ -100,14 +101,17 @@ fn Screen.update(edit self, edit graph: Prices) {
     }
   }
 
-  Console.print(@order.filter_map(name => "{name} {try @prices.get(name)}").join(", "))
+  Console.print(@order.filter_map(row => "{row.name} {(try @prices.get(row))[0]}").join(", "))
 }
 
 fn Screen.carry_out(edit self, command: Command) {
   match command {
-    :arrange(names) => @order = names
-    :show(name, price) => @prices[name] = price
-    :erase(name) => _ = @prices.swap_remove(name)
+    :arrange(rows) => @order = rows
+    :show(row, price) => @prices.get_or_insert(row, []).push(price)
+    :erase(row) => {
+      _ = @prices[row].pop()
+      if @prices[row].is_empty() { _ = @prices.swap_remove(row) }
+    }
   }
 }
 
@@ -272,4 +276,4 @@ Besides the gaps above:
 - That a value takes back an older version just when the rule for changing back says so.
 - That no call panics or hangs, even with another graph's handles.
 
-tests/model.tests runs random programs beside a model that works every answer out from the signals, with and without children, marks and another graph's handles, and compares every value, command, cleanup and count of runs. tests/equal_values.tests runs formulas that can tell equal values apart, and checks each value, cycle and effect against what `get` shows. test/readme.sh runs this page's examples.
+tests/model.tests runs random programs beside a model that works every answer out from the signals, with and without children, marks and another graph's handles, and compares every value, command, cleanup and count of runs. tests/equal_values.tests runs formulas that can tell equal values apart, and checks each value, cycle and effect against what `get` shows. test/readme.sh runs this page's examples, and test/readme_list.sh tries the first list example on random lists.
