@@ -5,7 +5,7 @@ import unix { Process }
 
 type Value = number(Int) | prices(Frozen<List<Int>>)
 type Formula = thousands(Signal) | total(Signal, Signal, Source)
-type Effect = show(Source) | by_turns(Signal, Signal)
+type Effect = show(Source) | by_turns(Signal, Signal) | list(Signal, Signal) | row(Signal)
 
 fn number(value: Value) -> Int {
   :number(found) = value else panic("the value is a number")
@@ -39,6 +39,10 @@ fn react(effect: Effect, edit reader: Reader<Value, Formula>) -> Reaction<Text, 
 
       Reaction { commands: ["{sum}"] }
     }
+    :list(count, discount) => Reaction {
+      children: List.filled_by(number(reader.get(count)), at => ("{at}", Effect.row(discount))),
+    }
+    :row(discount) => Reaction { commands: ["{or_zero(discount, edit reader)}"] }
   }
 }
 
@@ -118,10 +122,25 @@ fn effects_read_disposed_signals_by_turns() {
   check_peak(50)
 }
 
+fn rows_stop_after_reading_a_disposed_discount() {
+  var shop = Shop.new()
+  for _ in 0..100 {
+    offer = shop.graph.scope()
+    count = shop.graph.signal(shop.scope, :number(20_000))
+    shop.graph.effect(shop.scope, :list(count, shop.graph.signal(offer, :number(1))))
+    check_gives(shop.flush(), List.filled(20_000, "1"))
+    check_gives(shop.dispose(offer), List.filled(20_000, "0"))
+    check_gives(shop.change(count, 1), [])
+  }
+
+  check_peak(35)
+}
+
 fn main() {
   match Env.args() {
     ["totals"] => totals_read_a_disposed_discount()
     ["by_turns"] => effects_read_disposed_signals_by_turns()
+    ["cut_lists"] => rows_stop_after_reading_a_disposed_discount()
     else => panic("name one of the cases in test/costs.sh")
   }
 }
