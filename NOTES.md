@@ -22,7 +22,7 @@
 16. Updating a child takes no longer for its having more siblings, matching takes time in proportion to the two lists, and a stopped child leaves nothing behind in memory.
 17. Commands that differ from the effect's previous ones are never skipped.
 18. A program that marks no run has nothing skipped, and pays next to nothing in time or memory for skipping.
-19. Repeating a read adds nothing to memory, even if the value has been disposed.
+19. Memory follows what's live. Repeating a read adds nothing to it, and nor does what I've stopped or disposed, beyond room for as much as the graph has had at once.
 
 ## Other rules
 - An effect that's disposed before its first flush never runs, and has no cleanups.

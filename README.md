@@ -271,6 +271,7 @@ Besides the gaps above:
 - What children and skipping cost. test/long_lists.sh times lists of 100,000 rows, marked and unmarked, and checks the peak memory as a million rows come and go.
 - That chains can be any depth, even in a graph inside another, and the bound on a formula's calls. reader.tests has formulas count their own calls, and test/large.sh runs graphs of a million nodes.
 - That a run records each handle once, however often it reads it. reader.tests draws runs that read every kind of handle, and test/costs.sh checks the peak memory of 50 million reads of a disposed value.
+- That what has stopped or been disposed leaves no room behind. tests/leftovers.tests has crowds of readers and scopes come and go, with memory for about one crowd.
 - That a value is compared no more often for having more readers.
 - That the graph holds three versions at most. A reader's record has no place for a value, tests/memory.tests runs random steps with too little memory for a fourth version of each, and test/memory.stet checks the peak of two large graphs.
 - That a value takes back an older version just when the rule for changing back says so.

@@ -5,11 +5,9 @@ part soundness, from_scratch
 
 import idmap { Id, IdMap }
 import ./handles { Source }
+import ./lean_set { LeanSet }
 import ./outcomes { Outcome, ReadError, Stamp, Versioned, is_alike, is_equal, is_same, stamp_of }
 import ./read_log { Mark, Read, ReadLog }
-
-// Room for so few isn't worth giving back.
-const spare_observers = 8
 
 type Role<Formula: Owned> = signal | derived(Frozen<Formula>) | effect
 
@@ -34,10 +32,7 @@ type Node<Value: Owned, Formula: Owned> {
 
   // Has every fresh node that read this one. A write empties it, so that later writes don't pay for
   // the nodes that nobody has looked at since.
-  observers: Set<Source> = Set(),
-
-  // How many observers have left since the set last gave back its spare room.
-  departures: Size = 0,
+  observers: LeanSet<Source> = LeanSet(),
   run_count: Size = 0,
   read_mark: Mark = 0,
 }
@@ -55,7 +50,7 @@ pub type Nodes<Value: Owned + Copy + Equal, Formula: Owned> {
 
   // The observers of handles that lead nowhere. A disposed value never comes back, but a later node
   // may get the number of a handle from another graph.
-  awaited: Map<Source, Set<Source>>,
+  awaited: Map<Source, LeanSet<Source>>,
   order: ProofOnly<Order>,
 
   // The proofs can't see that an IdMap never gives out the same id twice.
@@ -255,7 +250,7 @@ pub fn Nodes.remove_effect(edit self, node: Source) {
   claim if (old self).is_consistent() and not (old self).is_value(node) { @is_consistent() }
 
   @record_reads(node, [])
-  observers = replace(edit @at(node).observers, Set())
+  observers = replace(edit @at(node).observers, LeanSet())
   if not observers.is_empty() { @awaited[node] = observers }
   @drop(node)
   prove every other: Source {
@@ -422,7 +417,7 @@ pub fn Nodes.settle(edit self, node: Source) {
     if @has(source) {
       @at(source).observers.add(node)
     } else {
-      @awaited.get_or_insert(source, Set()).add(node)
+      @awaited.get_or_insert(source, LeanSet()).add(node)
     }
   }
 }
@@ -469,25 +464,10 @@ fn Nodes.record_reads(edit self, node: Source, take reads: List<Read>) {
 
 fn Nodes.stop_observing(edit self, source: Source, node: Source) {
   if @has(source) {
-    @at(source).forget_observer(node)
+    @at(source).observers.remove(node)
   } else if edit @awaited.get(source) is some(observers) {
-    observers.swap_remove(node)
+    observers.remove(node)
     if observers.is_empty() { _ = @awaited.swap_remove(source) }
-  }
-}
-
-// A value mustn't keep room for all the rows that once read it.
-fn Node.forget_observer(edit self, observer: Source) {
-  claim identical(self, Node { ..old self, observers: @observers, departures: @departures })
-  claim every other: Source {
-    @observers.has(other) == (other != observer and (old @observers).has(other))
-  }
-
-  @observers.swap_remove(observer)
-  @departures += 1
-  if @departures > @observers.size + spare_observers {
-    @observers.shrink_to_fit()
-    @departures = 0
   }
 }
 
@@ -517,7 +497,7 @@ fn Nodes.mark_dependants(edit self, changed: Source) {
       }
     }
 
-    observers = replace(edit @at(source).observers, Set()).into_list()
+    observers = replace(edit @at(source).observers, LeanSet()).into_list()
     for at, observer in observers {
       invariant @is_marked_from(before)
       invariant every node: Source {

@@ -1,4 +1,5 @@
 // A forest of scopes, each of which owns some members and any scopes that were opened inside it.
+import ./lean_set { LeanSet }
 
 // Numbers are never reused, so the handle of a disposed scope can't lead to a later one.
 pub type Scope { number: Size }
@@ -11,7 +12,7 @@ Disposed is Shown {
   fn text(self) -> Text { "its scope has been disposed" }
 }
 
-type Owner<Member: Owned + Copy> { parent: Scope?, children: Set<Scope>, members: List<Member> }
+type Owner<Member: Owned + Copy> { parent: Scope?, children: LeanSet<Scope>, members: List<Member> }
 
 pub type Scopes<Member: Owned + Copy> { owners: Map<Scope, Owner<Member>>, opened: Size }
   claim every scope, _ in @owners { scope.number < @opened }
@@ -23,7 +24,7 @@ pub type Scopes<Member: Owned + Copy> { owners: Map<Scope, Owner<Member>>, opene
     }
   }
   claim every scope, owner in @owners {
-    every child in owner.children { @owners.has(child) and @owners[child].parent == scope }
+    every child in owner.children.items { @owners.has(child) and @owners[child].parent == scope }
   }
 
 pub fn Scopes.new() -> Scopes<Member> { Scopes { owners: Map(), opened: 0 } }
@@ -36,7 +37,7 @@ pub fn Scopes.open(edit self, parent: Scope?) -> Scope {
 
   scope = Scope { number: @opened }
   @opened += 1
-  @owners[scope] = Owner { parent, children: Set(), members: [] }
+  @owners[scope] = Owner { parent, children: LeanSet(), members: [] }
   if parent is some(outer) { @owners[outer].children.add(scope) }
   scope
 }
@@ -74,7 +75,7 @@ pub fn Scopes.close(edit self, scope: Scope) -> List<Member> {
     return []
   }
 
-  if @owners[scope].parent is some(parent) { @owners[parent].children.swap_remove(scope) }
+  if @owners[scope].parent is some(parent) { @owners[parent].children.remove(scope) }
 
   var members = List<Member>(), closing: List<Scope> = [scope]
   while closing.pop() is some(next) {
