@@ -13,13 +13,13 @@
 7. A cycle is reported to me, and a reported cycle is a real one. Neither it nor asking about it ever hangs or crashes my program, and everything works again once I break it.
 8. However deep or wide my graph is, a read calls each formula no more often than README.md says.
 9. A handle from another graph can't crash my program, or make a graph break these rules.
-10. A large value is compared no more often for having more readers.
+10. A large value is compared no more often for having more readers, unless they pass it on. Then it's compared as part of each result, tag or marked command that holds it.
 11. What I read from a derived value equals what its formula gives on the very values that `get` shows for its inputs, even if the formula can tell equal values apart.
 12. However many readers a value has, and whenever they last looked, the graph holds no more versions of it than README.md says.
 13. After a flush, the live children are just those that a new graph would have, given the same values and the effects that I added. No second flush is needed.
 14. A child that a batch removes never runs for that batch, reports a failure or has anything recomputed for it. No child outlives its parent.
 15. No effect has a tag that equals that of an effect above it, or is below level 1,000.
-16. Updating a child takes no longer for its having more siblings, matching takes time in proportion to the two lists, and a stopped child leaves nothing behind in memory.
+16. Updating a child takes no longer for its having more siblings, matching takes time in proportion to the two lists, counting all that each tag holds, even in a shared `Frozen`, and a stopped child leaves nothing behind in memory.
 17. Commands that differ from the effect's previous ones are never skipped.
 18. A program that marks no run has nothing skipped, and pays next to nothing in time or memory for skipping.
 19. Memory follows what's live. Repeating a read adds nothing to it, and nor does what I've stopped or disposed, beyond room for as much as the graph has had at once.

@@ -138,7 +138,7 @@ fn main() {
 - **Matching.** When a parent runs again, its new list is matched with its last by key. If a key is repeated, its first is matched with its first, and so on. A matched child with an equal tag is kept as it is, wherever it has moved. Every other old child stops, with all that's below it, and none of those runs in that flush. Every other listed child starts, and runs in that same flush. A parent that doesn't run keeps its children, and a run that fails lists none.
 - **Age.** New children become the newest effects when their parent runs, in the list's order, and a kept child keeps its age. So a child's cleanups come before its parent's, and its commands after.
 - **Endless nesting.** A run fails with `:inside_itself` if it lists a child whose tag equals its own, or that of an effect above it. It fails with `:too_deep` if it lists any child at level 1,000, where an effect that you add is at level 1. So give a folder the same tag wherever it appears, with no path, depth or NaN in it. Otherwise only the level stops it, and a folder that's inside itself twice will run a flush out of memory first.
-- **Cost.** Updating a child takes no longer for its having more siblings, and matching takes time in proportion to the two lists. A new child's tag is also compared with that of each effect above it. A stopped child leaves nothing behind, though the graph keeps room for as many nodes as it has had at once.
+- **Cost.** Updating a child takes no longer for its having more siblings, and matching takes time in proportion to the two lists, counting all that their tags hold. Each listed tag is compared with its match's, twice at most, and a new child's also with that of each effect above it. So keep large values out of tags, even in a `Frozen` (see "Sharing a large table"). A stopped child leaves nothing behind, though the graph keeps room for as many nodes as it has had at once.
 
 ## Skipping what hasn't changed
 
@@ -189,6 +189,49 @@ fn main() {
 - **It's still a run.** The effect keeps its age and depends on what this run read, and the children that it lists are matched as usual.
 - **Cost.** A marked effect keeps a copy of its commands, and each run compares its own with those, so keep large values out of them. If the commands are equal, the cleanups are compared too. When thousands of one effect's cleanups are reordered or left out at once, that can take time in proportion to the square of their number.
 
+## Sharing a large table
+
+A `Frozen` is quick to copy, but `==` may go through all of it, even when both sides are the same one. So if 100,000 rows' tags each hold a table of 100,000 floats, matching them compares billions of floats. Put the table's *handle* in each tag instead, and have the row read it.
+
+```stet
+import you/signals { Graph, Reaction, Reader, Signal }
+
+type Table = Frozen<List<F64>>
+type Effect = sheet(Signal) | row(Signal, Size)
+type Sheet = Graph<Table, (), Effect, Text>
+
+fn evaluate(_formula: (), edit _reader: Reader<Table, ()>) -> Table { panic("nothing is derived") }
+
+fn react(effect: Effect, edit reader: Reader<Table, ()>) -> Reaction<Text, Effect> {
+  match effect {
+    :sheet(table) => Reaction {
+      children: List.filled_by(reader.get(table).size, at => ("{at}", Effect.row(table, at))),
+    }
+    // Every row runs when the table changes, but the mark skips those whose cell hasn't.
+    :row(table, at) => Reaction {
+      commands: ["cell {at} is {reader.get(table)[at]}"],
+      skip_if_unchanged: true,
+    }
+  }
+}
+
+fn main() {
+  var graph = Sheet.with_children(evaluate, react), cells = List.filled(1000, 1.0)
+  page = graph.scope()
+  table = graph.signal(page, Frozen.of(cells))
+  graph.effect(page, :sheet(table))
+  Console.print("{graph.flush().size} rows")  // Prints "1000 rows".
+
+  cells[999] = 2.0
+  graph.set(table, Frozen.of(cells))
+  for action in graph.flush() {
+    if action is :command(command) { Console.print(command) }  // Prints "cell 999 is 2".
+  }
+}
+```
+
+The same goes for a derived value. Have it return the part that it needs, or the table's handle and a place, and not the table.
+
 ## The calls
 
 | On a `Graph` | What it does |
@@ -217,7 +260,7 @@ fn main() {
 - **Recursion.** A formula can build and read a graph of its own, and each graph has its own `max_nesting`. In a server or a package, `stet check` warns that your `evaluate` may recurse forever. Answer it with an allow note, as the demo does.
 - **Calls.** `run_count` leaves out the runs that were postponed. Counting those too, a read that updates up to 4 million values calls no formula more than 5 times, whatever the graph's shape. A lower `max_nesting` allows more: for a million values, 14 calls at 10, and 1,414 at 1 or 2. In general it's k + 1, for the least k where (`max_nesting` + k choose k) exceeds the number of values.
 - **Handles** can be stored in tags and values. Use one only with the graph that it came from. Any other graph takes it for whichever of its own handles has the same number, so you may read, write or dispose of the wrong thing with no error. If it has no such handle, or the call makes no sense for it, as with a write to a derived value, the call fails as if it had been disposed. The graph's rules hold either way.
-- **Large values.** `get` returns a copy, so put a large value in a `Frozen`. It's only compared when it's set or computed, once at most with each of its versions, so it can have any number of readers.
+- **Large values.** `get` returns a copy, so put a large value in a `Frozen`. It's compared when it's set or computed, once at most with each of its versions, and reading it compares nothing, so it can have any number of readers. But if they pass it on, it's compared again in every place that holds it: in a derived value's result whenever that's computed, in a child's tag whenever its parent runs, and in a marked run's commands and cleanups. Pass its handle on instead (see "Sharing a large table").
 
 With a million nodes, bench/main.stet takes 0.2 to 0.8 µs for each derived value or effect that it updates, and about 500 bytes for each node. Time your own program with `stet build`. A development build, as `stet run` makes, checks the room left by every removed node whenever one is added or removed, so it's slow once many thousands have gone.
 
@@ -272,7 +315,7 @@ Besides the gaps above:
 - That chains can be any depth, even in a graph inside another, and the bound on a formula's calls. reader.tests has formulas count their own calls, and test/large.sh runs graphs of a million nodes.
 - That a run records each handle once, however often it reads it. reader.tests draws runs that read every kind of handle, and test/costs.sh checks the peak memory of 50 million reads of a disposed value.
 - That what has stopped or been disposed leaves no room behind. tests/leftovers.tests has crowds of readers and scopes come and go, with memory for about one crowd.
-- That a value is compared no more often for having more readers.
+- That a value is compared no more often for having more readers, and how often it's compared if they pass it on. tests/comparisons.tests counts both, and test/costs.sh times 100,000 rows that share a table by its handle.
 - That the graph holds three versions at most. A reader's record has no place for a value, tests/memory.tests runs random steps with too little memory for a fourth version of each, and test/memory.stet checks the peak of two large graphs.
 - That a value takes back an older version just when the rule for changing back says so.
 - That no call panics or hangs, even with another graph's handles.

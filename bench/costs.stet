@@ -3,12 +3,24 @@
 import signals { Graph, Reaction, ReadError, Reader, Scope, Signal, Source }
 import unix { Process }
 
-type Value = number(Int) | prices(Frozen<List<Int>>)
+type Value = number(Int) | prices(Frozen<List<Int>>) | cells(Frozen<List<F64>>)
 type Formula = thousands(Signal) | total(Signal, Signal, Source)
-type Effect = show(Source) | by_turns(Signal, Signal) | list(Signal, Signal) | row(Signal)
+
+type Effect =
+  | show(Source)
+  | by_turns(Signal, Signal)
+  | list(Signal, Signal)
+  | row(Signal)
+  | sheet(Signal, Signal)
+  | cell(Signal, Size)
 
 fn number(value: Value) -> Int {
   :number(found) = value else panic("the value is a number")
+  found
+}
+
+fn cells(value: Value) -> Frozen<List<F64>> {
+  :cells(found) = value else panic("the value is a table")
   found
 }
 
@@ -43,6 +55,15 @@ fn react(effect: Effect, edit reader: Reader<Value, Formula>) -> Reaction<Text, 
       children: List.filled_by(number(reader.get(count)), at => ("{at}", Effect.row(discount))),
     }
     :row(discount) => Reaction { commands: ["{or_zero(discount, edit reader)}"] }
+    :sheet(table, tick) => {
+      _ = reader.get(tick)
+      size = cells(reader.get(table)).size
+      Reaction { children: List.filled_by(size, at => ("{at}", Effect.cell(table, at))) }
+    }
+    :cell(table, at) => Reaction {
+      commands: ["cell {at} is {cells(reader.get(table))[at]}"],
+      skip_if_unchanged: true,
+    }
   }
 }
 
@@ -136,11 +157,26 @@ fn rows_stop_after_reading_a_disposed_discount() {
   check_peak(35)
 }
 
+fn rows_share_a_table_by_its_signal() {
+  var shop = Shop.new(), ones = List.filled(100_000, 1.0)
+  table = shop.graph.signal(shop.scope, :cells(Frozen.of(ones)))
+  tick = shop.graph.signal(shop.scope, :number(0))
+  shop.graph.effect(shop.scope, :sheet(table, tick))
+  expected = List.filled_by(ones.size, at => "cell {at} is 1")
+  check_time(1s, () => check_gives(shop.flush(), expected))
+  check_time(1s, () => check_gives(shop.change(tick, 1), []))
+
+  ones[99_999] = 2.0
+  shop.graph.set(table, :cells(Frozen.of(ones)))
+  check_time(1s, () => check_gives(shop.flush(), ["cell 99999 is 2"]))
+}
+
 fn main() {
   match Env.args() {
     ["totals"] => totals_read_a_disposed_discount()
     ["by_turns"] => effects_read_disposed_signals_by_turns()
     ["cut_lists"] => rows_stop_after_reading_a_disposed_discount()
+    ["shared_table"] => rows_share_a_table_by_its_signal()
     else => panic("name one of the cases in test/costs.sh")
   }
 }

@@ -97,3 +97,47 @@ test "a value is compared no more often for having more readers" (steps: Steps) 
 test "a new value is compared once at most with each of three versions" (steps: Steps) {
   expect comparisons_by_step(steps, 4).all(count => count <= 3)
 }
+
+// A table that's passed on is compared as part of whatever holds it.
+
+test "each derived value that passes a table on compares it for itself" {
+  var graph = Sheet.new(evaluate, react)
+  scope = graph.scope()
+  prices = graph.signal(scope, edition(0))
+  for _ in 0..100 {
+    graph.effect(scope, graph.derived(scope, :same_as(prices.source)))
+  }
+
+  _ = graph.flush()
+
+  graph.set(prices, edition(1))
+  expect comparisons(() => { expect graph.flush() == List.filled(100, :command(1)) }) == 100
+}
+
+// A list reads a tick, and its rows' tags hold either its table or the table's handle.
+type Part = list(Source, Source, Bool) | holding(Value) | reading(Source)
+
+fn list_rows(part: Part, edit reader: Reader<Value, Formula>) -> Reaction<Int, Part> {
+  match part {
+    :list(prices, tick, passes_table) => {
+      _ = reader.get(tick)
+      row: Part = if passes_table { :holding(reader.get(prices)) } else { :reading(prices) }
+      Reaction { children: List.filled_by(100, at => ("{at}", row)) }
+    }
+    :holding(_) => Reaction {}
+    :reading(prices) => Reaction { commands: [cell_of(prices, edit reader)] }
+  }
+}
+
+test "matching compares a table twice for each tag that holds it, and never for its handle" {
+  passes_table = each(true, false)
+  var graph = Graph<Value, Formula, Part, Int>.with_children(evaluate, list_rows)
+  scope = graph.scope()
+  prices = graph.signal(scope, edition(0))
+  tick = graph.signal(scope, :cell(0))
+  graph.effect(scope, :list(prices.source, tick.source, passes_table))
+  _ = graph.flush()
+
+  if each(true, false) { graph.set(tick, :cell(1)) } else { graph.set(prices, edition(1)) }
+  expect comparisons(() => { _ = graph.flush() }) == if passes_table { 200 } else { 0 }
+}
