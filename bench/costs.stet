@@ -13,6 +13,8 @@ type Effect =
   | row(Signal)
   | sheet(Signal, Signal)
   | cell(Signal, Size)
+  | feeds(Signal, Signal)
+  | turning_feeds(Signal)
 
 fn number(value: Value) -> Int {
   :number(found) = value else panic("the value is a number")
@@ -22,6 +24,12 @@ fn number(value: Value) -> Int {
 fn cells(value: Value) -> Frozen<List<F64>> {
   :cells(found) = value else panic("the value is a table")
   found
+}
+
+fn feeds(count: Size) -> List<Text> { List.filled_by(count, at => "feed {at}") }
+
+fn online(take cleanups: List<Text>) -> Reaction<Text, Effect> {
+  Reaction { commands: ["online"], cleanups, skip_if_unchanged: true }
 }
 
 fn or_zero(signal: Signal, edit reader: Reader<Value, Formula>) -> Int {
@@ -63,6 +71,13 @@ fn react(effect: Effect, edit reader: Reader<Value, Formula>) -> Reaction<Text, 
     :cell(table, at) => Reaction {
       commands: ["cell {at} is {cells(reader.get(table))[at]}"],
       skip_if_unchanged: true,
+    }
+    :feeds(count, tick) => {
+      _ = reader.get(tick)
+      online(feeds(number(reader.get(count))))
+    }
+    :turning_feeds(tick) => {
+      online(if number(reader.get(tick)) == 0 { feeds(20_000) } else { feeds(20_000).reversed() })
     }
   }
 }
@@ -171,12 +186,42 @@ fn rows_share_a_table_by_its_signal() {
   check_time(1s, () => check_gives(shop.flush(), ["cell 99999 is 2"]))
 }
 
+fn check_quiet_ticks(edit shop: Shop, tick: Signal) {
+  check_time(1s, () => {
+    for time in 2..102 { check_gives(shop.change(tick, time), []) }
+  })
+}
+
+fn marked_effect_gives_fewer_cleanups() {
+  var shop = Shop.new()
+  count = shop.graph.signal(shop.scope, :number(40_000))
+  tick = shop.graph.signal(shop.scope, :number(0))
+  shop.graph.effect(shop.scope, :feeds(count, tick))
+  check_gives(shop.flush(), ["online"])
+  check_gives(shop.change(count, 20_000), [])
+  check_quiet_ticks(edit shop, tick)
+  check_gives(shop.change(count, 40_000), [])
+  check_gives(shop.change(count, 40_001), feeds(40_000) + ["online"])
+}
+
+fn marked_effect_reverses_its_cleanups() {
+  var shop = Shop.new()
+  tick = shop.graph.signal(shop.scope, :number(0))
+  shop.graph.effect(shop.scope, :turning_feeds(tick))
+  check_gives(shop.flush(), ["online"])
+  check_gives(shop.change(tick, 1), [])
+  check_quiet_ticks(edit shop, tick)
+  check_gives(shop.dispose(shop.scope), feeds(20_000))
+}
+
 fn main() {
   match Env.args() {
     ["totals"] => totals_read_a_disposed_discount()
     ["by_turns"] => effects_read_disposed_signals_by_turns()
     ["cut_lists"] => rows_stop_after_reading_a_disposed_discount()
     ["shared_table"] => rows_share_a_table_by_its_signal()
+    ["fewer_cleanups"] => marked_effect_gives_fewer_cleanups()
+    ["reversed_cleanups"] => marked_effect_reverses_its_cleanups()
     else => panic("name one of the cases in test/costs.sh")
   }
 }
