@@ -1,7 +1,7 @@
 # Notes
 
 ## Open questions
-- Should a marked run be skipped if its commands are unchanged, but it gives a cleanup that its effect doesn't already owe? Say it gives "show online" both times, first with the cleanup "close session 1" and then with "close session 2". The ticket would skip it, and one of the two would never be handed back. The ticket doesn't name rule 6, so that rule wins, and such a run isn't skipped. If a skipped run's cleanups may simply be dropped, remove the call of `are_among` in effects.stet, and reword `judge`'s claims and rule 6.
+- Should a marked run be skipped if its commands are unchanged, but it gives a cleanup that its effect doesn't already owe? Say it gives "show online" both times, first with the cleanup "close session 1" and then with "close session 2". The ticket would skip it, and one of the two would never be handed back. The ticket doesn't name rule 6, so that rule wins, and such a run isn't skipped. If a skipped run's cleanups may simply be dropped, remove the call of `pair_up` in effects.stet, and reword `judge`'s claims and rule 6.
 
 ## Rules that must always hold
 1. A value that I read is the one that I'd get by working everything out again from the signals, except that a difference which `==` ignores may be dropped along the way.
@@ -23,6 +23,7 @@
 17. Commands that differ from the effect's previous ones are never skipped.
 18. A program that marks no run has nothing skipped, and pays next to nothing in time or memory for skipping.
 19. Memory follows what's live. Repeating a read adds nothing to it, and nor does what I've stopped or disposed, beyond room for as much as the graph has had at once.
+20. A run that repeats the one before takes time in proportion to what it gives, whatever its effect owes.
 
 ## Other rules
 - An effect that's disposed before its first flush never runs, and has no cleanups.

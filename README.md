@@ -187,7 +187,7 @@ fn main() {
 - **These are never skipped:** an effect's first run, even in a child that starts afresh, a failed run, the one after it, and a run whose commands or cleanups hold a NaN.
 - **No cleanup is lost.** A skipped effect still owes the cleanups of its last run that wasn't skipped, until another isn't or it stops. So a run also isn't skipped if it gives a cleanup that isn't owed already, or gives it more times than it's owed. If a row still flickers, see whether its cleanup holds something that changes, such as the exact price.
 - **It's still a run.** The effect keeps its age and depends on what this run read, and the children that it lists are matched as usual.
-- **Cost.** A marked effect keeps a copy of its commands, and each run compares its own with those, so keep large values out of them. If the commands are equal, the cleanups are compared too. When thousands of one effect's cleanups are reordered or left out at once, that can take time in proportion to the square of their number.
+- **Cost.** A marked effect keeps a copy of its commands, and each run compares its own with those, so keep large values out of them. If the commands are equal, the cleanups are compared too. When thousands of one effect's cleanups are reordered or left out at once, that one run can take time in proportion to the square of their number. A run that repeats the one before takes time in proportion to what it gives.
 
 ## Sharing a large table
 
@@ -311,7 +311,7 @@ Besides the gaps above:
 - That a formula runs only when the read or the effect at hand needs it, even in a branch that's no longer taken, and that a NaN which nobody wrote to isn't a change.
 - That children are matched by key as described, that a kept one keeps its age, and that a run fails for its nesting just when the rule says so.
 - That the live children are those that a new graph would have. tests/folders.tests compares the two after random batches.
-- What children and skipping cost. test/long_lists.sh times lists of 100,000 rows, marked and unmarked, and checks the peak memory as a million rows come and go.
+- What children and skipping cost. test/long_lists.sh times lists of 100,000 rows, marked and unmarked, and checks the peak memory as a million rows come and go. tests/comparisons.tests counts what a repeated run compares, and test/costs.sh times one with 20,000 cleanups.
 - That chains can be any depth, even in a graph inside another, and the bound on a formula's calls. reader.tests has formulas count their own calls, and test/large.sh runs graphs of a million nodes.
 - That a run records each handle once, however often it reads it. reader.tests draws runs that read every kind of handle, and test/costs.sh checks the peak memory of 50 million reads of a disposed value.
 - That what has stopped or been disposed leaves no room behind. tests/leftovers.tests has crowds of readers and scopes come and go, with memory for about one crowd.

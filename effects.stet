@@ -6,6 +6,7 @@ import ./actions { EffectError, Expired, Report, copies, times_expired }
 import ./children { Listing, Slot, by_slot, is_listing_of }
 import ./handles { Source }
 import ./outcomes { is_alike }
+import ./pairing { Pairing, has_each, pair_up }
 
 // An effect that the user adds is at level 1, and one at this level can't have children.
 const last_level = 1000
@@ -35,6 +36,7 @@ pub data Ending<Effect: Owned, Command: Owned> {
   error: EffectError? = none,
   is_marked: Bool = false,
   is_skipped: Bool = false,
+  pairing: Pairing = Pairing.new(),
 }
 
 type Entry<Effect: Owned, Command: Owned> {
@@ -42,6 +44,7 @@ type Entry<Effect: Owned, Command: Owned> {
   tag: Effect,
   cleanups: List<Command> = [],
   marked_commands: List<Command>? = none,  // Those of its last run, if that was marked.
+  pairing: Pairing = Pairing.new(),        // Spares a search if the next run repeats a skipped one.
   parent: Source? = none,
   slot: ProofOnly<Slot?> = proof_only(none),  // Where its parent has it.
   children: Map<Slot, Source> = Map(),
@@ -156,12 +159,17 @@ pub fn Effects.judge(
       and every cleanup in result.cleanups { @owed(node).any(each => each == cleanup) }
   }
 
-  is_skipped = reaction.skip_if_unchanged and @is_unchanged(node, reaction)
+  paired = @pair_if_unchanged(node, reaction)
+  is_skipped = paired is not none
+  pairing = paired else Pairing.new()
   Reaction { commands, cleanups, children, skip_if_unchanged: is_marked } = take reaction
-  if children.is_empty() { return Ending { commands, cleanups, is_marked, is_skipped } }
+  if children.is_empty() {
+    return Ending { commands, cleanups, is_marked, is_skipped, pairing }
+  }
+
   listing = by_slot(children)
   if @nesting_error(node, listing) is some(error) { return Ending { error } }
-  Ending { commands, cleanups, children: listing, is_marked, is_skipped }
+  Ending { commands, cleanups, children: listing, is_marked, is_skipped, pairing }
 }
 
 // Returns those of the nodes that are live effects.
@@ -210,6 +218,7 @@ pub fn Effects.finish(
 
   edit entry = @entry(node)
   entry.marked_commands = if ending.is_marked { ending.commands } else { none }
+  entry.pairing = ending.pairing
   if ending.is_skipped { return }
   cleanups = replace(edit entry.cleanups, ending.cleanups)
   report.expired.push(Expired { birth: entry.birth, cleanups })
@@ -323,31 +332,13 @@ pub fn Effects.stop(edit self, nodes: [Source]) -> List<Expired<Command>> {
   expired
 }
 
-// A skipped run's cleanups are never handed back, so each has to be owed already.
-fn Effects.is_unchanged(self, node: Source, reaction: Reaction<Command, Effect>) -> Bool {
+// Returns none unless the run is to be skipped. A skipped run's cleanups are never handed back, so
+// each has to be owed already.
+fn Effects.pair_if_unchanged(self, node: Source, reaction: Reaction<Command, Effect>) -> Pairing? {
+  if not reaction.skip_if_unchanged { return none }
   entry = @entry(node)
-  entry.marked_commands is some(previous)
-    and previous == reaction.commands
-    and are_among(reaction.cleanups, entry.cleanups)
-}
-
-// Whether each of the cleanups can be paired with an equal one of those that are owed.
-fn are_among<Command: Owned + Copy + Equal>(cleanups: [Command], owed: [Command]) -> Bool {
-  claim result == has_each(owed, cleanups)
-
-  if cleanups == owed { return true }
-
-  // Going backward keeps this quick for two long lists that are nearly the same.
-  var unpaired = copy owed
-  for at, cleanup in reverse cleanups {
-    invariant every other: Command {
-      times_equal(unpaired, other) + times_equal(cleanups[at..], other) == times_equal(owed, other)
-    }
-
-    _ = unpaired.remove(unpaired.find_last_where(each => each == cleanup) else return false)
-  }
-
-  true
+  if (try entry.marked_commands) != reaction.commands { return none }
+  pair_up(reaction.cleanups, entry.cleanups, entry.pairing)
 }
 
 fn Effects.children_of(self, parent: Source) -> List<Source> {
@@ -444,15 +435,4 @@ pub spec fn times_promised<Effect: Owned, Command: Owned>(
   cleanup: Command,
 ) -> Int {
   if ending is some(ended) and not ended.is_skipped { copies(ended.cleanups, cleanup) } else { 0 }
-}
-
-// Each of the cleanups is owed at least as often as it's listed. One that holds a NaN never is.
-spec fn has_each<Command: Owned + Equal>(owed: [Command], cleanups: [Command]) -> Bool {
-  every cleanup in cleanups {
-    cleanup == cleanup and times_equal(cleanups, cleanup) <= times_equal(owed, cleanup)
-  }
-}
-
-spec fn times_equal<Command: Owned + Equal>(commands: [Command], command: Command) -> Int {
-  commands.count(each => each == command)
 }
