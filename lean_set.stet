@@ -15,7 +15,7 @@ pub fn LeanSet.has(self, item: Item) -> Bool { @items.has(item) }
 
 pub fn LeanSet.is_empty(self) -> Bool { @items.is_empty() }
 
-pub fn LeanSet.add(edit self, item: Item) { @items.add(item) }
+pub inline fn LeanSet.add(edit self, item: Item) { @items.add(item) }
 
 pub fn LeanSet.remove(edit self, item: Item) {
   claim every other: Item { @has(other) == (other != item and (old self).has(other)) }

@@ -1,4 +1,5 @@
 // What a run has read so far, and how to tell whether another read is a repeat.
+import hint
 import ./handles { Source }
 import ./outcomes { Stamp }
 
@@ -38,10 +39,8 @@ pub fn ReadLog.has(edit self, source: Source, mark: Mark?) -> Bool {
   }
 
   // There's no mark, or a nested run has left its own.
-  if @reads.first_items(few_reads).any(earlier => earlier.source == source) { return true }
-  if @reads.size <= few_reads { return false }
-  for earlier in @reads[@indexed.size..] { @indexed.add(earlier.source) }
-  @indexed.has(source)
+  hint.cold_path()
+  @search(source)
 }
 
 // Returns the read's mark. `logged` counts the reads that the graph has logged before this one.
@@ -54,3 +53,10 @@ pub fn ReadLog.add(edit self, next: Read, logged: Size) -> Mark {
 }
 
 pub fn ReadLog.into_reads(take self) -> List<Read> { @reads }
+
+fn ReadLog.search(edit self, source: Source) -> Bool {
+  if @reads.first_items(few_reads).any(earlier => earlier.source == source) { return true }
+  if @reads.size <= few_reads { return false }
+  for earlier in @reads[@indexed.size..] { @indexed.add(earlier.source) }
+  @indexed.has(source)
+}
