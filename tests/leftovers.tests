@@ -7,18 +7,18 @@ const crowd_size = 400
 const round_count = 80
 
 type Effect = list(Signal, Source) | row(Source)
-type Shop = Graph<Int, Source, Effect, Int>
+type Shop = Graph<Int, List<Source>, Effect, Int>
 
-fn evaluate(input: Source, edit reader: Reader<Int, Source>) -> Int {
-  reader.get(input) catch ReadError.disposed(_) { 0 }
+fn evaluate(terms: List<Source>, edit reader: Reader<Int, List<Source>>) -> Int {
+  terms.sum(term => reader.get(term) catch ReadError.disposed(_) { 0 })
 }
 
-fn react(effect: Effect, edit reader: Reader<Int, Source>) -> Reaction<Int, Effect> {
+fn react(effect: Effect, edit reader: Reader<Int, List<Source>>) -> Reaction<Int, Effect> {
   match effect {
     :list(count, input) => Reaction {
       children: List.filled_by(reader.get(count), at => ("{at}", Effect.row(input))),
     }
-    :row(input) => Reaction { cleanups: [evaluate(input, edit reader)] }
+    :row(input) => Reaction { cleanups: [evaluate([input], edit reader)] }
   }
 }
 
@@ -33,7 +33,7 @@ fn add_input(edit graph: Shop, panel: Scope, input: Input) -> Source {
   scope = graph.child_scope(panel)
   signal = graph.signal(scope, 1).source
   if input is :disposed { _ = graph.dispose(scope) }
-  if input is :derived { graph.derived(scope, signal) } else { signal }
+  if input is :derived { graph.derived(scope, [signal]) } else { signal }
 }
 
 // Has a crowd read the input, and then gets rid of all but one of it.
@@ -58,7 +58,7 @@ fn come_and_go(edit graph: Shop, panel: Scope, input: Source, crowd: Crowd) {
         if crowd is :effects(_) {
           graph.effect(scope, :row(input))
         } else {
-          _ = graph.get(graph.derived(scope, input))
+          _ = graph.get(graph.derived(scope, [input]))
         }
       }
 
@@ -83,5 +83,33 @@ test "what has stopped or been disposed leaves no room behind" {
       panel = graph.scope()
       come_and_go(edit graph, panel, add_input(edit graph, panel, input), crowd)
     }
+  })
+}
+
+// A write makes the total stale first, so that its terms no longer know that it read them.
+test "nor does it in a total that read it, and that nobody has read since" {
+  is_written = each(false, true)
+  is_derived = each(false, true)
+  tasks.isolated(limits: tasks.Limits { memory: 1_000_000 }, () => {
+    var graph = Shop.with_children(evaluate, react), totals = List<Source>()
+    page = graph.scope()
+    kept = graph.signal(page, 7).source
+    for _ in 0..round_count {
+      scope = graph.scope()
+      prices = List.filled_by(crowd_size, _ => graph.signal(scope, 1))
+      terms = prices.map(price => if is_derived {
+        graph.derived(scope, [price.source])
+      } else {
+        price.source
+      })
+
+      total = graph.derived(page, [kept] + terms)
+      expect graph.get(total) == 7 + crowd_size
+      if is_written { graph.set_all(prices.map(price => (price, 2))) }
+      _ = graph.dispose(scope)
+      totals.push(total)
+    }
+
+    expect graph.get(totals[0]) == 7 and graph.run_count(totals[0]) == 2
   })
 }
