@@ -260,6 +260,7 @@ The same goes for a derived value. Have it return the part that it needs, or the
 - **Recursion.** A formula can build and read a graph of its own, and each graph has its own `max_nesting`. In a server or a package, `stet check` warns that your `evaluate` may recurse forever. Answer it with an allow note, as the demo does.
 - **Calls.** `run_count` leaves out the runs that were postponed. Counting those too, a read that updates up to 4 million values calls no formula more than 5 times, whatever the graph's shape. A lower `max_nesting` allows more: for a million values, 14 calls at 10, and 1,414 at 1 or 2. In general it's k + 1, for the least k where (`max_nesting` + k choose k) exceeds the number of values.
 - **Handles** can be stored in tags and values. Use one only with the graph that it came from. Any other graph takes it for whichever of its own handles has the same number, so you may read, write or dispose of the wrong thing with no error. If it has no such handle, or the call makes no sense for it, as with a write to a derived value, the call fails as if it had been disposed. The graph's rules hold either way.
+- **Memory follows what's live.** A formula or an effect has one record for each handle that its last run read, however often it read it, and even if the value had already been disposed. Otherwise what you've stopped or disposed leaves nothing behind, beyond room for as much as the graph has had at once. To keep that so, a `dispose` now and then visits every node, but only after about as many reads have been recorded.
 - **Large values.** `get` returns a copy, so put a large value in a `Frozen`. It's compared when it's set or computed, once at most with each of its versions, and reading it compares nothing, so it can have any number of readers. But if they pass it on, it's compared again in every place that holds it: in a derived value's result whenever that's computed, in a child's tag whenever its parent runs, and in a marked run's commands and cleanups. Pass its handle on instead (see "Sharing a large table").
 
 With a million nodes, bench/main.stet takes 0.2 to 0.8 µs for each derived value or effect that it updates, and about 500 bytes for each node. Time your own program with `stet build`. A development build, as `stet run` makes, checks the room left by every removed node whenever one is added or removed, so it's slow once many thousands have gone.
@@ -314,7 +315,7 @@ Besides the gaps above:
 - What children and skipping cost. test/long_lists.sh times lists of 100,000 rows, marked and unmarked, and checks the peak memory as a million rows come and go. tests/comparisons.tests counts what a repeated run compares, and test/costs.sh times one with 20,000 cleanups.
 - That chains can be any depth, even in a graph inside another, and the bound on a formula's calls. reader.tests has formulas count their own calls, and test/large.sh runs graphs of a million nodes.
 - That a run records each handle once, however often it reads it. reader.tests draws runs that read every kind of handle, and test/costs.sh checks the peak memory of 50 million reads of a disposed value.
-- That what has stopped or been disposed leaves no room behind. tests/leftovers.tests has crowds of readers and scopes come and go, with memory for about one crowd.
+- That what has stopped or been disposed leaves no room behind. tests/leftovers.tests has crowds of readers, scopes and values come and go, with memory for about one crowd.
 - That a value is compared no more often for having more readers, and how often it's compared if they pass it on. tests/comparisons.tests counts both, and test/costs.sh times 100,000 rows that share a table by its handle.
 - That the graph holds three versions at most. A reader's record has no place for a value, tests/memory.tests runs random steps with too little memory for a fourth version of each, and test/memory.stet checks the peak of two large graphs.
 - That a value takes back an older version just when the rule for changing back says so.

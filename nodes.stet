@@ -27,7 +27,7 @@ type Node<Value: Owned, Formula: Owned> {
   at_flush: Outcome<Value>? = none,
   is_in_superseded: Bool = false,
 
-  // What the last run read, in order.
+  // What the last run read, in order. A stale value's may stop at one that has since been disposed.
   reads: List<Read> = [],
 
   // Has every fresh node that read this one. A write empties it, so that later writes don't pay for
@@ -41,6 +41,7 @@ pub type Nodes<Value: Owned + Copy + Equal, Formula: Owned> {
   all: IdMap<Node<Value, Formula>>,
   last_version: Size,
   reads_logged: Size,
+  next_trim: Size,                           // In terms of `reads_logged`.
   versions: ProofOnly<List<Frozen<Value>>>,  // The value of each version, from 1.
   due: Set<Source>,                          // The effects that are stale.
 
@@ -68,6 +69,7 @@ pub fn Nodes.new() -> Nodes<Value, Formula> {
     all: IdMap.new(),
     last_version: 0,
     reads_logged: 1,  // So no read has the mark that a new node does.
+    next_trim: 0,
     versions: proof_only([]),
     due: Set(),
     superseded: [],
@@ -267,6 +269,29 @@ pub fn Nodes.remove_effect(edit self, node: Source) {
   }
 }
 
+// A stale value may never be read again, so it mustn't keep a record of all that's been disposed.
+// A disposed value can't find those readers, so this visits every node, but only once the graph has
+// logged enough reads to pay for that.
+pub fn Nodes.trim_records(edit self) {
+  claim @is_trimmed_from(old self)
+  claim if (old self).is_sound() { @is_sound() }
+  claim if (old self).has_true_cycles() { @has_true_cycles() }
+
+  if @reads_logged < @next_trim { return }
+  var work = 0
+  for id in @all.ids() {
+    invariant @is_trimmed_from(old self)
+    invariant if (old self).is_sound() { @is_sound() }
+    invariant if (old self).has_true_cycles() { @has_true_cycles() }
+
+    node = Source { number: id.number() }
+    if @is_stale(node) { @trim_record(node) }
+    work += 1 + @reads(node).size
+  }
+
+  @next_trim = @reads_logged + work
+}
+
 pub fn Nodes.versioned(edit self, take value: Value) -> Outcome<Value> {
   claim result is :value(made) and identical(made.shared.value, value)
   claim @differs_only_at(old self, none)
@@ -460,6 +485,20 @@ fn Nodes.record_reads(edit self, node: Source, take reads: List<Read>) {
     is_still_read = @reads(node).get(at)?.source == dropped.source
     if not is_still_read { @stop_observing(dropped.source, node) }
   }
+}
+
+// Checking a record stops at the first change, so it never gets past a read that's lost.
+fn Nodes.trim_record(edit self, node: Source) {
+  claim if (old self).is_stale(node) { @is_trimmed_from(old self) }
+  claim if (old self).is_stale(node) and (old self).is_sound() { @is_sound() }
+
+  lost = @reads(node).find_where(earlier => @is_lost(earlier)) else return
+  if lost + 1 < @reads(node).size { @record_reads(node, copy @reads(node)[..lost + 1]) }
+}
+
+// The source has been disposed since the read, so that's a change for good.
+fn Nodes.is_lost(self, earlier: Read) -> Bool {
+  not @has(earlier.source) and earlier.seen != :failed(:disposed(earlier.source))
 }
 
 fn Nodes.stop_observing(edit self, source: Source, node: Source) {

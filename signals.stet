@@ -47,8 +47,8 @@ pub unique type Graph<Value: Owned + Copy + Equal, Formula: Owned, Effect: Owned
   }
 
   // Nor does any other call change what a run is remembered to have read. `get` is only as right as
-  // that record is.
-  claim every pub method except [get, find_cycle, flush] {
+  // that record is. `dispose` has a claim of its own, since it drops what no check can reach.
+  claim every pub method except [get, find_cycle, flush, dispose] {
     every node: Source { @reader.nodes.keeps_record(old @reader.nodes, node) }
   }
 
@@ -468,6 +468,7 @@ pub fn Graph.dispose(edit self, scope: Scope) -> List<Command> {
   }
 
   claim @keeps_true_cycles(old self)
+  claim every node: Source { @reader.nodes.keeps_needed_record(old @reader.nodes, node) }
 
   owned = @scopes.close(scope)
   prove every node: Source { owned.has(node) == (old @scopes).owns_within(scope, node) }
@@ -501,6 +502,7 @@ pub fn Graph.dispose(edit self, scope: Scope) -> List<Command> {
     @reader.nodes.remove(member)
   }
 
+  @reader.nodes.trim_records()
   newest_first(@effects.stop(members))
 }
 

@@ -368,6 +368,28 @@ pub spec fn Nodes.keeps_record(self, before: Nodes<Value, Formula>, node: Source
     and identical(@at(node).reads, before.at(node).reads)
 }
 
+// The same, but a stale value may have forgotten the reads that came after one that's lost.
+pub spec fn Nodes.keeps_needed_record(self, before: Nodes<Value, Formula>, node: Source) -> Bool {
+  if @keeps_record(before, node) { return true }
+  reads = @at(node).reads
+  @is_stale(node)
+    and before.has(node)
+    and @at(node).run_count == before.at(node).run_count
+    and 0 < reads.size < before.at(node).reads.size
+    and (every at, earlier in reads { earlier == before.at(node).reads[at] })
+    and @is_lost(reads[reads.size - 1])
+}
+
+pub spec fn Nodes.is_trimmed_from(self, before: Nodes<Value, Formula>) -> Bool {
+  @keeps_baselines(before) and every node: Source {
+    @keeps_kind(before, node)
+      and @keeps_value(before, node)
+      and @is_stale(node) == before.is_stale(node)
+      and @is_fresh(node) == before.is_fresh(node)
+      and @keeps_needed_record(before, node)
+  }
+}
+
 pub spec fn Nodes.has_run_once_at_most(self, before: Nodes<Value, Formula>, node: Source) -> Bool {
   @keeps_run(before, node)
     or (before.has(node)
