@@ -1,7 +1,7 @@
 # Notes
 
 ## Open questions
-- Should a marked run be skipped if its commands are unchanged, but it gives a cleanup that its effect doesn't already owe? Say it gives "show online" both times, first with the cleanup "close session 1" and then with "close session 2". The ticket would skip it, and one of the two would never be handed back. The ticket doesn't name rule 6, so that rule wins, and such a run isn't skipped. If a skipped run's cleanups may simply be dropped, remove the call of `pair_up` in effects.stet, and reword `judge`'s claims and rule 6.
+- Does rule 19 allow a live formula or effect to keep one record for each handle that was already disposed when its last run read it? I took it that it does, since the record belongs to something live. The graph can't tell such a handle from another graph's, which may yet come to mean something (rule 9). It only matters if many derived values each read thousands of different disposed handles, and are then neither read again nor disposed.
 
 ## Rules that must always hold
 1. A value that I read is the one that I'd get by working everything out again from the signals, except that a difference which `==` ignores may be dropped along the way.
@@ -9,7 +9,7 @@
 3. An effect never misses a change to something that it read.
 4. Nothing is recomputed unless a read or a live effect needs it, and something that it read has changed. README.md says when a change back counts as one for a derived value. It never does for an effect.
 5. Once I dispose of a scope, nothing that it owned runs again, and other scopes keep what they own.
-6. Every cleanup is handed back to me exactly once, and when both are due, a child's come before its parent's. A skipped run's cleanups count as the equal ones that its effect already owes.
+6. Every cleanup is handed back to me exactly once, and when both are due, a child's come before its parent's. A skipped run's cleanups count as the equal ones that its effect already owes, so a marked run that gives any other isn't skipped.
 7. A cycle is reported to me, and a reported cycle is a real one. Neither it nor asking about it ever hangs or crashes my program, and everything works again once I break it.
 8. However deep or wide my graph is, a read calls each formula no more often than README.md says.
 9. A handle from another graph can't crash my program, or make a graph break these rules.
