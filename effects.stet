@@ -39,12 +39,14 @@ pub data Ending<Effect: Owned, Command: Owned> {
   pairing: Pairing = Pairing.new(),
 }
 
+// What the next run is compared with. The pairing spares a search if it repeats a skipped one.
+type MarkedRun<Command: Owned> { commands: List<Command>, pairing: Pairing }
+
 type Entry<Effect: Owned, Command: Owned> {
   birth: Size,  // Counts the effects that were added before this one.
   tag: Effect,
   cleanups: List<Command> = [],
-  marked_commands: List<Command>? = none,  // Those of its last run, if that was marked.
-  pairing: Pairing = Pairing.new(),        // Spares a search if the next run repeats a skipped one.
+  marked: Box<MarkedRun<Command>>? = none,  // Its last run, if that was marked.
   parent: Source? = none,
   slot: ProofOnly<Slot?> = proof_only(none),  // Where its parent has it.
   children: Map<Slot, Source> = Map(),
@@ -217,8 +219,12 @@ pub fn Effects.finish(
   }
 
   edit entry = @entry(node)
-  entry.marked_commands = if ending.is_marked { ending.commands } else { none }
-  entry.pairing = ending.pairing
+  entry.marked = if ending.is_marked {
+    Box.of(MarkedRun { commands: ending.commands, pairing: ending.pairing })
+  } else {
+    none
+  }
+
   if ending.is_skipped { return }
   cleanups = replace(edit entry.cleanups, ending.cleanups)
   report.expired.push(Expired { birth: entry.birth, cleanups })
@@ -337,8 +343,9 @@ pub fn Effects.stop(edit self, nodes: [Source]) -> List<Expired<Command>> {
 fn Effects.pair_if_unchanged(self, node: Source, reaction: Reaction<Command, Effect>) -> Pairing? {
   if not reaction.skip_if_unchanged { return none }
   entry = @entry(node)
-  if (try entry.marked_commands) != reaction.commands { return none }
-  pair_up(reaction.cleanups, entry.cleanups, entry.pairing)
+  previous = try entry.marked
+  if previous.commands != reaction.commands { return none }
+  pair_up(reaction.cleanups, entry.cleanups, previous.pairing)
 }
 
 fn Effects.children_of(self, parent: Source) -> List<Source> {
@@ -397,7 +404,7 @@ pub spec fn Effects.owed(self, node: Source) -> [Command] {
 }
 
 pub spec fn Effects.marked_commands(self, node: Source) -> List<Command>? {
-  (try @live.get(node)).marked_commands
+  (try (try @live.get(node)).marked).commands
 }
 
 // The effect owes nothing, and its next run can't be skipped.
