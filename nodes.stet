@@ -282,7 +282,6 @@ pub fn Nodes.trim_records(edit self) {
   for id in @all.ids() {
     invariant @is_trimmed_from(old self)
     invariant if (old self).is_sound() { @is_sound() }
-    invariant if (old self).has_true_cycles() { @has_true_cycles() }
 
     node = Source { number: id.number() }
     if @is_stale(node) { @trim_record(node) }

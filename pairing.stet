@@ -22,7 +22,6 @@ pub fn pair_up<Command: Owned + Equal>(
   for at, cleanup in reverse cleanups {
     invariant every position in unpaired { position < owed.size and not positions.has(position) }
     invariant unpaired.all_distinct(position => position)
-    invariant positions.all_distinct(position => position)
     invariant every other: Command {
       times_at(owed, unpaired, other) + times_equal(cleanups[at..], other)
         == times_equal(owed, other)
@@ -40,13 +39,14 @@ fn Pairing.fits<Command: Owned + Equal>(self, cleanups: [Command], owed: [Comman
   claim if result { has_each(owed, cleanups) }
 
   if @positions.size != cleanups.size { return false }
+
+  // The proof crosses off each owed cleanup as it's paired.
   spec var unpaired = owed.map(each => some(each))
   for at, position in @positions {
     invariant unpaired.size == owed.size and every other, each in owed {
       @positions[..at].has(other) or identical(unpaired[other], some(each))
     }
 
-    invariant every cleanup in cleanups[..at] { cleanup == cleanup }
     invariant every other: Command {
       unpaired.count(each => each == some(other)) + times_equal(cleanups[..at], other)
         == times_equal(owed, other)
