@@ -1,5 +1,4 @@
 // What a run has read so far, and how to tell whether another read is a repeat.
-import hint
 import ./handles { Source }
 import ./outcomes { Stamp }
 
@@ -39,7 +38,6 @@ pub fn ReadLog.has(edit self, source: Source, mark: Mark?) -> Bool {
   }
 
   // There's no mark, or a nested run has left its own.
-  hint.cold_path()
   @search(source)
 }
 
