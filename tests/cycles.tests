@@ -1,4 +1,4 @@
-import signals { Graph, Reaction, Reader, Signal, Source }
+import signals { Graph, Reaction, ReadError, Reader, Signal, Source }
 
 // A handle has to exist before a formula can name it, so a cycle takes a value that holds one.
 type Cell = number(Int) | link(Source)
@@ -78,4 +78,25 @@ test "an effect can catch a cycle, and hears when it's broken" {
   expect graph.flush() == [:command(:number(-1)), :command(:number(7))]
   graph.set(input, :number(2))
   expect graph.flush() == [:command(:number(2)), :command(:number(7))]
+}
+
+// Builds a graph with a value that reads itself, and lets the failure of reading that pass.
+fn read_own_cycle(_formula: (), edit _reader: Reader<Cell, ()>) -> Cell fails ReadError {
+  var graph = Sheet.new(evaluate, react)
+  scope = graph.scope()
+  input = graph.signal(scope, :number(1)) catch _ { panic("the scope is open") }
+  a = graph.derived(scope, :follow(input)) catch _ { panic("the scope is open") }
+  graph.set(input, :link(a)) catch _ { panic("the signal is live") }
+  graph.get(a)
+}
+
+fn no_reaction(_effect: (), edit _reader: Reader<Cell, ()>) -> Reaction<()> { Reaction {} }
+
+test "a cycle in a formula's own graph fails the formula, but isn't in the outer graph" {
+  var graph = Graph<Cell, (), (), ()>.new(read_own_cycle, no_reaction)
+  outer = graph.derived(graph.scope(), ())
+  for _ in 0..2 {
+    expect graph.get(outer) fails :cycle(_)
+    expect graph.find_cycle(outer).is_empty() and graph.run_count(outer) == 1
+  }
 }

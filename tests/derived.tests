@@ -1,4 +1,4 @@
-import signals { Graph, Reaction, Reader, Source }
+import signals { Graph, Reaction, ReadError, Reader, Source }
 import ./arithmetic { new_graph }
 
 test "a derived value is computed only when it's read" {
@@ -95,4 +95,25 @@ test "a NaN that nobody has written to isn't a change" {
   expect graph.get(total).is_nan()
   graph.set_all([(a, 2.0), (a, 1.0)])
   expect graph.get(total).is_nan() and graph.run_count(total) == 1
+}
+
+fn add_live(terms: List<Source>, edit reader: Reader<F64, List<Source>>) -> F64 {
+  terms.sum(term => reader.get(term) catch ReadError.disposed(_) { 0.0 })
+}
+
+test "an unwatched total still follows the terms that come after a disposed one" {
+  var graph = Graph<F64, List<Source>, (), ()>.new(add_live, no_reaction)
+  scope = graph.scope()
+  b_scope = graph.scope()
+  a = graph.signal(scope, 1.0)
+  b = graph.signal(b_scope, 2.0)
+  c = graph.signal(scope, 3.0)
+  total = graph.derived(scope, [a.source, b.source, c.source])
+  expect graph.get(total) == 6.0
+
+  _ = graph.dispose(b_scope)
+  graph.set(c, 10.0)
+  expect graph.get(total) == 11.0 and graph.run_count(total) == 2
+  graph.set(c, 20.0)
+  expect graph.get(total) == 21.0 and graph.run_count(total) == 3
 }

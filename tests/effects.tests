@@ -1,4 +1,4 @@
-import signals { Disposed }
+import signals { Disposed, Graph, Reaction, Reader, Signal }
 import ./arithmetic { Show, new_graph }
 
 test "an effect sees a batch whole, and runs once for it" {
@@ -81,4 +81,21 @@ test "an effect that fails is reported, is cleaned up after, and can recover" {
   expect graph.flush().is_empty()
   graph.set(flag, 0)
   expect graph.flush() == [:command("show it [0]")]
+}
+
+fn no_formula(_formula: (), edit _reader: Reader<F64, ()>) -> F64 { panic("nothing is derived") }
+
+fn show_x(x: Signal, edit reader: Reader<F64, ()>) -> Reaction<Text> {
+  Reaction { commands: ["show x {reader.get(x)}"], cleanups: ["erase x"] }
+}
+
+test "an effect that read a NaN runs again only when one is written" {
+  var graph = Graph<F64, (), Signal, Text>.new(no_formula, show_x)
+  scope = graph.scope()
+  x = graph.signal(scope, 0.0 / 0.0)
+  graph.effect(scope, x)
+  expect graph.flush() == [:command("show x NaN")]
+  expect graph.flush().is_empty()
+  graph.set(x, 0.0 / 0.0)
+  expect graph.flush() == [:cleanup("erase x"), :command("show x NaN")]
 }

@@ -1,4 +1,4 @@
-import signals { Disposed }
+import signals { Disposed, EffectError, ReadError }
 import ./arithmetic { new_graph }
 
 test "a signal holds the last value that was written" {
@@ -31,4 +31,25 @@ test "nothing can be added to a disposed scope" {
   expect not graph.is_open(scope)
   expect graph.signal(scope, 1) fails Disposed {}
   expect graph.child_scope(scope) fails Disposed {}
+}
+
+test "a signal's run count is 0 until it's disposed" {
+  var graph = new_graph()
+  scope = graph.scope()
+  count = graph.signal(scope, 1)
+  expect graph.set_all([]) succeeds
+  expect graph.run_count(count.source) == 0
+  _ = graph.dispose(scope)
+  expect graph.run_count(count.source) is none
+  expect graph.derived(scope, :sum([count.source])) fails Disposed {}
+}
+
+test "each failure explains itself" {
+  var graph = new_graph()
+  source = graph.signal(graph.scope(), 1).source
+  expect "{ReadError.cycle(source)}" == "a derived value depends on itself"
+  expect "{EffectError.cycle(source)}" == "a derived value depends on itself"
+  expect "{EffectError.inside_itself}" == "an effect would be nested inside itself"
+  expect "{EffectError.too_deep}" == "effects would be nested too deeply"
+  expect "{Disposed {}}" == "its scope has been disposed"
 }

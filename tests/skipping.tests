@@ -184,3 +184,19 @@ test "a run whose cleanups are all owed is skipped, and the owed ones stand" {
   expect play<Text>([(["show"], ["a", "b"]), (["show"], cleanups), (["show"], ["a", "b"])])
     == [["show"], [], [], ["a", "b"]]
 }
+
+fn as_one_set(names: Signal, edit reader: Reader<List<Text>, ()>) -> Reaction<Set<Text>> {
+  Reaction { commands: [Set.of(reader.get(names))], skip_if_unchanged: true }
+}
+
+test "a command that differs only in the order of a Set is unchanged" {
+  var graph = Graph<List<Text>, (), Signal, Set<Text>>.new(evaluate, as_one_set)
+  scope = graph.scope()
+  names = graph.signal(scope, ["tea", "rice"])
+  graph.effect(scope, names)
+  expect graph.flush() == [:command(Set.of(["tea", "rice"]))]
+  graph.set(names, ["rice", "tea"])
+  expect graph.flush().is_empty()
+  graph.set(names, ["rice"])
+  expect graph.flush() == [:command(Set.of(["rice"]))]
+}
