@@ -5,7 +5,7 @@ part forest
 import ./actions { EffectError, Expired, Report, copies, times_expired }
 import ./children { Listing, Slot, by_slot, is_listing_of }
 import ./handles { Source }
-import ./outcomes { is_alike }
+import ./outcomes { is_equal_or_identical }
 import ./pairing { Pairing, has_each, pair_up }
 
 // An effect that the user adds is at level 1, and one at this level can't have children.
@@ -18,8 +18,8 @@ pub data Reaction<Command: Owned, Effect: Owned = NoChild> {
   cleanups: List<Command> = [],
   children: List<(Text, Effect)> = [],
 
-  // Has the flush return nothing for this run if the previous one was marked too and gave equal
-  // commands, and the effect already owes each of these cleanups.
+  // Makes the run skippable. The flush then returns nothing for it if the previous run was
+  // skippable too and gave equal commands, and the effect already owes each of these cleanups.
   skip_if_unchanged: Bool = false,
 }
 
@@ -34,19 +34,19 @@ pub data Ending<Effect: Owned, Command: Owned> {
   cleanups: List<Command> = [],
   children: Listing<Effect> = Map(),
   error: EffectError? = none,
-  is_marked: Bool = false,
+  is_skippable: Bool = false,
   is_skipped: Bool = false,
   pairing: Pairing = Pairing.new(),
 }
 
 // What the next run is compared with. The pairing spares a search if it repeats a skipped one.
-type MarkedRun<Command: Owned> { commands: List<Command>, pairing: Pairing }
+type SkippableRun<Command: Owned> { commands: List<Command>, pairing: Pairing }
 
 type Entry<Effect: Owned, Command: Owned> {
   birth: Size,  // Counts the effects that were added before this one.
   tag: Effect,
   cleanups: List<Command> = [],
-  marked: Box<MarkedRun<Command>>? = none,  // Its last run, if that was marked.
+  skippable: Box<SkippableRun<Command>>? = none,  // Its last run, if that was skippable.
   parent: Source? = none,
   slot: ProofOnly<Slot?> = proof_only(none),  // Where its parent has it.
   children: Map<Slot, Source> = Map(),
@@ -146,16 +146,16 @@ pub fn Effects.judge(
     result.commands.size == 0 and result.cleanups.size == 0 and result.children.size == 0
   }
 
-  claim result.is_marked == (old reaction.skip_if_unchanged and result.error is none)
+  claim result.is_skippable == (old reaction.skip_if_unchanged and result.error is none)
   claim result.is_skipped
-    == (result.is_marked
-      and @marked_commands(node) is some(previous)
+    == (result.is_skippable
+      and @skippable_commands(node) is some(previous)
       and previous == old reaction.commands
       and has_each(@owed(node), old reaction.cleanups))
 
   // Skipping hides no command that's new, and drops no cleanup that won't be handed back anyway.
   claim if result.is_skipped {
-    @marked_commands(node) is some(previous)
+    @skippable_commands(node) is some(previous)
       and previous.size == result.commands.size
       and (every at in 0..previous.size { previous[at] == result.commands[at] })
       and every cleanup in result.cleanups { @owed(node).any(each => each == cleanup) }
@@ -164,14 +164,14 @@ pub fn Effects.judge(
   paired = @pair_if_unchanged(node, reaction)
   is_skipped = paired is not none
   pairing = paired else Pairing.new()
-  Reaction { commands, cleanups, children, skip_if_unchanged: is_marked } = take reaction
+  Reaction { commands, cleanups, children, skip_if_unchanged: is_skippable } = take reaction
   if children.is_empty() {
-    return Ending { commands, cleanups, is_marked, is_skipped, pairing }
+    return Ending { commands, cleanups, is_skippable, is_skipped, pairing }
   }
 
   listing = by_slot(children)
   if @nesting_error(node, listing) is some(error) { return Ending { error } }
-  Ending { commands, cleanups, children: listing, is_marked, is_skipped, pairing }
+  Ending { commands, cleanups, children: listing, is_skippable, is_skipped, pairing }
 }
 
 // Returns those of the nodes that are live effects.
@@ -219,8 +219,8 @@ pub fn Effects.finish(
   }
 
   edit entry = @entry(node)
-  entry.marked = if ending.is_marked {
-    Box.of(MarkedRun { commands: ending.commands, pairing: ending.pairing })
+  entry.skippable = if ending.is_skippable {
+    Box.of(SkippableRun { commands: ending.commands, pairing: ending.pairing })
   } else {
     none
   }
@@ -343,7 +343,7 @@ pub fn Effects.stop(edit self, nodes: [Source]) -> List<Expired<Command>> {
 fn Effects.pair_if_unchanged(self, node: Source, reaction: Reaction<Command, Effect>) -> Pairing? {
   if not reaction.skip_if_unchanged { return none }
   entry = @entry(node)
-  previous = try entry.marked
+  previous = try entry.skippable
   if previous.commands != reaction.commands { return none }
   pair_up(reaction.cleanups, entry.cleanups, previous.pairing)
 }
@@ -403,17 +403,17 @@ pub spec fn Effects.owed(self, node: Source) -> [Command] {
   if @live.get(node) is some(entry) { entry.cleanups } else { [] }
 }
 
-pub spec fn Effects.marked_commands(self, node: Source) -> List<Command>? {
-  (try (try @live.get(node)).marked).commands
+pub spec fn Effects.skippable_commands(self, node: Source) -> List<Command>? {
+  (try (try @live.get(node)).skippable).commands
 }
 
 // The effect owes nothing, and its next run can't be skipped.
 pub spec fn Effects.has_no_output(self, node: Source) -> Bool {
-  @owed(node).size == 0 and @marked_commands(node) is none
+  @owed(node).size == 0 and @skippable_commands(node) is none
 }
 
 // The effect owes the run's cleanups, or just what it did before if the run was skipped. Its next
-// run is compared with this one's commands if this one was marked, and otherwise can't be skipped.
+// run is compared with this one's commands if this one was skippable, and otherwise isn't skipped.
 pub spec fn Effects.has_output(
   self,
   before: Effects<Effect, Command>,
@@ -421,16 +421,16 @@ pub spec fn Effects.has_output(
   ending: Ending<Effect, Command>,
 ) -> Bool {
   identical(@owed(node), if ending.is_skipped { before.owed(node) } else { ending.cleanups[..] })
-    and if @marked_commands(node) is some(commands) {
-      ending.is_marked and identical(commands, ending.commands)
+    and if @skippable_commands(node) is some(commands) {
+      ending.is_skippable and identical(commands, ending.commands)
     } else {
-      not ending.is_marked
+      not ending.is_skippable
     }
 }
 
 pub spec fn Effects.keeps_output(self, before: Effects<Effect, Command>, node: Source) -> Bool {
   identical(@owed(node), before.owed(node))
-    and identical(@marked_commands(node), before.marked_commands(node))
+    and identical(@skippable_commands(node), before.skippable_commands(node))
 }
 
 pub spec fn Effects.times_owed(self, cleanup: Command) -> Int {

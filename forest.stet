@@ -49,7 +49,7 @@ pub spec fn Effects.are_oldest_first(self, nodes: [Source]) -> Bool {
 }
 
 pub spec fn Effects.has_tag(self, node: Source, tag: Effect) -> Bool {
-  @live.get(node) is some(entry) and is_alike<Effect>(tag, entry.tag)
+  @live.get(node) is some(entry) and is_equal_or_identical<Effect>(tag, entry.tag)
 }
 
 // The effect has a live child with an equal tag in each slot that's listed, and none in any other.

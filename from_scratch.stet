@@ -1,5 +1,4 @@
-// Why true marks are enough: a value that's marked as up to date is the one that a recomputation
-// from scratch gives.
+// Why true colours are enough: a fresh value is the one that a recomputation from scratch gives.
 
 part of nodes
 
@@ -7,7 +6,8 @@ part of nodes
 pub spec fn Nodes.gives_from_scratch(self, source: Source, value: Value) -> Bool {
   every answers: SpecMap<Source, Outcome<Value>> {
     if @is_covered_by(answers) and @allows(answers) {
-      answers.get(source) is some(:value(found)) and is_alike<Value>(value, found.shared.value)
+      answers.get(source) is some(:value(found))
+        and is_equal_or_identical<Value>(value, found.shared.value)
     }
   }
 }
@@ -20,7 +20,7 @@ spec fn Nodes.allows(self, answers: SpecMap<Source, Outcome<Value>>) -> Bool {
       or if not @is_value(node) {
         answer is :failed(:disposed(gone)) and gone == node
       } else if @is_signal(node) or @reads_only(node, answers) {
-        @outcome(node) is not some(kept) or kept is :circular or is_equal(kept, answer)
+        @outcome(node) is not some(kept) or kept is :circular or kept.is_equal_or_identical(answer)
       } else {
         true
       }
@@ -35,7 +35,8 @@ spec fn Nodes.reads_only(self, node: Source, answers: SpecMap<Source, Outcome<Va
 
 spec fn Nodes.saw_equal(self, earlier: Read, answer: Outcome<Value>) -> Bool {
   :value(found) = answer else return earlier.seen == stamp_of(answer)
-  @value_seen(earlier) is some(seen) and is_alike<Value>(seen.value, found.shared.value)
+  @value_seen(earlier) is some(seen)
+    and is_equal_or_identical<Value>(seen.value, found.shared.value)
 }
 
 // The answers cover every value, and every handle that one has read.
@@ -47,7 +48,7 @@ spec fn Nodes.is_covered_by(self, answers: SpecMap<Source, Outcome<Value>>) -> B
   }
 }
 
-// A value that's marked as up to date is the one that a recomputation from scratch gives.
+// A fresh value is the one that a recomputation from scratch gives.
 proof fn fresh_is_from_scratch<Value: Owned + Copy + Equal, Formula: Owned>(
   nodes: Nodes<Value, Formula>,
   answers: SpecMap<Source, Outcome<Value>>,
@@ -59,7 +60,7 @@ proof fn fresh_is_from_scratch<Value: Owned + Copy + Equal, Formula: Owned>(
       and nodes.is_fresh(node)
       and nodes.outcome(node) is some(kept)
       and kept is not :circular {
-    answers.get(node) is some(answer) and is_equal(kept, answer)
+    answers.get(node) is some(answer) and kept.is_equal_or_identical(answer)
   }
 
   if nodes.is_value(node)
@@ -84,7 +85,8 @@ pub proof fn given_is_from_scratch<Value: Owned + Copy + Equal, Formula: Owned>(
 
   prove every answers: SpecMap<Source, Outcome<Value>> {
     if nodes.is_covered_by(answers) and nodes.allows(answers) {
-      answers.get(source) is some(:value(found)) and is_alike<Value>(value, found.shared.value)
+      answers.get(source) is some(:value(found))
+        and is_equal_or_identical<Value>(value, found.shared.value)
     }
   } by {
     fresh_is_from_scratch(nodes, answers, source)

@@ -6,8 +6,8 @@ part soundness, from_scratch
 import idmap { Id, IdMap }
 import ./handles { Source }
 import ./lean_set { LeanSet }
-import ./outcomes { Outcome, ReadError, Stamp, Versioned, is_alike, is_equal, is_same, stamp_of }
-import ./read_log { Mark, Read, ReadLog }
+import ./outcomes { Outcome, ReadError, Stamp, Versioned, is_equal_or_identical, stamp_of }
+import ./read_log { Offset, Read, ReadLog }
 
 type Role<Formula: Owned> = signal | derived(Frozen<Formula>) | effect
 
@@ -20,11 +20,11 @@ type Node<Value: Owned, Formula: Owned> {
   colour: Colour,
   outcome: Outcome<Value>? = none,
 
-  // The two older outcomes that the node can change back to. One is from when it was last fresh,
-  // and the other from the last flush that left it fresh, or else is its first. Each is none if the
-  // outcome hasn't changed since.
+  // The two older outcomes that the node can change back to. One is from when it was last fresh.
+  // The baseline is from the last flush that left it fresh, or else is its first. Each is none if
+  // the outcome hasn't changed since.
   last_read: Outcome<Value>? = none,
-  at_flush: Outcome<Value>? = none,
+  baseline: Outcome<Value>? = none,
   is_in_superseded: Bool = false,
 
   // What the last run read, in order. A stale value's may stop at one that has since been disposed.
@@ -34,7 +34,7 @@ type Node<Value: Owned, Formula: Owned> {
   // the nodes that nobody has looked at since.
   observers: LeanSet<Source> = LeanSet(),
   run_count: Size = 0,
-  read_mark: Mark = 0,
+  read_offset: Offset = 0,
 }
 
 pub type Nodes<Value: Owned + Copy + Equal, Formula: Owned> {
@@ -45,7 +45,7 @@ pub type Nodes<Value: Owned + Copy + Equal, Formula: Owned> {
   versions: ProofOnly<List<Frozen<Value>>>,  // The value of each version, from 1.
   due: Set<Source>,                          // The effects that are stale.
 
-  // Has every fresh node with an `at_flush`, which the next flush will let go of. It may have
+  // Has every fresh node with a `baseline`, which the next flush will let go of. It may have
   // others too, even disposed ones.
   superseded: List<Source>,
 
@@ -58,7 +58,7 @@ pub type Nodes<Value: Owned + Copy + Equal, Formula: Owned> {
   removed: ProofOnly<SpecSet<Source>>,
 }
 
-// When each node was last marked as up to date, by a clock that counts those times.
+// When each node last became fresh, by a clock that counts those times.
 spec data Order { clock: Int = 0, times: SpecMap<Source, Time> = SpecMap() }
 spec data Time { ticks: Int }
 
@@ -68,7 +68,7 @@ pub fn Nodes.new() -> Nodes<Value, Formula> {
   Nodes {
     all: IdMap.new(),
     last_version: 0,
-    reads_logged: 1,  // So no read has the mark that a new node does.
+    reads_logged: 1,  // So no read has the offset that a new node does.
     next_trim: 0,
     versions: proof_only([]),
     due: Set(),
@@ -315,10 +315,10 @@ pub fn Nodes.note_read(edit self, edit log: ReadLog, source: Source) {
     }
   }
 
-  if log.has(source, @all.get(Id.from_number(source.number))?.read_mark) { return }
-  mark = log.add(Read { source, seen: stamp_of(@observe(source)) }, @reads_logged)
+  if log.has(source, @all.get(Id.from_number(source.number))?.read_offset) { return }
+  offset = log.add(Read { source, seen: stamp_of(@observe(source)) }, @reads_logged)
   @reads_logged += 1
-  if @has(source) { @at(source).read_mark = mark }
+  if @has(source) { @at(source).read_offset = offset }
 }
 
 pub fn Nodes.record_run(edit self, node: Source, take reads: List<Read>) {
@@ -357,7 +357,7 @@ pub fn Nodes.record_value(
       and (old self).has_found(reads)
       and (old self).has_issued(outcome)
       and (outcome is :circular or not has_cycle(reads)) {
-    @is_consistent() and @outcome(node) is some(kept) and is_equal(kept, outcome)
+    @is_consistent() and @outcome(node) is some(kept) and kept.is_equal_or_identical(outcome)
   }
 
   @record_run(node, reads)
@@ -392,22 +392,22 @@ pub fn Nodes.end_batch(edit self) {
 
     if not @has(node) { continue }
     @at(node).is_in_superseded = false
-    if @at(node).colour == :fresh { @at(node).at_flush = none }
+    if @at(node).colour == :fresh { @at(node).baseline = none }
   }
 
   prove if (old self).is_consistent() {
-    every node: Source { not @is_fresh(node) or @at(node).at_flush is none }
+    every node: Source { not @is_fresh(node) or @at(node).baseline is none }
   }
 }
 
-pub fn Nodes.mark_busy(edit self, node: Source) {
+pub fn Nodes.make_busy(edit self, node: Source) {
   claim @differs_only_at(old self, node) and @is_busy(node) and @keeps_run(old self, node)
   claim if (old self).is_consistent() and (old self).is_stale(node) { @is_consistent() }
 
   @at(node).colour = :busy
 }
 
-// Marks a node as up to date, and has each of its sources tell it of their next change.
+// Makes a node fresh, and has each of its sources tell it of their next change.
 pub fn Nodes.settle(edit self, node: Source) {
   claim @differs_only_at(old self, node) and @is_fresh(node) and @keeps_run(old self, node)
   claim if (old self).is_consistent()
@@ -418,7 +418,7 @@ pub fn Nodes.settle(edit self, node: Source) {
 
   @at(node).colour = :fresh
   @at(node).last_read = none
-  if @at(node).at_flush is not none and not @at(node).is_in_superseded {
+  if @at(node).baseline is not none and not @at(node).is_in_superseded {
     @at(node).is_in_superseded = true
     @superseded.push(node)
   }
@@ -453,16 +453,16 @@ fn Nodes.store(edit self, node: Source, take outcome: Outcome<Value>) -> Bool {
     @has_true_versions()
   }
 
-  claim @outcome(node) is some(kept) and is_equal(kept, outcome)
+  claim @outcome(node) is some(kept) and kept.is_equal_or_identical(outcome)
   claim result or identical(self, old self)
   claim @keeps_baselines(old self)
 
   edit held = @at(node)
-  if held.outcome is some(latest) and is_same(latest, outcome) { return false }
+  if held.outcome is some(latest) and latest.is_equal(outcome) { return false }
   standing = held.older_equal(outcome) else outcome
   before = replace(edit held.outcome, standing)
   if held.last_read is none { held.last_read = before }
-  if held.at_flush is none { held.at_flush = before }
+  if held.baseline is none { held.baseline = before }
   true
 }
 
@@ -470,10 +470,10 @@ fn Node.older_equal<Value: Owned + Equal, Formula>(
   self,
   outcome: Outcome<Value>,
 ) -> Outcome<Value>? {
-  oldest = try @at_flush
-  if is_same(oldest, outcome) { return oldest }
+  oldest = try @baseline
+  if oldest.is_equal(outcome) { return oldest }
   older = try @last_read
-  if stamp_of(older) != stamp_of(oldest) and is_same(older, outcome) { older } else { none }
+  if stamp_of(older) != stamp_of(oldest) and older.is_equal(outcome) { older } else { none }
 }
 
 fn Nodes.record_reads(edit self, node: Source, take reads: List<Read>) {
@@ -565,7 +565,7 @@ fn Nodes.add(edit self, take node: Node<Value, Formula>) -> Source {
   claim @keeps_baselines(old self)
   claim if (old self).is_sound()
       and node.reads.size == 0
-      and node.at_flush is none
+      and node.baseline is none
       and node.last_read is none
       and not node.is_in_superseded
       and node.colour != :busy

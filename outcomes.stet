@@ -14,7 +14,8 @@ ReadError is Shown {
   }
 }
 
-// A value is shared with everything that read it. No two values of a graph have the same version.
+// No two values of a graph have the same version, so a reader only has to remember the number. The
+// value is frozen so that a node can keep it as several of its versions without copying it.
 pub data Versioned<Value: Owned> { version: Size, shared: Frozen<Value> }
 
 pub type Outcome<Value: Owned> = value(Versioned<Value>) | failed(ReadError) | circular
@@ -30,10 +31,10 @@ pub fn stamp_of<Value: Owned>(outcome: Outcome<Value>) -> Stamp {
   }
 }
 
-// Whether a new outcome is equal to an older one, whatever their versions.
-pub fn is_same<Value: Owned + Equal>(a: Outcome<Value>, b: Outcome<Value>) -> Bool {
-  if a is :value(x) and b is :value(y) { return x.shared == y.shared }
-  a == b
+// Compares values by `==`, whatever their versions.
+pub fn Outcome.is_equal<Value: Owned + Equal>(self, other: Outcome<Value>) -> Bool {
+  if self is :value(a) and other is :value(b) { return a.shared == b.shared }
+  self == other
 }
 
 pub fn value_of<Value: Owned + Copy>(source: Source, outcome: Outcome<Value>) -> Value
@@ -45,11 +46,19 @@ pub fn value_of<Value: Owned + Copy>(source: Source, outcome: Outcome<Value>) ->
   }
 }
 
-// Like `is_same`, but a NaN is equal to itself.
-pub spec fn is_equal<Value: Owned + Equal>(a: Outcome<Value>, b: Outcome<Value>) -> Bool {
-  if a is :value(x) and b is :value(y) { return is_alike<Value>(x.shared.value, y.shared.value) }
-  identical(a, b)
+// Like `is_equal`, but a NaN counts as itself.
+pub spec fn Outcome.is_equal_or_identical<Value: Owned + Equal>(
+  self,
+  other: Outcome<Value>,
+) -> Bool {
+  if self is :value(a) and other is :value(b) {
+    return is_equal_or_identical<Value>(a.shared.value, b.shared.value)
+  }
+
+  identical(self, other)
 }
 
 // Equal, or else the same NaN.
-pub spec fn is_alike<Value: Owned + Equal>(a: Value, b: Value) -> Bool { a == b or identical(a, b) }
+pub spec fn is_equal_or_identical<Value: Owned + Equal>(a: Value, b: Value) -> Bool {
+  a == b or identical(a, b)
+}

@@ -14,7 +14,7 @@ import ./actions { uncaught }
 import ./effects { Ending }
 import ./handles { Readable, Source }
 import ./nodes { Nodes, has_cycle, other_version_is_unequal }
-import ./outcomes { Outcome, ReadError, is_equal, is_same, value_of }
+import ./outcomes { Outcome, ReadError, value_of }
 import ./read_log { Read, ReadLog }
 
 // How many formulas may be under way at once, each inside a read by the one before.
@@ -319,7 +319,7 @@ fn Reader.begin(edit self, node: Source) {
   claim @nodes.differs_only_at(old @nodes, node) and @nodes.keeps_run(old @nodes, node)
   claim if (old self).is_valid() and (old @nodes).is_stale(node) { @is_valid() }
 
-  @nodes.mark_busy(node)
+  @nodes.make_busy(node)
   @stack.push(Frame { node })
 }
 
@@ -406,7 +406,7 @@ fn Reader.recompute(edit self, frame: Frame) -> Bool {
   // The same goes for what it gave.
   prove if was_ready and @is_intact and outcome is some(given) {
     @nodes.outcome(frame.node) is some(kept)
-      and if ended.cycle is none { is_equal(kept, given) } else { kept is :circular }
+      and if ended.cycle is none { kept.is_equal_or_identical(given) } else { kept is :circular }
   }
 
   prove if was_ready and @is_intact {

@@ -541,7 +541,7 @@ spec fn Graph.keeps_true_cycles(self, before: Graph<Value, Formula, Effect, Comm
     or @reader.nodes.has_true_cycles()
 }
 
-// Nothing is under way, the marks are right, and each node belongs to exactly one open scope or
+// Nothing is under way, the colours are right, and each node belongs to exactly one open scope or
 // else to a parent.
 spec fn Graph.is_sound(self) -> Bool {
   @reader.is_at_rest() and @reader.nodes.is_sound() and every node: Source {

@@ -4,12 +4,22 @@ part of nodes
 
 // What has to hold.
 
-// How things stand between calls. Nothing that's marked as up to date is out of date, and every
+// How things stand between calls. Nothing that's fresh is out of date, and every
 // effect that may be is due to run.
 pub spec fn Nodes.is_sound(self) -> Bool {
   @is_consistent() and every node: Source {
     not @is_busy(node) and (not @is_effect(node) or @is_fresh(node) != @due.has(node))
   }
+}
+
+// The part of `is_sound` that also holds partway through a read or a flush.
+pub spec fn Nodes.is_consistent(self) -> Bool {
+  @has_true_versions()
+    and @has_true_colours()
+    and @spreads_cycles()
+    and @is_ordered()
+    and @has_true_changes()
+    and @lists_superseded()
 }
 
 // Every effect saw the versions that the graph keeps from the last flush.
@@ -21,26 +31,16 @@ pub spec fn Nodes.saw_baselines(self, node: Source) -> Bool {
   @has(node) and every earlier in @at(node).reads {
     earlier.seen is not :version(_)
       or @removed.has(earlier.source)
-      or @baseline(earlier.source) == earlier.seen
+      or @baseline_stamp(earlier.source) == earlier.seen
   }
-}
-
-// The part of that which also holds partway through a read or a flush.
-pub spec fn Nodes.is_consistent(self) -> Bool {
-  @has_true_versions()
-    and @has_true_marks()
-    and @spreads_cycles()
-    and @is_ordered()
-    and @has_true_changes()
-    and @lists_superseded()
 }
 
 // A value only has another version than at the flush if it's unequal to that one.
 spec fn Nodes.has_true_changes(self) -> Bool {
   every node: Source {
-    if @has(node) and @at(node).at_flush is some(oldest) {
+    if @has(node) and @at(node).baseline is some(oldest) {
       @at(node).outcome is some(now)
-        and (stamp_of(oldest) == stamp_of(now) or not is_same(oldest, now))
+        and (stamp_of(oldest) == stamp_of(now) or not oldest.is_equal(now))
         and (not @is_fresh(node) or @at(node).is_in_superseded)
     }
   }
@@ -52,7 +52,7 @@ spec fn Nodes.lists_superseded(self) -> Bool {
   }
 }
 
-pub spec fn Nodes.has_true_marks(self) -> Bool {
+pub spec fn Nodes.has_true_colours(self) -> Bool {
   every node: Source {
     if @is_fresh(node) {
       every earlier in @at(node).reads { @is_current(node, earlier) }
@@ -83,7 +83,7 @@ pub spec fn Nodes.has_true_versions(self) -> Bool {
     if @has(node) {
       (@at(node).outcome is not some(outcome) or @has_issued(outcome))
         and (@at(node).last_read is not some(older) or @has_issued(older))
-        and (@at(node).at_flush is not some(oldest) or @has_issued(oldest))
+        and (@at(node).baseline is not some(oldest) or @has_issued(oldest))
     }
   }
 }
@@ -166,13 +166,13 @@ pub spec fn Nodes.outcome(self, node: Source) -> Outcome<Value>? {
   if @has(node) { @at(node).outcome } else { none }
 }
 
-spec fn Nodes.baseline(self, node: Source) -> Stamp? {
+spec fn Nodes.baseline_stamp(self, node: Source) -> Stamp? {
   if not @is_value(node) { return none }
-  stamp_of(try (@at(node).at_flush else @at(node).outcome))
+  stamp_of(try (@at(node).baseline else @at(node).outcome))
 }
 
 pub spec fn Nodes.holds(self, node: Source, value: Value) -> Bool {
-  @outcome(node) is some(:value(found)) and is_alike<Value>(found.shared.value, value)
+  @outcome(node) is some(:value(found)) and is_equal_or_identical<Value>(found.shared.value, value)
 }
 
 spec fn Nodes.shows(self, source: Source, seen: Outcome<Value>) -> Bool {
@@ -272,7 +272,8 @@ pub spec fn Nodes.keeps_baselines(self, before: Nodes<Value, Formula>) -> Bool {
   every node: Source {
     @removed.has(node)
       or (not before.removed.has(node)
-        and (before.baseline(node) is none or @baseline(node) == before.baseline(node)))
+        and (before.baseline_stamp(node) is none
+          or @baseline_stamp(node) == before.baseline_stamp(node)))
   }
 }
 
@@ -325,7 +326,7 @@ pub spec fn Nodes.keeps_value(self, before: Nodes<Value, Formula>, node: Source)
 spec fn Nodes.keeps_versions(self, before: Nodes<Value, Formula>, node: Source) -> Bool {
   identical(@at(node).outcome, before.at(node).outcome)
     and identical(@at(node).last_read, before.at(node).last_read)
-    and identical(@at(node).at_flush, before.at(node).at_flush)
+    and identical(@at(node).baseline, before.at(node).baseline)
     and @at(node).is_in_superseded == before.at(node).is_in_superseded
 }
 
@@ -338,9 +339,9 @@ spec fn Nodes.has_ended_batch(
 ) -> Bool {
   if not before.has(node) { return not @has(node) }
   was = before.at(node)
-  at_flush = if is_reached and was.colour == :fresh { none } else { was.at_flush }
+  baseline = if is_reached and was.colour == :fresh { none } else { was.baseline }
   is_in_superseded = was.is_in_superseded and not is_reached
-  @has(node) and identical(@at(node), Node { ..was, at_flush, is_in_superseded })
+  @has(node) and identical(@at(node), Node { ..was, baseline, is_in_superseded })
 }
 
 pub spec fn Nodes.keeps_input(self, before: Nodes<Value, Formula>, node: Source) -> Bool {

@@ -192,7 +192,7 @@ fn check_quiet_ticks(edit shop: Shop, tick: Signal) {
   })
 }
 
-fn marked_effect_gives_fewer_cleanups() {
+fn skippable_effect_gives_fewer_cleanups() {
   var shop = Shop.new()
   count = shop.graph.signal(shop.scope, :number(40_000))
   tick = shop.graph.signal(shop.scope, :number(0))
@@ -204,7 +204,7 @@ fn marked_effect_gives_fewer_cleanups() {
   check_gives(shop.change(count, 40_001), feeds(40_000) + ["online"])
 }
 
-fn marked_effect_reverses_its_cleanups() {
+fn skippable_effect_reverses_its_cleanups() {
   var shop = Shop.new()
   tick = shop.graph.signal(shop.scope, :number(0))
   shop.graph.effect(shop.scope, :turning_feeds(tick))
@@ -220,8 +220,8 @@ fn main() {
     ["by_turns"] => effects_read_disposed_signals_by_turns()
     ["cut_lists"] => rows_stop_after_reading_a_disposed_discount()
     ["shared_table"] => rows_share_a_table_by_its_signal()
-    ["fewer_cleanups"] => marked_effect_gives_fewer_cleanups()
-    ["reversed_cleanups"] => marked_effect_reverses_its_cleanups()
+    ["fewer_cleanups"] => skippable_effect_gives_fewer_cleanups()
+    ["reversed_cleanups"] => skippable_effect_reverses_its_cleanups()
     else => panic("name one of the cases in test/costs.sh")
   }
 }

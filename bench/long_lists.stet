@@ -131,7 +131,7 @@ fn skipping_is_quick() -> Bool {
   if screen.graph.flush().size != 2 * row_count { return false }
   if screen.graph.dispose(screen.scope) != List.filled(row_count, 5) { return false }
   taken = Clock.monotonic() - start
-  Console.print("marked rows: {taken.ms()} ms")
+  Console.print("skippable rows: {taken.ms()} ms")
   taken < 5s
 }
 

@@ -142,7 +142,7 @@ test "matching compares a table twice for each tag that holds it, and never for 
   expect comparisons(() => { _ = graph.flush() }) == if passes_table { 200 } else { 0 }
 }
 
-// A marked effect whose cleanups are the editions that a signal lists. The signal also holds a
+// A skippable effect whose cleanups are the editions that a signal lists. The signal also holds a
 // tick.
 type Feeds = (Int, List<Int>)
 

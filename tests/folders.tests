@@ -9,13 +9,13 @@ fn evaluate(_formula: (), edit _reader: Reader<List<Folder>, ()>) -> List<Folder
 fn react(
   folder: Folder,
   edit reader: Reader<List<Folder>, ()>,
-  is_marked: Bool,
+  is_skippable: Bool,
 ) -> Reaction<Text, Folder> {
   Reaction {
     commands: ["open {folder.name}"],
     cleanups: ["close {folder.name}"],
     children: reader.get(folder.contents).map(inner => (inner.name, inner)),
-    skip_if_unchanged: is_marked,
+    skip_if_unchanged: is_skippable,
   }
 }
 
@@ -27,8 +27,9 @@ type Tree {
   scopes: Map<Text, Scope> = Map(),
 }
 
-fn Tree.new(is_marked: Bool = false) -> Tree {
-  var graph = Graph<List<Folder>, (), Folder, Text>.with_children(evaluate, react(_, _, is_marked))
+fn Tree.new(is_skippable: Bool = false) -> Tree {
+  var graph =
+    Graph<List<Folder>, (), Folder, Text>.with_children(evaluate, react(_, _, is_skippable))
   screen = graph.scope()
   Tree { graph, screen }
 }
@@ -112,7 +113,7 @@ test "a folder can be in two places, if neither is above the other" {
 }
 
 test "a skipped folder stays open while its contents change" {
-  var tree = Tree.new(is_marked: true)
+  var tree = Tree.new(is_skippable: true)
   tree.fill("root", ["a", "b"])
   tree.watch("root")
   expect tree.flush() == ["open root", "open a", "open b"]
@@ -122,7 +123,7 @@ test "a skipped folder stays open while its contents change" {
 }
 
 test "a run that fails for its nesting isn't skipped, though its commands are unchanged" {
-  var tree = Tree.new(is_marked: true)
+  var tree = Tree.new(is_skippable: true)
   tree.watch("root")
   expect tree.flush() == ["open root"]
   tree.fill("root", ["root"])
@@ -158,7 +159,7 @@ const names: List<Text> = ["a", "b", "c", "d", "e", "f"]
 type BatchSize = Int where 1 <= it <= 4
 
 test "after any batches, just the folders are open that a new graph opens" (writes: BatchSize) {
-  var tree = Tree.new(is_marked: each(false, true))
+  var tree = Tree.new(is_skippable: each(false, true))
   var open = List<Text>()
   var contents = Map<Text, List<Text>>()
   tree.watch("a")

@@ -14,7 +14,7 @@ type Formula = add(Source, Source) | choose(Source, Source, Source) | either(Sou
 // list of children and an output for each result of its formula, and a child is a key and the plan
 // to follow.
 data Plan { formula: Formula, lists: List<List<(Text, Size)>>, outputs: List<Output> }
-data Output { commands: List<Text>, cleanups: List<Text>, is_marked: Bool = false }
+data Output { commands: List<Text>, cleanups: List<Text>, is_skippable: Bool = false }
 data Watch { name: Int, plans: List<Plan>, at: Size = 0 }
 
 fn Watch.formula(self) -> Formula { @plans[@at].formula }
@@ -39,7 +39,7 @@ fn reaction(watch: Watch, n: Int) -> Reaction<Text, Watch> {
   Reaction {
     commands: output.commands.map(step => "start {watch.name}.{watch.at}.{step}"),
     cleanups: output.cleanups.map(step => "end {watch.name}.{watch.at}.{step}"),
-    skip_if_unchanged: output.is_marked,
+    skip_if_unchanged: output.is_skippable,
     children: watch.plans[watch.at].lists[n].map(((key, at)) => (key, Watch { ..watch, at })),
   }
 }
@@ -70,7 +70,7 @@ data Node {
   is_up_to_date: Bool = false,
   latest: Edition? = none,
   last_read: Edition? = none,
-  at_flush: Edition? = none,
+  baseline: Edition? = none,
 }
 
 // `above` has the numbers of the effects above it, its parent's last. Its children are in the order
@@ -145,7 +145,7 @@ fn Model.need(edit self, source: Source, edit visited: Set<Source>) {
 fn Model.edition(self, source: Source, answer: Answer) -> Edition {
   if answer is :failed(_) { return Edition { answer } }
   node = @nodes[source]
-  for remembered in [node.latest, node.last_read, node.at_flush] {
+  for remembered in [node.latest, node.last_read, node.baseline] {
     if remembered is some(older) and older.answer == answer { return older }
   }
 
@@ -156,7 +156,7 @@ fn Model.give(edit self, source: Source, answer: Answer) {
   @editions += 1
   edition = @edition(source, answer)
   edit node = @nodes[source]
-  if node.latest is none { node.at_flush = edition }
+  if node.latest is none { node.baseline = edition }
   node.latest = edition
 }
 
@@ -217,13 +217,13 @@ fn Model.flush(edit self) -> List<Action<Watch, Text>> {
   }
 
   for _, edit node in @nodes {
-    if node.is_up_to_date { node.at_flush = node.latest }
+    if node.is_up_to_date { node.baseline = node.latest }
   }
 
   actions
 }
 
-// A failed run counts as an unmarked one, and so does the lack of a previous run.
+// A failed run counts as an unskippable one, and so does the lack of a previous run.
 fn Watcher.skips(self, given: Reaction<Text, Watch>) -> Bool {
   would_lose_cleanup = given.cleanups.any(
     cleanup => given.cleanups.count(each => each == cleanup) > @owed.count(each => each == cleanup)
@@ -308,7 +308,7 @@ type Trial {
   strangers: List<Signal> = [],  // Handles from another graph.
   effect_count: Int = 0,
   most_children: Size = 0,  // In any one list.
-  has_marks: Bool = false,
+  has_skipping: Bool = false,
 }
 
 fn Trial.add_scope(edit self) {
@@ -419,16 +419,16 @@ fn Trial.some_plan(self, at: Size) -> Plan {
   Plan { formula: @some_formula(), lists, outputs: List.filled_by(3, n => @some_output(n)) }
 }
 
-// With marks, the choices are few, so that two results often give equal commands or cleanups.
+// With skipping, the choices are few, so that two results often give equal commands or cleanups.
 fn Trial.some_output(self, n: Size) -> Output {
-  if not @has_marks {
+  if not @has_skipping {
     return Output {
       commands: List.filled_by(2 - n, i => "{i} with {n}"),
       cleanups: List.filled_by(n, i => "{i} with {n}"),
     }
   }
 
-  Output { commands: some_steps(), cleanups: some_steps(), is_marked: Sim.below(5) != 0 }
+  Output { commands: some_steps(), cleanups: some_steps(), is_skippable: Sim.below(5) != 0 }
 }
 
 fn some_steps() -> List<Text> {
@@ -476,11 +476,11 @@ test "values, runs, commands and cleanups are all the model's" (max_nesting: Low
   play(edit trial)
 }
 
-test "they still are when most runs are marked" (max_nesting: LowNesting) {
+test "they still are when most runs are skippable" (max_nesting: LowNesting) {
   var trial = Trial {
     graph: Graph.with_children(evaluate, react, max_nesting),
     most_children: each(0, 3),
-    has_marks: true,
+    has_skipping: true,
   }
 
   play(edit trial)

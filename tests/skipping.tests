@@ -1,8 +1,8 @@
-// Effects that mark their runs "skip if unchanged".
+// Effects whose runs are skippable, since they set `skip_if_unchanged`.
 import signals { Graph, Reaction, Reader, Scope, Signal }
 
 // Each effect's price is the signal that `choice` picks. It shows that in whole dollars.
-data Row { name: Text, choice: Signal, prices: List<Signal>, marks_odd_prices: Bool = true }
+data Row { name: Text, choice: Signal, prices: List<Signal>, skips_odd_prices: Bool = true }
 type Effect = row(Row) | keyed(Signal, Row)
 
 fn evaluate<Value: Owned + Copy + Equal>(_formula: (), edit _reader: Reader<Value, ()>) -> Value {
@@ -16,7 +16,7 @@ fn react(effect: Effect, edit reader: Reader<Int, ()>) -> Reaction<Text, Effect>
       Reaction {
         commands: ["show {row.name} {cents / 100}"],
         cleanups: ["erase {row.name}"],
-        skip_if_unchanged: row.marks_odd_prices or cents % 2 == 0,
+        skip_if_unchanged: row.skips_odd_prices or cents % 2 == 0,
       }
     }
     :keyed(key, row) => Reaction {
@@ -57,7 +57,7 @@ fn Shop.change(edit self, signal: Signal, value: Int) -> List<Text> {
   @flush()
 }
 
-test "a marked row is only shown again when its text changes" {
+test "a skippable row is only shown again when its text changes" {
   var shop = Shop.new()
   tea = shop.row("tea", [420])
   shop.add(:row(tea))
@@ -70,9 +70,9 @@ test "a marked row is only shown again when its text changes" {
   expect shop.graph.dispose(shop.scope) == ["erase tea"]
 }
 
-test "a run is only skipped if the one before it was marked too" {
+test "a run is only skipped if the one before it was skippable too" {
   var shop = Shop.new()
-  tea = Row { ..shop.row("tea", [420]), marks_odd_prices: false }
+  tea = Row { ..shop.row("tea", [420]), skips_odd_prices: false }
   shop.add(:row(tea))
   expect shop.flush() == ["show tea 4"]
   for cents in [421, 423, 422] {
@@ -136,7 +136,7 @@ fn relay<Command: Owned + Copy + Equal>(
   reader.get(signal).1
 }
 
-// Makes a marked run for each pair of commands and cleanups, and then disposes of the effect.
+// Makes a skippable run for each pair of commands and cleanups, and then disposes of the effect.
 // Returns what each of those calls hands back.
 fn play<Command: Owned + Copy + Equal>(
   runs: [(List<Command>, List<Command>)],
