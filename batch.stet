@@ -67,7 +67,7 @@ pub fn Batch.finish<Effect, Command, Value: Owned + Copy + Equal, Formula: Owned
         + times_promised(ending, cleanup)
   }
 
-  claim nodes.adds_only_effects(old nodes)
+  claim nodes.only_adds_effects(old nodes)
   claim if (old effects).is_forest() { effects.is_forest() and effects.keeps_roots(old effects) }
   claim if was_ready { @is_sound(nodes, effects) }
   claim if was_ready { @follows(old self, old nodes, old effects, effects, node) }
@@ -78,7 +78,7 @@ pub fn Batch.finish<Effect, Command, Value: Owned + Copy + Equal, Formula: Owned
     every other: Source {
       if (old self).has_passed(old effects, other)
           and (old effects).birth(other) <= (old effects).birth(node) {
-        @has_passed(effects, other) and (other == node or effects.keeps(old effects, other))
+        @has_passed(effects, other) and (other == node or effects.keeps_entry(old effects, other))
       }
     }
   }
@@ -149,7 +149,7 @@ fn Batch.fill_slots<Effect, Command, Value: Owned + Copy + Equal, Formula: Owned
   }
 
   claim effects.keeps_output(old effects, parent)
-  claim nodes.adds_only_effects(old nodes)
+  claim nodes.only_adds_effects(old nodes)
   claim if (old effects).is_forest() { effects.is_forest() and effects.keeps_roots(old effects) }
   claim if was_ready { @is_sound(nodes, effects) }
   claim if was_ready { @follows(old self, old nodes, old effects, effects, parent) }
@@ -163,7 +163,7 @@ fn Batch.fill_slots<Effect, Command, Value: Owned + Copy + Equal, Formula: Owned
     }
 
     invariant effects.keeps_output(old effects, parent)
-    invariant nodes.adds_only_effects(old nodes)
+    invariant nodes.only_adds_effects(old nodes)
     invariant if (old effects).is_forest() {
       effects.is_forest() and effects.keeps_roots(old effects)
     }
@@ -245,7 +245,7 @@ pub spec fn Batch.follows<Effect, Command, Value: Owned + Copy + Equal, Formula:
     if old_nodes.has(node) {
       @is_waiting(node) == before.is_waiting(node)
         and (node == parent
-          or effects.keeps(old_effects, node)
+          or effects.keeps_entry(old_effects, node)
           or (not effects.is_live(node) and old_effects.birth(parent) < old_effects.birth(node)))
     } else {
       not effects.is_live(node)

@@ -73,7 +73,10 @@ pub fn Effects.add_child(edit self, parent: Source, slot: Slot, node: Source, ta
   claim @parent_of(node) == parent and @has_tag(node, tag) and @keeps_place(old self, parent)
   claim @keeps_output(old self, parent) and @has_no_output(node)
   claim every cleanup: Command { @times_owed(cleanup) == (old self).times_owed(cleanup) }
-  claim every other: Source { other == node or other == parent or @keeps(old self, other) }
+  claim every other: Source {
+    other == node or other == parent or @keeps_entry(old self, other)
+  }
+
   claim every other: Slot {
     @child(parent, other)
       == if other == slot { some(node) } else { (old self).child(parent, other) }
@@ -200,7 +203,7 @@ pub fn Effects.finish(
         + times_promised(ending, cleanup)
   }
 
-  claim every other: Source { other == node or @keeps(old self, other) }
+  claim every other: Source { other == node or @keeps_entry(old self, other) }
   claim @keeps_place(old self, node)
   claim every slot: Slot { @child(node, slot) == (old self).child(node, slot) }
   claim if (old self).is_forest() { @is_forest() }
@@ -262,7 +265,7 @@ pub fn Effects.stop_unlisted(
           and (old self).birth(parent) < (old self).birth(node)
           and not @is_live(node)
       } else {
-        node == parent or @keeps(old self, node)
+        node == parent or @keeps_entry(old self, node)
       }
     }
   }

@@ -80,7 +80,7 @@ pub spec fn Effects.reflects(
   node: Source,
   ending: Ending<Effect, Command>?,
 ) -> Bool {
-  if ending is some(ended) { @has_ended(before, node, ended) } else { @keeps(before, node) }
+  if ending is some(ended) { @has_ended(before, node, ended) } else { @keeps_entry(before, node) }
 }
 
 // A slot that was empty has a child with the tag that's listed for it. Any other is as it was.
@@ -109,7 +109,8 @@ pub spec fn Effects.kept_child(
   if (try listing.get(slot)) == (try @live.get(child)).tag { child } else { none }
 }
 
-pub spec fn Effects.keeps(self, before: Effects<Effect, Command>, node: Source) -> Bool {
+// Nothing about the effect has changed, not even its children or whether it's live.
+pub spec fn Effects.keeps_entry(self, before: Effects<Effect, Command>, node: Source) -> Bool {
   identical(@live.get(node), before.live.get(node))
 }
 

@@ -1,7 +1,7 @@
 // The dependency graph, and the push half of the algorithm: a write marks all that depends on it as
 // stale, and computes nothing. reader.stet has the pull half.
 
-part soundness, from_scratch
+part soundness, changes, from_scratch
 
 import idmap { Id, IdMap }
 import ./handles { Source }
@@ -154,7 +154,7 @@ pub fn Nodes.add_effect(edit self) -> Source {
 // Adds an effect that isn't due at the next flush, since the one that's under way will run it.
 pub fn Nodes.add_child(edit self) -> Source {
   claim not (old self).has(result) and @is_effect(result) and @is_new(result)
-  claim @keeps_all_but(old self, result) and identical(@due, old @due)
+  claim @only_adds_or_removes(old self, result) and identical(@due, old @due)
   claim if (old self).is_consistent() { @is_consistent() }
 
   @insert(Node { role: :effect, colour: :stale })
@@ -181,7 +181,8 @@ pub fn Nodes.write(edit self, signal: Source, take value: Value) {
   }
 
   prove every other: Source {
-    written.keeps_kind(old self, other) and (other == signal or written.keeps(old self, other))
+    written.keeps_kind(old self, other)
+      and (other == signal or written.keeps_last_run_and_colour(old self, other))
   }
 
   @mark_dependants(signal)
@@ -244,7 +245,7 @@ pub fn Nodes.remove(edit self, node: Source) {
 
 // No read can tell that an effect is gone, so this makes nothing stale.
 pub fn Nodes.remove_effect(edit self, node: Source) {
-  claim not @has(node) and @keeps_all_but(old self, node)
+  claim not @has(node) and @only_adds_or_removes(old self, node)
   claim every other: Source {
     @is_due(other) == (other != node and (old self).is_due(other))
   }
@@ -273,14 +274,14 @@ pub fn Nodes.remove_effect(edit self, node: Source) {
 // A disposed value can't find those readers, so this visits every node, but only once the graph has
 // logged enough reads to pay for that.
 pub fn Nodes.trim_records(edit self) {
-  claim @is_trimmed_from(old self)
+  claim @only_trims_reads(old self)
   claim if (old self).is_sound() { @is_sound() }
   claim if (old self).has_true_cycles() { @has_true_cycles() }
 
   if @reads_logged < @next_trim { return }
   var work = 0
   for id in @all.ids() {
-    invariant @is_trimmed_from(old self)
+    invariant @only_trims_reads(old self)
     invariant if (old self).is_sound() { @is_sound() }
 
     node = Source { number: id.number() }
@@ -293,7 +294,7 @@ pub fn Nodes.trim_records(edit self) {
 
 pub fn Nodes.versioned(edit self, take value: Value) -> Outcome<Value> {
   claim result is :value(made) and identical(made.shared.value, value)
-  claim @differs_only_at(old self, none)
+  claim @only_runs_or_recolours(old self, none)
   claim if (old self).is_consistent() { @is_consistent() and @has_issued(result) }
 
   shared = Frozen.of(value)
@@ -304,7 +305,7 @@ pub fn Nodes.versioned(edit self, take value: Value) -> Outcome<Value> {
 
 // Adds a read to a run's log, unless it's a repeat.
 pub fn Nodes.note_read(edit self, edit log: ReadLog, source: Source) {
-  claim @differs_only_at(old self, none)
+  claim @only_runs_or_recolours(old self, none)
   claim if (old self).is_consistent() { @is_consistent() }
   claim any earlier in log.reads { earlier.source == source }
   claim (old log.reads).size <= log.reads.size and every at, earlier in log.reads {
@@ -322,7 +323,7 @@ pub fn Nodes.note_read(edit self, edit log: ReadLog, source: Source) {
 }
 
 pub fn Nodes.record_run(edit self, node: Source, take reads: List<Read>) {
-  claim @differs_only_at(old self, node) and identical(@reads(node), reads)
+  claim @only_runs_or_recolours(old self, node) and identical(@reads(node), reads)
   claim @keeps_value(old self, node) and @at(node).colour == (old self).at(node).colour
   claim @run_count(node) == (old self).run_count(node) + 1
   claim if (old self).is_consistent()
@@ -349,7 +350,7 @@ pub fn Nodes.record_value(
   take reads: List<Read>,
   take outcome: Outcome<Value>,
 ) {
-  claim if not (old self).is_signal(node) { @differs_only_at(old self, node) }
+  claim if not (old self).is_signal(node) { @only_runs_or_recolours(old self, node) }
   claim identical(@reads(node), reads) and @is_busy(node) == (old self).is_busy(node)
   claim @run_count(node) == (old self).run_count(node) + 1
   claim if (old self).is_consistent()
@@ -378,7 +379,10 @@ pub fn Nodes.take_due(edit self) -> List<Source> {
 // Ends a batch for the values that are up to date. Any other may have changed back without being
 // read since, so it keeps what it had.
 pub fn Nodes.end_batch(edit self) {
-  claim every node: Source { @keeps_kind(old self, node) and @keeps(old self, node) }
+  claim every node: Source {
+    @keeps_kind(old self, node) and @keeps_last_run_and_colour(old self, node)
+  }
+
   claim if (old self).is_consistent() { @is_consistent() }
   claim if (old self).is_consistent() {
     every node: Source { not @is_fresh(node) or @saw_baselines(node) }
@@ -401,7 +405,9 @@ pub fn Nodes.end_batch(edit self) {
 }
 
 pub fn Nodes.make_busy(edit self, node: Source) {
-  claim @differs_only_at(old self, node) and @is_busy(node) and @keeps_run(old self, node)
+  claim @only_runs_or_recolours(old self, node)
+    and @is_busy(node)
+    and @keeps_last_run(old self, node)
   claim if (old self).is_consistent() and (old self).is_stale(node) { @is_consistent() }
 
   @at(node).colour = :busy
@@ -409,7 +415,9 @@ pub fn Nodes.make_busy(edit self, node: Source) {
 
 // Makes a node fresh, and has each of its sources tell it of their next change.
 pub fn Nodes.settle(edit self, node: Source) {
-  claim @differs_only_at(old self, node) and @is_fresh(node) and @keeps_run(old self, node)
+  claim @only_runs_or_recolours(old self, node)
+    and @is_fresh(node)
+    and @keeps_last_run(old self, node)
   claim if (old self).is_consistent()
       and (old self).has_checked_all(node)
       and not (old self).is_fresh(node) {
@@ -430,7 +438,9 @@ pub fn Nodes.settle(edit self, node: Source) {
     }
   )
   for at in 0..@reads(node).size {
-    invariant @differs_only_at(old self, node) and @is_fresh(node) and @keeps_run(old self, node)
+    invariant @only_runs_or_recolours(old self, node)
+      and @is_fresh(node)
+      and @keeps_last_run(old self, node)
     invariant @last_version == old @last_version and identical(@versions, old @versions)
     invariant every earlier in @reads(node)[..at] { @notifies(earlier.source, node) }
     invariant every input: Source, other: Source {
@@ -477,7 +487,7 @@ fn Node.older_equal<Value: Owned + Equal, Formula>(
 }
 
 fn Nodes.record_reads(edit self, node: Source, take reads: List<Read>) {
-  claim @is_same_apart_from(old self, node) and identical(@at(node).reads, reads)
+  claim @only_changes_reads_of(old self, node) and identical(@at(node).reads, reads)
 
   earlier = replace(edit @at(node).reads, reads)
   for at, dropped in earlier {
@@ -488,7 +498,7 @@ fn Nodes.record_reads(edit self, node: Source, take reads: List<Read>) {
 
 // Checking a record stops at the first change, so it never gets past a read that's lost.
 fn Nodes.trim_record(edit self, node: Source) {
-  claim if (old self).is_stale(node) { @is_trimmed_from(old self) }
+  claim if (old self).is_stale(node) { @only_trims_reads(old self) }
   claim if (old self).is_stale(node) and (old self).is_sound() { @is_sound() }
 
   lost = @reads(node).find_where(earlier => @is_lost(earlier)) else return
@@ -510,7 +520,7 @@ fn Nodes.stop_observing(edit self, source: Source, node: Source) {
 }
 
 fn Nodes.mark_dependants(edit self, changed: Source) {
-  claim @is_marked_from(old self)
+  claim @only_marks_stale(old self)
   claim every node: Source {
     if @is_fresh(node) { not (old self).notifies(changed, node) }
   }
@@ -524,7 +534,7 @@ fn Nodes.mark_dependants(edit self, changed: Source) {
   spec before = self
   var marked: List<Source> = [changed]
   while marked.pop() is some(source) {
-    invariant @is_marked_from(before)
+    invariant @only_marks_stale(before)
     invariant every node: Source {
       if @is_fresh(node) and before.notifies(changed, node) { marked.has(changed) }
     }
@@ -537,7 +547,7 @@ fn Nodes.mark_dependants(edit self, changed: Source) {
 
     observers = replace(edit @at(source).observers, LeanSet()).into_list()
     for at, observer in observers {
-      invariant @is_marked_from(before)
+      invariant @only_marks_stale(before)
       invariant every node: Source {
         if @is_fresh(node) and before.notifies(changed, node) {
           marked.has(changed) or observers[at..].has(node)

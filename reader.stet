@@ -166,7 +166,7 @@ internal fn Reader.run_effect<Value, Formula, Effect: Owned, Command: Owned>(
 
   // The effect is only left alone if it has run before, and would read just what it did then.
   claim if @is_intact and was_ready and result is none {
-    @nodes.keeps_run(old @nodes, node) and @nodes.run_count(node) > 0
+    @nodes.keeps_last_run(old @nodes, node) and @nodes.run_count(node) > 0
   }
 
   var frame = Frame { node }, ending: Ending<Effect, Command>? = none
@@ -234,7 +234,7 @@ fn Reader.refresh(edit self, source: Source) {
   claim if not (old @nodes).is_stale(source) { identical(self, old self) }
   claim if @is_intact { old @is_intact }
   claim if @is_intact and (old self).is_valid() and not (old self).is_postponed() {
-    @is_valid() and @follows(old self) and @keeps_run(old self) and not @nodes.is_stale(source)
+    @is_valid() and @follows(old self) and @is_in_same_run(old self) and not @nodes.is_stale(source)
   }
 
   if not @nodes.is_stale(source) { return }
@@ -248,7 +248,7 @@ fn Reader.refresh(edit self, source: Source) {
     invariant if @is_intact { old @is_intact }
     invariant if @is_intact and (old self).is_valid() and not (old self).is_postponed() {
       @is_valid()
-        and @keeps_run(old self)
+        and @is_in_same_run(old self)
         and not @nodes.is_stale(source)
         and @nodes.is_pulled_from(old @nodes, none)
         and @starts_with(old @stack)
@@ -270,14 +270,14 @@ fn Reader.step(edit self) {
   // Without a reason, the formula isn't run, or even begun and postponed.
   claim not (old @nodes).is_consistent()
     or (old @nodes).has_reason_to_run(old @nodes, node)
-    or ((every other: Source { @nodes.keeps_run(old @nodes, other) })
+    or ((every other: Source { @nodes.keeps_last_run(old @nodes, other) })
       and (@stack.size == below.size
         or @stack[below.size].times_postponed == (old @stack)[below.size].times_postponed))
 
   claim if @is_intact { old @is_intact }
   claim if @is_intact and (old self).is_valid() and not (old self).is_postponed() {
     @is_valid()
-      and @keeps_run(old self)
+      and @is_in_same_run(old self)
       and @nodes.is_pulled_from(old @nodes, node)
       and @nodes.has_run_once_at_most(old @nodes, node)
       and not @nodes.is_stale(node)
@@ -316,7 +316,7 @@ fn Reader.step(edit self) {
 fn Reader.begin(edit self, node: Source) {
   claim @is_intact == old @is_intact and identical(@run, old @run)
   claim @stack == old @stack + [Frame { node }]
-  claim @nodes.differs_only_at(old @nodes, node) and @nodes.keeps_run(old @nodes, node)
+  claim @nodes.only_runs_or_recolours(old @nodes, node) and @nodes.keeps_last_run(old @nodes, node)
   claim if (old self).is_valid() and (old @nodes).is_stale(node) { @is_valid() }
 
   @nodes.make_busy(node)
@@ -364,7 +364,7 @@ fn Reader.recompute(edit self, frame: Frame) -> Bool {
       and not (old self).is_postponed()
       and (old @nodes).is_busy(frame.node) {
     @is_valid()
-      and @keeps_run(old self)
+      and @is_in_same_run(old self)
       and @nodes.is_pulled_from(old @nodes, frame.node)
       and @starts_with(old @stack)
       and if result {
@@ -372,7 +372,7 @@ fn Reader.recompute(edit self, frame: Frame) -> Bool {
           and @nodes.has_checked_all(frame.node)
           and @nodes.run_count(frame.node) == (old @nodes).run_count(frame.node) + 1
       } else {
-        @nodes.keeps_run(old @nodes, frame.node)
+        @nodes.keeps_last_run(old @nodes, frame.node)
       }
   }
 
@@ -481,7 +481,8 @@ spec fn Reader.starts_with(self, frames: [Frame]) -> Bool {
   frames.size <= @stack.size and every i in 0..frames.size { @stack[i] == frames[i] }
 }
 
-spec fn Reader.keeps_run(self, before: Reader<Value, Formula>) -> Bool {
+// The same computation is under way and has read nothing more, though it may have been postponed.
+spec fn Reader.is_in_same_run(self, before: Reader<Value, Formula>) -> Bool {
   identical(@run, Run { ..before.run, postponed_by: @run.postponed_by })
 }
 

@@ -56,7 +56,7 @@ pub fn Scopes.close(edit self, scope: Scope) -> List<Member> {
   }
 
   claim every other: Scope {
-    if @is_open(other) { @keeps(old self, other) }
+    if @is_open(other) { @keeps_parent_and_members(old self, other) }
   }
 
   claim every other, owner in old @owners {
@@ -149,7 +149,7 @@ pub spec fn Scopes.has_opened(self, before: Scopes<Member>, scope: Scope, parent
     and @is_open(scope)
     and @owners[scope].parent == parent
     and @owners[scope].members.size == 0
-    and every other: Scope { other == scope or @keeps(before, other) }
+    and every other: Scope { other == scope or @keeps_parent_and_members(before, other) }
 }
 
 // The scope owns one more member, and the others are as they were.
@@ -158,10 +158,10 @@ pub spec fn Scopes.has_adopted(self, before: Scopes<Member>, scope: Scope, membe
     and @is_open(scope)
     and @owners[scope].parent == before.owners[scope].parent
     and identical(@owners[scope].members, before.owners[scope].members + [member])
-    and every other: Scope { other == scope or @keeps(before, other) }
+    and every other: Scope { other == scope or @keeps_parent_and_members(before, other) }
 }
 
-pub spec fn Scopes.keeps(self, before: Scopes<Member>, scope: Scope) -> Bool {
+pub spec fn Scopes.keeps_parent_and_members(self, before: Scopes<Member>, scope: Scope) -> Bool {
   owner = @owners.get(scope) else return not before.is_open(scope)
   before.is_open(scope)
     and owner.parent == before.owners[scope].parent

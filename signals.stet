@@ -49,7 +49,7 @@ pub unique type Graph<Value: Owned + Copy + Equal, Formula: Owned, Effect: Owned
   // Nor does any other call change what a run is remembered to have read. `get` is only as right as
   // that record is. `dispose` has a claim of its own, since it drops what no check can reach.
   claim every pub method except [get, find_cycle, flush, dispose] {
-    every node: Source { @reader.nodes.keeps_record(old @reader.nodes, node) }
+    every node: Source { @reader.nodes.keeps_reads(old @reader.nodes, node) }
   }
 
   // No cleanup is lost, and nothing changes hands, in a call that isn't about that.
@@ -318,7 +318,7 @@ pub fn Graph.flush(edit self) -> List<Action<Effect, Command>> {
   claim if @reader.is_intact {
     every node: Source {
       if @effects.is_live(node) and (old @reader.nodes).is_fresh(node) {
-        @effects.keeps(old @effects, node)
+        @effects.keeps_entry(old @effects, node)
       }
     }
   }
@@ -355,7 +355,7 @@ pub fn Graph.flush(edit self) -> List<Action<Effect, Command>> {
           if batch.is_waiting(other) and not (old @reader.nodes).has(other) {
             @reader.nodes.is_new(other) and @effects.has_no_output(other)
           } else if batch.is_waiting(other) or (old @reader.nodes).is_fresh(other) {
-            @effects.keeps(old @effects, other)
+            @effects.keeps_entry(old @effects, other)
           } else {
             Reader.run_effect(node: other) called
           }
@@ -392,7 +392,10 @@ pub fn Graph.flush(edit self) -> List<Action<Effect, Command>> {
       batch.is_ordered(@effects) and batch.has_passed(@effects, node)
     }
 
-    prove if @reader.is_intact { waiting.is_new(node) or @effects.keeps(old @effects, node) }
+    prove if @reader.is_intact {
+      waiting.is_new(node) or @effects.keeps_entry(old @effects, node)
+    }
+
     prove if @reader.is_intact { @effects.keeps_output(old @effects, node) }
     ending = @reader.run_effect(
       node,
@@ -409,7 +412,9 @@ pub fn Graph.flush(edit self) -> List<Action<Effect, Command>> {
         @reader.nodes.keeps_kind(waiting, other)
           and not @reader.nodes.is_busy(other)
           and not @reader.nodes.is_due(other)
-          and (other == node or not waiting.is_effect(other) or @reader.nodes.keeps(waiting, other))
+          and (other == node
+            or not waiting.is_effect(other)
+            or @reader.nodes.keeps_last_run_and_colour(waiting, other))
       }
     }
 
@@ -422,7 +427,7 @@ pub fn Graph.flush(edit self) -> List<Action<Effect, Command>> {
       }
     }
 
-    prove if @reader.is_intact and ending is none { @effects.keeps(old @effects, node) }
+    prove if @reader.is_intact and ending is none { @effects.keeps_entry(old @effects, node) }
     batch.finish(edit @reader.nodes, edit @effects, node, ending else continue)
     prove if @reader.is_intact {
       every other: Source { not @reader.nodes.is_busy(other) }
@@ -447,7 +452,7 @@ pub fn Graph.dispose(edit self, scope: Scope) -> List<Command> {
   }
 
   claim every other: Scope {
-    if @is_open(other) { @scopes.keeps(old @scopes, other) }
+    if @is_open(other) { @scopes.keeps_parent_and_members(old @scopes, other) }
   }
 
   // A node is gone if one of those scopes owned it or its parent is gone, and is otherwise kept.
@@ -468,7 +473,9 @@ pub fn Graph.dispose(edit self, scope: Scope) -> List<Command> {
   }
 
   claim @keeps_true_cycles(old self)
-  claim every node: Source { @reader.nodes.keeps_needed_record(old @reader.nodes, node) }
+  claim every node: Source {
+    @reader.nodes.keeps_reads_until_lost(old @reader.nodes, node)
+  }
 
   owned = @scopes.close(scope)
   prove every node: Source { owned.has(node) == (old @scopes).owns_within(scope, node) }
@@ -495,7 +502,7 @@ pub fn Graph.dispose(edit self, scope: Scope) -> List<Command> {
       } else {
         @reader.nodes.keeps_kind(old @reader.nodes, node)
           and @reader.nodes.keeps_value(old @reader.nodes, node)
-          and @reader.nodes.keeps_record(old @reader.nodes, node)
+          and @reader.nodes.keeps_reads(old @reader.nodes, node)
       }
     }
 
