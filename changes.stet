@@ -15,10 +15,7 @@ pub spec fn Nodes.keeps_value(self, before: Nodes<Value, Formula>, node: Source)
 }
 
 spec fn Nodes.keeps_versions(self, before: Nodes<Value, Formula>, node: Source) -> Bool {
-  identical(@at(node).outcome, before.at(node).outcome)
-    and identical(@at(node).last_read, before.at(node).last_read)
-    and identical(@at(node).baseline, before.at(node).baseline)
-    and @at(node).is_in_superseded == before.at(node).is_in_superseded
+  identical(@at(node).versions, before.at(node).versions)
 }
 
 // It keeps its kind, and its value too if it's a signal.
@@ -31,7 +28,7 @@ pub spec fn Nodes.keeps_last_run(self, before: Nodes<Value, Formula>, node: Sour
   if not @has(node) { return not before.has(node) }
   before.has(node)
     and @at(node).run_count == before.at(node).run_count
-    and identical(@at(node).outcome, before.at(node).outcome)
+    and identical(@at(node).versions.latest, before.at(node).versions.latest)
     and identical(@at(node).reads, before.at(node).reads)
 }
 
@@ -83,9 +80,10 @@ spec fn Nodes.has_ended_batch(
 ) -> Bool {
   if not before.has(node) { return not @has(node) }
   was = before.at(node)
-  baseline = if is_reached and was.colour == :fresh { none } else { was.baseline }
-  is_in_superseded = was.is_in_superseded and not is_reached
-  @has(node) and identical(@at(node), Node { ..was, baseline, is_in_superseded })
+  baseline = if is_reached and was.colour == :fresh { none } else { was.versions.baseline }
+  is_in_superseded = was.versions.is_in_superseded and not is_reached
+  versions = Versions { ..was.versions, baseline, is_in_superseded }
+  @has(node) and identical(@at(node), Node { ..was, versions })
 }
 
 spec fn Nodes.still_notifies(
@@ -158,7 +156,7 @@ pub spec fn Nodes.only_runs_or_recolours(
 spec fn Nodes.only_changes_reads_of(self, before: Nodes<Value, Formula>, changed: Source) -> Bool {
   identical(@due, before.due)
     and @last_version == before.last_version
-    and identical(@versions, before.versions)
+    and identical(@issued, before.issued)
     and identical(@removed, before.removed)
     and identical(@superseded, before.superseded)
     and (every node: Source {
@@ -187,7 +185,7 @@ pub spec fn Nodes.only_trims_reads(self, before: Nodes<Value, Formula>) -> Bool 
 // Marking only makes nodes stale, and each effect that it makes stale is due.
 spec fn Nodes.only_marks_stale(self, before: Nodes<Value, Formula>) -> Bool {
   @last_version == before.last_version
-    and identical(@versions, before.versions)
+    and identical(@issued, before.issued)
     and identical(@removed, before.removed)
     and identical(@superseded, before.superseded)
     and every node: Source {
@@ -209,8 +207,8 @@ spec fn Nodes.only_marks_stale(self, before: Nodes<Value, Formula>) -> Bool {
 pub spec fn Nodes.has_same_shape(self, before: Nodes<Value, Formula>) -> Bool {
   identical(@due, before.due)
     and @keeps_baselines(before)
-    and before.versions.size <= @versions.size
-    and (every i in 0..before.versions.size { identical(@versions[i], before.versions[i]) })
+    and before.issued.size <= @issued.size
+    and (every i in 0..before.issued.size { identical(@issued[i], before.issued[i]) })
     and every node: Source {
       @has(node) == before.has(node)
         and (not @has(node) or identical(@at(node).role, before.at(node).role))

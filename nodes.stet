@@ -1,7 +1,7 @@
 // The dependency graph, and the push half of the algorithm: a write marks all that depends on it as
 // stale, and computes nothing. reader.stet has the pull half.
 
-part records, soundness, changes, from_scratch
+part versions, records, soundness, changes, from_scratch
 
 import idmap { Id, IdMap }
 import ./handles { Source }
@@ -18,14 +18,7 @@ type Colour = fresh | stale | busy
 type Node<Value: Owned, Formula: Owned> {
   role: Role<Formula>,
   colour: Colour,
-  outcome: Outcome<Value>? = none,
-
-  // The two older outcomes that the node can change back to. One is from when it was last fresh.
-  // The baseline is from the last flush that left it fresh, or else is its first. Each is none if
-  // the outcome hasn't changed since.
-  last_read: Outcome<Value>? = none,
-  baseline: Outcome<Value>? = none,
-  is_in_superseded: Bool = false,
+  versions: Versions<Value> = Versions {},
 
   // What the last run read, in order. A stale value's may stop at one that has since been disposed.
   reads: List<Read> = [],
@@ -41,9 +34,9 @@ pub type Nodes<Value: Owned + Copy + Equal, Formula: Owned> {
   all: IdMap<Node<Value, Formula>>,
   last_version: Size,
   reads_logged: Size,
-  next_trim: Size,                           // In terms of `reads_logged`.
-  versions: ProofOnly<List<Frozen<Value>>>,  // The value of each version, from 1.
-  due: Set<Source>,                          // The effects that are stale.
+  next_trim: Size,                         // In terms of `reads_logged`.
+  issued: ProofOnly<List<Frozen<Value>>>,  // The value of each version, from 1.
+  due: Set<Source>,                        // The effects that are stale.
 
   // Has every fresh node with a `baseline`, which the next flush will let go of. It may have
   // others too, even disposed ones.
@@ -70,7 +63,7 @@ pub fn Nodes.new() -> Nodes<Value, Formula> {
     last_version: 0,
     reads_logged: 1,  // So no read has the offset that a new node does.
     next_trim: 0,
-    versions: proof_only([]),
+    issued: proof_only([]),
     due: Set(),
     superseded: [],
     awaited: Map(),
@@ -107,7 +100,7 @@ pub fn Nodes.observe(self, source: Source) -> Outcome<Value> {
 
   if not @is_value(source) { return :failed(:disposed(source)) }
   if @at(source).colour == :busy { return :circular }
-  @at(source).outcome else panic("a node is brought up to date before it's read")
+  @at(source).versions.latest else panic("a node is brought up to date before it's read")
 }
 
 // Whether a read of a source that's no longer stale would find the very outcome that an earlier one
@@ -131,8 +124,8 @@ pub fn Nodes.add_signal(edit self, take value: Value) -> Source {
   claim @has_added(old self, result) and @is_signal(result) and @holds(result, value)
   claim if (old self).is_sound() { @is_sound() }
 
-  outcome = @versioned(value)
-  @add(Node { role: :signal, colour: :fresh, outcome })
+  versions = Versions { latest: @versioned(value) }
+  @add(Node { role: :signal, colour: :fresh, versions })
 }
 
 pub fn Nodes.add_derived(edit self, take formula: Formula) -> Source {
@@ -234,7 +227,7 @@ pub fn Nodes.remove(edit self, node: Source) {
     if @has(other) {
       other != node
         and identical(@at(other).reads, marked.at(other).reads)
-        and identical(@at(other).outcome, marked.at(other).outcome)
+        and identical(@at(other).versions.latest, marked.at(other).versions.latest)
     }
   }
 
@@ -270,17 +263,6 @@ pub fn Nodes.remove_effect(edit self, node: Source) {
   }
 }
 
-pub fn Nodes.versioned(edit self, take value: Value) -> Outcome<Value> {
-  claim result is :value(made) and identical(made.shared.value, value)
-  claim @only_runs_or_recolours(old self, none)
-  claim if (old self).is_consistent() { @is_consistent() and @has_issued(result) }
-
-  shared = Frozen.of(value)
-  @last_version += 1
-  @versions = proof_only(@versions + [shared])
-  :value(Versioned { version: @last_version, shared })
-}
-
 // Returns the effects that have been added or marked since the last call, each of them once.
 pub fn Nodes.take_due(edit self) -> List<Source> {
   claim result.all_distinct(node => node)
@@ -290,34 +272,6 @@ pub fn Nodes.take_due(edit self) -> List<Source> {
   due = @due.keys()
   @due = Set()
   due
-}
-
-// Ends a batch for the values that are up to date. Any other may have changed back without being
-// read since, so it keeps what it had.
-pub fn Nodes.end_batch(edit self) {
-  claim every node: Source {
-    @keeps_kind(old self, node) and @keeps_last_run_and_colour(old self, node)
-  }
-
-  claim if (old self).is_consistent() { @is_consistent() }
-  claim if (old self).is_consistent() {
-    every node: Source { not @is_fresh(node) or @saw_baselines(node) }
-  }
-
-  superseded = replace(edit @superseded, [])
-  for at, node in superseded {
-    invariant every other: Source {
-      @has_ended_batch(old self, other, superseded[..at].has(other))
-    }
-
-    if not @has(node) { continue }
-    @at(node).is_in_superseded = false
-    if @at(node).colour == :fresh { @at(node).baseline = none }
-  }
-
-  prove if (old self).is_consistent() {
-    every node: Source { not @is_fresh(node) or @at(node).baseline is none }
-  }
 }
 
 pub fn Nodes.make_busy(edit self, node: Source) {
@@ -341,12 +295,7 @@ pub fn Nodes.settle(edit self, node: Source) {
   }
 
   @at(node).colour = :fresh
-  @at(node).last_read = none
-  if @at(node).baseline is not none and not @at(node).is_in_superseded {
-    @at(node).is_in_superseded = true
-    @superseded.push(node)
-  }
-
+  @count_as_read(node)
   @order = proof_only(
     Order {
       clock: @order.clock + 1,
@@ -357,7 +306,7 @@ pub fn Nodes.settle(edit self, node: Source) {
     invariant @only_runs_or_recolours(old self, node)
       and @is_fresh(node)
       and @keeps_last_run(old self, node)
-    invariant @last_version == old @last_version and identical(@versions, old @versions)
+    invariant @last_version == old @last_version and identical(@issued, old @issued)
     invariant every earlier in @reads(node)[..at] { @notifies(earlier.source, node) }
     invariant every input: Source, other: Source {
       if (old self).notifies(input, other) { @notifies(input, other) }
@@ -370,36 +319,6 @@ pub fn Nodes.settle(edit self, node: Source) {
       @awaited.get_or_insert(source, LeanSet()).add(node)
     }
   }
-}
-
-// Returns whether the outcome is a change. If it's equal to one that the node still has, that older
-// one stands, along with its version.
-fn Nodes.store(edit self, node: Source, take outcome: Outcome<Value>) -> Bool {
-  claim if (old self).has_true_versions() and (old self).has_issued(outcome) {
-    @has_true_versions()
-  }
-
-  claim @outcome(node) is some(kept) and kept.is_equal_or_identical(outcome)
-  claim result or identical(self, old self)
-  claim @keeps_baselines(old self)
-
-  edit held = @at(node)
-  if held.outcome is some(latest) and latest.is_equal(outcome) { return false }
-  standing = held.older_equal(outcome) else outcome
-  before = replace(edit held.outcome, standing)
-  if held.last_read is none { held.last_read = before }
-  if held.baseline is none { held.baseline = before }
-  true
-}
-
-fn Node.older_equal<Value: Owned + Equal, Formula>(
-  self,
-  outcome: Outcome<Value>,
-) -> Outcome<Value>? {
-  oldest = try @baseline
-  if oldest.is_equal(outcome) { return oldest }
-  older = try @last_read
-  if stamp_of(older) != stamp_of(oldest) and older.is_equal(outcome) { older } else { none }
 }
 
 fn Nodes.stop_observing(edit self, source: Source, node: Source) {
@@ -463,15 +382,15 @@ fn Nodes.mark_dependants(edit self, changed: Source) {
 
 fn Nodes.add(edit self, take node: Node<Value, Formula>) -> Source {
   claim @has_added(old self, result) and (node.colour == :fresh or not @is_fresh(result))
-  claim identical(@at(result).role, node.role) and identical(@at(result).outcome, node.outcome)
+  claim identical(@at(result).role, node.role) and identical(@outcome(result), node.versions.latest)
   claim @keeps_baselines(old self)
   claim if (old self).is_sound()
       and node.reads.size == 0
-      and node.baseline is none
-      and node.last_read is none
-      and not node.is_in_superseded
+      and node.versions.baseline is none
+      and node.versions.last_read is none
+      and not node.versions.is_in_superseded
       and node.colour != :busy
-      and (node.outcome is not some(first) or (old self).has_issued(first)) {
+      and (node.versions.latest is not some(first) or (old self).has_issued(first)) {
     @is_consistent() and every other: Source {
       not @is_busy(other)
         and (other == result or not @is_effect(other) or @is_fresh(other) != @due.has(other))
@@ -506,9 +425,7 @@ fn Nodes.drop(edit self, node: Source) {
   @due.swap_remove(node)
   @removed = proof_only(@removed.with_key(node))
   _ = @all.remove(Id.from_number(node.number))
-
-  // A graph that's never flushed mustn't keep a handle for every node that it ever had.
-  if @superseded.size > 2 * @all.size() { @superseded = @superseded.filter(other => @has(other)) }
+  @prune_superseded()
 }
 
 fn Nodes.at(self, node: Source) -> edit Node<Value, Formula> {

@@ -20,7 +20,7 @@ test "a value has just one version once it's been read and flushed" {
   if each(true, false) { nodes.end_batch() }
   nodes.settle(signal)
   nodes.end_batch()
-  expect nodes.at(signal).last_read is none and nodes.at(signal).baseline is none
+  expect nodes.at(signal).versions.last_read is none and nodes.at(signal).versions.baseline is none
 }
 
 test "the list for the next flush doesn't grow if that never comes" {

@@ -36,7 +36,7 @@ pub fn Nodes.record_run(edit self, node: Source, take reads: List<Read>) {
     other == node or @notifies(source, other) == (old self).notifies(source, other)
   }
 
-  claim @last_version == old @last_version and identical(@versions, old @versions)
+  claim @last_version == old @last_version and identical(@issued, old @issued)
 
   @record_reads(node, reads)
   @at(node).run_count += 1

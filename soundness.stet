@@ -38,17 +38,17 @@ pub spec fn Nodes.saw_baselines(self, node: Source) -> Bool {
 // A value only has another version than at the flush if it's unequal to that one.
 spec fn Nodes.has_true_changes(self) -> Bool {
   every node: Source {
-    if @has(node) and @at(node).baseline is some(oldest) {
-      @at(node).outcome is some(now)
+    if @has(node) and @at(node).versions.baseline is some(oldest) {
+      @at(node).versions.latest is some(now)
         and (stamp_of(oldest) == stamp_of(now) or not oldest.is_equal(now))
-        and (not @is_fresh(node) or @at(node).is_in_superseded)
+        and (not @is_fresh(node) or @at(node).versions.is_in_superseded)
     }
   }
 }
 
 spec fn Nodes.lists_superseded(self) -> Bool {
   every node: Source {
-    if @has(node) and @at(node).is_in_superseded { @superseded.has(node) }
+    if @has(node) and @at(node).versions.is_in_superseded { @superseded.has(node) }
   }
 }
 
@@ -79,11 +79,11 @@ pub spec fn Nodes.still_finds(self, earlier: Read) -> Bool {
 
 // Each version stands for one value, wherever it's kept.
 pub spec fn Nodes.has_true_versions(self) -> Bool {
-  @versions.size == @last_version and every node: Source {
+  @issued.size == @last_version and every node: Source {
     if @has(node) {
-      (@at(node).outcome is not some(outcome) or @has_issued(outcome))
-        and (@at(node).last_read is not some(older) or @has_issued(older))
-        and (@at(node).baseline is not some(oldest) or @has_issued(oldest))
+      (@at(node).versions.latest is not some(outcome) or @has_issued(outcome))
+        and (@at(node).versions.last_read is not some(older) or @has_issued(older))
+        and (@at(node).versions.baseline is not some(oldest) or @has_issued(oldest))
     }
   }
 }
@@ -91,12 +91,12 @@ pub spec fn Nodes.has_true_versions(self) -> Bool {
 // The value that a read was given.
 spec fn Nodes.value_seen(self, earlier: Read) -> Frozen<Value>? {
   :version(number) = earlier.seen else return none
-  if 1 <= number <= @versions.size { @versions[number - 1] } else { none }
+  if 1 <= number <= @issued.size { @issued[number - 1] } else { none }
 }
 
 pub spec fn Nodes.has_issued(self, outcome: Outcome<Value>) -> Bool {
   :value(found) = outcome else return true
-  1 <= found.version <= @versions.size and identical(@versions[found.version - 1], found.shared)
+  1 <= found.version <= @issued.size and identical(@issued[found.version - 1], found.shared)
 }
 
 // Whatever read a cycle is a cycle too, unless it's an effect.
@@ -163,12 +163,12 @@ spec fn Nodes.notifies(self, source: Source, node: Source) -> Bool {
 }
 
 pub spec fn Nodes.outcome(self, node: Source) -> Outcome<Value>? {
-  if @has(node) { @at(node).outcome } else { none }
+  if @has(node) { @at(node).versions.latest } else { none }
 }
 
 spec fn Nodes.baseline_stamp(self, node: Source) -> Stamp? {
   if not @is_value(node) { return none }
-  stamp_of(try (@at(node).baseline else @at(node).outcome))
+  stamp_of(try (@at(node).versions.baseline else @at(node).versions.latest))
 }
 
 pub spec fn Nodes.holds(self, node: Source, value: Value) -> Bool {
