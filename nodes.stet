@@ -1,7 +1,7 @@
 // The dependency graph, and the push half of the algorithm: a write marks all that depends on it as
 // stale, and computes nothing. reader.stet has the pull half.
 
-part versions, records, soundness, changes, from_scratch
+part observers, versions, records, soundness, changes, from_scratch
 
 import idmap { Id, IdMap }
 import ./handles { Source }
@@ -246,8 +246,6 @@ pub fn Nodes.remove_effect(edit self, node: Source) {
   claim if (old self).is_consistent() and not (old self).is_value(node) { @is_consistent() }
 
   @record_reads(node, [])
-  observers = replace(edit @at(node).observers, LeanSet())
-  if not observers.is_empty() { @awaited[node] = observers }
   @drop(node)
   prove every other: Source {
     if @has(other) {
@@ -312,71 +310,7 @@ pub fn Nodes.settle(edit self, node: Source) {
       if (old self).notifies(input, other) { @notifies(input, other) }
     }
 
-    source = @reads(node)[at].source
-    if @has(source) {
-      @at(source).observers.add(node)
-    } else {
-      @awaited.get_or_insert(source, LeanSet()).add(node)
-    }
-  }
-}
-
-fn Nodes.stop_observing(edit self, source: Source, node: Source) {
-  if @has(source) {
-    @at(source).observers.remove(node)
-  } else if edit @awaited.get(source) is some(observers) {
-    observers.remove(node)
-    if observers.is_empty() { _ = @awaited.swap_remove(source) }
-  }
-}
-
-fn Nodes.mark_dependants(edit self, changed: Source) {
-  claim @only_marks_stale(old self)
-  claim every node: Source {
-    if @is_fresh(node) { not (old self).notifies(changed, node) }
-  }
-
-  claim every source: Source, node: Source {
-    if (old self).notifies(source, node) and @is_fresh(node) {
-      @still_notifies(old self, source, node)
-    }
-  }
-
-  spec before = self
-  var marked: List<Source> = [changed]
-  while marked.pop() is some(source) {
-    invariant @only_marks_stale(before)
-    invariant every node: Source {
-      if @is_fresh(node) and before.notifies(changed, node) { marked.has(changed) }
-    }
-
-    invariant every input: Source, node: Source {
-      if before.notifies(input, node) and @is_fresh(node) {
-        @notifies(input, node) and (marked.has(input) or @still_notifies(before, input, node))
-      }
-    }
-
-    observers = replace(edit @at(source).observers, LeanSet()).into_list()
-    for at, observer in observers {
-      invariant @only_marks_stale(before)
-      invariant every node: Source {
-        if @is_fresh(node) and before.notifies(changed, node) {
-          marked.has(changed) or observers[at..].has(node)
-        }
-      }
-
-      invariant every input: Source, node: Source {
-        if before.notifies(input, node) and @is_fresh(node) {
-          observers[at..].has(node)
-            or (@notifies(input, node)
-              and (marked.has(input) or @still_notifies(before, input, node)))
-        }
-      }
-
-      if @at(observer).colour != :fresh { continue }
-      @at(observer).colour = :stale
-      if @at(observer).role is :effect { @due.add(observer) } else { marked.push(observer) }
-    }
+    @start_observing(@reads(node)[at].source, node)
   }
 }
 
@@ -398,7 +332,7 @@ fn Nodes.add(edit self, take node: Node<Value, Formula>) -> Source {
   }
 
   added = @insert(node)
-  if not @at(added).observers.is_empty() { @mark_dependants(added) }
+  if @is_observed(added) { @mark_dependants(added) }
   added
 }
 
@@ -406,7 +340,7 @@ fn Nodes.add(edit self, take node: Node<Value, Formula>) -> Source {
 // it did when it led nowhere.
 fn Nodes.insert(edit self, take node: Node<Value, Formula>) -> Source {
   added = Source { number: @all.add(node).number() }
-  if @awaited.swap_remove(added) is some(observers) { @at(added).observers = observers }
+  @move_observers_in(added)
   added
 }
 
@@ -422,6 +356,7 @@ fn Nodes.drop(edit self, node: Source) {
       and @removed.has(other) == (other == node or (old @removed).has(other))
   }
 
+  @move_observers_out(node)
   @due.swap_remove(node)
   @removed = proof_only(@removed.with_key(node))
   _ = @all.remove(Id.from_number(node.number))

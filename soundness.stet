@@ -157,11 +157,6 @@ pub spec fn Nodes.is_new(self, node: Source) -> Bool {
 
 pub spec fn Nodes.is_due(self, node: Source) -> Bool { @due.has(node) }
 
-spec fn Nodes.notifies(self, source: Source, node: Source) -> Bool {
-  if @has(source) { return @at(source).observers.has(node) }
-  @awaited.get(source) is some(observers) and observers.has(node)
-}
-
 pub spec fn Nodes.outcome(self, node: Source) -> Outcome<Value>? {
   if @has(node) { @at(node).versions.latest } else { none }
 }
