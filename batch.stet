@@ -180,7 +180,7 @@ fn Batch.fill_slots<Effect, Command, Value: Owned + Copy + Equal, Formula: Owned
     }
 
     if effects.child(parent, slot) is not none { continue }
-    child = nodes.add_child()
+    child = nodes.add_effect()
     effects.add_child(parent, slot, child, tag)
     @enqueue(child)
   }

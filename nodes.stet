@@ -1,5 +1,9 @@
-// The dependency graph, and the push half of the algorithm: a write marks all that depends on it as
-// stale, and computes nothing. reader.stet has the pull half.
+// The dependency graph: its nodes, how they come and go, and whether each is up to date. A write
+// marks all that depends on it as stale, and computes nothing. That's the push half of the
+// algorithm, and reader.stet has the pull half.
+//
+// observers.stet does the marking, versions.stet keeps each value's three versions, and
+// records.stet keeps what each node read. The other parts are for the proofs.
 
 part observers, versions, records, soundness, changes, from_scratch
 
@@ -125,32 +129,34 @@ pub fn Nodes.add_signal(edit self, take value: Value) -> Source {
   claim if (old self).is_sound() { @is_sound() }
 
   versions = Versions { latest: @versioned(value) }
-  @add(Node { role: :signal, colour: :fresh, versions })
+  @add_value(Node { role: :signal, colour: :fresh, versions })
 }
 
 pub fn Nodes.add_derived(edit self, take formula: Formula) -> Source {
   claim @has_added(old self, result) and @is_value(result) and not @is_signal(result)
   claim if (old self).is_sound() { @is_sound() }
 
-  @add(Node { role: :derived(Frozen.of(formula)), colour: :stale })
+  @add_value(Node { role: :derived(Frozen.of(formula)), colour: :stale })
 }
 
-pub fn Nodes.add_effect(edit self) -> Source {
+// Adds an effect that the next flush will run.
+pub fn Nodes.add_due_effect(edit self) -> Source {
   claim @has_added(old self, result) and @is_effect(result) and @is_due(result)
   claim if (old self).is_sound() { @is_sound() }
 
-  node = @add_child()
+  node = @add_effect()
   @due.add(node)
   node
 }
 
-// Adds an effect that isn't due at the next flush, since the one that's under way will run it.
-pub fn Nodes.add_child(edit self) -> Source {
+// Adds an effect without making it due, for a flush that will run it itself. This makes nothing
+// stale, since an effect can't be read, and so its handle gives what it did when it led nowhere.
+pub fn Nodes.add_effect(edit self) -> Source {
   claim not (old self).has(result) and @is_effect(result) and @is_new(result)
   claim @only_adds_or_removes(old self, result) and identical(@due, old @due)
   claim if (old self).is_consistent() { @is_consistent() }
 
-  @insert(Node { role: :effect, colour: :stale })
+  @allocate(Node { role: :effect, colour: :stale })
 }
 
 pub fn Nodes.write(edit self, signal: Source, take value: Value) {
@@ -188,6 +194,7 @@ pub fn Nodes.write(edit self, signal: Source, take value: Value) {
   }
 }
 
+// Removes any kind of node. If it's a value, that's a change to whatever read it.
 pub fn Nodes.remove(edit self, node: Source) {
   require @has(node)
   claim not @has(node) and @keeps_baselines(old self)
@@ -213,7 +220,7 @@ pub fn Nodes.remove(edit self, node: Source) {
 
   spec marked = self
   @record_reads(node, [])
-  @drop(node)
+  @free(node)
   prove every other: Source {
     other == node
       or (@has(other) == marked.has(other)
@@ -246,7 +253,7 @@ pub fn Nodes.remove_effect(edit self, node: Source) {
   claim if (old self).is_consistent() and not (old self).is_value(node) { @is_consistent() }
 
   @record_reads(node, [])
-  @drop(node)
+  @free(node)
   prove every other: Source {
     if @has(other) {
       other != node
@@ -314,7 +321,8 @@ pub fn Nodes.settle(edit self, node: Source) {
   }
 }
 
-fn Nodes.add(edit self, take node: Node<Value, Formula>) -> Source {
+// Whatever has read the new value's handle, as another graph's, is now out of date.
+fn Nodes.add_value(edit self, take node: Node<Value, Formula>) -> Source {
   claim @has_added(old self, result) and (node.colour == :fresh or not @is_fresh(result))
   claim identical(@at(result).role, node.role) and identical(@outcome(result), node.versions.latest)
   claim @keeps_baselines(old self)
@@ -331,20 +339,20 @@ fn Nodes.add(edit self, take node: Node<Value, Formula>) -> Source {
     }
   }
 
-  added = @insert(node)
+  added = @allocate(node)
   if @is_observed(added) { @mark_dependants(added) }
   added
 }
 
-// Makes nothing stale, which is enough for an effect. That can't be read, so its handle gives what
-// it did when it led nowhere.
-fn Nodes.insert(edit self, take node: Node<Value, Formula>) -> Source {
+// Stores a node and gives it a handle, and marks nothing.
+fn Nodes.allocate(edit self, take node: Node<Value, Formula>) -> Source {
   added = Source { number: @all.add(node).number() }
   @move_observers_in(added)
   added
 }
 
-fn Nodes.drop(edit self, node: Source) {
+// Undoes `allocate`, and marks nothing.
+fn Nodes.free(edit self, node: Source) {
   claim every other: Source { @has(other) == (other != node and (old self).has(other)) }
   claim every other: Source {
     if @has(other) { identical(@at(other), (old self).at(other)) }

@@ -48,7 +48,7 @@ test "an effect comes and goes without disturbing what read its handle" {
   nodes.record_run(node, log.into_reads())
   nodes.settle(node)
 
-  expect nodes.add_effect() == stranger and not nodes.is_stale(node)
+  expect nodes.add_due_effect() == stranger and not nodes.is_stale(node)
   nodes.remove(stranger)
   expect not nodes.is_stale(node)
   nodes.remove(node)

@@ -33,7 +33,7 @@ test "a run records each handle once, whatever it reads in between" (
     source = match handle {
       :signal | :disposed => reader.nodes.add_signal(1)
       :derived => reader.nodes.add_derived(terms)
-      :effect => reader.nodes.add_effect()
+      :effect => reader.nodes.add_due_effect()
       :unknown => Source { number: u64(1000 + at) }
     }
 

@@ -178,7 +178,7 @@ pub fn Graph.effect(edit self, scope: Scope, take effect: Effect) fails Disposed
   }
 
   if not @scopes.is_open(scope) { fail Disposed {} }
-  node = @reader.nodes.add_effect()
+  node = @reader.nodes.add_due_effect()
   @effects.add(node, effect)
   @scopes.adopt(scope, node)
 }
