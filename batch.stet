@@ -1,7 +1,8 @@
 // A flush that's under way: which effects it has to visit, and what has come of those that ran.
 import ./actions { Report }
 import ./children { Listing, Slot }
-import ./effects { Effects, Ending, times_promised }
+import ./effects { Effects }
+import ./endings { Ending, times_promised }
 import ./handles { Source }
 import ./nodes { Nodes }
 

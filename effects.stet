@@ -4,9 +4,10 @@ part forest
 
 import ./actions { EffectError, Expired, Report, copies, times_expired }
 import ./children { Listing, Slot, by_slot, is_listing_of }
+import ./endings { Ending, Given, Output, SkippableRun, times_promised }
 import ./handles { Source }
 import ./outcomes { is_equal_or_identical }
-import ./pairing { Pairing, has_each, pair_up }
+import ./pairing { has_each, needs_no_search, pair_up }
 
 // An effect that the user adds is at level 1, and one at this level can't have children.
 const last_level = 1000
@@ -27,20 +28,6 @@ pub data Reaction<Command: Owned, Effect: Owned = NoChild> {
 pub type NoChild { never_made: () }
 
 NoChild is Equal
-
-// What came of a run. One that has an error has nothing else.
-pub data Ending<Effect: Owned, Command: Owned> {
-  commands: List<Command> = [],
-  cleanups: List<Command> = [],
-  children: Listing<Effect> = Map(),
-  error: EffectError? = none,
-  is_skippable: Bool = false,
-  is_skipped: Bool = false,
-  pairing: Pairing = Pairing.new(),
-}
-
-// What the next run is compared with. The pairing spares a search if it repeats a skipped one.
-type SkippableRun<Command: Owned> { commands: List<Command>, pairing: Pairing }
 
 type Entry<Effect: Owned, Command: Owned> {
   birth: Size,  // Counts the effects that were added before this one.
@@ -134,47 +121,46 @@ pub fn Effects.with_descendants(self, nodes: [Source]) -> List<Source> {
   found
 }
 
-// Accepts what a run asked for, unless its children could nest without end, and decides whether
-// it's skipped.
+// Applies the rules for nesting and then for skipping to what a run asked for.
 pub fn Effects.judge(
   self,
   node: Source,
   take reaction: Reaction<Command, Effect>,
 ) -> Ending<Effect, Command> {
-  claim if result.error is none {
-    identical(result.commands, old reaction.commands)
-      and identical(result.cleanups, old reaction.cleanups)
-      and is_listing_of(result.children, old reaction.children)
+  // Nothing that the run asked for is lost, unless it fails or is skipped.
+  claim if result.output is :failed(_) {
+    result.children.size == 0
   } else {
-    result.commands.size == 0 and result.cleanups.size == 0 and result.children.size == 0
+    is_listing_of(result.children, old reaction.children)
   }
 
-  claim result.is_skippable == (old reaction.skip_if_unchanged and result.error is none)
-  claim result.is_skipped
-    == (result.is_skippable
+  claim if result.output is :given(given) {
+    identical(given.commands, old reaction.commands)
+      and identical(given.cleanups, old reaction.cleanups)
+      and given.is_skippable == old reaction.skip_if_unchanged
+  }
+
+  claim if result.output is :skipped(run) { identical(run.commands, old reaction.commands) }
+  claim (result.output is :skipped(_))
+    == (result.output is not :failed(_)
+      and old reaction.skip_if_unchanged
       and @skippable_commands(node) is some(previous)
       and previous == old reaction.commands
       and has_each(@owed(node), old reaction.cleanups))
 
   // Skipping hides no command that's new, and drops no cleanup that won't be handed back anyway.
-  claim if result.is_skipped {
+  claim if result.output is :skipped(run) {
     @skippable_commands(node) is some(previous)
-      and previous.size == result.commands.size
-      and (every at in 0..previous.size { previous[at] == result.commands[at] })
-      and every cleanup in result.cleanups { @owed(node).any(each => each == cleanup) }
+      and previous.size == run.commands.size
+      and (every at in 0..previous.size { previous[at] == run.commands[at] })
+      and every cleanup in old reaction.cleanups { @owed(node).any(each => each == cleanup) }
   }
 
-  paired = @pair_if_unchanged(node, reaction)
-  is_skipped = paired is not none
-  pairing = paired else Pairing.new()
-  Reaction { commands, cleanups, children, skip_if_unchanged: is_skippable } = take reaction
-  if children.is_empty() {
-    return Ending { commands, cleanups, is_skippable, is_skipped, pairing }
-  }
-
+  Reaction { commands, cleanups, children, skip_if_unchanged } = take reaction
   listing = by_slot(children)
-  if @nesting_error(node, listing) is some(error) { return Ending { error } }
-  Ending { commands, cleanups, children: listing, is_skippable, is_skipped, pairing }
+  if @nesting_error(node, listing) is some(error) { return Ending { output: :failed(error) } }
+  given = Given { commands, cleanups, is_skippable: skip_if_unchanged }
+  Ending { output: @skip_if_unchanged(node, given), children: listing }
 }
 
 // Returns those of the nodes that are live effects.
@@ -212,27 +198,29 @@ pub fn Effects.finish(
   claim @is_live(node) and @has_output(old self, node, ending)
 
   // A skipped run reports nothing, and any other reports all of its commands.
-  claim if ending.is_skipped { identical(report, old report) }
-  claim if not ending.is_skipped and ending.error is none {
-    report.requested.size == old report.requested.size + ending.commands.size
-      and every at, command in ending.commands {
+  claim if ending.output is :skipped(_) { identical(report, old report) }
+  claim if ending.output is :given(given) {
+    report.requested.size == old report.requested.size + given.commands.size
+      and every at, command in given.commands {
         report.requested[old report.requested.size + at] is :command(reported)
           and identical(reported, command)
       }
   }
 
   edit entry = @entry(node)
-  entry.skippable = if ending.is_skippable {
-    Box.of(SkippableRun { commands: ending.commands, pairing: ending.pairing })
-  } else {
-    none
+  match ending.output {
+    :skipped(run) => entry.skippable = Box.of(run)
+    :given(Given { commands, cleanups, is_skippable }) => {
+      entry.skippable = if is_skippable { Box.of(SkippableRun { commands }) } else { none }
+      report.expired.push(entry.swap_cleanups(cleanups))
+      for command in commands { report.requested.push(:command(command)) }
+    }
+    :failed(error) => {
+      entry.skippable = none
+      report.expired.push(entry.swap_cleanups([]))
+      report.requested.push(:failed(entry.tag, error))
+    }
   }
-
-  if ending.is_skipped { return }
-  cleanups = replace(edit entry.cleanups, ending.cleanups)
-  report.expired.push(Expired { birth: entry.birth, cleanups })
-  for command in ending.commands { report.requested.push(:command(command)) }
-  if ending.error is some(error) { report.requested.push(:failed(entry.tag, error)) }
 }
 
 // Stops each child whose slot isn't listed with an equal tag, and all that's below it. Reports
@@ -341,14 +329,18 @@ pub fn Effects.stop(edit self, nodes: [Source]) -> List<Expired<Command>> {
   expired
 }
 
-// Returns none unless the run is to be skipped. A skipped run's cleanups are never handed back, so
-// each has to be owed already.
-fn Effects.pair_if_unchanged(self, node: Source, reaction: Reaction<Command, Effect>) -> Pairing? {
-  if not reaction.skip_if_unchanged { return none }
+// A skipped run's cleanups are never handed back, so each has to be owed already.
+fn Effects.skip_if_unchanged(self, node: Source, take given: Given<Command>) -> Output<Command> {
+  if not given.is_skippable { return :given(given) }
   entry = @entry(node)
-  previous = try entry.skippable
-  if previous.commands != reaction.commands { return none }
-  pair_up(reaction.cleanups, entry.cleanups, previous.pairing)
+  previous = entry.skippable else return :given(given)
+  if previous.commands != given.commands { return :given(given) }
+  if needs_no_search(given.cleanups, entry.cleanups, previous.pairing) {
+    return :skipped(SkippableRun { commands: take given.commands, pairing: previous.pairing })
+  }
+
+  pairing = pair_up(given.cleanups, entry.cleanups) else return :given(given)
+  :skipped(SkippableRun { commands: take given.commands, pairing })
 }
 
 fn Effects.children_of(self, parent: Source) -> List<Source> {
@@ -359,7 +351,9 @@ fn Effects.children_of(self, parent: Source) -> List<Source> {
   if @live.get(parent) is some(entry) { entry.children.values() } else { [] }
 }
 
+// Refuses a list of children that could nest without end.
 fn Effects.nesting_error(self, parent: Source, listing: Listing<Effect>) -> EffectError? {
+  if listing.is_empty() { return none }
   lineage = @lineage(parent)
   if lineage.size >= last_level { return :too_deep }
   for slot, tag in listing {
@@ -384,6 +378,11 @@ fn Effects.lineage(self, node: Source) -> List<read Effect> {
 
 fn Effects.entry(self, node: Source) -> edit Entry<Effect, Command> {
   @live.get(node) else panic("the effect is live")
+}
+
+// Has the effect owe these cleanups, and returns the ones that it owed before.
+fn Entry.swap_cleanups(edit self, take cleanups: List<Command>) -> Expired<Command> {
+  Expired { birth: @birth, cleanups: replace(edit @cleanups, cleanups) }
 }
 
 // The node is a live effect that owes nothing yet, and the others are as they were.
@@ -423,12 +422,11 @@ pub spec fn Effects.has_output(
   node: Source,
   ending: Ending<Effect, Command>,
 ) -> Bool {
-  identical(@owed(node), if ending.is_skipped { before.owed(node) } else { ending.cleanups[..] })
-    and if @skippable_commands(node) is some(commands) {
-      ending.is_skippable and identical(commands, ending.commands)
-    } else {
-      not ending.is_skippable
-    }
+  identical(@skippable_commands(node), ending.output.skippable_commands()) and match ending.output {
+    :given(given) => identical(@owed(node), given.cleanups[..])
+    :skipped(_) => identical(@owed(node), before.owed(node))
+    :failed(_) => @owed(node).size == 0
+  }
 }
 
 pub spec fn Effects.keeps_output(self, before: Effects<Effect, Command>, node: Source) -> Bool {
@@ -438,11 +436,4 @@ pub spec fn Effects.keeps_output(self, before: Effects<Effect, Command>, node: S
 
 pub spec fn Effects.times_owed(self, cleanup: Command) -> Int {
   @live.values().sum(entry => copies(entry.cleanups, cleanup))
-}
-
-pub spec fn times_promised<Effect: Owned, Command: Owned>(
-  ending: Ending<Effect, Command>?,
-  cleanup: Command,
-) -> Int {
-  if ending is some(ended) and not ended.is_skipped { copies(ended.cleanups, cleanup) } else { 0 }
 }

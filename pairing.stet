@@ -4,18 +4,23 @@
 pub type Pairing { positions: List<Size> }
   claim @positions.all_distinct(position => position)
 
-pub fn Pairing.new() -> Pairing { Pairing { positions: [] } }
-
-// Returns none if a cleanup can't be paired with an owed one of its own. Otherwise returns what to
-// pass as `last` for the next run, so that a repeat of this one needs no search.
-pub fn pair_up<Command: Owned + Equal>(
+// Whether it's plain that each cleanup is owed. Trying the last pairing keeps a run quick if it
+// repeats the one before.
+pub fn needs_no_search<Command: Owned + Equal>(
   cleanups: [Command],
   owed: [Command],
-  last: Pairing,
-) -> Pairing? {
-  claim (result is not none) == has_each(owed, cleanups)
+  last: Pairing?,
+) -> Bool {
+  claim if result { has_each(owed, cleanups) }
 
-  if cleanups == owed or last.fits(cleanups, owed) { return last }
+  cleanups.is_empty()
+    or cleanups == owed
+    or (last is some(pairing) and pairing.fits(cleanups, owed))
+}
+
+// Returns none if a cleanup can't be paired with an owed one of its own.
+pub fn pair_up<Command: Owned + Equal>(cleanups: [Command], owed: [Command]) -> Pairing? {
+  claim (result is not none) == has_each(owed, cleanups)
 
   // Going backward keeps this quick for two long lists that are nearly the same.
   var unpaired = List.filled_by(owed.size, position => Size(position)), positions = List<Size>()

@@ -11,7 +11,7 @@
 // one, and each read that's too deep advances them by one step at most, like an odometer. It thus
 // takes (max_nesting + k choose k) such reads, each of a different value, to get a count past k.
 import ./actions { uncaught }
-import ./effects { Ending }
+import ./endings { Ending }
 import ./handles { Readable, Source }
 import ./nodes { Nodes, has_cycle, other_version_is_unequal }
 import ./outcomes { Outcome, ReadError, value_of }
@@ -220,7 +220,7 @@ fn Reader.call_effect<Value, Formula, Effect: Owned, Command: Owned>(
 
   ending = react(edit self) catch problem {
     match problem {
-      ReadError(error) => Ending<Effect, Command> { error: uncaught(error) }
+      ReadError(error) => Ending<Effect, Command> { output: :failed(uncaught(error)) }
       Postponed(_) => panic("an effect is never postponed")
     }
   }

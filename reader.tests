@@ -1,4 +1,5 @@
 import sim
+import ./endings { Given }
 
 fn add_up(terms: List<Source>, edit reader: Reader<Int, List<Source>>) -> Int {
   terms.sum(term => reader.get(term))
@@ -48,7 +49,8 @@ test "a run records each handle once, whatever it reads in between" (
         _ = reader.get_untracked(node)
       } else {
         _ = reader.run_effect(node, (edit reads) => {
-          Ending<(), Int> { commands: [count_live(formulas[node], edit reads)] }
+          commands: List<Int> = [count_live(formulas[node], edit reads)]
+          Ending<(), Int> { output: :given(Given { commands }) }
         })
       }
     }

@@ -6,7 +6,8 @@ pub module
 
 import ./actions { copies, newest_first, times_handed_back }
 import ./batch { Batch }
-import ./effects { Effects, times_promised }
+import ./effects { Effects }
+import ./endings { times_promised }
 import ./handles
 import ./nodes { given_is_from_scratch }
 import ./outcomes
