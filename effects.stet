@@ -258,8 +258,7 @@ pub fn Effects.stop_unlisted(
     }
   }
 
-  unlisted = @entry(parent).children
-    .filter((slot, child) => listing.get(slot) is not some(tag) or tag != @tag(child))
+  unlisted = @entry(parent).children.filter((slot, child) => not @is_kept(child, listing.get(slot)))
   prove if @is_forest() {
     every slot: Slot {
       unlisted.get(slot)
@@ -343,6 +342,11 @@ fn Effects.skip_if_unchanged(self, node: Source, take given: Given<Command>) -> 
   :skipped(SkippableRun { commands: take given.commands, pairing })
 }
 
+// Whether the child that a slot has is kept, given the tag that's now listed for that slot.
+fn Effects.is_kept(self, child: Source?, listed: read Effect?) -> Bool {
+  child is some(node) and listed is some(tag) and tag == @tag(node)
+}
+
 fn Effects.children_of(self, parent: Source) -> List<Source> {
   claim if @is_forest() {
     every node: Source { result.has(node) == (@parent_of(node) == parent) }
@@ -358,7 +362,7 @@ fn Effects.nesting_error(self, parent: Source, listing: Listing<Effect>) -> Effe
   if lineage.size >= last_level { return :too_deep }
   for slot, tag in listing {
     // A child that's kept was tested when it started, so keeping it costs the same at any level.
-    if @child(parent, slot) is some(child) and tag == @tag(child) { continue }
+    if @is_kept(@child(parent, slot), tag) { continue }
     if lineage.any(above => above == tag) { return :inside_itself }
   }
 
