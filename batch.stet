@@ -1,10 +1,15 @@
 // A flush that's under way: which effects it has to visit, and what has come of those that ran.
+
+part progress
+
 import ./actions { Report }
 import ./children { Listing, Slot }
 import ./effects { Effects }
 import ./endings { Ending, times_promised }
 import ./handles { Source }
 import ./nodes { Nodes }
+import ./react { React }
+import ./reader { Reader }
 
 pub data Batch<Effect: Owned + Copy + Equal, Command: Owned + Copy + Equal> {
   // The stale effects, oldest first. A parent is older than its children, so it has stopped the
@@ -15,6 +20,78 @@ pub data Batch<Effect: Owned + Copy + Equal, Command: Owned + Copy + Equal> {
   // The children that have stopped. Their nodes are removed when the flush ends.
   stopped: List<Source> = [],
   report: Report<Effect, Command> = Report {},
+}
+
+// Queues the effects that are due.
+pub fn Batch.begin<Effect, Command, Value: Owned + Copy + Equal, Formula: Owned>(
+  edit nodes: Nodes<Value, Formula>,
+  effects: Effects<Effect, Command>,
+) -> Batch<Effect, Command> {
+  claim if (old nodes).is_sound()
+      and (old nodes).has_true_baselines()
+      and effects.is_forest()
+      and every node: Source { effects.is_live(node) == (old nodes).is_effect(node) } {
+    result.can_run(nodes, effects)
+  }
+
+  Batch { queue: effects.oldest_first(nodes.take_due()) }
+}
+
+// Gives each effect in the queue its turn, along with the children that start on the way. Its
+// claims are `Graph.flush`'s promises, which signals.stet explains.
+pub fn Batch.run<Effect, Command, Value: Owned + Copy + Equal, Formula: Owned>(
+  edit self,
+  edit reader: Reader<Value, Formula>,
+  edit effects: Effects<Effect, Command>,
+  react: React<Value, Formula, Effect, Command>,
+) {
+  spec old_nodes = old reader.nodes
+  spec was_ready = (old reader).is_at_rest() and (old self).can_run(old_nodes, old effects)
+  claim before Reader<Value, Formula>.run_effect<Effect, Command>(pulling, node, _) {
+    if pulling.is_intact {
+      old reader.is_intact
+        and (not was_ready or may_run(old_nodes, old effects, pulling.nodes, node))
+    }
+  }
+
+  claim if reader.is_intact { old reader.is_intact }
+  claim if reader.is_intact and was_ready {
+    reader.is_at_rest()
+      and @can_end(old_nodes, reader.nodes, effects)
+      and has_updated_effects(old_nodes, old effects, reader.nodes, effects)
+  }
+
+  claim @loses_no_cleanup<Value, Formula>(old self, old effects, effects)
+
+  while @next(effects) is some(node) {
+    invariant if reader.is_intact { old reader.is_intact }
+    invariant if reader.is_intact and was_ready {
+      reader.is_at_rest()
+        and @is_between_runs(old_nodes, old effects, reader.nodes, effects)
+        and @agrees_with_runs(old_nodes, old effects, reader.nodes, effects)
+    }
+
+    invariant @loses_no_cleanup<Value, Formula>(old self, old effects, effects)
+
+    spec before_run = reader.nodes
+    ending = reader.run_effect(
+      node,
+      (edit reads) => effects.judge(node, react.call(effects.tag(node), edit reads)),
+    )
+
+    // The run has made its effect fresh and touched no other, so the queue is right again.
+    proof if reader.is_intact and was_ready {
+      prove leaves_other_effects(before_run, reader.nodes, node)
+      prove @is_sound(reader.nodes, effects)
+    }
+
+    @finish(edit reader.nodes, edit effects, node, ending else continue)
+
+    // The children that have just started are stale, so the reader is still at rest.
+    prove if reader.is_intact and was_ready {
+      every other: Source { not reader.nodes.is_busy(other) }
+    }
+  }
 }
 
 // Returns the oldest effect that's still waiting, and hasn't been stopped.
@@ -196,63 +273,4 @@ fn Batch.enqueue(edit self, child: Source) {
   }
 
   @queue.push(child)
-}
-
-// The claims above are written in these terms.
-
-pub spec fn Batch.is_waiting(self, node: Source) -> Bool {
-  any at in @visited..@queue.size { @queue[at] == node }
-}
-
-// The effect has had its turn, and nothing that's still to run is old enough to stop it.
-pub spec fn Batch.has_passed(self, effects: Effects<Effect, Command>, node: Source) -> Bool {
-  effects.is_live(node) and not @is_waiting(node) and every other: Source {
-    if @is_waiting(other) and effects.is_live(other) { effects.birth(node) <= effects.birth(other) }
-  }
-}
-
-pub spec fn Batch.is_ordered(self, effects: Effects<Effect, Command>) -> Bool {
-  @visited <= @queue.size and @queue.all_distinct(node => node) and effects.are_oldest_first(@queue)
-}
-
-// How things stand between two runs. Each live effect is either up to date or waiting.
-pub spec fn Batch.is_sound<Effect, Command, Value: Owned + Copy + Equal, Formula: Owned>(
-  self,
-  nodes: Nodes<Value, Formula>,
-  effects: Effects<Effect, Command>,
-) -> Bool {
-  nodes.is_consistent()
-    and effects.is_forest()
-    and @is_ordered(effects)
-    and (every node in @queue { nodes.is_effect(node) })
-    and every node: Source {
-      not nodes.is_due(node)
-        and nodes.is_effect(node) == (effects.is_live(node) or @stopped.has(node))
-        and not (effects.is_live(node) and @stopped.has(node))
-        and (not effects.is_live(node) or nodes.is_fresh(node) != @is_waiting(node))
-    }
-}
-
-// All that a parent's run does to the other effects. Newer ones may stop, and new ones are queued.
-pub spec fn Batch.follows<Effect, Command, Value: Owned + Copy + Equal, Formula: Owned>(
-  self,
-  before: Batch<Effect, Command>,
-  old_nodes: Nodes<Value, Formula>,
-  old_effects: Effects<Effect, Command>,
-  effects: Effects<Effect, Command>,
-  parent: Source,
-) -> Bool {
-  effects.keeps_place(old_effects, parent) and every node: Source {
-    if old_nodes.has(node) {
-      @is_waiting(node) == before.is_waiting(node)
-        and (node == parent
-          or effects.keeps_entry(old_effects, node)
-          or (not effects.is_live(node) and old_effects.birth(parent) < old_effects.birth(node)))
-    } else {
-      not effects.is_live(node)
-        or (@is_waiting(node)
-          and effects.birth(parent) < effects.birth(node)
-          and effects.has_no_output(node))
-    }
-  }
 }

@@ -5,12 +5,12 @@
 pub module
 
 import ./actions { copies, newest_first, times_handed_back }
-import ./batch { Batch }
+import ./batch { Batch, has_had_turn, has_updated_effects, times_promised_by_runs }
 import ./effects { Effects }
-import ./endings { times_promised }
 import ./handles
 import ./nodes { given_is_from_scratch }
 import ./outcomes
+import ./react { React }
 import ./reader
 import ./scopes { Scopes }
 
@@ -66,18 +66,6 @@ pub unique type Graph<Value: Owned + Copy + Equal, Formula: Owned, Effect: Owned
       if @effects.is_root(effect) { @scopes.has_owner(effect) }
     }
   }
-
-// The user's function for effects.
-type React<Value: Owned + Copy + Equal, Formula: Owned, Effect: Owned, Command: Owned> =
-  | childless(
-    fn(Effect, edit Reader<Value, Formula>) -> Reaction<Command> fails ReadError | Postponed,
-  )
-  | with_children(
-    fn(
-      Effect,
-      edit Reader<Value, Formula>,
-    ) -> Reaction<Command, Effect> fails ReadError | Postponed,
-  )
 
 // Makes a graph whose effects list no children.
 //
@@ -266,181 +254,34 @@ pub fn Graph.set_all(edit self, writes: [(Signal, Value)]) fails Disposed {
 // effects that ran or stopped, newest effect first, and then the commands, oldest effect first.
 // A run that's skipped adds nothing to either.
 pub fn Graph.flush(edit self) -> List<Action<Effect, Command>> {
-  // An effect only runs if it was due or is a new child, and then only once.
+  // An effect only runs if it was due or is a new child, and then only once. It saw the baselines,
+  // so it doesn't run for a value that has changed back.
   claim before Reader<Value, Formula>.run_effect<Effect, Command>(pulling, node, _) {
     if pulling.is_intact {
-      (not (old @reader.nodes).has(node)
-          or ((old @effects).is_live(node) and (old @reader.nodes).is_due(node)))
-        and Reader.run_effect(node: node) never called
+      (old self).is_due_or_new(node)
+        and not has_had_turn(node)
+        and pulling.nodes.saw_baselines(node)
     }
   }
 
-  // With `run_effect`'s claim, this says that no effect runs for a value that has changed back.
-  claim before Reader<Value, Formula>.run_effect<Effect, Command>(pulling, node, _) {
-    if pulling.is_intact { pulling.nodes.saw_baselines(node) }
-  }
-
-  // Each of those gets its turn, unless it's stopped.
+  // Every effect ends up having seen just what's there now, with the cleanups and the children of
+  // its last run. Only children start or stop.
   claim if @reader.is_intact {
-    every effect: Source {
-      if @effects.is_live(effect) and not (old @reader.nodes).is_fresh(effect) {
-        Reader.run_effect(node: effect) called
-      }
-    }
-  }
-
-  // Every effect ends up having seen just what's there now.
-  claim if @reader.is_intact {
-    every node: Source { not @effects.is_live(node) or @reader.nodes.is_fresh(node) }
+    has_updated_effects(old @reader.nodes, old @effects, @reader.nodes, @effects)
   }
 
   // No value comes or goes, no signal changes, and no value is computed twice.
   claim if @reader.is_intact { @reader.nodes.is_flushed_from(old @reader.nodes) }
 
-  // Each cleanup that was owed, or that a run has just given and wasn't skipped, is either returned
-  // or still owed.
+  // Each cleanup that was owed, or that a run has just promised, is either returned or still owed.
   claim every cleanup: Command {
     times_handed_back(result, cleanup) + @effects.times_owed(cleanup)
       == (old @effects).times_owed(cleanup)
-        + Reader<Value, Formula>.run_effect<Effect, Command>.calls.sum(
-          call => times_promised(call.result else none, cleanup)
-        )
+        + times_promised_by_runs<Value, Formula, Effect, Command>(cleanup)
   }
 
-  // An effect that ran hasn't been stopped. It owes just what that run gave, or what it did before
-  // if the run was skipped, and has just the children that it listed. Any other is as it was,
-  // unless it has stopped.
-  claim if @reader.is_intact {
-    every Reader<Value, Formula>.run_effect<Effect, Command>(_, node, _) returned ending {
-      @effects.is_live(node) and @effects.reflects(old @effects, node, ending)
-    }
-  }
-
-  claim if @reader.is_intact {
-    every node: Source {
-      if @effects.is_live(node) and (old @reader.nodes).is_fresh(node) {
-        @effects.keeps_entry(old @effects, node)
-      }
-    }
-  }
-
-  // Only children start or stop.
-  claim if @reader.is_intact { @effects.keeps_roots(old @effects) }
-
-  var batch = Batch<Effect, Command> { queue: @effects.oldest_first(@reader.nodes.take_due()) }
-  while batch.next(@effects) is some(node) {
-    invariant if @reader.is_intact { @effects.keeps_roots(old @effects) }
-    invariant if @reader.is_intact { old @reader.is_intact }
-    invariant if @reader.is_intact {
-      @reader.is_at_rest() and batch.is_sound(@reader.nodes, @effects)
-    }
-
-    invariant if @reader.is_intact { @reader.nodes.is_flushed_from(old @reader.nodes) }
-    invariant if @reader.is_intact {
-      every other: Source {
-        not (old @reader.nodes).has(other) or @reader.nodes.has(other)
-      }
-    }
-
-    invariant if @reader.is_intact {
-      every other: Source {
-        if batch.is_waiting(other) {
-          @reader.nodes.saw_baselines(other) and not (old @reader.nodes).is_fresh(other)
-        }
-      }
-    }
-
-    invariant if @reader.is_intact {
-      every other: Source {
-        if @effects.is_live(other) {
-          if batch.is_waiting(other) and not (old @reader.nodes).has(other) {
-            @reader.nodes.is_new(other) and @effects.has_no_output(other)
-          } else if batch.is_waiting(other) or (old @reader.nodes).is_fresh(other) {
-            @effects.keeps_entry(old @effects, other)
-          } else {
-            Reader.run_effect(node: other) called
-          }
-        }
-      }
-    }
-
-    invariant if @reader.is_intact {
-      every other: Source {
-        batch.has_passed(@effects, other) or Reader.run_effect(node: other) never called
-      }
-    }
-
-    invariant if @reader.is_intact {
-      every Reader<Value, Formula>.run_effect<Effect, Command>(_, earlier, _) returned ending {
-        batch.has_passed(@effects, earlier) and @effects.reflects(old @effects, earlier, ending)
-      }
-    }
-
-    invariant every cleanup: Command {
-      batch.report.times_listed(cleanup) + @effects.times_owed(cleanup)
-        == (old @effects).times_owed(cleanup)
-          + Reader<Value, Formula>.run_effect<Effect, Command>.calls.sum(
-            call => times_promised(call.result else none, cleanup)
-          )
-    }
-
-    spec waiting = @reader.nodes
-    prove if @reader.is_intact {
-      @reader.is_at_rest() and waiting.is_effect(node) and not waiting.is_fresh(node)
-    }
-
-    prove if @reader.is_intact {
-      batch.is_ordered(@effects) and batch.has_passed(@effects, node)
-    }
-
-    prove if @reader.is_intact {
-      waiting.is_new(node) or @effects.keeps_entry(old @effects, node)
-    }
-
-    prove if @reader.is_intact { @effects.keeps_output(old @effects, node) }
-    ending = @reader.run_effect(
-      node,
-      (edit reads) => @effects.judge(node, @react.call(@effects.tag(node), edit reads)),
-    )
-    prove if @reader.is_intact {
-      @reader.is_at_rest()
-        and @reader.nodes.is_pulled_from(waiting, node)
-        and @reader.nodes.is_fresh(node)
-    }
-
-    prove if @reader.is_intact {
-      every other: Source {
-        @reader.nodes.keeps_kind(waiting, other)
-          and not @reader.nodes.is_busy(other)
-          and not @reader.nodes.is_due(other)
-          and (other == node
-            or not waiting.is_effect(other)
-            or @reader.nodes.keeps_last_run_and_colour(waiting, other))
-      }
-    }
-
-    prove if @reader.is_intact { batch.is_sound(@reader.nodes, @effects) }
-    prove if @reader.is_intact {
-      every other: Source {
-        if batch.is_waiting(other) {
-          waiting.is_effect(other) and other != node and @reader.nodes.saw_baselines(other)
-        }
-      }
-    }
-
-    prove if @reader.is_intact and ending is none { @effects.keeps_entry(old @effects, node) }
-    batch.finish(edit @reader.nodes, edit @effects, node, ending else continue)
-    prove if @reader.is_intact {
-      every other: Source { not @reader.nodes.is_busy(other) }
-    }
-  }
-
-  prove if @reader.is_intact {
-    every node: Source {
-      if @effects.is_live(node) { @reader.nodes.is_fresh(node) and not batch.stopped.has(node) }
-    }
-  }
-
+  var batch = Batch<Effect, Command>.begin(edit @reader.nodes, @effects)
+  batch.run(edit @reader, edit @effects, @react)
   batch.end(edit @reader.nodes)
   batch.report.into_actions()
 }
@@ -514,17 +355,6 @@ pub fn Graph.dispose(edit self, scope: Scope) -> List<Command> {
   newest_first(@effects.stop(members))
 }
 
-fn React.call(self, effect: Effect, edit reads: Reader<Value, Formula>) -> Reaction<Command, Effect>
-    fails ReadError | Postponed {
-  match self {
-    :with_children(react) => react(effect, edit reads)
-    :childless(react) => {
-      Reaction { commands, cleanups, skip_if_unchanged, .. } = take react(effect, edit reads)
-      Reaction { commands, cleanups, skip_if_unchanged }
-    }
-  }
-}
-
 // The node is new, and is the only one that is. It belongs to the scope.
 spec fn Graph.has_added(
   self,
@@ -557,4 +387,8 @@ spec fn Graph.is_sound(self) -> Bool {
       and @scopes.has_owner(node) == (@reader.nodes.has(node) and @effects.parent_of(node) is none)
       and @scopes.has_one_owner_at_most(node)
   }
+}
+
+spec fn Graph.is_due_or_new(self, node: Source) -> Bool {
+  not @reader.nodes.has(node) or (@effects.is_live(node) and @reader.nodes.is_due(node))
 }
