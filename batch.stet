@@ -64,6 +64,7 @@ pub fn Batch.run<Effect, Command, Value: Owned + Copy + Equal, Formula: Owned>(
   claim @loses_no_cleanup<Value, Formula>(old self, old effects, effects)
 
   while @next(effects) is some(node) {
+    // progress.stet explains these. As elsewhere, they only hold while the reader `is_intact`.
     invariant if reader.is_intact { old reader.is_intact }
     invariant if reader.is_intact and was_ready {
       reader.is_at_rest()
@@ -95,7 +96,7 @@ pub fn Batch.run<Effect, Command, Value: Owned + Copy + Equal, Formula: Owned>(
 }
 
 // Returns the oldest effect that's still waiting, and hasn't been stopped.
-pub fn Batch.next(edit self, effects: Effects<Effect, Command>) -> Source? {
+fn Batch.next(edit self, effects: Effects<Effect, Command>) -> Source? {
   claim identical(self, Batch { ..old self, visited: @visited })
   claim if result is some(node) {
     effects.is_live(node)
@@ -130,7 +131,7 @@ pub fn Batch.next(edit self, effects: Effects<Effect, Command>) -> Source? {
 }
 
 // Takes in a run that has just ended, and gives its effect just the children that it listed.
-pub fn Batch.finish<Effect, Command, Value: Owned + Copy + Equal, Formula: Owned>(
+fn Batch.finish<Effect, Command, Value: Owned + Copy + Equal, Formula: Owned>(
   edit self,
   edit nodes: Nodes<Value, Formula>,
   edit effects: Effects<Effect, Command>,
@@ -190,20 +191,21 @@ pub fn Batch.finish<Effect, Command, Value: Owned + Copy + Equal, Formula: Owned
   @fill_slots(edit nodes, edit effects, node, ending.children)
 }
 
+// Removes the nodes of the children that have stopped, and lets go of the old baselines.
 pub fn Batch.end<Effect, Command, Value: Owned + Copy + Equal, Formula: Owned>(
   self,
   edit nodes: Nodes<Value, Formula>,
 ) {
   spec was_ready = (old nodes).is_consistent()
     and every child in @stopped { (old nodes).is_effect(child) }
-  claim nodes.has_removed(old nodes, @stopped)
+  claim nodes.only_removes_unnoticed(old nodes, @stopped)
   claim if was_ready {
     nodes.is_consistent()
       and every node: Source { not nodes.is_fresh(node) or nodes.saw_baselines(node) }
   }
 
   for at, child in @stopped {
-    invariant nodes.has_removed(old nodes, @stopped[..at])
+    invariant nodes.only_removes_unnoticed(old nodes, @stopped[..at])
     invariant if was_ready { nodes.is_consistent() }
 
     nodes.remove_effect(child)

@@ -112,8 +112,23 @@ pub spec fn Nodes.has_added(self, before: Nodes<Value, Formula>, node: Source) -
   }
 }
 
+// Those nodes are gone. Any other may have been marked, but keeps its value and its reads.
+pub spec fn Nodes.only_removes(self, before: Nodes<Value, Formula>, nodes: [Source]) -> Bool {
+  @keeps_baselines(before) and every node: Source {
+    if nodes.has(node) {
+      not @has(node)
+    } else {
+      @keeps_kind(before, node) and @keeps_value(before, node) and @keeps_reads(before, node)
+    }
+  }
+}
+
 // Those nodes are gone, and no other has even been marked.
-pub spec fn Nodes.has_removed(self, before: Nodes<Value, Formula>, nodes: [Source]) -> Bool {
+pub spec fn Nodes.only_removes_unnoticed(
+  self,
+  before: Nodes<Value, Formula>,
+  nodes: [Source],
+) -> Bool {
   every node: Source {
     (not @is_due(node) or before.is_due(node))
       and if nodes.has(node) {

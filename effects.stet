@@ -104,6 +104,10 @@ pub fn Effects.with_descendants(self, nodes: [Source]) -> List<Source> {
     }
   }
 
+  claim if @is_forest() and every node in nodes { @parent_of(node) is none } {
+    @are_whole_trees(result)
+  }
+
   var found = copy nodes, at = 0
   while at < found.size {
     invariant if @is_forest() {

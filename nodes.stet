@@ -194,6 +194,18 @@ pub fn Nodes.write(edit self, signal: Source, take value: Value) {
   }
 }
 
+pub fn Nodes.remove_all(edit self, nodes: [Source]) {
+  claim @only_removes(old self, nodes)
+  claim if (old self).is_sound() { @is_sound() }
+  claim if (old self).is_sound() and (old self).has_true_cycles() { @has_true_cycles() }
+
+  for at, node in nodes {
+    invariant @only_removes(old self, nodes[..at])
+
+    @remove(node)
+  }
+}
+
 // Removes any kind of node. If it's a value, that's a change to whatever read it.
 pub fn Nodes.remove(edit self, node: Source) {
   require @has(node)

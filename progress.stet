@@ -55,23 +55,23 @@ pub spec fn times_promised_by_runs<Value: Owned + Copy + Equal, Formula: Owned, 
 
 // How far it has got.
 
-pub spec fn Batch.is_waiting(self, node: Source) -> Bool {
+spec fn Batch.is_waiting(self, node: Source) -> Bool {
   any at in @visited..@queue.size { @queue[at] == node }
 }
 
 // The effect has had its turn, and nothing that's still to run is old enough to stop it.
-pub spec fn Batch.has_passed(self, effects: Effects<Effect, Command>, node: Source) -> Bool {
+spec fn Batch.has_passed(self, effects: Effects<Effect, Command>, node: Source) -> Bool {
   effects.is_live(node) and not @is_waiting(node) and every other: Source {
     if @is_waiting(other) and effects.is_live(other) { effects.birth(node) <= effects.birth(other) }
   }
 }
 
-pub spec fn Batch.is_ordered(self, effects: Effects<Effect, Command>) -> Bool {
+spec fn Batch.is_ordered(self, effects: Effects<Effect, Command>) -> Bool {
   @visited <= @queue.size and @queue.all_distinct(node => node) and effects.are_oldest_first(@queue)
 }
 
 // Each live effect is either up to date or waiting.
-pub spec fn Batch.is_sound<Effect, Command, Value: Owned + Copy + Equal, Formula: Owned>(
+spec fn Batch.is_sound<Effect, Command, Value: Owned + Copy + Equal, Formula: Owned>(
   self,
   nodes: Nodes<Value, Formula>,
   effects: Effects<Effect, Command>,
@@ -193,7 +193,7 @@ spec fn leaves_other_effects<Value: Owned + Copy + Equal, Formula: Owned>(
 }
 
 // All that a parent's run does to the other effects. Newer ones may stop, and new ones are queued.
-pub spec fn Batch.follows<Effect, Command, Value: Owned + Copy + Equal, Formula: Owned>(
+spec fn Batch.follows<Effect, Command, Value: Owned + Copy + Equal, Formula: Owned>(
   self,
   before: Batch<Effect, Command>,
   old_nodes: Nodes<Value, Formula>,

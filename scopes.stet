@@ -51,14 +51,7 @@ pub fn Scopes.adopt(edit self, scope: Scope, take member: Member) {
 
 // Closes a scope and all that are inside it, and returns their members.
 pub fn Scopes.close(edit self, scope: Scope) -> List<Member> {
-  claim every other: Scope {
-    @is_open(other) == ((old self).is_open(other) and not (old self).is_within(other, scope))
-  }
-
-  claim every other: Scope {
-    if @is_open(other) { @keeps_parent_and_members(old self, other) }
-  }
-
+  claim @has_closed(old self, scope)
   claim every other, owner in old @owners {
     if not @is_open(other) {
       every member in owner.members { holds(result, member) }
@@ -67,6 +60,18 @@ pub fn Scopes.close(edit self, scope: Scope) -> List<Member> {
 
   claim every member in result {
     any other, owner in old @owners { not @is_open(other) and holds(owner.members, member) }
+  }
+
+  claim every member: Member {
+    holds(result, member) == (old self).owns_within(scope, member)
+  }
+
+  // A member that it returns is left with no owner, and any other keeps the one that it had.
+  claim every member: Member {
+    if (old self).has_one_owner_at_most(member) {
+      @has_one_owner_at_most(member)
+        and @has_owner(member) == ((old self).has_owner(member) and not holds(result, member))
+    }
   }
 
   spec before = self
@@ -159,6 +164,14 @@ pub spec fn Scopes.has_adopted(self, before: Scopes<Member>, scope: Scope, membe
     and @owners[scope].parent == before.owners[scope].parent
     and identical(@owners[scope].members, before.owners[scope].members + [member])
     and every other: Scope { other == scope or @keeps_parent_and_members(before, other) }
+}
+
+// The scope and those inside it are closed, and the others are as they were.
+pub spec fn Scopes.has_closed(self, before: Scopes<Member>, scope: Scope) -> Bool {
+  every other: Scope {
+    @is_open(other) == (before.is_open(other) and not before.is_within(other, scope))
+      and (not @is_open(other) or @keeps_parent_and_members(before, other))
+  }
 }
 
 pub spec fn Scopes.keeps_parent_and_members(self, before: Scopes<Member>, scope: Scope) -> Bool {

@@ -289,71 +289,39 @@ pub fn Graph.flush(edit self) -> List<Action<Effect, Command>> {
 // Removes a scope, the scopes inside it and all that they own. Returns their effects' outstanding
 // cleanups, newest effect first, and children count among those. A second call does nothing.
 pub fn Graph.dispose(edit self, scope: Scope) -> List<Command> {
-  claim every other: Scope {
-    @is_open(other) == ((old self).is_open(other) and not (old @scopes).is_within(other, scope))
-  }
+  // It closes just the scope and those inside it, and the others keep what they own.
+  claim @scopes.has_closed(old @scopes, scope)
 
-  claim every other: Scope {
-    if @is_open(other) { @scopes.keeps_parent_and_members(old @scopes, other) }
-  }
+  // It removes just what those scopes owned, and every child below that.
+  claim if @reader.is_intact { @has_removed_all_within(old self, scope) }
 
-  // A node is gone if one of those scopes owned it or its parent is gone, and is otherwise kept.
-  claim not @reader.is_intact or every node: Source {
-    if (old @scopes).owns_within(scope, node)
-        or ((old @effects).parent_of(node) is some(parent) and not @effects.is_live(parent)) {
-      not @reader.nodes.has(node) and not @effects.is_live(node)
-    } else {
-      @reader.nodes.keeps_kind(old @reader.nodes, node)
-        and @reader.nodes.keeps_value(old @reader.nodes, node)
-        and @effects.is_live(node) == (old @effects).is_live(node)
-        and @effects.keeps_output(old @effects, node)
-    }
-  }
-
+  // Each cleanup that was owed is either returned or still owed.
   claim every cleanup: Command {
     copies(result, cleanup) + @effects.times_owed(cleanup) == (old @effects).times_owed(cleanup)
   }
 
+  // What's left is still right about its cycles, and forgets no read that a check could reach.
   claim @keeps_true_cycles(old self)
   claim every node: Source {
     @reader.nodes.keeps_reads_until_lost(old @reader.nodes, node)
   }
 
   owned = @scopes.close(scope)
-  prove every node: Source { owned.has(node) == (old @scopes).owns_within(scope, node) }
-  members = @effects.with_descendants(owned)
+
+  // No scope owns a child, so each child that goes is going with its parent.
   prove if @reader.is_intact {
     every node in owned {
       (old @scopes).has_owner(node) and @effects.parent_of(node) is none
     }
   }
 
-  prove if @reader.is_intact { @effects.are_whole_trees(members) }
-  prove if @reader.is_intact {
-    every node: Source {
-      @scopes.has_one_owner_at_most(node)
-        and @scopes.has_owner(node) == ((old @scopes).has_owner(node) and not owned.has(node))
-    }
-  }
-
-  for at, member in members {
-    invariant @reader.nodes.keeps_baselines(old @reader.nodes)
-    invariant every node: Source {
-      if members[..at].has(node) {
-        not @reader.nodes.has(node)
-      } else {
-        @reader.nodes.keeps_kind(old @reader.nodes, node)
-          and @reader.nodes.keeps_value(old @reader.nodes, node)
-          and @reader.nodes.keeps_reads(old @reader.nodes, node)
-      }
-    }
-
-    @reader.nodes.remove(member)
-  }
-
+  members = @effects.with_descendants(owned)
+  @reader.nodes.remove_all(members)
   @reader.nodes.trim_records()
   newest_first(@effects.stop(members))
 }
+
+// The claims above are written in these terms.
 
 // The node is new, and is the only one that is. It belongs to the scope.
 spec fn Graph.has_added(
@@ -364,6 +332,25 @@ spec fn Graph.has_added(
 ) -> Bool {
   @reader.nodes.has_added(before.reader.nodes, node)
     and @scopes.has_adopted(before.scopes, scope, node)
+}
+
+// A node is gone if one of the scopes owned it or its parent is gone, and is otherwise kept.
+spec fn Graph.has_removed_all_within(
+  self,
+  before: Graph<Value, Formula, Effect, Command>,
+  scope: Scope,
+) -> Bool {
+  every node: Source {
+    if before.scopes.owns_within(scope, node)
+        or (before.effects.parent_of(node) is some(parent) and not @effects.is_live(parent)) {
+      not @reader.nodes.has(node) and not @effects.is_live(node)
+    } else {
+      @reader.nodes.keeps_kind(before.reader.nodes, node)
+        and @reader.nodes.keeps_value(before.reader.nodes, node)
+        and @effects.is_live(node) == before.effects.is_live(node)
+        and @effects.keeps_output(before.effects, node)
+    }
+  }
 }
 
 spec fn Graph.has_written(self, writes: [(Signal, Value)]) -> Bool {
