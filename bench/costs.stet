@@ -1,7 +1,8 @@
 // Runs one large case, and checks its answers, its time and the peak memory. A peak never falls, so
 // each case has a process of its own.
-import signals { Graph, Reaction, ReadError, Reader, Scope, Signal, Source }
+import signals { Reaction, ReadError, Reader, Signal, Source }
 import unix { Process }
+import /tests/shop { Shop }
 
 type Value = number(Int) | prices(Frozen<List<Int>>) | cells(Frozen<List<F64>>)
 type Formula = thousands(Signal) | total(Signal, Signal, Source)
@@ -82,28 +83,7 @@ fn react(effect: Effect, edit reader: Reader<Value, Formula>) -> Reaction<Text, 
   }
 }
 
-type Shop { graph: Graph<Value, Formula, Effect, Text>, scope: Scope }
-
-fn Shop.new() -> Shop {
-  var graph = Graph<Value, Formula, Effect, Text>.with_children(evaluate, react)
-  scope = graph.scope()
-  Shop { graph, scope }
-}
-
-fn Shop.flush(edit self) -> List<Text> {
-  @graph.flush().map(action => match action {
-    :cleanup(command) | :command(command) => command
-    :failed(_, error) => "failed: {error}"
-  })
-}
-
-fn Shop.change(edit self, signal: Signal, value: Int) -> List<Text> {
-  @graph.set(signal, :number(value))
-  @flush()
-}
-
-// Returns the scope's cleanups, and then what the flush gives.
-fn Shop.dispose(edit self, scope: Scope) -> List<Text> { @graph.dispose(scope) + @flush() }
+type Store = Shop<Value, Formula, Effect>
 
 fn check_gives(given: [Text], expected: [Text]) {
   if given != expected {
@@ -126,7 +106,7 @@ fn check_peak(max_megabytes: Int) {
 }
 
 fn totals_read_a_disposed_discount() {
-  var shop = Shop.new()
+  var shop = Store.new(evaluate, react)
   offer = shop.graph.scope()
   prices = shop.graph.signal(shop.scope, :prices(Frozen.of(List.filled(100_000, 10))))
   discount = shop.graph.signal(offer, :number(1))
@@ -140,15 +120,15 @@ fn totals_read_a_disposed_discount() {
   check_gives(shop.flush(), List.filled(500, "900000"))
   check_gives(shop.dispose(offer), List.filled(500, "1000000"))
   for time in [1, 2] {
-    check_time(50ms, () => check_gives(shop.change(tick, time), []))
+    check_time(50ms, () => check_gives(shop.change(tick, :number(time)), []))
   }
 
-  check_gives(shop.change(tick, 1000), List.filled(500, "1000001"))
+  check_gives(shop.change(tick, :number(1000)), List.filled(500, "1000001"))
   check_peak(50)
 }
 
 fn effects_read_disposed_signals_by_turns() {
-  var shop = Shop.new()
+  var shop = Store.new(evaluate, react)
   inputs = shop.graph.scope()
   first = shop.graph.signal(inputs, :number(1))
   second = shop.graph.signal(inputs, :number(2))
@@ -159,57 +139,57 @@ fn effects_read_disposed_signals_by_turns() {
 }
 
 fn rows_stop_after_reading_a_disposed_discount() {
-  var shop = Shop.new()
+  var shop = Store.new(evaluate, react)
   for _ in 0..100 {
     offer = shop.graph.scope()
     count = shop.graph.signal(shop.scope, :number(20_000))
     shop.graph.effect(shop.scope, :list(count, shop.graph.signal(offer, :number(1))))
     check_gives(shop.flush(), List.filled(20_000, "1"))
     check_gives(shop.dispose(offer), List.filled(20_000, "0"))
-    check_gives(shop.change(count, 1), [])
+    check_gives(shop.change(count, :number(1)), [])
   }
 
   check_peak(35)
 }
 
 fn rows_share_a_table_by_its_signal() {
-  var shop = Shop.new(), ones = List.filled(100_000, 1.0)
+  var shop = Store.new(evaluate, react), ones = List.filled(100_000, 1.0)
   table = shop.graph.signal(shop.scope, :cells(Frozen.of(ones)))
   tick = shop.graph.signal(shop.scope, :number(0))
   shop.graph.effect(shop.scope, :sheet(table, tick))
   expected = List.filled_by(ones.size, at => "cell {at} is 1")
   check_time(1s, () => check_gives(shop.flush(), expected))
-  check_time(1s, () => check_gives(shop.change(tick, 1), []))
+  check_time(1s, () => check_gives(shop.change(tick, :number(1)), []))
 
   ones[99_999] = 2.0
   shop.graph.set(table, :cells(Frozen.of(ones)))
   check_time(1s, () => check_gives(shop.flush(), ["cell 99999 is 2"]))
 }
 
-fn check_quiet_ticks(edit shop: Shop, tick: Signal) {
+fn check_quiet_ticks(edit shop: Store, tick: Signal) {
   check_time(1s, () => {
-    for time in 2..102 { check_gives(shop.change(tick, time), []) }
+    for time in 2..102 { check_gives(shop.change(tick, :number(time)), []) }
   })
 }
 
 fn skippable_effect_gives_fewer_cleanups() {
-  var shop = Shop.new()
+  var shop = Store.new(evaluate, react)
   count = shop.graph.signal(shop.scope, :number(40_000))
   tick = shop.graph.signal(shop.scope, :number(0))
   shop.graph.effect(shop.scope, :feeds(count, tick))
   check_gives(shop.flush(), ["online"])
-  check_gives(shop.change(count, 20_000), [])
+  check_gives(shop.change(count, :number(20_000)), [])
   check_quiet_ticks(edit shop, tick)
-  check_gives(shop.change(count, 40_000), [])
-  check_gives(shop.change(count, 40_001), feeds(40_000) + ["online"])
+  check_gives(shop.change(count, :number(40_000)), [])
+  check_gives(shop.change(count, :number(40_001)), feeds(40_000) + ["online"])
 }
 
 fn skippable_effect_reverses_its_cleanups() {
-  var shop = Shop.new()
+  var shop = Store.new(evaluate, react)
   tick = shop.graph.signal(shop.scope, :number(0))
   shop.graph.effect(shop.scope, :turning_feeds(tick))
   check_gives(shop.flush(), ["online"])
-  check_gives(shop.change(tick, 1), [])
+  check_gives(shop.change(tick, :number(1)), [])
   check_quiet_ticks(edit shop, tick)
   check_gives(shop.dispose(shop.scope), feeds(20_000))
 }

@@ -1,6 +1,7 @@
 // A tree of folders, in which each folder's effect has a child for each folder in it.
 import signals { Graph, Reaction, Reader, Scope, Signal }
 import sim
+import ./shop { commands_of }
 
 data Folder { name: Text, contents: Signal }
 
@@ -56,11 +57,10 @@ fn Tree.watch(edit self, name: Str) {
 }
 
 fn Tree.flush(edit self) -> List<Text> {
-  @graph.flush().map(action => match action {
-    :cleanup(command) | :command(command) => command
-    :failed(folder, :inside_itself) => "{folder.name} fails: inside itself"
-    :failed(folder, :too_deep) => "{folder.name} fails: too deep"
-    :failed(folder, error) => "{folder.name} fails: {error}"
+  commands_of(@graph.flush(), (folder, error) => match error {
+    :inside_itself => "{folder.name} fails: inside itself"
+    :too_deep => "{folder.name} fails: too deep"
+    else => "{folder.name} fails: {error}"
   })
 }
 

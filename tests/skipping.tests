@@ -1,5 +1,6 @@
 // Effects whose runs are skippable, since they set `skip_if_unchanged`.
-import signals { Graph, Reaction, Reader, Scope, Signal }
+import signals { Graph, Reaction, Reader, Signal }
+import ./shop { Shop, commands_of }
 
 // Each effect's price is the signal that `choice` picks. It shows that in whole dollars.
 data Row { name: Text, choice: Signal, prices: List<Signal>, skips_odd_prices: Bool = true }
@@ -26,41 +27,21 @@ fn react(effect: Effect, edit reader: Reader<Int, ()>) -> Reaction<Text, Effect>
   }
 }
 
-type Shop { graph: Graph<Int, (), Effect, Text>, scope: Scope }
-
-fn Shop.new() -> Shop {
-  var graph = Graph<Int, (), Effect, Text>.with_children(evaluate, react)
-  scope = graph.scope()
-  Shop { graph, scope }
-}
+type Rows = Shop<Int, (), Effect>
 
 // Makes a row's signals, but doesn't add its effect.
-fn Shop.row(edit self, name: Str, prices: [Int]) -> Row {
+fn new_row(edit shop: Rows, name: Str, prices: [Int]) -> Row {
   Row {
     name,
-    choice: @graph.signal(@scope, 0),
-    prices: prices.map(cents => @graph.signal(@scope, cents)),
+    choice: shop.graph.signal(shop.scope, 0),
+    prices: prices.map(cents => shop.graph.signal(shop.scope, cents)),
   }
 }
 
-fn Shop.add(edit self, effect: Effect) { @graph.effect(@scope, effect) }
-
-fn Shop.flush(edit self) -> List<Text> {
-  @graph.flush().map(action => match action {
-    :cleanup(command) | :command(command) => command
-    :failed(_, error) => "failed: {error}"
-  })
-}
-
-fn Shop.change(edit self, signal: Signal, value: Int) -> List<Text> {
-  @graph.set(signal, value)
-  @flush()
-}
-
 test "a skippable row is only shown again when its text changes" {
-  var shop = Shop.new()
-  tea = shop.row("tea", [420])
-  shop.add(:row(tea))
+  var shop = Rows.new(evaluate, react)
+  tea = new_row(edit shop, "tea", [420])
+  shop.graph.effect(shop.scope, :row(tea))
   expect shop.flush() == ["show tea 4"]
   expect shop.change(tea.prices[0], 450).is_empty()
   expect shop.change(tea.prices[0], 499).is_empty()
@@ -71,9 +52,9 @@ test "a skippable row is only shown again when its text changes" {
 }
 
 test "a run is only skipped if the one before it was skippable too" {
-  var shop = Shop.new()
-  tea = Row { ..shop.row("tea", [420]), skips_odd_prices: false }
-  shop.add(:row(tea))
+  var shop = Rows.new(evaluate, react)
+  tea = Row { ..new_row(edit shop, "tea", [420]), skips_odd_prices: false }
+  shop.graph.effect(shop.scope, :row(tea))
   expect shop.flush() == ["show tea 4"]
   for cents in [421, 423, 422] {
     expect shop.change(tea.prices[0], cents) == ["erase tea", "show tea 4"]
@@ -83,11 +64,11 @@ test "a run is only skipped if the one before it was skippable too" {
 }
 
 test "a skipped effect keeps its age" {
-  var shop = Shop.new()
-  tea = shop.row("tea", [420])
-  cocoa = shop.row("cocoa", [700])
-  shop.add(:row(tea))
-  shop.add(:row(cocoa))
+  var shop = Rows.new(evaluate, react)
+  tea = new_row(edit shop, "tea", [420])
+  cocoa = new_row(edit shop, "cocoa", [700])
+  shop.graph.effect(shop.scope, :row(tea))
+  shop.graph.effect(shop.scope, :row(cocoa))
   expect shop.flush() == ["show tea 4", "show cocoa 7"]
   shop.graph.set_all([(tea.prices[0], 450), (cocoa.prices[0], 800)])
   expect shop.flush() == ["erase cocoa", "show cocoa 8"]
@@ -96,9 +77,9 @@ test "a skipped effect keeps its age" {
 }
 
 test "a skipped effect depends on what its latest run read" {
-  var shop = Shop.new()
-  tea = shop.row("tea", [420, 450])
-  shop.add(:row(tea))
+  var shop = Rows.new(evaluate, react)
+  tea = new_row(edit shop, "tea", [420, 450])
+  shop.graph.effect(shop.scope, :row(tea))
   expect shop.flush() == ["show tea 4"]
   expect shop.change(tea.choice, 1).is_empty()
   expect shop.change(tea.prices[0], 900).is_empty()
@@ -106,11 +87,11 @@ test "a skipped effect depends on what its latest run read" {
 }
 
 test "neither a failed run nor the one after it is skipped" {
-  var shop = Shop.new()
+  var shop = Rows.new(evaluate, react)
   own_scope = shop.graph.scope()
-  var tea = shop.row("tea", [450])
+  var tea = new_row(edit shop, "tea", [450])
   tea.prices.insert(0, shop.graph.signal(own_scope, 420))
-  shop.add(:row(tea))
+  shop.graph.effect(shop.scope, :row(tea))
   expect shop.flush() == ["show tea 4"]
   expect shop.graph.dispose(own_scope).is_empty()
   expect shop.graph.flush()
@@ -119,10 +100,10 @@ test "neither a failed run nor the one after it is skipped" {
 }
 
 test "a child that starts afresh isn't skipped" {
-  var shop = Shop.new()
+  var shop = Rows.new(evaluate, react)
   key = shop.graph.signal(shop.scope, 0)
-  tea = shop.row("tea", [420])
-  shop.add(:keyed(key, tea))
+  tea = new_row(edit shop, "tea", [420])
+  shop.graph.effect(shop.scope, :keyed(key, tea))
   expect shop.flush() == ["show tea 4"]
   expect shop.change(key, 1) == ["erase tea", "show tea 4"]
 }
@@ -148,10 +129,7 @@ fn play<Command: Owned + Copy + Equal>(
   graph.effect(scope, signal)
   for count, (commands, cleanups) in runs {
     graph.set(signal, (count, Reaction { commands, cleanups, skip_if_unchanged: true }))
-    given.push(graph.flush().map(action => match action {
-      :cleanup(command) | :command(command) => command
-      :failed(_, error) => panic("the run failed: {error}")
-    }))
+    given.push(commands_of(graph.flush(), (_, error) => panic("the run failed: {error}")))
   }
 
   given + [graph.dispose(scope)]
