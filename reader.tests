@@ -1,5 +1,6 @@
 import sim
 import ./endings { Given }
+import ./tests/low_nesting { LowNesting }
 
 fn add_up(terms: List<Source>, edit reader: Reader<Int, List<Source>>) -> Int {
   terms.sum(term => reader.get(term))
@@ -176,12 +177,11 @@ fn Sums.tree(edit self, size: Int, widest: Int) -> Source {
   @sum(terms)
 }
 
-type LowNesting = Int where 2 <= it <= 5
 type Width = Int where 1 <= it <= 20
 
 test "no shape of graph takes more calls than the bound" (max_nesting: LowNesting, widest: Width) {
   var sums = Sums.new(max_nesting)
   top = sums.tree(200, widest)
   expect sums.reader.get_untracked(top) == 200
-  expect sums.most_calls() <= allowed_calls(max_nesting, 200)
+  expect sums.most_calls() <= allowed_calls(max(max_nesting, 2), 200)
 }

@@ -1,6 +1,7 @@
 // Formulas that can tell equal values apart, by the order of a Set or the sign of a zero.
 import signals { Graph, Reaction, ReadError, Reader, Source }
 import sim
+import ./low_nesting { LowNesting }
 
 type Cell = number(F64) | link(Source) | group(Set<Source>)
 type Formula = follow(Source) | any_of(Source) | sign(Source)
@@ -114,8 +115,6 @@ fn lookalike(cell: Cell) -> Cell {
     else => cell
   }
 }
-
-type LowNesting = Int where 1 <= it <= 6
 
 test "every value, cycle and effect agrees with what get shows" (max_nesting: LowNesting) {
   var graph = Sheet.new(evaluate, react, max_nesting)

@@ -3,6 +3,7 @@
 // runs.
 import signals { Action, EffectError, Graph, Reaction, ReadError, Reader, Scope, Signal, Source }
 import sim
+import ./low_nesting { LowNesting }
 
 // The user's program, which both of them run. Links let it make and break cycles.
 
@@ -463,9 +464,6 @@ fn play(edit trial: Trial) {
     expect trial.graph.dispose(innermost(within)) == trial.model.dispose(innermost(within))
   }
 }
-
-// A low limit on nesting has formulas postponed all the time.
-type LowNesting = Int where 1 <= it <= 6
 
 test "values, runs, commands and cleanups are all the model's" (max_nesting: LowNesting) {
   var trial = Trial {
