@@ -1,5 +1,5 @@
-// These run under a limit on memory that has room for a few versions of each table, and not for one
-// for each of its readers.
+// A graph holds three versions of a value at most. These run under a limit on memory that has room
+// for a few versions of each table, and not for one for each of its readers.
 import signals { Graph, Reaction, Reader, Source }
 import tasks
 

@@ -1,5 +1,6 @@
-// Crowds come and go, and each leaves something small behind that's still live. These run under a
-// limit on memory that has room for one crowd, and not for a trace of each.
+// What has stopped or been disposed leaves no room behind. Crowds come and go, and each leaves
+// something small that's still live. These run under a limit on memory that has room for one crowd,
+// and not for a trace of each.
 import signals { Graph, Reaction, ReadError, Reader, Scope, Signal, Source }
 import tasks
 
