@@ -1,13 +1,15 @@
 #!/bin/sh
-# Runs each of the cases in bench/costs.stet through a built program.
+# Runs each of the large cases in test/costs/ through a built program, since a development build is
+# too slow for long lists. A peak never falls, so each case has a process of its own.
 set -eu
 
 work=$(mktemp -d)
 trap 'rm -rf "$work"' EXIT
-stet build bench/costs.stet -o "$work/costs"
+stet build test/costs/main.stet -o "$work/costs"
 
+cases=$("$work/costs")
 status=0
-for case in totals by_turns cut_lists shared_table fewer_cleanups reversed_cleanups; do
+for case in $cases; do
   echo "$case"
   timeout 120 "$work/costs" "$case" || status=1
 done

@@ -1,8 +1,8 @@
-// Runs two large graphs whose readers each look once, and checks the built program's peak memory.
-// Its numbers are floats, so that the package is also proved for values that can be equal without
-// being the same.
+// Cases whose readers each look once, which mustn't keep a version alive for each. The values and
+// commands are floats, so that the package is also proved for ones that can be equal without being
+// the same.
 import signals { Graph, Reaction, Reader, Source }
-import unix { Process }
+import ./checks { check_answer, check_peak }
 
 type Formula = item(Source, Size) | doubled(Source)
 type Sheet = Graph<List<F64>, Formula, Source, F64>
@@ -19,8 +19,7 @@ fn react(source: Source, edit reader: Reader<List<F64>, Formula>) -> Reaction<F6
   Reaction { commands: reader.get(source) }
 }
 
-// Returns the total of the reads.
-fn edit_each_row() -> F64 {
+pub fn edit_each_row() {
   var graph = Sheet.new(evaluate, react), numbers = List.filled(20_000, 0.0), total = 0.0
   scope = graph.scope()
   signal = graph.signal(scope, numbers)
@@ -31,11 +30,11 @@ fn edit_each_row() -> F64 {
     total += graph.get(row)[0]
   }
 
-  total
+  check_answer(total, 200_010_000.0)
+  check_peak(100_000_000)
 }
 
-// Returns the total of the reads, and the number of actions.
-fn look_up_each_quote() -> (F64, Int) {
+pub fn look_up_each_quote() {
   var graph = Sheet.new(evaluate, react), total = 0.0, actions = 0
   scope = graph.scope()
   points = graph.signal(scope, List.filled(1000, 0.0))
@@ -48,18 +47,6 @@ fn look_up_each_quote() -> (F64, Int) {
     total += graph.get(quote)[0]
   }
 
-  (total, actions)
-}
-
-fn passes(name: Str, is_right: Bool, max_megabytes: Int) -> Bool {
-  :ok(_, _, peak) = Process.resource_usage() else panic("a process can read its own usage")
-  Console.print("{name}: {if is_right { "right" } else { "wrong" }}, peak {peak / 1_000_000} MB")
-  is_right and peak < max_megabytes * 1_000_000
-}
-
-// A peak never falls, so the lower limit comes first.
-fn main() -> u8 {
-  if not passes("table", edit_each_row() == 200_010_000.0, 100) { return 1 }
-  if not passes("quotes", look_up_each_quote() == (10_000_100_000.0, 5_000_000), 150) { return 1 }
-  0
+  check_answer((total, actions), (10_000_100_000.0, 5_000_000))
+  check_peak(150_000_000)
 }

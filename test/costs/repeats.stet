@@ -1,8 +1,8 @@
-// Runs one large case, and checks its answers, its time and the peak memory. A peak never falls, so
-// each case has a process of its own.
+// Cases in which something is repeated: a read of a disposed value, a table in many rows, or a
+// skippable run.
 import signals { Reaction, ReadError, Reader, Signal, Source }
-import unix { Process }
 import /tests/shop { Shop }
+import ./checks { check_gives, check_peak, check_time }
 
 type Value = number(Int) | prices(Frozen<List<Int>>) | cells(Frozen<List<F64>>)
 type Formula = thousands(Signal) | total(Signal, Signal, Source)
@@ -85,27 +85,7 @@ fn react(effect: Effect, edit reader: Reader<Value, Formula>) -> Reaction<Text, 
 
 type Store = Shop<Value, Formula, Effect>
 
-fn check_gives(given: [Text], expected: [Text]) {
-  if given != expected {
-    panic("gave {given.size} actions, starting with {given.first_items(3)}")
-  }
-}
-
-fn check_time<E>(limit: Duration, work: fn() fails E) fails E {
-  start = Clock.monotonic()
-  work()
-  taken = Clock.monotonic() - start
-  Console.print("took {taken}")
-  if taken >= limit { panic("that was too slow") }
-}
-
-fn check_peak(max_megabytes: Int) {
-  :ok(_, _, peak) = Process.resource_usage() else panic("a process can read its own usage")
-  Console.print("peaked at {peak / 1_000_000} MB")
-  if peak >= max_megabytes * 1_000_000 { panic("that was too much memory") }
-}
-
-fn totals_read_a_disposed_discount() {
+pub fn totals_read_a_disposed_discount() {
   var shop = Store.new(evaluate, react)
   offer = shop.graph.scope()
   prices = shop.graph.signal(shop.scope, :prices(Frozen.of(List.filled(100_000, 10))))
@@ -124,10 +104,10 @@ fn totals_read_a_disposed_discount() {
   }
 
   check_gives(shop.change(tick, :number(1000)), List.filled(500, "1000001"))
-  check_peak(50)
+  check_peak(50_000_000)
 }
 
-fn effects_read_disposed_signals_by_turns() {
+pub fn effects_read_disposed_signals_by_turns() {
   var shop = Store.new(evaluate, react)
   inputs = shop.graph.scope()
   first = shop.graph.signal(inputs, :number(1))
@@ -135,10 +115,10 @@ fn effects_read_disposed_signals_by_turns() {
   for _ in 0..200 { shop.graph.effect(shop.scope, :by_turns(first, second)) }
   check_gives(shop.flush(), List.filled(200, "300000"))
   check_gives(shop.dispose(inputs), List.filled(200, "0"))
-  check_peak(50)
+  check_peak(50_000_000)
 }
 
-fn rows_stop_after_reading_a_disposed_discount() {
+pub fn rows_stop_after_reading_a_disposed_discount() {
   var shop = Store.new(evaluate, react)
   for _ in 0..100 {
     offer = shop.graph.scope()
@@ -149,10 +129,10 @@ fn rows_stop_after_reading_a_disposed_discount() {
     check_gives(shop.change(count, :number(1)), [])
   }
 
-  check_peak(35)
+  check_peak(35_000_000)
 }
 
-fn rows_share_a_table_by_its_signal() {
+pub fn rows_share_a_table_by_its_signal() {
   var shop = Store.new(evaluate, react), ones = List.filled(100_000, 1.0)
   table = shop.graph.signal(shop.scope, :cells(Frozen.of(ones)))
   tick = shop.graph.signal(shop.scope, :number(0))
@@ -172,7 +152,7 @@ fn check_quiet_ticks(edit shop: Store, tick: Signal) {
   })
 }
 
-fn skippable_effect_gives_fewer_cleanups() {
+pub fn skippable_effect_gives_fewer_cleanups() {
   var shop = Store.new(evaluate, react)
   count = shop.graph.signal(shop.scope, :number(40_000))
   tick = shop.graph.signal(shop.scope, :number(0))
@@ -184,7 +164,7 @@ fn skippable_effect_gives_fewer_cleanups() {
   check_gives(shop.change(count, :number(40_001)), feeds(40_000) + ["online"])
 }
 
-fn skippable_effect_reverses_its_cleanups() {
+pub fn skippable_effect_reverses_its_cleanups() {
   var shop = Store.new(evaluate, react)
   tick = shop.graph.signal(shop.scope, :number(0))
   shop.graph.effect(shop.scope, :turning_feeds(tick))
@@ -192,16 +172,4 @@ fn skippable_effect_reverses_its_cleanups() {
   check_gives(shop.change(tick, :number(1)), [])
   check_quiet_ticks(edit shop, tick)
   check_gives(shop.dispose(shop.scope), feeds(20_000))
-}
-
-fn main() {
-  match Env.args() {
-    ["totals"] => totals_read_a_disposed_discount()
-    ["by_turns"] => effects_read_disposed_signals_by_turns()
-    ["cut_lists"] => rows_stop_after_reading_a_disposed_discount()
-    ["shared_table"] => rows_share_a_table_by_its_signal()
-    ["fewer_cleanups"] => skippable_effect_gives_fewer_cleanups()
-    ["reversed_cleanups"] => skippable_effect_reverses_its_cleanups()
-    else => panic("name one of the cases in test/costs.sh")
-  }
 }
