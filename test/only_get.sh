@@ -8,12 +8,7 @@ if [ "$(grep -h '^pub fn Reader\.' ./*.stet | cut -d'(' -f1)" != 'pub fn Reader.
   exit 1
 fi
 
-package=$(pwd)
-user=$(mktemp -d)
-trap 'rm -rf "$user"' EXIT
-cd "$user"
-stet new . tool empty > /dev/null
-stet add "$package" you/signals > /dev/null 2>&1
+. test/user/project.sh
 
 # Checks a program whose formula has this body.
 check() {
