@@ -1,5 +1,5 @@
 // Helpers for the tests that only care about a flush's commands. This isn't a .tests file, so that
-// the built program in test/ can use them too.
+// the program in costs/ can use them too.
 import signals { Action, EffectError, Graph, Postponed, Reaction, ReadError, Reader, Scope, Signal }
 
 // Returns a flush's cleanups and commands in order, with what `describe` makes of each failure.

@@ -1,7 +1,7 @@
 // Cases in which something is repeated: a read of a disposed value, a table in many rows, or a
 // skippable run.
 import signals { Reaction, ReadError, Reader, Signal, Source }
-import /tests/shop { Shop }
+import ../shop { Shop }
 import ./checks { check_gives, check_peak, check_time }
 
 type Value = number(Int) | prices(Frozen<List<Int>>) | cells(Frozen<List<F64>>)
