@@ -16,6 +16,7 @@ pub spec fn Nodes.keeps_value(self, before: Nodes<Value, Formula>, node: Source)
 
 spec fn Nodes.keeps_versions(self, before: Nodes<Value, Formula>, node: Source) -> Bool {
   identical(@at(node).versions, before.at(node).versions)
+    and @at(node).is_in_superseded == before.at(node).is_in_superseded
 }
 
 // It keeps its kind, and its value too if it's a signal.
@@ -81,9 +82,9 @@ spec fn Nodes.has_ended_batch(
   if not before.has(node) { return not @has(node) }
   was = before.at(node)
   baseline = if is_reached and was.colour == :fresh { none } else { was.versions.baseline }
-  is_in_superseded = was.versions.is_in_superseded and not is_reached
-  versions = Versions { ..was.versions, baseline, is_in_superseded }
-  @has(node) and identical(@at(node), Node { ..was, versions })
+  is_in_superseded = was.is_in_superseded and not is_reached
+  versions = Versions { ..was.versions, baseline }
+  @has(node) and identical(@at(node), Node { ..was, versions, is_in_superseded })
 }
 
 spec fn Nodes.still_notifies(

@@ -23,6 +23,7 @@ type Node<Value: Owned, Formula: Owned> {
   role: Role<Formula>,
   colour: Colour,
   versions: Versions<Value> = Versions {},
+  is_in_superseded: Bool = false,  // In `versions`, this would make every node 8 bytes larger.
 
   // What the last run read, in order. A stale value's may stop at one that has since been disposed.
   reads: List<Read> = [],
@@ -342,7 +343,7 @@ fn Nodes.add_value(edit self, take node: Node<Value, Formula>) -> Source {
       and node.reads.size == 0
       and node.versions.baseline is none
       and node.versions.last_read is none
-      and not node.versions.is_in_superseded
+      and not node.is_in_superseded
       and node.colour != :busy
       and (node.versions.latest is not some(first) or (old self).has_issued(first)) {
     @is_consistent() and every other: Source {

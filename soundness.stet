@@ -41,14 +41,14 @@ spec fn Nodes.has_true_changes(self) -> Bool {
     if @has(node) and @at(node).versions.baseline is some(oldest) {
       @at(node).versions.latest is some(now)
         and (stamp_of(oldest) == stamp_of(now) or not oldest.is_equal(now))
-        and (not @is_fresh(node) or @at(node).versions.is_in_superseded)
+        and (not @is_fresh(node) or @at(node).is_in_superseded)
     }
   }
 }
 
 spec fn Nodes.lists_superseded(self) -> Bool {
   every node: Source {
-    if @has(node) and @at(node).versions.is_in_superseded { @superseded.has(node) }
+    if @has(node) and @at(node).is_in_superseded { @superseded.has(node) }
   }
 }
 

@@ -7,7 +7,6 @@ type Versions<Value: Owned> {
   latest: Outcome<Value>? = none,
   last_read: Outcome<Value>? = none,  // From when the node was last fresh.
   baseline: Outcome<Value>? = none,   // From the last flush that left it fresh, or else its first.
-  is_in_superseded: Bool = false,
 }
 
 // Gives a value a version of its own.
@@ -41,7 +40,7 @@ pub fn Nodes.end_batch(edit self) {
     }
 
     if not @has(node) { continue }
-    @at(node).versions.is_in_superseded = false
+    @at(node).is_in_superseded = false
     if @at(node).colour == :fresh { @at(node).versions.baseline = none }
   }
 
@@ -66,10 +65,10 @@ fn Nodes.store(edit self, node: Source, take outcome: Outcome<Value>) -> Bool {
 // A node that has become fresh can't change back to what was read before. Its baseline lasts until
 // the next flush.
 fn Nodes.count_as_read(edit self, node: Source) {
-  edit versions = @at(node).versions
-  versions.last_read = none
-  if versions.baseline is none or versions.is_in_superseded { return }
-  versions.is_in_superseded = true
+  edit held = @at(node)
+  held.versions.last_read = none
+  if held.versions.baseline is none or held.is_in_superseded { return }
+  held.is_in_superseded = true
   @superseded.push(node)
 }
 
