@@ -161,8 +161,12 @@ pub fn Effects.judge(
   }
 
   Reaction { commands, cleanups, children, skip_if_unchanged } = take reaction
-  listing = by_slot(children)
-  if @nesting_error(node, listing) is some(error) { return Ending { output: :failed(error) } }
+  var listing: Listing<Effect> = Map()
+  if not children.is_empty() {
+    listing = by_slot(children)
+    if @nesting_error(node, listing) is some(error) { return Ending { output: :failed(error) } }
+  }
+
   given = Given { commands, cleanups, is_skippable: skip_if_unchanged }
   Ending { output: @skip_if_unchanged(node, given), children: listing }
 }
@@ -359,9 +363,8 @@ fn Effects.children_of(self, parent: Source) -> List<Source> {
   if @live.get(parent) is some(entry) { entry.children.values() } else { [] }
 }
 
-// Refuses a list of children that could nest without end.
+// Says why a run can't have these children, of which there's at least one.
 fn Effects.nesting_error(self, parent: Source, listing: Listing<Effect>) -> EffectError? {
-  if listing.is_empty() { return none }
   lineage = @lineage(parent)
   if lineage.size >= last_level { return :too_deep }
   for slot, tag in listing {

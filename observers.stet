@@ -3,7 +3,7 @@
 
 part of nodes
 
-fn Nodes.start_observing(edit self, source: Source, node: Source) {
+inline fn Nodes.start_observing(edit self, source: Source, node: Source) {
   if @has(source) {
     @at(source).observers.add(node)
   } else {
