@@ -136,21 +136,21 @@ fn Batch.finish<Effect, Command, Value: Owned + Copy + Equal, Formula: Owned>(
   edit nodes: Nodes<Value, Formula>,
   edit effects: Effects<Effect, Command>,
   node: Source,
-  ending: Ending<Effect, Command>,
+  take ending: Ending<Effect, Command>,
 ) {
   spec was_ready = (old self).is_sound(old nodes, old effects)
   claim every cleanup: Command {
     @report.times_listed(cleanup) + effects.times_owed(cleanup)
       == (old @report).times_listed(cleanup)
         + (old effects).times_owed(cleanup)
-        + times_promised(ending, cleanup)
+        + times_promised(old ending, cleanup)
   }
 
   claim nodes.only_adds_effects(old nodes)
   claim if (old effects).is_forest() { effects.is_forest() and effects.keeps_roots(old effects) }
   claim if was_ready { @is_sound(nodes, effects) }
   claim if was_ready { @follows(old self, old nodes, old effects, effects, node) }
-  claim if was_ready { effects.has_ended(old effects, node, ending) }
+  claim if was_ready { effects.has_ended(old effects, node, old ending) }
 
   // It can't stop an effect that has had its turn, or queue one again.
   claim if was_ready {
@@ -173,22 +173,22 @@ fn Batch.finish<Effect, Command, Value: Owned + Copy + Equal, Formula: Owned>(
   // A child whose slot is listed with an equal tag is kept.
   claim if was_ready {
     every slot: Slot {
-      if (old effects).kept_child(node, slot, ending.children) is some(kept) {
+      if (old effects).kept_child(node, slot, old ending.children) is some(kept) {
         effects.child(node, slot) == kept
       }
     }
   }
 
-  effects.finish(node, ending, edit @report)
+  Ending { output, children } = take ending
+  effects.finish(node, output, edit @report)
   prove every slot: Slot {
-    effects.kept_child(node, slot, ending.children)
-      == (old effects).kept_child(node, slot, ending.children)
+    effects.kept_child(node, slot, children) == (old effects).kept_child(node, slot, children)
   }
 
-  @stopped.append(effects.stop_unlisted(node, ending.children, edit @report))
+  @stopped.append(effects.stop_unlisted(node, children, edit @report))
   prove if was_ready { @is_sound(nodes, effects) }
   prove if was_ready { @follows(old self, old nodes, old effects, effects, node) }
-  @fill_slots(edit nodes, edit effects, node, ending.children)
+  @fill_slots(edit nodes, edit effects, node, children)
 }
 
 // Removes the nodes of the children that have stopped, and lets go of the old baselines.

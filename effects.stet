@@ -4,7 +4,7 @@ part forest
 
 import ./actions { EffectError, Expired, Report, copies, times_expired }
 import ./children { Listing, Slot, by_slot, is_listing_of }
-import ./endings { Ending, Given, Output, SkippableRun, times_promised }
+import ./endings { Ending, Given, Output, SkippableRun }
 import ./handles { Source }
 import ./outcomes { is_equal_or_identical }
 import ./pairing { has_each, needs_no_search, pair_up }
@@ -187,14 +187,14 @@ pub fn Effects.oldest_first(self, nodes: [Source]) -> List<Source> {
 pub fn Effects.finish(
   edit self,
   node: Source,
-  ending: Ending<Effect, Command>,
+  take output: Output<Command>,
   edit report: Report<Effect, Command>,
 ) {
   claim every cleanup: Command {
     report.times_listed(cleanup) + @times_owed(cleanup)
       == (old report).times_listed(cleanup)
         + (old self).times_owed(cleanup)
-        + times_promised(ending, cleanup)
+        + (old output).times_promised(cleanup)
   }
 
   claim every other: Source { other == node or @keeps_entry(old self, other) }
@@ -203,11 +203,11 @@ pub fn Effects.finish(
   claim if (old self).is_forest() { @is_forest() }
 
   // It's the old cleanups that are handed back, and the new ones that are kept.
-  claim @is_live(node) and @has_output(old self, node, ending)
+  claim @is_live(node) and @has_output(old self, node, old output)
 
   // A skipped run reports nothing, and any other reports all of its commands.
-  claim if ending.output is :skipped(_) { identical(report, old report) }
-  claim if ending.output is :given(given) {
+  claim if old output is :skipped(_) { identical(report, old report) }
+  claim if old output is :given(given) {
     report.requested.size == old report.requested.size + given.commands.size
       and every at, command in given.commands {
         report.requested[old report.requested.size + at] is :command(reported)
@@ -216,12 +216,12 @@ pub fn Effects.finish(
   }
 
   edit entry = @entry(node)
-  match ending.output {
+  match take output {
     :skipped(run) => entry.skippable = Box.of(run)
     :given(Given { commands, cleanups, is_skippable }) => {
       entry.skippable = if is_skippable { Box.of(SkippableRun { commands }) } else { none }
       report.expired.push(entry.swap_cleanups(cleanups))
-      for command in commands { report.requested.push(:command(command)) }
+      for command in take commands { report.requested.push(:command(command)) }
     }
     :failed(error) => {
       entry.skippable = none
@@ -431,9 +431,9 @@ pub spec fn Effects.has_output(
   self,
   before: Effects<Effect, Command>,
   node: Source,
-  ending: Ending<Effect, Command>,
+  output: Output<Command>,
 ) -> Bool {
-  identical(@skippable_commands(node), ending.output.skippable_commands()) and match ending.output {
+  identical(@skippable_commands(node), output.skippable_commands()) and match output {
     :given(given) => identical(@owed(node), given.cleanups[..])
     :skipped(_) => identical(@owed(node), before.owed(node))
     :failed(_) => @owed(node).size == 0

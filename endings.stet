@@ -34,13 +34,14 @@ pub spec fn Output.skippable_commands(self) -> List<Command>? {
 }
 
 // How many times a run adds the cleanup to those that are owed.
+pub spec fn Output.times_promised(self, cleanup: Command) -> Int {
+  if self is :given(given) { copies(given.cleanups, cleanup) } else { 0 }
+}
+
+// The same, for an effect that may not have run.
 pub spec fn times_promised<Effect: Owned, Command: Owned>(
   ending: Ending<Effect, Command>?,
   cleanup: Command,
 ) -> Int {
-  if ending is some(ended) and ended.output is :given(given) {
-    copies(given.cleanups, cleanup)
-  } else {
-    0
-  }
+  if ending is some(ended) { ended.output.times_promised(cleanup) } else { 0 }
 }

@@ -70,7 +70,7 @@ pub spec fn Effects.has_ended(
   node: Source,
   ending: Ending<Effect, Command>,
 ) -> Bool {
-  @has_output(before, node, ending) and @has_children(node, ending.children)
+  @has_output(before, node, ending.output) and @has_children(node, ending.children)
 }
 
 // The same if the effect ran, and otherwise it's as it was.
