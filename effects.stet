@@ -299,6 +299,22 @@ pub fn Effects.stop_unlisted(
   }
 
   report.expired.append(@stop(stopping))
+
+  // Each child that's left still has its parent, and each slot that's left still has its child.
+  proof if (old self).is_forest() {
+    prove every node: Source {
+      if @parent_of(node) is some(above) {
+        (old self).parent_of(node) == above and not stopping.has(above) and not tops.has(node)
+      }
+    }
+
+    prove every above: Source, slot: Slot {
+      if @child(above, slot) is some(node) {
+        (old self).child(above, slot) == node and not stopping.has(node)
+      }
+    }
+  }
+
   stopping
 }
 
@@ -338,6 +354,8 @@ pub fn Effects.stop(edit self, nodes: [Source]) -> List<Expired<Command>> {
 
 // A skipped run's cleanups are never handed back, so each has to be owed already.
 fn Effects.skip_if_unchanged(self, node: Source, take given: Given<Command>) -> Output<Command> {
+  claim result is not :failed(_)
+
   if not given.is_skippable { return :given(given) }
   entry = @entry(node)
   previous = entry.skippable else return :given(given)

@@ -135,6 +135,7 @@ pub fn Nodes.add_signal(edit self, take value: Value) -> Source {
 
 pub fn Nodes.add_derived(edit self, take formula: Formula) -> Source {
   claim @has_added(old self, result) and @is_value(result) and not @is_signal(result)
+  claim every node: Source { @keeps_reads(old self, node) }
   claim if (old self).is_sound() { @is_sound() }
 
   @add_value(Node { role: :derived(Frozen.of(formula)), colour: :stale })
@@ -339,6 +340,10 @@ fn Nodes.add_value(edit self, take node: Node<Value, Formula>) -> Source {
   claim @has_added(old self, result) and (node.colour == :fresh or not @is_fresh(result))
   claim identical(@at(result).role, node.role) and identical(@outcome(result), node.versions.latest)
   claim @keeps_baselines(old self)
+  claim if node.run_count == 0 {
+    every other: Source { @keeps_reads(old self, other) }
+  }
+
   claim if (old self).is_sound()
       and node.reads.size == 0
       and node.versions.baseline is none
