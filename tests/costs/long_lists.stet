@@ -40,6 +40,7 @@ fn react(effect: Effect, edit reader: Reader<Value, Product>) -> Reaction<Int, E
 
 type Watchlist { graph: Graph<Value, Product, Effect, Int>, scope: Scope, list: Signal }
 
+// allow(may-not-terminate): the graph limits how deeply formulas nest.
 fn Watchlist.new(level: Size) -> Watchlist {
   var graph = Graph<Value, Product, Effect, Int>.with_children(evaluate, react)
   scope = graph.scope()

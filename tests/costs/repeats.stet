@@ -85,8 +85,11 @@ fn react(effect: Effect, edit reader: Reader<Value, Formula>) -> Reaction<Text, 
 
 type Store = Shop<Value, Formula, Effect>
 
+// allow(may-not-terminate): the graph limits how deeply formulas nest.
+fn new_store() -> Store { Store.new(evaluate, react) }
+
 pub fn totals_read_a_disposed_discount() {
-  var shop = Store.new(evaluate, react)
+  var shop = new_store()
   offer = shop.graph.scope()
   prices = shop.graph.signal(shop.scope, :prices(Frozen.of(List.filled(100_000, 10))))
   discount = shop.graph.signal(offer, :number(1))
@@ -108,7 +111,7 @@ pub fn totals_read_a_disposed_discount() {
 }
 
 pub fn effects_read_disposed_signals_by_turns() {
-  var shop = Store.new(evaluate, react)
+  var shop = new_store()
   inputs = shop.graph.scope()
   first = shop.graph.signal(inputs, :number(1))
   second = shop.graph.signal(inputs, :number(2))
@@ -119,7 +122,7 @@ pub fn effects_read_disposed_signals_by_turns() {
 }
 
 pub fn rows_stop_after_reading_a_disposed_discount() {
-  var shop = Store.new(evaluate, react)
+  var shop = new_store()
   for _ in 0..100 {
     offer = shop.graph.scope()
     count = shop.graph.signal(shop.scope, :number(20_000))
@@ -133,7 +136,7 @@ pub fn rows_stop_after_reading_a_disposed_discount() {
 }
 
 pub fn rows_share_a_table_by_its_signal() {
-  var shop = Store.new(evaluate, react), ones = List.filled(100_000, 1.0)
+  var shop = new_store(), ones = List.filled(100_000, 1.0)
   table = shop.graph.signal(shop.scope, :cells(Frozen.of(ones)))
   tick = shop.graph.signal(shop.scope, :number(0))
   shop.graph.effect(shop.scope, :sheet(table, tick))
@@ -153,7 +156,7 @@ fn check_quiet_ticks(edit shop: Store, tick: Signal) {
 }
 
 pub fn skippable_effect_gives_fewer_cleanups() {
-  var shop = Store.new(evaluate, react)
+  var shop = new_store()
   count = shop.graph.signal(shop.scope, :number(40_000))
   tick = shop.graph.signal(shop.scope, :number(0))
   shop.graph.effect(shop.scope, :feeds(count, tick))
@@ -165,7 +168,7 @@ pub fn skippable_effect_gives_fewer_cleanups() {
 }
 
 pub fn skippable_effect_reverses_its_cleanups() {
-  var shop = Store.new(evaluate, react)
+  var shop = new_store()
   tick = shop.graph.signal(shop.scope, :number(0))
   shop.graph.effect(shop.scope, :turning_feeds(tick))
   check_gives(shop.flush(), ["online"])

@@ -19,8 +19,11 @@ fn react(source: Source, edit reader: Reader<List<F64>, Formula>) -> Reaction<F6
   Reaction { commands: reader.get(source) }
 }
 
+// allow(may-not-terminate): the graph limits how deeply formulas nest.
+fn new_sheet() -> Sheet { Sheet.new(evaluate, react) }
+
 pub fn edit_each_row() {
-  var graph = Sheet.new(evaluate, react), numbers = List.filled(20_000, 0.0), total = 0.0
+  var graph = new_sheet(), numbers = List.filled(20_000, 0.0), total = 0.0
   scope = graph.scope()
   signal = graph.signal(scope, numbers)
   rows = List.filled_by(numbers.size, at => graph.derived(scope, :item(signal.source, at)))
@@ -35,7 +38,7 @@ pub fn edit_each_row() {
 }
 
 pub fn look_up_each_quote() {
-  var graph = Sheet.new(evaluate, react), total = 0.0, actions = 0
+  var graph = new_sheet(), total = 0.0, actions = 0
   scope = graph.scope()
   points = graph.signal(scope, List.filled(1000, 0.0))
   curve = graph.derived(scope, :doubled(points.source))
